@@ -1,0 +1,21 @@
+# Notes
+
+## Open questions
+- **Which faults count?** SPEC.md names only the broken wire. We took the breaks, stuck switches,
+  shorted diodes and shorts to ground that README.md lists. A fault of another kind, or two faults
+  at once, can pass for one of those until a test tells them apart.
+- **Is "nothing is wrong" a suspect?** We say no: a suspect is always a fault in a part. So when one
+  suspect is left and every result has been normal, there's no pair to separate and no test is
+  suggested. The verdict is then `unconfirmed`, and not `found`.
+- **What "best divides them for the effort" means.** We take the test that separates the most pairs
+  of suspects for each unit of effort, with every fault as likely as any other.
+
+## Rules that must always hold
+1. A suspect stays on my list exactly when it agrees with every observation that I've made.
+2. A suggested test always separates at least two of my remaining suspects, so it's never wasted.
+3. No test that I could do divides the suspects better for the effort than the suggested one, and
+   I'm never left without a suggestion while one of them would help.
+4. If no single fault explains my results, I'm told so, and no part is blamed.
+5. A part is never named as the fault while all of my results are those of a sound machine.
+6. What the library says a fault would do is what that fault does in the wiring that I described.
+7. A slip in my description or my notes, such as an unknown name, is refused and never guessed at.
