@@ -1,0 +1,119 @@
+// Checks a description, numbers its points, and lists the faults that its parts can have.
+
+import graph { UnionFind }
+import ./faults { Fault, FaultKind }
+import ./wiring { Link, Wiring, WiringProblem }
+
+// A position in `Circuit.points`.
+pub type Point = Size
+
+pub const ground: Point = 0
+
+pub data Span { name: Text, from: Point, to: Point }
+
+// A fuse, a wire or a pin. A pin also has its connector's name.
+pub data Conductor { span: Span, connector: Text? }
+
+pub type Circuit {
+  pub readonly points: Map<Text, Point> = Map(),
+  pub readonly supplies: List<Point> = [],
+  pub readonly conductors: List<Conductor> = [],
+  pub readonly loads: Map<Text, Span> = Map(),
+  pub readonly faults: List<Fault> = [],
+  part_names: Set<Text> = Set(),
+}
+
+// Which points are joined through conductors. Joined points have the same label.
+pub type Nets { labels: List<u32> }
+
+pub fn Nets.joins(self, a: Point, b: Point) -> Bool { @labels[a] == @labels[b] }
+
+pub fn Circuit.new(wiring: Wiring) -> Circuit fails WiringProblem {
+  var circuit = Circuit {}
+  _ = circuit.add_point(wiring.ground)  // It's first, so its number is `ground`.
+  for name in wiring.supplies {
+    supply = circuit.add_point(name)
+    circuit.supplies.push(supply)
+  }
+
+  for fuse in wiring.fuses { circuit.add_conductor(fuse, :blown_fuse) }
+  for wire in wiring.wires { circuit.add_conductor(wire, :broken_wire) }
+  for connector in wiring.connectors {
+    circuit.add_part(connector.name, [:unplugged])
+    if connector.pins.is_empty() { fail :no_pins(connector.name) }
+    for pin in connector.pins { circuit.add_conductor(pin, :bad_pin, connector.name) }
+  }
+
+  for load in wiring.loads {
+    span = circuit.add_link(load, :dead_load)
+    circuit.loads[load.name] = span
+  }
+
+  circuit.check_power(circuit.nets(none))
+  circuit
+}
+
+// Works out which points are joined in a machine that has this fault, or in a sound one.
+pub fn Circuit.nets(self, fault: Fault?) -> Nets {
+  var sets = UnionFind.new()
+  for conductor in @conductors {
+    if fault is some(cause) and conductor.is_opened_by(cause) { continue }
+    _ = sets.union(conductor.span.from, conductor.span.to)
+  }
+
+  Nets { labels: sets.labels(@points.size).map(label => u32(label)) }
+}
+
+pub fn Circuit.has_power(self, nets: Nets, point: Point) -> Bool {
+  @supplies.any(supply => nets.joins(supply, point))
+}
+
+// Returns whether a load has power at one end and ground at the other.
+pub fn Circuit.feeds(self, nets: Nets, load: Span) -> Bool {
+  (@has_power(nets, load.from) and nets.joins(load.to, ground))
+    or (@has_power(nets, load.to) and nets.joins(load.from, ground))
+}
+
+pub fn Circuit.point_name(self, point: Point) -> Text { @points.key_at(point) }
+
+// Every fault of a conductor or a connector is a break, so its name is enough.
+fn Conductor.is_opened_by(self, fault: Fault) -> Bool {
+  @span.name == fault.part or @connector == fault.part
+}
+
+fn Circuit.add_point(edit self, name: Str) -> Point fails WiringProblem {
+  if name.is_blank() { fail :blank_name }
+  @points.get_or_insert(name, @points.size)
+}
+
+fn Circuit.add_part(edit self, name: Str, kinds: [FaultKind]) fails WiringProblem {
+  if name.is_blank() { fail :blank_name }
+  if not @part_names.add(name) { fail :repeated_name(name) }
+  for kind in kinds { @faults.push(Fault { part: name, kind }) }
+}
+
+fn Circuit.add_link(edit self, link: Link, kind: FaultKind) -> Span fails WiringProblem {
+  @add_part(link.name, [kind])
+  span = Span { name: link.name, from: @add_point(link.from), to: @add_point(link.to) }
+  if span.from == span.to { fail :same_ends(link.name) }
+  span
+}
+
+fn Circuit.add_conductor(edit self, link: Link, kind: FaultKind, connector: Str? = none)
+    fails WiringProblem {
+  span = @add_link(link, kind)
+  @conductors.push(Conductor { span, connector })
+}
+
+// A description of a machine that couldn't work has a slip in it, and would blame the wrong parts.
+fn Circuit.check_power(self, nets: Nets) fails WiringProblem {
+  for supply in @supplies {
+    if nets.joins(supply, ground) {
+      fail :short_circuit(@point_name(ground), @point_name(supply))
+    }
+  }
+
+  for name, load in @loads {
+    if not @feeds(nets, load) { fail :unwired_load(name) }
+  }
+}
