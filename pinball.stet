@@ -2,15 +2,34 @@
 
 import ./src/circuit { Circuit }
 import ./src/faults { Fault }
+import ./src/probes { Probe }
+import ./src/readings { Mistake, Reading, Test }
+import ./src/signature { Signature }
 import ./src/wiring { Wiring, WiringProblem }
 
 // A machine's compiled wiring. It never changes, so several threads may use one at once.
-pub type Machine { circuit: Circuit }
+pub type Machine { circuit: Circuit, sound: Signature, candidates: List<Candidate> }
+
+data Candidate { fault: Fault, signature: Signature }
 
 // Checks a description, and works out what each single fault would do to the machine.
 export fn Machine.new(wiring: Wiring) -> Machine fails WiringProblem {
-  Machine { circuit: Circuit(wiring) }
+  circuit = Circuit(wiring)
+  sound = Signature(circuit, none)
+  candidates =
+    circuit.faults.map(fault => Candidate { fault, signature: Signature(circuit, fault) })
+  Machine { circuit, sound, candidates }
 }
 
 // Returns every single fault that the machine can have.
-export fn Machine.faults(self) -> List<Fault> { @circuit.faults }
+export fn Machine.faults(self) -> List<Fault> { @candidates.map(candidate => candidate.fault) }
+
+// Returns what a test would show if the machine had this fault, or with none if it were sound.
+export fn Machine.predict(self, fault: Fault?, given: Test) -> Reading fails Mistake {
+  probe = Probe(@circuit, given)
+  wanted = fault else return @sound.reading(@circuit, probe)
+  candidate = @candidates.first_where(candidate => candidate.fault == wanted)
+    else fail :unknown_fault(wanted.part)
+
+  candidate.signature.reading(@circuit, probe)
+}
