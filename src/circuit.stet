@@ -1,8 +1,10 @@
 // Checks a description, numbers its points, and lists the faults that its parts can have.
 
+part circuit_grid
+
 import graph { UnionFind }
 import ./faults { Fault, FaultKind }
-import ./wiring { Link, Wiring, WiringProblem }
+import ./wiring { Grid, Line, Link, Switch, Wiring, WiringProblem }
 
 // A position in `Circuit.points`.
 pub type Point = Size
@@ -19,6 +21,13 @@ pub type Circuit {
   pub readonly supplies: List<Point> = [],
   pub readonly conductors: List<Conductor> = [],
   pub readonly loads: Map<Text, Span> = Map(),
+  pub readonly grid_power: Point? = none,
+  pub readonly columns: List<Terminal> = [],
+  pub readonly rows: List<Terminal> = [],
+  // By their numbers.
+  pub readonly switches: Map<Int, Contact> = Map(),
+  // The number of the switch at each place that has one.
+  pub readonly numbers: Map<Place, Int> = Map(),
   pub readonly faults: List<Fault> = [],
   part_names: Set<Text> = Set(),
 }
@@ -49,7 +58,12 @@ pub fn Circuit.new(wiring: Wiring) -> Circuit fails WiringProblem {
     circuit.loads[load.name] = span
   }
 
-  circuit.check_power(circuit.nets(none))
+  circuit.add_board(wiring.grid)
+
+  nets = circuit.nets(none)
+  circuit.check_power(nets)
+  circuit.check_board(nets)
+  for switch in wiring.grid.switches { circuit.add_switch(switch, nets) }
   circuit
 }
 
@@ -59,6 +73,12 @@ pub fn Circuit.nets(self, fault: Fault?) -> Nets {
   for conductor in @conductors {
     if fault is some(cause) and conductor.is_opened_by(cause) { continue }
     _ = sets.union(conductor.span.from, conductor.span.to)
+  }
+
+  if fault is some(cause) and cause.kind == :grounded_line {
+    for line in @lines() {
+      if line.name == cause.part { _ = sets.union(line.point, ground) }
+    }
   }
 
   Nets { labels: sets.labels(@points.size).map(label => u32(label)) }

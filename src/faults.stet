@@ -7,6 +7,15 @@ pub type FaultKind =
   | unplugged
   | bad_pin
   | dead_load
+  // The switch never conducts. An open diode is the same.
+  | stuck_open
+  | stuck_closed
+  // The switch's diode conducts both ways.
+  | shorted_diode
+  // The board doesn't drive this column, or doesn't read this row.
+  | dead_line
+  // This column or row is shorted to ground, anywhere along its wire.
+  | grounded_line
 
 // One thing wrong with one part, which has the name that the wiring gave it.
 pub data Fault { part: Text, kind: FaultKind }

@@ -7,6 +7,27 @@ pub data Link { name: Text, from: Text, to: Text }
 // A plug and its socket. Each pin links a point on one side to a point on the other.
 pub data Connector { name: Text, pins: List<Link> }
 
+// A column's driver or a row's receiver on the board, and the point where its wire begins.
+pub data Line { name: Text, point: Text }
+
+// A switch and its diode. The wires that its sides are joined to give its place in the grid.
+pub data Switch {
+  // What the machine's switch test calls it.
+  number: Int,
+  name: Text,
+  column_side: Text,
+  row_side: Text,
+}
+
+// The board pulls each column low in turn, and sees which rows follow it.
+pub data Grid {
+  // The point that has to have power for the board to read any switch, if that's described.
+  power: Text? = none,
+  columns: List<Line> = [],
+  rows: List<Line> = [],
+  switches: List<Switch> = [],
+}
+
 // All of a machine. Every part, including each pin, needs a name of its own.
 pub data Wiring {
   // The point that current returns to.
@@ -19,6 +40,7 @@ pub data Wiring {
   connectors: List<Connector> = [],
   // Lamps, coils and motors, which work with power at one end and ground at the other.
   loads: List<Link> = [],
+  grid: Grid = Grid {},
 }
 
 // What's wrong with a description.
@@ -29,10 +51,17 @@ pub type WiringProblem =
   | same_ends(Text)
   // This connector has no pins.
   | no_pins(Text)
-  // These two points are wired straight to each other, and have to be apart.
+  // These two points or lines are wired straight to each other, and have to be apart.
   | short_circuit(Text, Text)
   // This load wouldn't work even in a sound machine.
   | unwired_load(Text)
+  // No supply reaches this point, which powers the grid.
+  | unpowered_grid(Text)
+  | repeated_number(Int)
+  // This switch doesn't have a column on its column side and a row on its row side.
+  | unwired_switch(Text)
+  // These two switches have the same column and row, so the machine couldn't tell them apart.
+  | same_place(Text, Text)
 
 WiringProblem is Shown {
   fn text(self) -> Text { @message() }
@@ -47,5 +76,9 @@ export fn WiringProblem.message(self) -> Text {
     :no_pins(name) => "{name} has no pins"
     :short_circuit(a, b) => "{a} is wired straight to {b}"
     :unwired_load(name) => "{name} isn't wired between a supply and ground"
+    :unpowered_grid(point) => "no supply reaches {point}, which powers the switch grid"
+    :repeated_number(number) => "two switches have the number {number}"
+    :unwired_switch(name) => "{name} isn't wired from a column to a row"
+    :same_place(a, b) => "{a} and {b} have the same column and row"
   }
 }

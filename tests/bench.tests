@@ -1,7 +1,9 @@
 // A small machine that the tests share.
 
 import /src/faults { Fault, FaultKind }
-import /src/wiring { Connector, Link, Wiring }
+import /src/wiring { Connector, Grid, Line, Link, Switch, Wiring }
+
+pub type Digit = Int where 1 <= it <= 9
 
 pub fn link(name: Str, from: Str, to: Str) -> Link { Link { name, from, to } }
 
@@ -26,4 +28,37 @@ pub fn coils() -> Wiring {
     ],
     loads: [link("sling", "sling lug", "braid"), link("bumper", "braid", "bumper lug")],
   }
+}
+
+// The coils, and a grid whose switch 23 is in column 2 and row 3. Each line goes through a pin of
+// J2 or J3, and then from switch to switch. The wire "row to 23" is the stretch just before 23.
+pub fn with_grid(columns: Digit, rows: Digit) -> Wiring {
+  var wiring = coils(), column_pins = List<Link>(), row_pins = List<Link>()
+  wiring.supplies.push("12V")
+  wiring.fuses.push(link("F2", "12V", "board power"))
+  wiring.grid = Grid { power: "board power" }
+
+  for column in 1..=columns {
+    wiring.grid.columns.push(Line { name: "column {column}", point: "driver {column}" })
+    column_pins.push(link("J2-{column}", "driver {column}", "c{column}0"))
+  }
+
+  for row in 1..=rows {
+    wiring.grid.rows.push(Line { name: "row {row}", point: "receiver {row}" })
+    row_pins.push(link("J3-{row}", "receiver {row}", "r0{row}"))
+  }
+
+  for column in 1..=columns {
+    for row in 1..=rows {
+      number = 10 * column + row
+      (column_side, row_side) = ("c{number}", "r{number}")
+      wiring.wires.push(link("column to {number}", "c{column}{row - 1}", column_side))
+      wiring.wires.push(link("row to {number}", "r{column - 1}{row}", row_side))
+      wiring.grid.switches.push(Switch { number, name: "switch {number}", column_side, row_side })
+    }
+  }
+
+  wiring.connectors.push(Connector { name: "J2", pins: column_pins })
+  wiring.connectors.push(Connector { name: "J3", pins: row_pins })
+  wiring
 }

@@ -1,6 +1,6 @@
 import /pinball { Machine }
 import /src/wiring { Connector, Wiring, WiringProblem }
-import ./bench { coils, fault, link }
+import ./bench { coils, fault, link, with_grid }
 
 test "each part has its faults" {
   expect Machine(coils()).faults() == [
@@ -57,3 +57,49 @@ test "a load with a misspelled end is refused" {
 }
 
 expect WiringProblem.short_circuit("ground", "50V").message() == "ground is wired straight to 50V"
+
+test "lines and switches have their faults" {
+  faults = Machine(with_grid(1, 1)).faults()
+  expect faults.last_items(7) == [
+    fault("column 1", :dead_line),
+    fault("column 1", :grounded_line),
+    fault("row 1", :dead_line),
+    fault("row 1", :grounded_line),
+    fault("switch 11", :stuck_open),
+    fault("switch 11", :stuck_closed),
+    fault("switch 11", :shorted_diode),
+  ]
+}
+
+test "a line can't be wired to another, to ground or to a supply" {
+  (point, name) = each(("c11", "column 1"), ("r21", "row 1"), ("braid", "ground"), ("fused", "50V"))
+  var wiring = with_grid(2, 2)
+  wiring.wires.push(link("blue", point, "r22"))
+  expect Machine(wiring) fails :short_circuit(name, "row 2")
+}
+
+test "the grid's power has to come from a supply" {
+  var wiring = with_grid(2, 2)
+  wiring.grid.power = "bored power"
+  expect Machine(wiring) fails :unpowered_grid("bored power")
+}
+
+test "switches can't share a number" {
+  var wiring = with_grid(2, 2)
+  wiring.grid.switches[3].number = 11
+  expect Machine(wiring) fails :repeated_number(11)
+}
+
+test "a switch needs a column on one side and a row on the other" {
+  (column_side, row_side) = each(("x", "r11"), ("c11", "x"), ("r11", "c11"), ("c11", "c21"))
+  var wiring = with_grid(2, 2)
+  wiring.grid.switches[0].column_side = column_side
+  wiring.grid.switches[0].row_side = row_side
+  expect Machine(wiring) fails :unwired_switch("switch 11")
+}
+
+test "switches can't share a place" {
+  var wiring = with_grid(2, 2)
+  wiring.grid.switches[1].row_side = "r21"
+  expect Machine(wiring) fails :same_place("switch 11", "switch 12")
+}
