@@ -9,7 +9,7 @@ pub data Terminal { name: Text, point: Point }
 pub data Place { column: Size, row: Size }
 
 // A switch whose place has been found.
-pub data Contact { name: Text, place: Place, column_side: Point, row_side: Point }
+pub data Contact { number: Int, name: Text, place: Place, column_side: Point, row_side: Point }
 
 pub fn Circuit.lines(self) -> List<Terminal> { @columns + @rows }
 
@@ -57,7 +57,13 @@ fn Circuit.add_switch(edit self, switch: Switch, nets: Nets) fails WiringProblem
   place = Place { column, row }
   if @numbers.get(place) is some(other) { fail :same_place(@switches[other].name, switch.name) }
   @numbers[place] = switch.number
-  @switches[switch.number] = Contact { name: switch.name, place, column_side, row_side }
+  @switches[switch.number] = Contact {
+    number: switch.number,
+    name: switch.name,
+    place,
+    column_side,
+    row_side,
+  }
 }
 
 fn find_joined(terminals: [Terminal], nets: Nets, point: Point) -> Size? {

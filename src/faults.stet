@@ -19,3 +19,8 @@ pub type FaultKind =
 
 // One thing wrong with one part, which has the name that the wiring gave it.
 pub data Fault { part: Text, kind: FaultKind }
+
+// Returns whether a machine's one fault, if any, is of this kind and in this part.
+pub fn has(fault: Fault?, part: Str, kind: FaultKind) -> Bool {
+  fault is some(cause) and cause.kind == kind and cause.part == part
+}

@@ -1,17 +1,30 @@
 // The tests that a restorer can do, and what they can show.
 
 pub type Test =
+  // In the machine's switch test, holds the switches with these numbers closed, and no others.
+  // Which switches does the screen show?
+  | hold(List<Int>)
   // Fires this coil or lights this lamp. Does it work?
   | energize(Text)
   // Puts a voltmeter on this point. Does power reach it, other than through a load?
   | power_at(Text)
   // With the power off, puts a meter on these two points. Is there a path with no load in it?
   | continuity(Text, Text)
+  // Puts a meter on the diode of the switch with this number. Does it block in reverse?
+  | diode(Int)
 
-pub type Reading = yes | no
+pub type Reading =
+  | yes
+  | no
+  // The number of every switch that the screen shows as closed.
+  | shows(List<Int>)
 
 // What's wrong with a question that the library was asked.
-pub type Mistake = unknown_load(Text) | unknown_point(Text) | unknown_fault(Text)
+pub type Mistake =
+  | unknown_switch(Int)
+  | unknown_load(Text)
+  | unknown_point(Text)
+  | unknown_fault(Text)
 
 Mistake is Shown {
   fn text(self) -> Text { @message() }
@@ -20,8 +33,16 @@ Mistake is Shown {
 // Returns the mistake in words, for the restorer.
 export fn Mistake.message(self) -> Text {
   match self {
+    :unknown_switch(number) => "there's no switch {number}"
     :unknown_load(name) => "there's no load named {name}"
     :unknown_point(name) => "there's no point named {name}"
     :unknown_fault(part) => "there's no part named {part} that can have that fault"
   }
+}
+
+// Puts switch numbers in rising order with no repeats, so that equal sets are equal lists.
+pub fn tidied(take numbers: List<Int>) -> List<Int> {
+  numbers.sort()
+  numbers.dedup()
+  numbers
 }

@@ -16,10 +16,10 @@ static bool is(pinball_Text text, const char *wanted) {
   return text.size == strlen(wanted) && memcmp(text.data, wanted, text.size) == 0;
 }
 
-static pinball_Reading predict(const pinball_Machine *machine, pinball_Fault fault, pinball_Test test) {
+static int predict(const pinball_Machine *machine, pinball_Fault fault, pinball_Test test) {
   pinball_ReadingOrMistake result = pinball_Machine_predict(machine, (pinball_FaultOrNone){true, fault}, &test);
   EXPECT(result.kind == pinball_ReadingOrMistake_ok);
-  return result.ok;
+  return result.ok.kind;
 }
 
 static void test_a_broken_power_wire(const pinball_Machine *machine) {
