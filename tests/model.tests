@@ -1,0 +1,98 @@
+// A slow, plain model of the electricity, which follows the current from point to point. It knows
+// nothing of nets, places or rectangles, and calls none of the library's code.
+
+import /src/faults { Fault, FaultKind }
+import /src/readings { Reading, Test }
+import /src/wiring { Wiring }
+
+// A step that a voltage can take, from the first point to the second.
+type Step = (Text, Text)
+
+pub fn reading(wiring: Wiring, fault: Fault?, asked: Test) -> Reading {
+  steps = copper(wiring, fault)
+  is_yes = match asked {
+    :hold(held) => return :shows(scan(wiring, fault, held))
+    :power_at(point) => spread(wiring.supplies, steps).has(point)
+    :continuity(a, b) => spread([a], steps).has(b)
+    :diode(number) => wiring.grid.switches.all(switch => {
+      switch.number != number or not is_at(fault, switch.name, :shorted_diode)
+    })
+    :energize(name) => {
+      load = wiring.loads.first_where(load => load.name == name) else panic("no such load")
+      (high, low) = (spread(wiring.supplies, steps), spread([wiring.ground], steps))
+      not is_at(fault, name, :dead_load)
+        and ((high.has(load.from) and low.has(load.to))
+          or (high.has(load.to) and low.has(load.from)))
+    }
+  }
+
+  if is_yes { :yes } else { :no }
+}
+
+fn is_at(fault: Fault?, part: Str, kind: FaultKind) -> Bool { fault == Fault { part, kind } }
+
+fn copper(wiring: Wiring, fault: Fault?) -> List<Step> {
+  var links = wiring.fuses.filter(fuse => not is_at(fault, fuse.name, :blown_fuse))
+  links += wiring.wires.filter(wire => not is_at(fault, wire.name, :broken_wire))
+  for connector in wiring.connectors {
+    if is_at(fault, connector.name, :unplugged) { continue }
+    links += connector.pins.filter(pin => not is_at(fault, pin.name, :bad_pin))
+  }
+
+  var steps = List<Step>()
+  for link in links { steps += [(link.from, link.to), (link.to, link.from)] }
+  for line in wiring.grid.columns + wiring.grid.rows {
+    if is_at(fault, line.name, :grounded_line) {
+      steps += [(line.point, wiring.ground), (wiring.ground, line.point)]
+    }
+  }
+
+  steps
+}
+
+fn spread(starts: [Text], steps: [Step]) -> Set<Text> {
+  var reached = Set.of(starts)
+  loop {
+    size = reached.size
+    for (from, to) in steps {
+      if reached.has(from) { reached.add(to) }
+    }
+
+    if reached.size == size { return reached }
+  }
+}
+
+// Does what the board does: pulls each column low in turn, and reads the rows.
+fn scan(wiring: Wiring, fault: Fault?, held: [Int]) -> List<Int> {
+  grid = wiring.grid
+  var steps = copper(wiring, fault), shown = List<Int>()
+  if grid.power is some(point) and not spread(wiring.supplies, steps).has(point) { return [] }
+
+  for switch in grid.switches {
+    is_closed = held.has(switch.number) or is_at(fault, switch.name, :stuck_closed)
+    if not is_closed or is_at(fault, switch.name, :stuck_open) { continue }
+    steps.push((switch.column_side, switch.row_side))
+    if is_at(fault, switch.name, :shorted_diode) {
+      steps.push((switch.row_side, switch.column_side))
+    }
+  }
+
+  sound = copper(wiring, none)
+  rows = grid.rows.map(row => (row, spread([row.point], sound)))
+  for column in grid.columns {
+    var pulled_low: List<Text> = [wiring.ground]
+    if not is_at(fault, column.name, :dead_line) { pulled_low.push(column.point) }
+    (low, on_column) = (spread(pulled_low, steps), spread([column.point], sound))
+
+    for (row, on_row) in rows {
+      if not low.has(row.point) or is_at(fault, row.name, :dead_line) { continue }
+      for switch in grid.switches {
+        if on_column.has(switch.column_side) and on_row.has(switch.row_side) {
+          shown.push(switch.number)
+        }
+      }
+    }
+  }
+
+  shown.sorted()
+}

@@ -1,0 +1,98 @@
+// Makes small machines with branches, loops, shared connectors and gaps in their grids.
+
+import random { Rng }
+import /src/readings { Test }
+import /src/wiring { Connector, Line, Link, Switch, Wiring }
+
+pub type RandomMachine { pub readonly wiring: Wiring, points: List<Text> = [], rng: Rng }
+
+pub fn RandomMachine.new(seed: u64) -> RandomMachine {
+  connectors: List<Connector> = [
+    Connector { name: "J1", pins: [] },
+    Connector { name: "J2", pins: [] },
+  ]
+  wiring = Wiring { ground: "ground", supplies: ["12V", "50V"], connectors }
+  var made = RandomMachine { wiring, rng: random.new(seed) }
+  made.add_power()
+  made.add_grid()
+  made.wiring.connectors.retain(connector => not connector.pins.is_empty())
+  made
+}
+
+pub fn RandomMachine.below(edit self, limit: Size) -> Int { @rng.below(limit) }
+
+// Returns any test that can be done on this machine.
+pub fn RandomMachine.any_test(edit self) -> Test {
+  numbers = @wiring.grid.switches.map(switch => switch.number)
+  match @below(8) {
+    0 => :power_at(@pick(@points))
+    1 | 2 => :continuity(@pick(@points), @pick(@points))
+    3 => :energize(@pick(@wiring.loads).name)
+    4 if not numbers.is_empty() => :diode(@pick(numbers))
+    else => {
+      share = @below(4)
+      :hold(numbers.filter(_ => @below(4) < share))
+    }
+  }
+}
+
+pub fn RandomMachine.pick<T: Copy + Owned>(edit self, choices: [T]) -> T {
+  choices[@below(choices.size)]
+}
+
+fn RandomMachine.add_power(edit self) {
+  grounded = @add_net("ground")
+  powered = @add_net("12V") + @add_net("50V")
+  if @below(4) == 0 {
+    @add_link("12V", @pick(powered.filter(point => point != "12V")))
+  }
+
+  if @below(4) > 0 { @wiring.grid.power = @pick(powered) }
+
+  for i in 0..=@below(3) {
+    var from = @pick(powered), to = @pick(grounded)
+    if @below(2) == 0 { swap(edit from, edit to) }
+    @wiring.loads.push(Link { name: "load {i}", from, to })
+  }
+}
+
+fn RandomMachine.add_grid(edit self) {
+  columns = List.filled_by(1 + @below(3), i => @add_net("c{i}"))
+  rows = List.filled_by(1 + @below(3), i => @add_net("r{i}"))
+  @wiring.grid.columns = columns.map(net => Line { name: "line {net[0]}", point: net[0] })
+  @wiring.grid.rows = rows.map(net => Line { name: "line {net[0]}", point: net[0] })
+
+  for c, column in columns {
+    for r, row in rows {
+      if @below(5) == 0 { continue }
+      number = 10 * r - c  // The numbers aren't in the order of the list, and may be negative.
+      (column_side, row_side) = (@pick(column), @pick(row))
+      @wiring.grid.switches.push(Switch { number, name: "switch {number}", column_side, row_side })
+    }
+  }
+}
+
+// Adds points that are all joined to a root, and returns them with the root first.
+fn RandomMachine.add_net(edit self, root: Str) -> List<Text> {
+  var net: List<Text> = [root]
+  for i in 0..@below(4) {
+    point = "{root}.{i}"
+    @add_link(@pick(net), point)
+    if @below(4) == 0 { @add_link(point, @pick(net)) }
+    net.push(point)
+  }
+
+  @points.extend(net)
+  net
+}
+
+fn RandomMachine.add_link(edit self, from: Str, to: Str) {
+  count = @wiring.fuses.size + @wiring.wires.size + @wiring.connectors.sum(plug => plug.pins.size)
+  link = Link { name: "link {count}", from, to }
+  match @below(4) {
+    0 => @wiring.fuses.push(link)
+    1 => @wiring.wires.push(link)
+    2 => @wiring.connectors[0].pins.push(link)
+    else => @wiring.connectors[1].pins.push(link)
+  }
+}
