@@ -1,9 +1,10 @@
 // Finds the single fault in a pinball machine's wiring that explains what its restorer has seen.
 
 import ./src/circuit { Circuit }
+import ./src/diagnosis { Diagnosis, verdict_for }
 import ./src/faults { Fault }
-import ./src/probes { Probe }
-import ./src/readings { Mistake, Reading, Test }
+import ./src/probes { Clue, Probe }
+import ./src/readings { Mistake, Observation, Reading, Test }
 import ./src/signature { Signature }
 import ./src/wiring { Wiring, WiringProblem }
 
@@ -25,11 +26,23 @@ export fn Machine.new(wiring: Wiring) -> Machine fails WiringProblem {
 export fn Machine.faults(self) -> List<Fault> { @candidates.map(candidate => candidate.fault) }
 
 // Returns what a test would show if the machine had this fault, or with none if it were sound.
-export fn Machine.predict(self, fault: Fault?, given: Test) -> Reading fails Mistake {
-  probe = Probe(@circuit, given)
+export fn Machine.predict(self, fault: Fault?, test: Test) -> Reading fails Mistake {
+  probe = Probe(@circuit, test)
   wanted = fault else return @sound.reading(@circuit, probe)
   candidate = @candidates.first_where(candidate => candidate.fault == wanted)
     else fail :unknown_fault(wanted.part)
 
   candidate.signature.reading(@circuit, probe)
+}
+
+// Returns the faults that agree with all of the observations, and what to make of them. Nothing is
+// kept between calls, so to take back an observation, call it again without that one.
+export fn Machine.diagnose(self, observations: [Observation]) -> Diagnosis fails Mistake {
+  clues = observations.map(observation => Clue(@circuit, observation))
+  suspects = @candidates.filter(candidate => candidate.signature.explains(@circuit, clues))
+  has_symptom = not @sound.explains(@circuit, clues)
+  Diagnosis {
+    verdict: verdict_for(has_symptom, suspects.size),
+    suspects: suspects.map(suspect => suspect.fault),
+  }
 }

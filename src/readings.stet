@@ -19,12 +19,17 @@ pub type Reading =
   // The number of every switch that the screen shows as closed.
   | shows(List<Int>)
 
+// A test that was done, and what it showed. Switch numbers may be in any order.
+pub data Observation { test: Test, reading: Reading }
+
 // What's wrong with a question that the library was asked.
 pub type Mistake =
   | unknown_switch(Int)
   | unknown_load(Text)
   | unknown_point(Text)
   | unknown_fault(Text)
+  // A `hold` was answered with yes or no, or another test with switches.
+  | wrong_kind_of_reading
 
 Mistake is Shown {
   fn text(self) -> Text { @message() }
@@ -37,6 +42,7 @@ export fn Mistake.message(self) -> Text {
     :unknown_load(name) => "there's no load named {name}"
     :unknown_point(name) => "there's no point named {name}"
     :unknown_fault(part) => "there's no part named {part} that can have that fault"
+    :wrong_kind_of_reading => "holding switches shows switches, and other tests show yes or no"
   }
 }
 

@@ -2,7 +2,7 @@
 
 import ./circuit { Circuit, Nets }
 import ./faults { Fault, has }
-import ./probes { Probe }
+import ./probes { Clue, Probe }
 import ./readings { Reading }
 import ./screen { Screen }
 
@@ -24,6 +24,10 @@ pub fn Signature.reading(self, circuit: Circuit, probe: Probe) -> Reading {
     :continuity(a, b) => answer(@nets.joins(a, b))
     :diode(switch) => answer(not has(@fault, switch.name, :shorted_diode))
   }
+}
+
+pub fn Signature.explains(self, circuit: Circuit, clues: [Clue]) -> Bool {
+  clues.all(clue => @reading(circuit, clue.probe) == clue.reading)
 }
 
 fn answer(is_yes: Bool) -> Reading {

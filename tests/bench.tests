@@ -1,6 +1,7 @@
 // A small machine that the tests share.
 
 import /src/faults { Fault, FaultKind }
+import /src/readings { Observation, Reading, Test }
 import /src/wiring { Connector, Grid, Line, Link, Switch, Wiring }
 
 pub type Digit = Int where 1 <= it <= 9
@@ -8,6 +9,8 @@ pub type Digit = Int where 1 <= it <= 9
 pub fn link(name: Str, from: Str, to: Str) -> Link { Link { name, from, to } }
 
 pub fn fault(part: Str, kind: FaultKind) -> Fault { Fault { part, kind } }
+
+pub fn saw(test: Test, reading: Reading) -> Observation { Observation { test, reading } }
 
 // Two coils share a fuse and a power wire, and return to ground through two pins side by side.
 pub fn coils() -> Wiring {
