@@ -1,10 +1,11 @@
 // Finds the single fault in a pinball machine's wiring that explains what its restorer has seen.
 
+import ./src/choice { Score, count_separated, find_best }
 import ./src/circuit { Circuit }
 import ./src/diagnosis { Diagnosis, verdict_for }
 import ./src/faults { Fault }
 import ./src/probes { Clue, Probe }
-import ./src/readings { Mistake, Observation, Reading, Test }
+import ./src/readings { Mistake, Observation, Offer, Reading, Test }
 import ./src/signature { Signature }
 import ./src/wiring { Wiring, WiringProblem }
 
@@ -35,14 +36,25 @@ export fn Machine.predict(self, fault: Fault?, test: Test) -> Reading fails Mist
   candidate.signature.reading(@circuit, probe)
 }
 
-// Returns the faults that agree with all of the observations, and what to make of them. Nothing is
-// kept between calls, so to take back an observation, call it again without that one.
-export fn Machine.diagnose(self, observations: [Observation]) -> Diagnosis fails Mistake {
+// Returns the faults that agree with all of the observations, and the offered test to do next.
+// Nothing is kept between calls, so to take back an observation, call it again without that one.
+export fn Machine.diagnose(self, observations: [Observation], offers: [Offer]) -> Diagnosis
+    fails Mistake {
   clues = observations.map(observation => Clue(@circuit, observation))
   suspects = @candidates.filter(candidate => candidate.signature.explains(@circuit, clues))
   has_symptom = not @sound.explains(@circuit, clues)
+
+  scores = offers.map(offer => @score(offer, suspects))
+  next = find_best(scores).map(at => offers[at])
   Diagnosis {
-    verdict: verdict_for(has_symptom, suspects.size),
+    verdict: verdict_for(next is not none, has_symptom, suspects.size),
     suspects: suspects.map(suspect => suspect.fault),
+    next,
   }
+}
+
+fn Machine.score(self, offer: Offer, suspects: [Candidate]) -> Score fails Mistake {
+  probe = Probe(@circuit, offer.test)
+  readings = suspects.map(suspect => suspect.signature.reading(@circuit, probe))
+  Score { pairs: count_separated(readings), effort: offer.effort }
 }

@@ -22,6 +22,9 @@ pub type Reading =
 // A test that was done, and what it showed. Switch numbers may be in any order.
 pub data Observation { test: Test, reading: Reading }
 
+// A test that the restorer is able to do, and the work that it takes, in any one unit.
+pub data Offer { test: Test, effort: u32 }
+
 // What's wrong with a question that the library was asked.
 pub type Mistake =
   | unknown_switch(Int)

@@ -8,7 +8,7 @@ import ./model
 import ./random_machine { RandomMachine }
 
 fn diagnose(observations: [Observation]) -> Diagnosis {
-  Machine(with_grid(3, 3)).diagnose(observations)
+  Machine(with_grid(3, 3)).diagnose(observations, [])
 }
 
 test "with no observations, every fault is a suspect and none is confirmed" {
@@ -52,10 +52,10 @@ test "the last suspect isn't blamed while every result is normal" {
   }
 
   has_power = saw(:power_at("socket"), :yes)
-  result = Machine(wiring).diagnose([has_power])
+  result = Machine(wiring).diagnose([has_power], [])
   expect result.verdict == :unconfirmed and result.suspects == [fault("lamp", :dead_load)]
-  expect Machine(wiring).diagnose([has_power, saw(:energize("lamp"), :no)]).verdict == :found
-  expect Machine(wiring).diagnose([saw(:energize("lamp"), :yes)]).verdict == :nothing_wrong
+  expect Machine(wiring).diagnose([has_power, saw(:energize("lamp"), :no)], []).verdict == :found
+  expect Machine(wiring).diagnose([saw(:energize("lamp"), :yes)], []).verdict == :nothing_wrong
 }
 
 test "a slip in the notes is refused, even when no suspect is left" {
@@ -76,7 +76,7 @@ test "the suspects are the faults that the model says would give those results" 
     observations.push(saw(test, model.reading(made.wiring, cause, test)))
   }
 
-  result = machine.diagnose(observations)
+  result = machine.diagnose(observations, [])
   expect result.suspects == machine.faults().filter(cause => fits(made.wiring, cause, observations))
   expect (result.verdict is :nothing_wrong | :unconfirmed) == fits(made.wiring, none, observations)
 }
