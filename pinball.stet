@@ -7,6 +7,7 @@ import ./src/faults { Fault }
 import ./src/probes { Clue, Probe }
 import ./src/readings { Mistake, Observation, Offer, Reading, Test }
 import ./src/signature { Signature }
+import ./src/usual { Efforts }
 import ./src/wiring { Wiring, WiringProblem }
 
 // A machine's compiled wiring. It never changes, so several threads may use one at once.
@@ -34,6 +35,12 @@ export fn Machine.predict(self, fault: Fault?, test: Test) -> Reading fails Mist
     else fail :unknown_fault(wanted.part)
 
   candidate.signature.reading(@circuit, probe)
+}
+
+// Returns tests to offer to `diagnose`. Between them, they separate any two faults that any test
+// can. The caller may change an effort, leave out what can't be done, or offer others as well.
+export fn Machine.usual_tests(self, efforts: Efforts) -> List<Offer> {
+  usual.usual_tests(@circuit, efforts)
 }
 
 // Returns the faults that agree with all of the observations, and the offered test to do next.

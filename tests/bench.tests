@@ -2,9 +2,19 @@
 
 import /src/faults { Fault, FaultKind }
 import /src/readings { Observation, Reading, Test }
+import /src/usual { Efforts }
 import /src/wiring { Connector, Grid, Line, Link, Switch, Wiring }
 
 pub type Digit = Int where 1 <= it <= 9
+
+pub const efforts = Efforts {
+  hold_one: 1,
+  hold_three: 2,
+  energize: 3,
+  power_at: 4,
+  continuity: 5,
+  diode: 6,
+}
 
 pub fn link(name: Str, from: Str, to: Str) -> Link { Link { name, from, to } }
 

@@ -1,0 +1,79 @@
+// The usual tests, and whole searches that follow the library's advice.
+
+import /pinball { Machine }
+import /src/diagnosis { Diagnosis }
+import /src/faults { Fault }
+import /src/readings { Observation, Offer, Test }
+import /src/wiring { Wiring }
+import ./bench { coils, efforts, fault, saw, with_grid }
+import ./model
+import ./random_machine { RandomMachine }
+
+// Does each suggested test on the model of a machine with this fault, until there's none to do.
+fn search(wiring: Wiring, cause: Fault?) -> Diagnosis {
+  machine = Machine(wiring)
+  offers = machine.usual_tests(efforts)
+  var observations = List<Observation>(), result = machine.diagnose([], offers)
+  while result.next is some(next) {
+    observations.push(saw(next.test, model.reading(wiring, cause, next.test)))
+    count = result.suspects.size
+    result = machine.diagnose(observations, offers)
+    expect result.suspects.size < count
+  }
+
+  result
+}
+
+test "the usual tests of two coils" {
+  expect Machine(coils()).usual_tests(efforts).map(offer => (offer.test, offer.effort)) == [
+    (:energize("sling"), 3),
+    (:energize("bumper"), 3),
+    (:power_at("fused"), 4),
+    (:power_at("sling lug"), 4),
+    (:power_at("bumper lug"), 4),
+    (:continuity("50V", "fused"), 5),
+    (:continuity("sling lug", "bumper lug"), 5),
+    (:continuity("fused", "sling lug"), 5),
+    (:continuity("ground", "braid"), 5),
+  ]
+}
+
+test "a grid's usual tests include a rectangle for each diode, and each line from its start" {
+  offers = Machine(with_grid(2, 2)).usual_tests(efforts)
+  expect offers.has(Offer { test: :hold([]), effort: 1 })
+  expect offers.has(Offer { test: :hold([21]), effort: 1 })
+  expect offers.has(Offer { test: :hold([21, 22, 11]), effort: 2 })
+  expect offers.has(Offer { test: :diode(21), effort: 6 })
+  expect offers.any(offer => offer.test == :continuity("r22", "receiver 2"))
+  expect offers.any(offer => offer.test == :continuity("ground", "receiver 2"))
+}
+
+test "every fault in a grid is found, apart from pins that back each other up" {
+  wiring = with_grid(3, 2)
+  spare_pins = [fault("J1-2", :bad_pin), fault("J1-3", :bad_pin)]
+  for cause in Machine(wiring).faults() {
+    result = search(wiring, cause)
+    if spare_pins.has(cause) {
+      expect result.verdict == :unconfirmed and result.suspects == spare_pins
+    } else {
+      expect result.verdict == :found and result.suspects == [cause]
+    }
+  }
+}
+
+test "a search of a sound machine blames nothing" (seed: u64) {
+  expect search(RandomMachine(seed).wiring, none).verdict is :nothing_wrong | :unconfirmed
+}
+
+test "a search keeps the real fault, and ends with suspects that no test separates" (seed: u64) {
+  var made = RandomMachine(seed)
+  cause = made.pick(Machine(made.wiring).faults())
+  suspects = search(made.wiring, cause).suspects
+  expect suspects.has(cause)
+
+  for _ in 0..20 {
+    test = made.any_test()
+    reading = model.reading(made.wiring, cause, test)
+    expect suspects.all(suspect => model.reading(made.wiring, suspect, test) == reading)
+  }
+}
