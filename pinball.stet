@@ -52,7 +52,7 @@ export fn Machine.diagnose(self, observations: [Observation], offers: [Offer]) -
   has_symptom = not @sound.explains(@circuit, clues)
 
   scores = offers.map(offer => @score(offer, suspects))
-  next = find_best(scores).map(at => offers[at])
+  next = find_best(scores)
   Diagnosis {
     verdict: verdict_for(next is not none, has_symptom, suspects.size),
     suspects: suspects.map(suspect => suspect.fault),

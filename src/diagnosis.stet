@@ -1,7 +1,6 @@
 // What the library concludes from a restorer's observations.
 
 import ./faults { Fault }
-import ./readings { Offer }
 
 pub type Verdict =
   // There's a test to do next. Until a result is abnormal, the machine may still be sound.
@@ -22,8 +21,9 @@ pub data Diagnosis {
   verdict: Verdict,
   // Every single fault that agrees with all of the observations.
   suspects: List<Fault>,
-  // The offered test that best divides the suspects for its effort, if any of them divides them.
-  next: Offer?,
+  // The position among the offers of the test that best divides the suspects for its effort, if
+  // any of them divides them.
+  next: Size?,
 }
 
 // A symptom is a result that a sound machine wouldn't give.

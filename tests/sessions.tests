@@ -15,7 +15,8 @@ fn search(wiring: Wiring, cause: Fault?) -> Diagnosis {
   offers = machine.usual_tests(efforts)
   var observations = List<Observation>(), result = machine.diagnose([], offers)
   while result.next is some(next) {
-    observations.push(saw(next.test, model.reading(wiring, cause, next.test)))
+    test = offers[next].test
+    observations.push(saw(test, model.reading(wiring, cause, test)))
     count = result.suspects.size
     result = machine.diagnose(observations, offers)
     expect result.suspects.size < count

@@ -15,14 +15,12 @@ fn with_22_silent(offers: [Offer]) -> Diagnosis {
 }
 
 test "of two tests that take the same effort, the more even split is suggested" {
-  even = offer(:hold([12]), 5)
-  result = with_22_silent([offer(:power_at("board power"), 5), even])
-  expect result.verdict == :keep_testing and result.next == even
+  result = with_22_silent([offer(:power_at("board power"), 5), offer(:hold([12]), 5)])
+  expect result.verdict == :keep_testing and result.next == 1
 }
 
 test "an easy test is suggested before a better one that's much harder" {
-  easy = offer(:power_at("board power"), 1)
-  expect with_22_silent([offer(:hold([12]), 5), easy]).next == easy
+  expect with_22_silent([offer(:hold([12]), 5), offer(:power_at("board power"), 1)]).next == 1
 }
 
 test "a test that was done already, or can't help, isn't suggested however easy it is" {
@@ -45,7 +43,7 @@ test "the suggestion is the best offer by the model's count" (seed: u64) {
   worths = offers.map(each => 12 * separated(made.wiring, result.suspects, each.test) / each.effort)
   most = worths.max() else 0
   expect (result.next is none) == (most == 0)
-  if result.next is some(next) { expect offers.find(next).map(at => worths[at]) == most }
+  if result.next is some(next) { expect worths[next] == most }
 }
 
 fn separated(wiring: Wiring, suspects: [Fault], test: Test) -> Int {
