@@ -11,3 +11,55 @@ compile() {
 
 compile checks
 dist/checks
+
+# Gives the workshop these answers, and compares all that it prints with standard input.
+session() {
+  answers=$1
+  shift
+  printf "$answers" | dist/workshop "$@" > dist/session.txt
+  diff -u - dist/session.txt
+}
+
+compile workshop
+session '21\nnone\nyes\nno\n' 22 <<'END'
+11 suspects.
+Hold 21. Which switches show? (numbers, or none)
+6 suspects.
+  green-red, sling to bumper: broken
+  white-red, J3 to tilt: broken
+  white-red, tilt to bumper: broken
+  J3-2: bad pin
+  row 2: dead on the board
+  bumper: stuck open
+Hold 12. Which switches show? (numbers, or none)
+3 suspects.
+  white-red, J3 to tilt: broken
+  J3-2: bad pin
+  row 2: dead on the board
+Power off. Is there continuity from J3-2 plug to tilt row lug? (yes or no)
+2 suspects.
+  J3-2: bad pin
+  row 2: dead on the board
+Power off. Is there continuity from J3-2 plug to receiver 2? (yes or no)
+One fault explains these results:
+  J3-2: bad pin
+END
+
+session '99\nyes\nwhat\n32\nundo\n32, 11 21\n' <<'END'
+52 suspects.
+Hold 32. Which switches show? (numbers, or none)
+Sorry, there's no switch 99.
+52 suspects.
+Hold 32. Which switches show? (numbers, or none)
+Sorry, holding switches shows switches, and other tests show yes or no.
+52 suspects.
+Hold 32. Which switches show? (numbers, or none)
+Sorry, that isn't an answer.
+52 suspects.
+Hold 32. Which switches show? (numbers, or none)
+32 suspects.
+Hold 21. Which switches show? (numbers, or none)
+52 suspects.
+Hold 32. Which switches show? (numbers, or none)
+No single fault explains these results.
+END
