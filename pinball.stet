@@ -31,16 +31,26 @@ export fn Machine.faults(self) -> List<Fault> { @candidates.map(candidate => can
 export fn Machine.predict(self, fault: Fault?, test: Test) -> Reading fails Mistake {
   probe = Probe(@circuit, test)
   wanted = fault else return @sound.reading(@circuit, probe)
-  candidate = @candidates.first_where(candidate => candidate.fault == wanted)
-    else fail :unknown_fault(wanted.part)
-
-  candidate.signature.reading(@circuit, probe)
+  @signature_of(wanted).reading(@circuit, probe)
 }
 
 // Returns tests to offer to `diagnose`. Between them, they separate any two faults that any test
 // can. The caller may change an effort, leave out what can't be done, or offer others as well.
 export fn Machine.usual_tests(self, efforts: Efforts) -> List<Offer> {
   usual.usual_tests(@circuit, efforts)
+}
+
+// Returns the positions of the offers that would show something abnormal under this fault. Any of
+// them can confirm or clear a last suspect, or check a repair.
+export fn Machine.symptoms(self, fault: Fault, offers: [Offer]) -> List<Size> fails Mistake {
+  signature = @signature_of(fault)
+  var positions = List<Size>()
+  for at, offer in offers {
+    probe = Probe(@circuit, offer.test)
+    if signature.reading(@circuit, probe) != @sound.reading(@circuit, probe) { positions.push(at) }
+  }
+
+  positions
 }
 
 // Returns the faults that agree with all of the observations, and the offered test to do next.
@@ -58,6 +68,13 @@ export fn Machine.diagnose(self, observations: [Observation], offers: [Offer]) -
     suspects: suspects.map(suspect => suspect.fault),
     next,
   }
+}
+
+fn Machine.signature_of(self, fault: Fault) -> read Signature fails Mistake {
+  at = @candidates.find_where(candidate => candidate.fault == fault)
+    else fail :unknown_fault(fault.part)
+
+  @candidates[at].signature
 }
 
 fn Machine.score(self, offer: Offer, suspects: [Candidate]) -> Score fails Mistake {

@@ -1,5 +1,6 @@
 import /pinball { Machine }
-import ./bench { with_grid }
+import /src/readings { Offer }
+import ./bench { efforts, fault, with_grid }
 import ./model
 import ./random_machine { RandomMachine }
 
@@ -9,8 +10,8 @@ test "each fault does what following the current says" (seed: u64) {
   for _ in 0..4 {
     asked = made.any_test()
     expect machine.predict(none, asked) == model.reading(made.wiring, none, asked)
-    for fault in machine.faults() {
-      expect machine.predict(fault, asked) == model.reading(made.wiring, fault, asked)
+    for cause in machine.faults() {
+      expect machine.predict(cause, asked) == model.reading(made.wiring, cause, asked)
     }
   }
 }
@@ -25,8 +26,21 @@ test "so it does for every set of switches in a small grid" {
       if ((bits >> at) & 1) == 1 { held.push(number) }
     }
 
-    for fault in machine.faults() {
-      expect machine.predict(fault, :hold(held)) == model.reading(wiring, fault, :hold(held))
+    for cause in machine.faults() {
+      expect machine.predict(cause, :hold(held)) == model.reading(wiring, cause, :hold(held))
     }
   }
+}
+
+test "a fault's symptoms are the offers that it makes abnormal" {
+  machine = Machine(with_grid(2, 2))
+  offers = machine.usual_tests(efforts)
+  symptoms = machine.symptoms(fault("switch 22", :shorted_diode), offers)
+  expect symptoms.map(at => offers[at].test) == [:diode(22), :hold([22, 21, 12])]
+  expect machine.symptoms(fault("J1-2", :bad_pin), offers).is_empty()
+
+  expect machine.symptoms(fault("F9", :blown_fuse), []) fails :unknown_fault("F9")
+  expect machine.symptoms(fault("F1", :blown_fuse), [
+    Offer { test: :diode(9), effort: 1 },
+  ]) fails :unknown_switch(9)
 }
