@@ -12,6 +12,9 @@ compile() {
 compile checks
 dist/checks
 
+compile large
+dist/large 16
+
 # Gives the workshop these answers, and compares all that it prints with standard input.
 session() {
   answers=$1

@@ -1,16 +1,8 @@
 // Tests the library through its C interface.
-#include <stdio.h>
-#include <stdlib.h>
+#include <pthread.h>
 #include <string.h>
 #include "sample.h"
-
-#define EXPECT(condition) expect(condition, #condition, __LINE__)
-
-static void expect(bool is_true, const char *condition, int line) {
-  if (is_true) return;
-  fprintf(stderr, "checks.c:%d: failed: %s\n", line, condition);
-  exit(1);
-}
+#include "testing.h"
 
 static bool is(pinball_Text text, const char *wanted) {
   return text.size == strlen(wanted) && memcmp(text.data, wanted, text.size) == 0;
@@ -28,6 +20,51 @@ static void test_a_broken_power_wire(const pinball_Machine *machine) {
   pinball_Test bumper = {.kind = pinball_Test_energize, .energize = TEXT("bumper coil")};
   EXPECT(predict(machine, broken, sling) == pinball_Reading_yes);
   EXPECT(predict(machine, broken, bumper) == pinball_Reading_no);
+}
+
+static void *find_every_fault(void *machine) {
+  pinball_FaultList faults = pinball_Machine_faults(machine);
+  pinball_OfferList offers = pinball_Machine_usual_tests(machine, &sample_efforts);
+  EXPECT(faults.size == 52);
+  for (size_t i = 0; i < faults.size; i++) expect_to_find(machine, offers, faults.data[i]);
+  pinball_drop_OfferList(&offers);
+  pinball_drop_FaultList(&faults);
+  return NULL;
+}
+
+static void test_threads_that_share_a_machine(pinball_Machine *machine) {
+  pthread_t threads[4];
+  for (int i = 0; i < 4; i++) EXPECT(pthread_create(&threads[i], NULL, find_every_fault, machine) == 0);
+  for (int i = 0; i < 4; i++) EXPECT(pthread_join(threads[i], NULL) == 0);
+}
+
+static size_t first_suggestion(const pinball_Machine *machine, pinball_OfferList offers) {
+  pinball_Diagnosis diagnosis = diagnose(machine, (pinball_ObservationSlice){NULL, 0}, offers);
+  EXPECT(diagnosis.next.is_some);
+  size_t next = (size_t)diagnosis.next.value;
+  pinball_drop_Diagnosis(&diagnosis);
+  return next;
+}
+
+static void test_changing_an_effort(const pinball_Machine *machine) {
+  pinball_OfferList offers = pinball_Machine_usual_tests(machine, &sample_efforts);
+  size_t easiest = first_suggestion(machine, offers);
+  offers.data[easiest].effort = UINT32_MAX;
+  EXPECT(first_suggestion(machine, offers) != easiest);
+  pinball_drop_OfferList(&offers);
+}
+
+static void test_two_faults_at_once(const pinball_Machine *machine) {
+  pinball_Observation notes[] = {
+    {{.kind = pinball_Test_energize, .energize = TEXT("sling coil")}, {.kind = pinball_Reading_no}},
+    {{.kind = pinball_Test_hold, .hold = LIST(int64_t, 11)}, {.kind = pinball_Reading_shows}},
+  };
+  pinball_OfferList offers = pinball_Machine_usual_tests(machine, &sample_efforts);
+  pinball_Diagnosis diagnosis = diagnose(machine, (pinball_ObservationSlice){notes, 2}, offers);
+  EXPECT(diagnosis.verdict == pinball_Verdict_unexplained);
+  EXPECT(diagnosis.suspects.size == 0 && !diagnosis.next.is_some);
+  pinball_drop_Diagnosis(&diagnosis);
+  pinball_drop_OfferList(&offers);
 }
 
 static void test_a_bad_description(void) {
@@ -54,6 +91,9 @@ int main(void) {
   EXPECT(made.kind == pinball_MachineOrWiringProblem_ok);
 
   test_a_broken_power_wire(&made.ok);
+  test_threads_that_share_a_machine(&made.ok);
+  test_changing_an_effort(&made.ok);
+  test_two_faults_at_once(&made.ok);
   test_a_bad_description();
   test_a_name_that_is_not_utf8();
 
