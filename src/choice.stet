@@ -5,10 +5,37 @@ import ./readings { Reading }
 pub data Score { pairs: Int, effort: u32 }
 
 // Given what a test would show for each suspect, counts the pairs of suspects that it separates.
-// That's in proportion to the number of suspects that it can be expected to rule out.
+pub spec fn separated_pairs(readings: [Reading]) -> Int {
+  claim result >= 0
+  claim (result == 0) == every reading in readings { reading == readings[0] }
+
+  last = readings.last() else return 0
+  earlier = readings[..readings.size - 1]
+  separated_pairs(earlier) + earlier.count(reading => reading != last)
+}
+
+// Whether the first test separates at least as many pairs for each unit of effort as the second.
+pub spec fn is_as_good(pairs: Int, effort: Int, other_pairs: Int, other_effort: Int) -> Bool {
+  pairs * other_effort >= other_pairs * effort
+}
+
+pub spec fn is_best(scores: [Score], at: Int) -> Bool {
+  0 <= at < scores.size and scores[at].pairs > 0 and every other in scores {
+    is_as_good(scores[at].pairs, scores[at].effort, other.pairs, other.effort)
+  }
+}
+
+// The count is in proportion to the number of suspects that the test can be expected to rule out.
 pub fn count_separated(readings: [Reading]) -> Int {
+  claim result == separated_pairs(readings)
+
   var earlier = Map<Reading, Int>(), pairs = 0
   for at, reading in readings {
+    invariant pairs == separated_pairs(readings[..at])
+    invariant every other: Reading {
+      (earlier.get(other) else 0) == readings[..at].count(seen => seen == other)
+    }
+
     pairs += at - (earlier.get(reading) else 0)
     earlier.increment(reading)
   }
@@ -26,8 +53,14 @@ pub fn Score.beats(self, other: Score) -> Bool {
 
 // Returns the position of the first of the best scores, or none if no test separates any pair.
 pub fn find_best(scores: [Score]) -> Size? {
+  claim (result is none) == every score in scores { score.pairs <= 0 }
+  claim if result is some(at) { is_best(scores, at) }
+
   var best: Size? = none
   for at, score in scores {
+    invariant (best is none) == every earlier in scores[..at] { earlier.pairs <= 0 }
+    invariant if best is some(leader) { is_best(scores[..at], leader) }
+
     if score.pairs <= 0 { continue }
     if best is some(leader) and not score.beats(scores[leader]) { continue }
     best = at
