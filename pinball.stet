@@ -11,21 +11,18 @@ import ./src/usual { Efforts }
 import ./src/wiring { Wiring, WiringProblem }
 
 // A machine's compiled wiring. It never changes, so several threads may use one at once.
-pub type Machine { circuit: Circuit, sound: Signature, candidates: List<Candidate> }
-
-data Candidate { fault: Fault, signature: Signature }
+pub type Machine { circuit: Circuit, sound: Signature, signatures: Map<Fault, Signature> }
 
 // Checks a description, and works out what each single fault would do to the machine.
 export fn Machine.new(wiring: Wiring) -> Machine fails WiringProblem {
   circuit = Circuit(wiring)
   sound = Signature(circuit, none)
-  candidates =
-    circuit.faults.map(fault => Candidate { fault, signature: Signature(circuit, fault) })
-  Machine { circuit, sound, candidates }
+  signatures = Map.of(circuit.faults, fault => (fault, Signature(circuit, fault)))
+  Machine { circuit, sound, signatures }
 }
 
 // Returns every single fault that the machine can have.
-export fn Machine.faults(self) -> List<Fault> { @candidates.map(candidate => candidate.fault) }
+export fn Machine.faults(self) -> List<Fault> { @signatures.keys() }
 
 // Returns what a test would show if the machine had this fault, or with none if it were sound.
 export fn Machine.predict(self, fault: Fault?, test: Test) -> Reading fails Mistake {
@@ -58,27 +55,21 @@ export fn Machine.symptoms(self, fault: Fault, offers: [Offer]) -> List<Size> fa
 export fn Machine.diagnose(self, observations: [Observation], offers: [Offer]) -> Diagnosis
     fails Mistake {
   clues = observations.map(observation => Clue(@circuit, observation))
-  suspects = @candidates.filter(candidate => candidate.signature.explains(@circuit, clues))
+  suspects = @faults().filter(fault => @signatures[fault].explains(@circuit, clues))
   has_symptom = not @sound.explains(@circuit, clues)
 
-  scores = offers.map(offer => @score(offer, suspects))
+  signatures = suspects.map(suspect => @signatures[suspect])
+  scores = offers.map(offer => @score(offer, signatures))
   next = find_best(scores)
-  Diagnosis {
-    verdict: verdict_for(next is not none, has_symptom, suspects.size),
-    suspects: suspects.map(suspect => suspect.fault),
-    next,
-  }
+  Diagnosis { verdict: verdict_for(next is not none, has_symptom, suspects.size), suspects, next }
 }
 
 fn Machine.signature_of(self, fault: Fault) -> read Signature fails Mistake {
-  at = @candidates.find_where(candidate => candidate.fault == fault)
-    else fail :unknown_fault(fault.part)
-
-  @candidates[at].signature
+  @signatures.get(fault) else fail :unknown_fault(fault.part)
 }
 
-fn Machine.score(self, offer: Offer, suspects: [Candidate]) -> Score fails Mistake {
+fn Machine.score(self, offer: Offer, suspects: [Signature]) -> Score fails Mistake {
   probe = Probe(@circuit, offer.test)
-  readings = suspects.map(suspect => suspect.signature.reading(@circuit, probe))
+  readings = suspects.map(suspect => suspect.reading(@circuit, probe))
   Score { pairs: count_separated(readings), effort: offer.effort }
 }
