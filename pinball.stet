@@ -1,11 +1,15 @@
 // Finds the single fault in a pinball machine's wiring that explains what its restorer has seen.
 
+part src/lemmas
+
 import ./src/choice { Score, count_separated, find_best }
 import ./src/circuit { Circuit }
 import ./src/diagnosis { Diagnosis, verdict_for }
 import ./src/faults { Fault }
 import ./src/probes { Clue, Probe }
-import ./src/readings { Mistake, Observation, Offer, Reading, Test }
+import ./src/readings {
+  Mistake, Observation, Offer, Reading, Test, agree, is_tidy, tidy_readings_agree_if_equal,
+}
 import ./src/signature { Signature }
 import ./src/usual { Efforts }
 import ./src/wiring { Wiring, WiringProblem }
@@ -54,18 +58,62 @@ export fn Machine.symptoms(self, fault: Fault, offers: [Offer]) -> List<Size> fa
 // Nothing is kept between calls, so to take back an observation, call it again without that one.
 export fn Machine.diagnose(self, observations: [Observation], offers: [Offer]) -> Diagnosis
     fails Mistake {
+  // A suspect stays on the list exactly when it agrees with every observation.
+  claim if succeeds {
+    every fault: Fault {
+      result.suspects.has(fault) == (@faults().has(fault) and @fits(fault, observations))
+    }
+  }
+
+  // With no suspect, the verdict says so, and says whether anything is wrong.
+  claim if succeeds {
+    (result.verdict == :unexplained)
+        == (result.suspects.is_empty() and not @fits(none, observations))
+      and (result.verdict == :nothing_wrong)
+        == (result.suspects.is_empty() and @fits(none, observations))
+  }
+
+  // No part is blamed while the machine may be sound, or while another fault would explain it all.
+  claim if succeeds and result.verdict is :found | :tied { not @fits(none, observations) }
+  claim if succeeds and result.verdict == :found {
+    every fault in @faults() {
+      if @fits(fault, observations) { result.suspects == [fault] }
+    }
+  }
+
   clues = observations.map(observation => Clue(@circuit, observation))
   suspects = @faults().filter(fault => @signatures[fault].explains(@circuit, clues))
   has_symptom = not @sound.explains(@circuit, clues)
 
-  signatures = suspects.map(suspect => @signatures[suspect])
-  scores = offers.map(offer => @score(offer, signatures))
-  next = find_best(scores)
+  prove every i in 0..clues.size { @is_clue_of(clues[i], observations[i]) }
+  proof @explains_if_fits(none, @sound, clues, observations)
+  prove every fault in @faults() {
+    @signatures[fault].explains(@circuit, clues) == @fits(fault, observations)
+  } by {
+    @explains_if_fits(fault, @signatures[fault], clues, observations)
+  }
+
+  next = @choose(suspects, offers)
   Diagnosis { verdict: verdict_for(next is not none, has_symptom, suspects.size), suspects, next }
+}
+
+// Whether each observation is what `predict` gives for this fault, or with none for a sound
+// machine.
+spec fn Machine.fits(self, fault: Fault?, observations: [Observation]) -> Bool {
+  every seen in observations {
+    @predict(fault, seen.test) returns predicted and agree(predicted, seen.reading)
+  }
 }
 
 fn Machine.signature_of(self, fault: Fault) -> read Signature fails Mistake {
   @signatures.get(fault) else fail :unknown_fault(fault.part)
+}
+
+fn Machine.choose(self, suspects: [Fault], offers: [Offer]) -> Size? fails Mistake {
+  claim if succeeds and suspects.is_empty() { result is none }
+
+  signatures = suspects.map(suspect => @signatures[suspect])
+  find_best(offers.map(offer => @score(offer, signatures)))
 }
 
 fn Machine.score(self, offer: Offer, suspects: [Signature]) -> Score fails Mistake {

@@ -1,7 +1,7 @@
 // Looks up the names in a test once, so that it's quick to try against every fault.
 
 import ./circuit { Circuit, Contact, Point, Span }
-import ./readings { Mistake, Observation, Reading, Test, tidied }
+import ./readings { Mistake, Observation, Reading, Test, agree, is_tidy, tidied }
 
 // A test whose names have been found in a circuit.
 pub type Probe =
@@ -25,6 +25,11 @@ pub fn Probe.new(circuit: Circuit, test: Test) -> Probe fails Mistake {
 pub data Clue { probe: Probe, reading: Reading }
 
 pub fn Clue.new(circuit: Circuit, observation: Observation) -> Clue fails Mistake {
+  claim if succeeds { result.probe == Probe(circuit, observation.test) }
+  claim if succeeds {
+    is_tidy(result.reading) and agree(result.reading, observation.reading)
+  }
+
   probe = Probe(circuit, observation.test)
   if (observation.test is :hold(_)) != (observation.reading is :shows(_)) {
     fail :wrong_kind_of_reading

@@ -49,8 +49,35 @@ export fn Mistake.message(self) -> Text {
   }
 }
 
+// Whether two readings say the same thing to a restorer, who doesn't mind the order of switches.
+pub spec fn agree(a: Reading, b: Reading) -> Bool {
+  if a is :shows(these) and b is :shows(those) { have_same_numbers(these, those) } else { a == b }
+}
+
+pub spec fn have_same_numbers(these: [Int], those: [Int]) -> Bool {
+  (every number in these { those.has(number) }) and (every number in those { these.has(number) })
+}
+
+pub spec fn is_rising(numbers: [Int]) -> Bool { numbers.strictly_sorted((a, b) => a < b) }
+
+pub spec fn is_tidy(reading: Reading) -> Bool {
+  if reading is :shows(numbers) { is_rising(numbers) }
+}
+
+// This is why the code can compare readings with `==`.
+pub proof fn tidy_readings_agree_if_equal(a: Reading, b: Reading) {
+  require is_tidy(a), is_tidy(b)
+  claim agree(a, b) == (a == b)
+
+  if a is :shows(these) and b is :shows(those) and have_same_numbers(these, those) {
+    same_members_sorted(these, those, (x, y) => x < y)
+  }
+}
+
 // Puts switch numbers in rising order with no repeats, so that equal sets are equal lists.
 pub fn tidied(take numbers: List<Int>) -> List<Int> {
+  claim is_rising(result), have_same_numbers(result, old numbers)
+
   numbers.sort()
   numbers.dedup()
   numbers

@@ -2,7 +2,7 @@
 
 import ./circuit { Circuit, Contact, Nets, Place }
 import ./faults { Fault, has }
-import ./readings { tidied }
+import ./readings { is_rising, tidied }
 
 pub type Screen {
   // The switches that don't show when they're held.
@@ -45,6 +45,8 @@ pub fn Screen.new(circuit: Circuit, fault: Fault?, nets: Nets) -> Screen {
 
 // Returns the numbers of the switches that show while these are held, in rising order.
 pub fn Screen.shown(self, circuit: Circuit, held: [Contact]) -> List<Int> {
+  claim is_rising(result)
+
   var shown = copy @always_shown
   for switch in held {
     if not @silent.has(switch.number) { shown.push(switch.number) }

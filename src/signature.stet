@@ -3,7 +3,7 @@
 import ./circuit { Circuit, Nets }
 import ./faults { Fault, has }
 import ./probes { Clue, Probe }
-import ./readings { Reading }
+import ./readings { Reading, is_tidy }
 import ./screen { Screen }
 
 // A fault, compiled so that the result of any test can be read off without tracing a wire. A table
@@ -17,6 +17,8 @@ pub fn Signature.new(circuit: Circuit, fault: Fault?) -> Signature {
 }
 
 pub fn Signature.reading(self, circuit: Circuit, probe: Probe) -> Reading {
+  claim is_tidy(result)
+
   match probe {
     :hold(held) => :shows(@screen.shown(circuit, held))
     :energize(load) => answer(circuit.feeds(@nets, load) and not has(@fault, load.name, :dead_load))

@@ -1,0 +1,61 @@
+// Steps that tie the compiled forms that `diagnose` works on to what `predict` gives.
+
+part of pinball
+
+// Whether a clue says what an observation does.
+spec fn Machine.is_clue_of(self, clue: Clue, seen: Observation) -> Bool {
+  Probe(@circuit, seen.test) returns probe
+    and probe == clue.probe
+    and is_tidy(clue.reading)
+    and agree(clue.reading, seen.reading)
+}
+
+spec fn Machine.is_signature_of(self, signature: Signature, fault: Fault?) -> Bool {
+  if fault is some(cause) {
+    @signatures.has(cause) and identical(signature, @signatures[cause])
+  } else {
+    identical(signature, @sound)
+  }
+}
+
+proof fn Machine.matches_if_agrees(
+  self,
+  fault: Fault?,
+  signature: Signature,
+  clue: Clue,
+  seen: Observation,
+) {
+  require @is_signature_of(signature, fault), @is_clue_of(clue, seen)
+  claim if signature.reading(@circuit, clue.probe) returns reading {
+    @predict(fault, seen.test) returns predicted
+      and predicted == reading
+      and agree(reading, seen.reading) == (reading == clue.reading)
+  }
+
+  if signature.reading(@circuit, clue.probe) returns reading {
+    tidy_readings_agree_if_equal(reading, clue.reading)
+  }
+}
+
+proof fn Machine.explains_if_fits(
+  self,
+  fault: Fault?,
+  signature: Signature,
+  clues: [Clue],
+  observations: [Observation],
+) {
+  require @is_signature_of(signature, fault), clues.size == observations.size
+  require every i in 0..clues.size { @is_clue_of(clues[i], observations[i]) }
+  claim if signature.explains(@circuit, clues) returns is_explained {
+    is_explained == @fits(fault, observations)
+  }
+
+  prove every i in 0..clues.size {
+    if signature.reading(@circuit, clues[i].probe) returns reading {
+      @predict(fault, observations[i].test) returns predicted
+        and agree(predicted, observations[i].reading) == (reading == clues[i].reading)
+    }
+  } by {
+    @matches_if_agrees(fault, signature, clues[i], observations[i])
+  }
+}
