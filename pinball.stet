@@ -2,7 +2,7 @@
 
 part src/lemmas
 
-import ./src/choice { Score, count_separated, find_best }
+import ./src/choice { Score, count_separated, find_best, is_as_good, is_best, separated_pairs }
 import ./src/circuit { Circuit }
 import ./src/diagnosis { Diagnosis, verdict_for }
 import ./src/faults { Fault }
@@ -65,6 +65,27 @@ export fn Machine.diagnose(self, observations: [Observation], offers: [Offer]) -
     }
   }
 
+  // A suggested test separates two suspects, and there's one whenever any offer would.
+  claim if succeeds and result.next is some(at) {
+    at < offers.size and @separates(offers[at].test, result.suspects)
+  }
+
+  claim if succeeds {
+    (result.next is not none) == any offer in offers { @separates(offer.test, result.suspects) }
+  }
+
+  // It's never wasted: whatever it shows, a suspect is ruled out.
+  claim if succeeds and result.next is some(at) {
+    every seen: Reading {
+      any suspect in result.suspects { not agree(@foresee(suspect, offers[at].test), seen) }
+    }
+  }
+
+  // No offer separates more pairs of suspects for its effort.
+  claim if succeeds and result.next is some(at) {
+    @is_best_offer(offers[at], offers, result.suspects)
+  }
+
   // With no suspect, the verdict says so, and says whether anything is wrong.
   claim if succeeds {
     (result.verdict == :unexplained)
@@ -94,6 +115,20 @@ export fn Machine.diagnose(self, observations: [Observation], offers: [Offer]) -
   }
 
   next = @choose(suspects, offers)
+  prove if next is some(at) {
+    every seen: Reading {
+      any suspect in suspects { not agree(@foresee(suspect, offers[at].test), seen) }
+    }
+  } by {
+    prove every a: Reading {
+      every b: Reading {
+        every c: Reading {
+          if agree(a, c) and agree(b, c) { agree(a, b) }
+        }
+      }
+    }
+  }
+
   Diagnosis { verdict: verdict_for(next is not none, has_symptom, suspects.size), suspects, next }
 }
 
@@ -105,15 +140,57 @@ spec fn Machine.fits(self, fault: Fault?, observations: [Observation]) -> Bool {
   }
 }
 
+// What `predict` gives. The last line is only there because a spec function needs a value for every
+// input, and `choose` claims that no suspect or offer gets that far.
+spec fn Machine.foresee(self, fault: Fault, test: Test) -> Reading {
+  if @predict(fault, test) returns reading { return reading }
+  :no
+}
+
+spec fn Machine.separates(self, test: Test, suspects: [Fault]) -> Bool {
+  any a in suspects {
+    any b in suspects { not agree(@foresee(a, test), @foresee(b, test)) }
+  }
+}
+
+spec fn Machine.pairs(self, test: Test, suspects: [Fault]) -> Int {
+  separated_pairs(suspects.map(suspect => @foresee(suspect, test)))
+}
+
+spec fn Machine.is_best_offer(self, best: Offer, offers: [Offer], suspects: [Fault]) -> Bool {
+  every other in offers {
+    is_as_good(@pairs(best.test, suspects), best.effort, @pairs(other.test, suspects), other.effort)
+  }
+}
+
 fn Machine.signature_of(self, fault: Fault) -> read Signature fails Mistake {
   @signatures.get(fault) else fail :unknown_fault(fault.part)
 }
 
 fn Machine.choose(self, suspects: [Fault], offers: [Offer]) -> Size? fails Mistake {
-  claim if succeeds and suspects.is_empty() { result is none }
+  claim if succeeds {
+    every offer in offers {
+      every suspect in suspects { @predict(suspect, offer.test) returns _ }
+    }
+  }
+
+  claim if succeeds {
+    (result is not none) == any offer in offers { @separates(offer.test, suspects) }
+  }
+
+  claim if succeeds and result is some(at) {
+    at < offers.size
+      and @separates(offers[at].test, suspects)
+      and @is_best_offer(offers[at], offers, suspects)
+  }
 
   signatures = suspects.map(suspect => @signatures[suspect])
-  find_best(offers.map(offer => @score(offer, signatures)))
+  scores = offers.map(offer => @score(offer, signatures))
+  prove every i in 0..offers.size { @is_score_of(scores[i], offers[i], suspects) } by {
+    @score_counts_pairs(scores[i], offers[i], suspects, signatures)
+  }
+
+  find_best(scores)
 }
 
 fn Machine.score(self, offer: Offer, suspects: [Signature]) -> Score fails Mistake {

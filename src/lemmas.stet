@@ -59,3 +59,42 @@ proof fn Machine.explains_if_fits(
     @matches_if_agrees(fault, signature, clues[i], observations[i])
   }
 }
+
+// Whether a score is what an offer's predictions for these suspects say that it should be.
+spec fn Machine.is_score_of(self, score: Score, offer: Offer, suspects: [Fault]) -> Bool {
+  score.effort == offer.effort
+    and score.pairs == @pairs(offer.test, suspects)
+    and (score.pairs > 0) == @separates(offer.test, suspects)
+    and every suspect in suspects { @predict(suspect, offer.test) returns _ }
+}
+
+proof fn Machine.score_counts_pairs(
+  self,
+  score: Score,
+  offer: Offer,
+  suspects: [Fault],
+  signatures: [Signature],
+) {
+  require suspects.size == signatures.size
+  require every i in 0..suspects.size { @is_signature_of(signatures[i], suspects[i]) }
+  require @score(offer, signatures) returns returned and returned == score
+  claim @is_score_of(score, offer, suspects)
+
+  if Probe(@circuit, offer.test) returns probe {
+    readings = signatures.map(signature => signature.reading(@circuit, probe))
+    prove score.pairs == separated_pairs(readings)
+    prove every i in 0..suspects.size {
+      @predict(suspects[i], offer.test) returns predicted
+        and predicted == readings[i]
+        and is_tidy(predicted)
+    }
+
+    prove every i in 0..suspects.size { @foresee(suspects[i], offer.test) == readings[i] }
+    prove identical(readings, suspects.map(suspect => @foresee(suspect, offer.test)))
+    prove every i in 0..suspects.size {
+      agree(readings[i], readings[0]) == (readings[i] == readings[0])
+    } by {
+      tidy_readings_agree_if_equal(readings[i], readings[0])
+    }
+  }
+}
