@@ -6,7 +6,7 @@ import ./src/choice { Score, count_separated, find_best, is_as_good, is_best, se
 import ./src/circuit { Circuit }
 import ./src/diagnosis { Diagnosis, verdict_for }
 import ./src/faults { Fault }
-import ./src/probes { Clue, Probe }
+import ./src/probes { Clue, Probe, can_do, makes_sense }
 import ./src/readings {
   Mistake, Observation, Offer, Reading, Test, agree, is_tidy, tidy_readings_agree_if_equal,
 }
@@ -58,6 +58,11 @@ export fn Machine.symptoms(self, fault: Fault, offers: [Offer]) -> List<Size> fa
 // Nothing is kept between calls, so to take back an observation, call it again without that one.
 export fn Machine.diagnose(self, observations: [Observation], offers: [Offer]) -> Diagnosis
     fails Mistake {
+  // It refuses the slips, and nothing else.
+  claim succeeds
+    == (every seen in observations { makes_sense(@circuit, seen) }
+      and every offer in offers { can_do(@circuit, offer.test) })
+
   // A suspect stays on the list exactly when it agrees with every observation.
   claim if succeeds {
     every fault: Fault {
@@ -168,6 +173,7 @@ fn Machine.signature_of(self, fault: Fault) -> read Signature fails Mistake {
 }
 
 fn Machine.choose(self, suspects: [Fault], offers: [Offer]) -> Size? fails Mistake {
+  claim succeeds == every offer in offers { can_do(@circuit, offer.test) }
   claim if succeeds {
     every offer in offers {
       every suspect in suspects { @predict(suspect, offer.test) returns _ }

@@ -11,7 +11,32 @@ pub type Probe =
   | continuity(Point, Point)
   | diode(Contact)
 
+// Whether the circuit has all that a test names.
+pub spec fn can_do(circuit: Circuit, test: Test) -> Bool {
+  match test {
+    :hold(numbers) => has_switches(circuit, numbers)
+    :energize(name) => circuit.loads.has(name)
+    :power_at(name) => circuit.points.has(name)
+    :continuity(a, b) => circuit.points.has(a) and circuit.points.has(b)
+    :diode(number) => circuit.switches.has(number)
+  }
+}
+
+// Whether the test can be done, and its reading is of the right kind, with no unknown switch.
+pub spec fn makes_sense(circuit: Circuit, seen: Observation) -> Bool {
+  can_do(circuit, seen.test) and match seen.reading {
+    :shows(numbers) => seen.test is :hold(_) and has_switches(circuit, numbers)
+    :yes | :no => seen.test is not :hold(_)
+  }
+}
+
+pub spec fn has_switches(circuit: Circuit, numbers: [Int]) -> Bool {
+  every number in numbers { circuit.switches.has(number) }
+}
+
 pub fn Probe.new(circuit: Circuit, test: Test) -> Probe fails Mistake {
+  claim succeeds == can_do(circuit, test)
+
   match test {
     :hold(numbers) => :hold(tidied(numbers).map(number => find_switch(circuit, number)))
     :energize(name) => :energize(circuit.loads.get(name) else fail :unknown_load(name))
@@ -25,6 +50,7 @@ pub fn Probe.new(circuit: Circuit, test: Test) -> Probe fails Mistake {
 pub data Clue { probe: Probe, reading: Reading }
 
 pub fn Clue.new(circuit: Circuit, observation: Observation) -> Clue fails Mistake {
+  claim succeeds == makes_sense(circuit, observation)
   claim if succeeds { result.probe == Probe(circuit, observation.test) }
   claim if succeeds {
     is_tidy(result.reading) and agree(result.reading, observation.reading)
