@@ -91,16 +91,17 @@ export fn Machine.diagnose(self, observations: [Observation], offers: [Offer]) -
     @is_best_offer(offers[at], offers, result.suspects)
   }
 
-  // With no suspect, the verdict says so, and says whether anything is wrong.
+  // The verdict says how things stand.
+  spec is_normal = @fits(none, observations)
   claim if succeeds {
-    (result.verdict == :unexplained)
-        == (result.suspects.is_empty() and not @fits(none, observations))
-      and (result.verdict == :nothing_wrong)
-        == (result.suspects.is_empty() and @fits(none, observations))
+    (result.verdict == :keep_testing) == (result.next is not none)
+      and (result.verdict == :unexplained) == (result.suspects.is_empty() and not is_normal)
+      and (result.verdict == :nothing_wrong) == (result.suspects.is_empty() and is_normal)
+      and (result.verdict == :found) == (result.suspects.size == 1 and not is_normal)
   }
 
   // No part is blamed while the machine may be sound, or while another fault would explain it all.
-  claim if succeeds and result.verdict is :found | :tied { not @fits(none, observations) }
+  claim if succeeds and result.verdict is :found | :tied { not is_normal }
   claim if succeeds and result.verdict == :found {
     every fault in @faults() {
       if @fits(fault, observations) { result.suspects == [fault] }
