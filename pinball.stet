@@ -121,20 +121,7 @@ export fn Machine.diagnose(self, observations: [Observation], offers: [Offer]) -
   }
 
   next = @choose(suspects, offers)
-  prove if next is some(at) {
-    every seen: Reading {
-      any suspect in suspects { not agree(@foresee(suspect, offers[at].test), seen) }
-    }
-  } by {
-    prove every a: Reading {
-      every b: Reading {
-        every c: Reading {
-          if agree(a, c) and agree(b, c) { agree(a, b) }
-        }
-      }
-    }
-  }
-
+  proof if next is some(at) { @rules_out_a_suspect(offers[at].test, suspects) }
   Diagnosis { verdict: verdict_for(next is not none, has_symptom, suspects.size), suspects, next }
 }
 

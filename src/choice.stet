@@ -59,6 +59,8 @@ pub fn find_best(scores: [Score]) -> Size? {
   var best: Size? = none
   for at, score in scores {
     invariant (best is none) == every earlier in scores[..at] { earlier.pairs <= 0 }
+
+    // Beating the leader is enough, since the leader is as good as all that came before.
     invariant if best is some(leader) { is_best(scores[..at], leader) }
 
     if score.pairs <= 0 { continue }

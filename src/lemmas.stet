@@ -98,3 +98,19 @@ proof fn Machine.score_counts_pairs(
     }
   }
 }
+
+// Two predictions that disagree can't both agree with what's seen.
+proof fn Machine.rules_out_a_suspect(self, test: Test, suspects: [Fault]) {
+  require @separates(test, suspects)
+  claim every seen: Reading {
+    any suspect in suspects { not agree(@foresee(suspect, test), seen) }
+  }
+
+  prove every a: Reading {
+    every b: Reading {
+      every seen: Reading {
+        if agree(a, seen) and agree(b, seen) { agree(a, b) }
+      }
+    }
+  }
+}
