@@ -20,3 +20,18 @@
 5. A part is never named as the fault while all of my results are those of a sound machine.
 6. What the library says a fault would do is what that fault does in the wiring that I described.
 7. A slip in my description or my notes, such as an unknown name, is refused and never guessed at.
+
+## Other rules
+- Suspects are listed in the order of `Machine.faults`, which isn't one of likelihood.
+- Of two equally good offers, the one that separates more pairs is suggested, and then the earlier.
+  An effort may be 0, and such a test comes first if it separates anything.
+- Observations that contradict each other, as a fault that comes and goes gives, are `unexplained`.
+- Switches that aren't held are open, so take the balls out, or list the switches that they close.
+- Every switch has a diode and a place of its own. Describe two contacts side by side as one switch.
+- A ghost at a place in the grid that has no switch isn't shown. With no power, the grid shows nothing.
+- A meter sees fuses, wires, pins and a line's short to ground, and never a path through a load or a
+  switch.
+- Names are compared exactly, and can't be blank. A point needs no declaration.
+- A description is refused if the machine couldn't work when sound: a load or the grid has no power,
+  a switch isn't wired from a column to a row, or lines, ground and supplies are wired together.
+  Supplies may be joined to each other, and a spare wire or pin may lead nowhere.
