@@ -8,6 +8,28 @@ import /src/wiring { Wiring }
 // A step that a voltage can take, from the first point to the second.
 type Step = (Text, Text)
 
+// Returns the faults that README.md lists, part by part in the order of the description.
+pub fn faults(wiring: Wiring) -> List<Fault> {
+  var found = wiring.fuses.map(fuse => Fault { part: fuse.name, kind: :blown_fuse })
+  found += wiring.wires.map(wire => Fault { part: wire.name, kind: :broken_wire })
+  for connector in wiring.connectors {
+    found.push(Fault { part: connector.name, kind: :unplugged })
+    found += connector.pins.map(pin => Fault { part: pin.name, kind: :bad_pin })
+  }
+
+  found += wiring.loads.map(load => Fault { part: load.name, kind: :dead_load })
+  for line in wiring.grid.columns + wiring.grid.rows {
+    found += [FaultKind.dead_line, :grounded_line].map(kind => Fault { part: line.name, kind })
+  }
+
+  for switch in wiring.grid.switches {
+    kinds = [FaultKind.stuck_open, :stuck_closed, :shorted_diode]
+    found += kinds.map(kind => Fault { part: switch.name, kind })
+  }
+
+  found
+}
+
 pub fn reading(wiring: Wiring, fault: Fault?, asked: Test) -> Reading {
   steps = copper(wiring, fault)
   is_yes = match asked {

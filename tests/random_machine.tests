@@ -1,18 +1,21 @@
-// Makes small machines with branches, loops, shared connectors and gaps in their grids.
+// Makes machines with branches, loops, shared connectors and gaps in their grids.
 
 import random { Rng }
 import /src/readings { Test }
 import /src/wiring { Connector, Line, Link, Switch, Wiring }
 
-pub type RandomMachine { pub readonly wiring: Wiring, points: List<Text> = [], rng: Rng }
+// It has up to `most` each of supplies, connectors, loads, columns, rows and points along a wire.
+pub type RandomMachine {
+  pub readonly wiring: Wiring,
+  most: Size,
+  points: List<Text> = [],
+  rng: Rng,
+}
 
-pub fn RandomMachine.new(seed: u64) -> RandomMachine {
-  connectors: List<Connector> = [
-    Connector { name: "J1", pins: [] },
-    Connector { name: "J2", pins: [] },
-  ]
-  wiring = Wiring { ground: "ground", supplies: ["12V", "50V"], connectors }
-  var made = RandomMachine { wiring, rng: random.new(seed) }
+pub fn RandomMachine.new(seed: u64, most: Size = 3) -> RandomMachine {
+  connectors = List.filled_by(most, i => Connector { name: "J{i}", pins: [] })
+  wiring = Wiring { ground: "ground", connectors }
+  var made = RandomMachine { wiring, most, rng: random.new(seed) }
   made.add_power()
   made.add_grid()
   made.wiring.connectors.retain(connector => not connector.pins.is_empty())
@@ -23,17 +26,20 @@ pub fn RandomMachine.below(edit self, limit: Size) -> Int { @rng.below(limit) }
 
 // Returns any test that can be done on this machine.
 pub fn RandomMachine.any_test(edit self) -> Test {
-  numbers = @wiring.grid.switches.map(switch => switch.number)
+  switches = @wiring.grid.switches
   match @below(8) {
     0 => :power_at(@pick(@points))
     1 | 2 => :continuity(@pick(@points), @pick(@points))
     3 => :energize(@pick(@wiring.loads).name)
-    4 if not numbers.is_empty() => :diode(@pick(numbers))
-    else => {
-      share = @below(4)
-      :hold(numbers.filter(_ => @below(4) < share))
-    }
+    4 if not switches.is_empty() => :diode(@pick(switches).number)
+    else => @any_hold()
   }
+}
+
+// Returns a test that holds none, a few or most of the switches.
+pub fn RandomMachine.any_hold(edit self) -> Test {
+  share = @below(4)
+  :hold(@wiring.grid.switches.map(switch => switch.number).filter(_ => @below(4) < share))
 }
 
 pub fn RandomMachine.pick<T: Copy + Owned>(edit self, choices: [T]) -> T {
@@ -42,14 +48,14 @@ pub fn RandomMachine.pick<T: Copy + Owned>(edit self, choices: [T]) -> T {
 
 fn RandomMachine.add_power(edit self) {
   grounded = @add_net("ground")
-  powered = @add_net("12V") + @add_net("50V")
-  if @below(4) == 0 {
-    @add_link("12V", @pick(powered.filter(point => point != "12V")))
-  }
+  supplies = List.filled_by(1 + @below(@most), i => "supply {i}")
+  powered = supplies.flat_map(supply => @add_net(supply))
+  @wiring.supplies = supplies
+  if powered.size > 1 and @below(4) == 0 { @add_link(powered[0], @pick(powered[1..])) }
 
   if @below(4) > 0 { @wiring.grid.power = @pick(powered) }
 
-  for i in 0..=@below(3) {
+  for i in 0..=@below(@most) {
     var from = @pick(powered), to = @pick(grounded)
     if @below(2) == 0 { swap(edit from, edit to) }
     @wiring.loads.push(Link { name: "load {i}", from, to })
@@ -57,15 +63,16 @@ fn RandomMachine.add_power(edit self) {
 }
 
 fn RandomMachine.add_grid(edit self) {
-  columns = List.filled_by(1 + @below(3), i => @add_net("c{i}"))
-  rows = List.filled_by(1 + @below(3), i => @add_net("r{i}"))
+  columns = List.filled_by(1 + @below(@most), i => @add_net("c{i}"))
+  rows = List.filled_by(1 + @below(@most), i => @add_net("r{i}"))
   @wiring.grid.columns = columns.map(net => Line { name: "line {net[0]}", point: net[0] })
   @wiring.grid.rows = rows.map(net => Line { name: "line {net[0]}", point: net[0] })
 
+  gaps_in_five = @pick([0, 1, 1, 2, 3])
   for c, column in columns {
     for r, row in rows {
-      if @below(5) == 0 { continue }
-      number = 10 * r - c  // The numbers aren't in the order of the list, and may be negative.
+      if @below(5) < gaps_in_five { continue }
+      number = @most * r - c  // The numbers aren't in the order of the list, and may be negative.
       (column_side, row_side) = (@pick(column), @pick(row))
       @wiring.grid.switches.push(Switch { number, name: "switch {number}", column_side, row_side })
     }
@@ -75,7 +82,7 @@ fn RandomMachine.add_grid(edit self) {
 // Adds points that are all joined to a root, and returns them with the root first.
 fn RandomMachine.add_net(edit self, root: Str) -> List<Text> {
   var net: List<Text> = [root]
-  for i in 0..@below(4) {
+  for i in 0..@below(@most + 1) {
     point = "{root}.{i}"
     @add_link(@pick(net), point)
     if @below(4) == 0 { @add_link(point, @pick(net)) }
@@ -92,7 +99,9 @@ fn RandomMachine.add_link(edit self, from: Str, to: Str) {
   match @below(4) {
     0 => @wiring.fuses.push(link)
     1 => @wiring.wires.push(link)
-    2 => @wiring.connectors[0].pins.push(link)
-    else => @wiring.connectors[1].pins.push(link)
+    else => {
+      at = @below(@most)
+      @wiring.connectors[at].pins.push(link)
+    }
   }
 }

@@ -1,6 +1,8 @@
 import /pinball { Machine }
 import /src/wiring { Connector, Wiring, WiringProblem }
 import ./bench { coils, fault, link, with_grid }
+import ./model
+import ./random_machine { RandomMachine }
 
 test "each part has its faults" {
   expect Machine(coils()).faults() == [
@@ -13,6 +15,22 @@ test "each part has its faults" {
     fault("sling", :dead_load),
     fault("bumper", :dead_load),
   ]
+}
+
+test "a connector with one pin can be unplugged too" {
+  var wiring = coils()
+  wiring.connectors.push(Connector { name: "J2", pins: [link("J2-1", "fused", "spare")] })
+  expect Machine(wiring).faults().filter(cause => cause.part.starts_with("J2"))
+    == [fault("J2", :unplugged), fault("J2-1", :bad_pin)]
+}
+
+test "no fault of any part is missing or out of order" (seed: u64) {
+  wiring = RandomMachine(seed, most: 6).wiring
+  expect Machine(wiring).faults() == model.faults(wiring)
+}
+
+test "nor is one in a full grid" {
+  expect Machine(with_grid(9, 9)).faults() == model.faults(with_grid(9, 9))
 }
 
 test "a machine with no parts has no faults" {
