@@ -1,5 +1,6 @@
 import /pinball { Machine }
-import /src/readings { Offer }
+import /src/faults { FaultKind }
+import /src/readings { Offer, Test }
 import ./bench { efforts, fault, with_grid }
 import ./model
 import ./random_machine { RandomMachine }
@@ -29,6 +30,36 @@ test "so it does for every set of switches in a small grid" {
     for cause in machine.faults() {
       expect machine.predict(cause, :hold(held)) == model.reading(wiring, cause, :hold(held))
     }
+  }
+}
+
+test "so does a fault of each kind, in grids of up to 12 by 12" (seed: u64) {
+  var made = RandomMachine(seed, most: 12)
+  machine = Machine(made.wiring)
+  held = made.any_hold()
+  expect machine.predict(none, held) == model.reading(made.wiring, none, held)
+
+  for kind in FaultKind.all {
+    causes = model.faults(made.wiring).filter(cause => cause.kind == kind)
+    if causes.is_empty() { continue }
+    cause = made.pick(causes)
+    for asked in [held, made.any_test()] {
+      expect machine.predict(cause, asked) == model.reading(made.wiring, cause, asked)
+    }
+  }
+}
+
+// Each switch is held in one of the two sets, with others in its column and its row. So every fault
+// of the grid has something to silence or a ghost to show.
+test "so does every fault in a full grid of 9 by 9" {
+  set_time_limit(120s)
+  wiring = with_grid(9, 9)
+  machine = Machine(wiring)
+  side = each(true, false)
+  numbers = wiring.grid.switches.map(switch => switch.number)
+  held = Test.hold(numbers.filter(number => (number * number % 7 < 2) == side))
+  for cause in model.faults(wiring) {
+    expect machine.predict(cause, held) == model.reading(wiring, cause, held)
   }
 }
 
