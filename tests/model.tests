@@ -51,6 +51,11 @@ pub fn reading(wiring: Wiring, fault: Fault?, asked: Test) -> Reading {
   if is_yes { :yes } else { :no }
 }
 
+// Returns the points that are wired to any of these in a sound machine.
+pub fn wired_to(wiring: Wiring, starts: [Text]) -> Set<Text> {
+  spread(starts, copper(wiring, none))
+}
+
 fn is_at(fault: Fault?, part: Str, kind: FaultKind) -> Bool { fault == Fault { part, kind } }
 
 fn copper(wiring: Wiring, fault: Fault?) -> List<Step> {

@@ -28,13 +28,15 @@ pub fn RandomMachine.below(edit self, limit: Size) -> Int { @rng.below(limit) }
 pub fn RandomMachine.any_test(edit self) -> Test {
   switches = @wiring.grid.switches
   match @below(8) {
-    0 => :power_at(@pick(@points))
-    1 | 2 => :continuity(@pick(@points), @pick(@points))
+    0 => :power_at(@any_point())
+    1 | 2 => :continuity(@any_point(), @any_point())
     3 => :energize(@pick(@wiring.loads).name)
     4 if not switches.is_empty() => :diode(@pick(switches).number)
     else => @any_hold()
   }
 }
+
+pub fn RandomMachine.any_point(edit self) -> Text { @pick(@points) }
 
 // Returns a test that holds none, a few or most of the switches.
 pub fn RandomMachine.any_hold(edit self) -> Test {
