@@ -1,0 +1,102 @@
+// Which tests are offered, on machines of any shape.
+
+import /pinball { Machine }
+import /src/readings { Offer, Test }
+import /src/wiring { Wiring }
+import ./bench { efforts, fault, with_grid }
+import ./model { wired_to }
+import ./random_machine { RandomMachine }
+
+// Returns each switch's column and row.
+fn places(wiring: Wiring) -> List<(Size?, Size?)> {
+  columns = wiring.grid.columns.map(line => wired_to(wiring, [line.point]))
+  rows = wiring.grid.rows.map(line => wired_to(wiring, [line.point]))
+  wiring.grid.switches.map(switch => {
+    column = columns.find_where(points => points.has(switch.column_side))
+    (column, rows.find_where(points => points.has(switch.row_side)))
+  })
+}
+
+// Each switch at the corner of a whole rectangle gets one hold of three, which shows the fourth if
+// its diode is shorted.
+fn expect_ghost_tests(wiring: Wiring) {
+  taken = places(wiring)
+  offers = Machine(wiring).usual_tests(efforts)
+  for at, switch in wiring.grid.switches {
+    (column, row) = taken[at]
+    is_corner = taken.any(
+      ((c, r)) => c != column and r != row and taken.has((c, row)) and taken.has((column, r))
+    )
+    threes = offers.filter(offer => offer.test is :hold([first, _, _]) and first == switch.number)
+    expect threes.size == if is_corner { 1 } else { 0 }
+
+    for offer in threes {
+      reading = model.reading(wiring, fault(switch.name, :shorted_diode), offer.test)
+      expect reading is :shows([_, _, _, _]) and offer.effort == efforts.hold_three
+    }
+  }
+}
+
+test "a diode gets a ghost test if it can have one, whatever gaps a small grid has" {
+  gaps = each(0..512)
+  var wiring = with_grid(3, 3)
+  for at in reverse 0..9 {
+    if ((gaps >> at) & 1) == 1 { wiring.grid.switches.remove(at) }
+  }
+
+  expect_ghost_tests(wiring)
+}
+
+test "so it does in larger grids" (seed: u64) {
+  expect_ghost_tests(RandomMachine(seed, most: 6).wiring)
+}
+
+// Returns the usual tests, apart from those for ghosts.
+fn plain_offers(wiring: Wiring) -> Set<Offer> {
+  var offers = Set<Offer>()
+  for switch in wiring.grid.switches {
+    offers.add(Offer { test: :hold([]), effort: efforts.hold_one })
+    offers.add(Offer { test: :hold([switch.number]), effort: efforts.hold_one })
+    offers.add(Offer { test: :diode(switch.number), effort: efforts.diode })
+  }
+
+  for load in wiring.loads {
+    offers.add(Offer { test: :energize(load.name), effort: efforts.energize })
+  }
+
+  for point in wired_to(wiring, wiring.supplies).difference(Set.of(wiring.supplies)) {
+    offers.add(Offer { test: :power_at(point), effort: efforts.power_at })
+  }
+
+  links = wiring.fuses + wiring.wires + wiring.connectors.flat_map(plug => plug.pins)
+  starts = (wiring.grid.columns + wiring.grid.rows).map(line => line.point)
+  var pairs = links.map(link => (link.from, link.to)) + starts.map(start => (start, wiring.ground))
+  for start in starts + [wiring.ground] {
+    pairs += wired_to(wiring, [start]).filter(point => point != start).map(point => (start, point))
+  }
+
+  for (a, b) in pairs {
+    offers.add(Offer { test: across(a, b), effort: efforts.continuity })
+  }
+
+  offers
+}
+
+// It doesn't matter which of the meter's leads is which.
+fn across(a: Text, b: Text) -> Test {
+  if a < b { :continuity(a, b) } else { :continuity(b, a) }
+}
+
+test "every switch, load, live point and stretch of wire is offered once, at its effort" (
+  seed: u64,
+) {
+  wiring = RandomMachine(seed, most: 6).wiring
+  var offers =
+    Machine(wiring).usual_tests(efforts).filter(offer => offer.test is not :hold([_, _, _]))
+  for edit offer in offers {
+    if offer.test is :continuity(a, b) { offer.test = across(a, b) }
+  }
+
+  expected = plain_offers(wiring)
+  expect Set.of(offers) == expected and offers.size == expected.size
+}
