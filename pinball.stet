@@ -8,7 +8,8 @@ import ./src/diagnosis { Diagnosis, verdict_for }
 import ./src/faults { Fault }
 import ./src/probes { Clue, Probe, can_do, makes_sense }
 import ./src/readings {
-  Mistake, Observation, Offer, Reading, Test, agree, is_tidy, tidy_readings_agree_if_equal,
+  Mistake, Observation, Offer, Reading, Test, agree, is_rising, is_tidy,
+  tidy_readings_agree_if_equal,
 }
 import ./src/signature { Signature }
 import ./src/usual { Efforts }
@@ -30,6 +31,8 @@ export fn Machine.faults(self) -> List<Fault> { @signatures.keys() }
 
 // Returns what a test would show if the machine had this fault, or with none if it were sound.
 export fn Machine.predict(self, fault: Fault?, test: Test) -> Reading fails Mistake {
+  claim succeeds == (can_do(@circuit, test) and if fault is some(cause) { @faults().has(cause) })
+
   probe = Probe(@circuit, test)
   wanted = fault else return @sound.reading(@circuit, probe)
   @signature_of(wanted).reading(@circuit, probe)
@@ -44,10 +47,27 @@ export fn Machine.usual_tests(self, efforts: Efforts) -> List<Offer> {
 // Returns the positions of the offers that would show something abnormal under this fault. Any of
 // them can confirm or clear a last suspect, or check a repair.
 export fn Machine.symptoms(self, fault: Fault, offers: [Offer]) -> List<Size> fails Mistake {
+  claim succeeds
+    == (@faults().has(fault) and every offer in offers { can_do(@circuit, offer.test) })
+
+  // It lists each such offer once, in order, and nothing else.
+  claim if succeeds {
+    is_rising(result) and every at in result { at < offers.size }
+  }
+
+  claim if succeeds {
+    every at, offer in offers { result.has(at) == @reveals(offer.test, fault) }
+  }
+
   signature = @signature_of(fault)
   var positions = List<Size>()
   for at, offer in offers {
+    invariant every earlier in offers[..at] { can_do(@circuit, earlier.test) }
+    invariant is_rising(positions) and every earlier in positions { earlier < at }
+    invariant every i in 0..at { positions.has(i) == @reveals(offers[i].test, fault) }
+
     probe = Probe(@circuit, offer.test)
+    proof @differs_if_reveals(fault, signature, offer.test)
     if signature.reading(@circuit, probe) != @sound.reading(@circuit, probe) { positions.push(at) }
   }
 
@@ -138,6 +158,13 @@ spec fn Machine.fits(self, fault: Fault?, observations: [Observation]) -> Bool {
 spec fn Machine.foresee(self, fault: Fault, test: Test) -> Reading {
   if @predict(fault, test) returns reading { return reading }
   :no
+}
+
+// Whether a test shows something under this fault that it wouldn't in a sound machine.
+spec fn Machine.reveals(self, test: Test, fault: Fault) -> Bool {
+  @predict(fault, test) returns faulty
+    and @predict(none, test) returns normal
+    and not agree(faulty, normal)
 }
 
 spec fn Machine.separates(self, test: Test, suspects: [Fault]) -> Bool {

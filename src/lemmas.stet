@@ -114,3 +114,18 @@ proof fn Machine.rules_out_a_suspect(self, test: Test, suspects: [Fault]) {
     }
   }
 }
+
+proof fn Machine.differs_if_reveals(self, fault: Fault, signature: Signature, test: Test) {
+  require @is_signature_of(signature, fault)
+  claim if Probe(@circuit, test) returns probe
+      and signature.reading(@circuit, probe) returns faulty
+      and @sound.reading(@circuit, probe) returns normal {
+    @reveals(test, fault) == (faulty != normal)
+  }
+
+  if Probe(@circuit, test) returns probe
+      and signature.reading(@circuit, probe) returns faulty
+      and @sound.reading(@circuit, probe) returns normal {
+    tidy_readings_agree_if_equal(faulty, normal)
+  }
+}

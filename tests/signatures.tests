@@ -75,3 +75,15 @@ test "a fault's symptoms are the offers that it makes abnormal" {
     Offer { test: :diode(9), effort: 1 },
   ]) fails :unknown_switch(9)
 }
+
+test "they're the offers that the model says it makes abnormal" (seed: u64) {
+  var made = RandomMachine(seed), abnormal = List<Size>()
+  cause = made.pick(model.faults(made.wiring))
+  offers = List.filled_by(made.below(8), _ => Offer { test: made.any_test(), effort: 1 })
+  for at, offer in offers {
+    normal = model.reading(made.wiring, none, offer.test)
+    if model.reading(made.wiring, cause, offer.test) != normal { abnormal.push(at) }
+  }
+
+  expect Machine(made.wiring).symptoms(cause, offers) == abnormal
+}
