@@ -90,6 +90,12 @@ export fn Machine.diagnose(self, observations: [Observation], offers: [Offer]) -
     }
   }
 
+  // Each is listed once, in the order of `faults`.
+  claim if succeeds {
+    result.suspects.all_distinct(suspect => suspect)
+      and result.suspects == @faults().filter(fault => @fits(fault, observations))
+  }
+
   // A suggested test separates two suspects, and there's one whenever any offer would.
   claim if succeeds and result.next is some(at) {
     at < offers.size and @separates(offers[at].test, result.suspects)
@@ -111,6 +117,9 @@ export fn Machine.diagnose(self, observations: [Observation], offers: [Offer]) -
     @is_best_offer(offers[at], offers, result.suspects)
   }
 
+  // Of those that are as good, it's the one that separates the most, and then the first.
+  claim if succeeds and result.next is some(at) { @wins_ties(at, offers, result.suspects) }
+
   // The verdict says how things stand.
   spec is_normal = @fits(none, observations)
   claim if succeeds {
@@ -119,6 +128,14 @@ export fn Machine.diagnose(self, observations: [Observation], offers: [Offer]) -
       and (result.verdict == :nothing_wrong) == (result.suspects.is_empty() and is_normal)
       and (result.verdict == :found) == (result.suspects.size == 1 and not is_normal)
   }
+
+  claim if succeeds and result.next is none {
+    (result.verdict == :unconfirmed) == (not result.suspects.is_empty() and is_normal)
+      and (result.verdict == :tied) == (result.suspects.size > 1 and not is_normal)
+  }
+
+  // Nor is a machine with an abnormal result passed off as one that may be sound.
+  claim if succeeds and result.verdict is :nothing_wrong | :unconfirmed { is_normal }
 
   // No part is blamed while the machine may be sound, or while another fault would explain it all.
   claim if succeeds and result.verdict is :found | :tied { not is_normal }
@@ -133,15 +150,22 @@ export fn Machine.diagnose(self, observations: [Observation], offers: [Offer]) -
   has_symptom = not @sound.explains(@circuit, clues)
 
   prove every i in 0..clues.size { @is_clue_of(clues[i], observations[i]) }
-  proof @explains_if_fits(none, @sound, clues, observations)
+  prove has_symptom == not is_normal by { @explains_if_fits(none, @sound, clues, observations) }
   prove every fault in @faults() {
     @signatures[fault].explains(@circuit, clues) == @fits(fault, observations)
   } by {
     @explains_if_fits(fault, @signatures[fault], clues, observations)
   }
 
+  proof filter_same(
+    @faults(),
+    fault => @signatures[fault].explains(@circuit, clues),
+    fault => @fits(fault, observations),
+  )
+
   next = @choose(suspects, offers)
   proof if next is some(at) { @rules_out_a_suspect(offers[at].test, suspects) }
+  prove if next is not none { suspects.size > 1 }
   Diagnosis { verdict: verdict_for(next is not none, has_symptom, suspects.size), suspects, next }
 }
 
@@ -183,6 +207,16 @@ spec fn Machine.is_best_offer(self, best: Offer, offers: [Offer], suspects: [Fau
   }
 }
 
+spec fn Machine.wins_ties(self, best: Int, offers: [Offer], suspects: [Fault]) -> Bool {
+  0 <= best < offers.size and every at, other in offers {
+    pairs = @pairs(offers[best].test, suspects)
+    other_pairs = @pairs(other.test, suspects)
+    if is_as_good(other_pairs, other.effort, pairs, offers[best].effort) {
+      pairs > other_pairs or (pairs == other_pairs and best <= at)
+    }
+  }
+}
+
 fn Machine.signature_of(self, fault: Fault) -> read Signature fails Mistake {
   @signatures.get(fault) else fail :unknown_fault(fault.part)
 }
@@ -203,6 +237,7 @@ fn Machine.choose(self, suspects: [Fault], offers: [Offer]) -> Size? fails Mista
     at < offers.size
       and @separates(offers[at].test, suspects)
       and @is_best_offer(offers[at], offers, suspects)
+      and @wins_ties(at, offers, suspects)
   }
 
   signatures = suspects.map(suspect => @signatures[suspect])

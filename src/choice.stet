@@ -25,6 +25,15 @@ pub spec fn is_best(scores: [Score], at: Int) -> Bool {
   }
 }
 
+// Whether any other score that's as good separates fewer pairs, or as many and comes later.
+pub spec fn wins_ties(scores: [Score], at: Int) -> Bool {
+  0 <= at < scores.size and every other_at, other in scores {
+    if is_as_good(other.pairs, other.effort, scores[at].pairs, scores[at].effort) {
+      scores[at].pairs > other.pairs or (scores[at].pairs == other.pairs and at <= other_at)
+    }
+  }
+}
+
 // The count is in proportion to the number of suspects that the test can be expected to rule out.
 pub fn count_separated(readings: [Reading]) -> Int {
   claim result == separated_pairs(readings)
@@ -54,7 +63,7 @@ pub fn Score.beats(self, other: Score) -> Bool {
 // Returns the position of the first of the best scores, or none if no test separates any pair.
 pub fn find_best(scores: [Score]) -> Size? {
   claim (result is none) == every score in scores { score.pairs <= 0 }
-  claim if result is some(at) { is_best(scores, at) }
+  claim if result is some(at) { is_best(scores, at) and wins_ties(scores, at) }
 
   var best: Size? = none
   for at, score in scores {
@@ -62,6 +71,7 @@ pub fn find_best(scores: [Score]) -> Size? {
 
     // Beating the leader is enough, since the leader is as good as all that came before.
     invariant if best is some(leader) { is_best(scores[..at], leader) }
+    invariant if best is some(leader) { wins_ties(scores[..at], leader) }
 
     if score.pairs <= 0 { continue }
     if best is some(leader) and not score.beats(scores[leader]) { continue }
