@@ -12,6 +12,7 @@ import ./src/readings {
   tidy_readings_agree_if_equal,
 }
 import ./src/signature { Signature }
+import ./src/spec/parts { faults_of, parts_of }
 import ./src/usual { Efforts }
 import ./src/wiring { Wiring, WiringProblem }
 
@@ -20,6 +21,9 @@ pub type Machine { circuit: Circuit, sound: Signature, signatures: Map<Fault, Si
 
 // Checks a description, and works out what each single fault would do to the machine.
 export fn Machine.new(wiring: Wiring) -> Machine fails WiringProblem {
+  // No fault of any part is left out, so no other part takes the blame for it.
+  claim if succeeds { result.faults() == faults_of(parts_of(wiring)) }
+
   circuit = Circuit(wiring)
   sound = Signature(circuit, none)
   signatures = Map.of(circuit.faults, fault => (fault, Signature(circuit, fault)))

@@ -4,7 +4,10 @@ part circuit_grid
 
 import graph { UnionFind }
 import ./faults { Fault, FaultKind }
-import ./wiring { Grid, Line, Link, Switch, Wiring, WiringProblem }
+import ./spec/parts {
+  Part, are_named, connector_parts, faults_of, line_parts, link_parts, parts_of, switch_parts,
+}
+import ./wiring { Connector, Grid, Line, Link, Switch, Wiring, WiringProblem }
 
 // A position in `Circuit.points`.
 pub type Point = Size
@@ -30,7 +33,13 @@ pub type Circuit {
   pub readonly numbers: Map<Place, Int> = Map(),
   pub readonly faults: List<Fault> = [],
   part_names: Set<Text> = Set(),
+  // The parts that have been added so far.
+  parts: ProofOnly<List<Part>> = proof_only([]),
 }
+  claim @faults == faults_of(@parts) and @faults.all_distinct(fault => fault)
+  claim are_named(@parts)
+  claim every part in @parts { @part_names.has(part.name) }
+  claim every fault in @faults { @part_names.has(fault.part) }
 
 // Which points are joined through conductors. Joined points have the same label.
 pub type Nets { labels: List<u32> }
@@ -38,32 +47,21 @@ pub type Nets { labels: List<u32> }
 pub fn Nets.joins(self, a: Point, b: Point) -> Bool { @labels[a] == @labels[b] }
 
 pub fn Circuit.new(wiring: Wiring) -> Circuit fails WiringProblem {
+  claim if succeeds { result.faults == faults_of(parts_of(wiring)) }
+
   var circuit = Circuit {}
   _ = circuit.add_point(wiring.ground)  // It's first, so its number is `ground`.
-  for name in wiring.supplies {
-    supply = circuit.add_point(name)
-    circuit.supplies.push(supply)
-  }
-
-  for fuse in wiring.fuses { circuit.add_conductor(fuse, :blown_fuse) }
-  for wire in wiring.wires { circuit.add_conductor(wire, :broken_wire) }
-  for connector in wiring.connectors {
-    circuit.add_part(connector.name, [:unplugged])
-    if connector.pins.is_empty() { fail :no_pins(connector.name) }
-    for pin in connector.pins { circuit.add_conductor(pin, :bad_pin, connector.name) }
-  }
-
-  for load in wiring.loads {
-    span = circuit.add_link(load, :dead_load)
-    circuit.loads[load.name] = span
-  }
-
+  circuit.add_supplies(wiring.supplies)
+  circuit.add_conductors(wiring.fuses, :blown_fuse)
+  circuit.add_conductors(wiring.wires, :broken_wire)
+  circuit.add_connectors(wiring.connectors)
+  circuit.add_loads(wiring.loads)
   circuit.add_board(wiring.grid)
 
   nets = circuit.nets(none)
   circuit.check_power(nets)
   circuit.check_board(nets)
-  for switch in wiring.grid.switches { circuit.add_switch(switch, nets) }
+  circuit.add_switches(wiring.grid.switches, nets)
   circuit
 }
 
@@ -107,9 +105,13 @@ fn Circuit.add_point(edit self, name: Str) -> Point fails WiringProblem {
 }
 
 fn Circuit.add_part(edit self, name: Str, kinds: [FaultKind]) fails WiringProblem {
+  proved require kinds.all_distinct(kind => kind)
+  claim if succeeds { @parts == old @parts + [Part { name, kinds }] }
+
   if name.is_blank() { fail :blank_name }
   if not @part_names.add(name) { fail :repeated_name(name) }
-  for kind in kinds { @faults.push(Fault { part: name, kind }) }
+  @faults += kinds.map(kind => Fault { part: name, kind })
+  @parts = proof_only(@parts + [Part { name, kinds }])
 }
 
 fn Circuit.add_link(edit self, link: Link, kind: FaultKind) -> Span fails WiringProblem {
@@ -119,10 +121,46 @@ fn Circuit.add_link(edit self, link: Link, kind: FaultKind) -> Span fails Wiring
   span
 }
 
-fn Circuit.add_conductor(edit self, link: Link, kind: FaultKind, connector: Str? = none)
+fn Circuit.add_supplies(edit self, names: [Text]) fails WiringProblem {
+  for name in names {
+    supply = @add_point(name)
+    @supplies.push(supply)
+  }
+}
+
+fn Circuit.add_conductors(edit self, links: [Link], kind: FaultKind, connector: Str? = none)
     fails WiringProblem {
-  span = @add_link(link, kind)
-  @conductors.push(Conductor { span, connector })
+  claim if succeeds { @parts == old @parts + link_parts(links, kind) }
+
+  for at, link in links {
+    invariant @parts == old @parts + link_parts(links[..at], kind)
+
+    span = @add_link(link, kind)
+    @conductors.push(Conductor { span, connector })
+  }
+}
+
+fn Circuit.add_connectors(edit self, connectors: [Connector]) fails WiringProblem {
+  claim if succeeds { @parts == old @parts + connector_parts(connectors) }
+
+  for at, connector in connectors {
+    invariant @parts == old @parts + connector_parts(connectors[..at])
+
+    @add_part(connector.name, [:unplugged])
+    if connector.pins.is_empty() { fail :no_pins(connector.name) }
+    @add_conductors(connector.pins, :bad_pin, connector.name)
+  }
+}
+
+fn Circuit.add_loads(edit self, loads: [Link]) fails WiringProblem {
+  claim if succeeds { @parts == old @parts + link_parts(loads, :dead_load) }
+
+  for at, load in loads {
+    invariant @parts == old @parts + link_parts(loads[..at], :dead_load)
+
+    span = @add_link(load, :dead_load)
+    @loads[load.name] = span
+  }
 }
 
 // A description of a machine that couldn't work has a slip in it, and would blame the wrong parts.

@@ -20,13 +20,22 @@ pub fn Circuit.can_scan(self, nets: Nets) -> Bool {
 
 fn Circuit.add_board(edit self, grid: Grid) fails WiringProblem {
   if grid.power is some(name) { @grid_power = @add_point(name) }
-  @columns = grid.columns.map(line => @add_line(line))
-  @rows = grid.rows.map(line => @add_line(line))
+  @columns = @add_lines(grid.columns)
+  @rows = @add_lines(grid.rows)
 }
 
-fn Circuit.add_line(edit self, line: Line) -> Terminal fails WiringProblem {
-  @add_part(line.name, [:dead_line, :grounded_line])
-  Terminal { name: line.name, point: @add_point(line.point) }
+fn Circuit.add_lines(edit self, lines: [Line]) -> List<Terminal> fails WiringProblem {
+  claim if succeeds { @parts == old @parts + line_parts(lines) }
+
+  var terminals = List<Terminal>()
+  for at, line in lines {
+    invariant @parts == old @parts + line_parts(lines[..at])
+
+    @add_part(line.name, [:dead_line, :grounded_line])
+    terminals.push(Terminal { name: line.name, point: @add_point(line.point) })
+  }
+
+  terminals
 }
 
 // Each line has to be apart from all else, or a sound machine would show the wrong switches.
@@ -42,6 +51,16 @@ fn Circuit.check_board(self, nets: Nets) fails WiringProblem {
     }
 
     others.push(line)
+  }
+}
+
+fn Circuit.add_switches(edit self, switches: [Switch], nets: Nets) fails WiringProblem {
+  claim if succeeds { @parts == old @parts + switch_parts(switches) }
+
+  for at, switch in switches {
+    invariant @parts == old @parts + switch_parts(switches[..at])
+
+    @add_switch(switch, nets)
   }
 }
 
