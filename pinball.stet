@@ -12,6 +12,7 @@ import ./src/readings {
   tidy_readings_agree_if_equal,
 }
 import ./src/signature { Signature }
+import ./src/spec/copper { has_point }
 import ./src/spec/parts { faults_of, parts_of }
 import ./src/usual { Efforts }
 import ./src/wiring { Wiring, WiringProblem }
@@ -23,6 +24,18 @@ pub type Machine { circuit: Circuit, sound: Signature, signatures: Map<Fault, Si
 export fn Machine.new(wiring: Wiring) -> Machine fails WiringProblem {
   // No fault of any part is left out, so no other part takes the blame for it.
   claim if succeeds { result.faults() == faults_of(parts_of(wiring)) }
+
+  // The names that a test can use are exactly those in the description.
+  claim if succeeds {
+    (every name: Text { result.circuit.points.has(name) == has_point(wiring, name) })
+      and (every name: Text {
+        result.circuit.loads.has(name) == any load in wiring.loads { load.name == name }
+      })
+      and every number: Int {
+        result.circuit.switches.has(number)
+          == any switch in wiring.grid.switches { switch.number == number }
+      }
+  }
 
   circuit = Circuit(wiring)
   sound = Signature(circuit, none)

@@ -1,9 +1,12 @@
 // Checks a description, numbers its points, and lists the faults that its parts can have.
 
-part circuit_grid
+part circuit_grid, circuit_match
 
 import graph { UnionFind }
 import ./faults { Fault, FaultKind }
+import ./spec/copper {
+  Lead, as_leads, ends_at, has_board_at, has_pin_at, has_point, leads_of, pins_of, starts_at,
+}
 import ./spec/parts {
   Part, are_named, connector_parts, faults_of, line_parts, link_parts, parts_of, switch_parts,
 }
@@ -33,9 +36,11 @@ pub type Circuit {
   pub readonly numbers: Map<Place, Int> = Map(),
   pub readonly faults: List<Fault> = [],
   part_names: Set<Text> = Set(),
-  // The parts that have been added so far.
+  // What it's made from, and the parts of that which have been added so far.
+  pub readonly wiring: ProofOnly<Wiring>,
   parts: ProofOnly<List<Part>> = proof_only([]),
 }
+  claim every at, entry in @points.entry_list() { entry.value == at and not entry.key.is_blank() }
   claim @faults == faults_of(@parts) and @faults.all_distinct(fault => fault)
   claim are_named(@parts)
   claim every part in @parts { @part_names.has(part.name) }
@@ -48,20 +53,46 @@ pub fn Nets.joins(self, a: Point, b: Point) -> Bool { @labels[a] == @labels[b] }
 
 pub fn Circuit.new(wiring: Wiring) -> Circuit fails WiringProblem {
   claim if succeeds { result.faults == faults_of(parts_of(wiring)) }
+  claim if succeeds { identical(result.wiring, wiring) and result.matches_wiring() }
 
-  var circuit = Circuit {}
-  _ = circuit.add_point(wiring.ground)  // It's first, so its number is `ground`.
-  circuit.add_supplies(wiring.supplies)
-  circuit.add_conductors(wiring.fuses, :blown_fuse)
-  circuit.add_conductors(wiring.wires, :broken_wire)
-  circuit.add_connectors(wiring.connectors)
-  circuit.add_loads(wiring.loads)
-  circuit.add_board(wiring.grid)
-
+  var circuit = all_but_switches(wiring)
   nets = circuit.nets(none)
   circuit.check_power(nets)
   circuit.check_board(nets)
   circuit.add_switches(wiring.grid.switches, nets)
+  circuit
+}
+
+fn all_but_switches(wiring: Wiring) -> Circuit fails WiringProblem {
+  claim if succeeds {
+    result.parts + switch_parts(wiring.grid.switches) == parts_of(wiring)
+  }
+
+  claim if succeeds {
+    identical(result.wiring, wiring) and result.switches.is_empty()
+  }
+
+  claim if succeeds {
+    result.has_the_copper() and result.are_loads_of(wiring.loads)
+  }
+
+  var circuit = Circuit { wiring: proof_only(wiring) }
+  _ = circuit.add_point(wiring.ground)  // It's first, so its number is `ground`.
+  circuit.add_supplies(wiring.supplies)
+  circuit.add_conductors(wiring.fuses, :blown_fuse)
+  circuit.add_conductors(wiring.wires, :broken_wire)
+  prove circuit.are_conductors_of(
+    circuit.conductors,
+    as_leads(wiring.fuses, none) + as_leads(wiring.wires, none),
+  )
+  circuit.add_connectors(wiring.connectors)
+  prove circuit.are_conductors_of(circuit.conductors, leads_of(wiring))
+  circuit.add_loads(wiring.loads)
+  circuit.add_board(wiring.grid)
+  prove circuit.is_named(ground, wiring.ground)
+  prove circuit.are_supplies_of(wiring.supplies)
+  prove circuit.are_conductors_of(circuit.conductors, leads_of(wiring))
+  prove every name: Text { circuit.points.has(name) == has_point(wiring, name) }
   circuit
 }
 
@@ -100,6 +131,10 @@ fn Conductor.is_opened_by(self, fault: Fault) -> Bool {
 }
 
 fn Circuit.add_point(edit self, name: Str) -> Point fails WiringProblem {
+  claim if succeeds {
+    @is_named(result, name) and @gains_points(old self, other => other == name)
+  }
+
   if name.is_blank() { fail :blank_name }
   @points.get_or_insert(name, @points.size)
 }
@@ -122,18 +157,30 @@ fn Circuit.add_link(edit self, link: Link, kind: FaultKind) -> Span fails Wiring
 }
 
 fn Circuit.add_supplies(edit self, names: [Text]) fails WiringProblem {
-  for name in names {
+  proved require @supplies.is_empty()
+  claim if succeeds {
+    @are_supplies_of(names) and @gains_points(old self, name => names.has(name))
+  }
+
+  for at, name in names {
+    invariant @are_supplies_of(names[..at])
+    invariant @gains_points(old self, other => names[..at].has(other))
+
     supply = @add_point(name)
     @supplies.push(supply)
   }
 }
 
-fn Circuit.add_conductors(edit self, links: [Link], kind: FaultKind, connector: Str? = none)
+fn Circuit.add_conductors(edit self, links: [Link], kind: FaultKind, connector: Text? = none)
     fails WiringProblem {
   claim if succeeds { @parts == old @parts + link_parts(links, kind) }
+  claim if succeeds { @gains_conductors(old self, as_leads(links, connector)) }
+  claim if succeeds { @gains_points(old self, name => ends_at(links, name)) }
 
   for at, link in links {
     invariant @parts == old @parts + link_parts(links[..at], kind)
+    invariant @gains_conductors(old self, as_leads(links[..at], connector))
+    invariant @gains_points(old self, name => ends_at(links[..at], name))
 
     span = @add_link(link, kind)
     @conductors.push(Conductor { span, connector })
@@ -142,9 +189,15 @@ fn Circuit.add_conductors(edit self, links: [Link], kind: FaultKind, connector: 
 
 fn Circuit.add_connectors(edit self, connectors: [Connector]) fails WiringProblem {
   claim if succeeds { @parts == old @parts + connector_parts(connectors) }
+  claim if succeeds { @gains_conductors(old self, pins_of(connectors)) }
+  claim if succeeds {
+    @gains_points(old self, name => has_pin_at(connectors, name))
+  }
 
   for at, connector in connectors {
     invariant @parts == old @parts + connector_parts(connectors[..at])
+    invariant @gains_conductors(old self, pins_of(connectors[..at]))
+    invariant @gains_points(old self, name => has_pin_at(connectors[..at], name))
 
     @add_part(connector.name, [:unplugged])
     if connector.pins.is_empty() { fail :no_pins(connector.name) }
@@ -153,10 +206,16 @@ fn Circuit.add_connectors(edit self, connectors: [Connector]) fails WiringProble
 }
 
 fn Circuit.add_loads(edit self, loads: [Link]) fails WiringProblem {
+  proved require @loads.is_empty()
   claim if succeeds { @parts == old @parts + link_parts(loads, :dead_load) }
+  claim if succeeds {
+    @are_loads_of(loads) and @gains_points(old self, name => ends_at(loads, name))
+  }
 
   for at, load in loads {
     invariant @parts == old @parts + link_parts(loads[..at], :dead_load)
+    invariant @are_loads_of(loads[..at])
+    invariant @gains_points(old self, name => ends_at(loads[..at], name))
 
     span = @add_link(load, :dead_load)
     @loads[load.name] = span

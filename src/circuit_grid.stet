@@ -19,6 +19,15 @@ pub fn Circuit.can_scan(self, nets: Nets) -> Bool {
 }
 
 fn Circuit.add_board(edit self, grid: Grid) fails WiringProblem {
+  proved require @grid_power is none
+  claim if succeeds {
+    @parts == old @parts + line_parts(grid.columns) + line_parts(grid.rows)
+  }
+
+  claim if succeeds {
+    @is_board_of(grid) and @gains_points(old self, name => has_board_at(grid, name))
+  }
+
   if grid.power is some(name) { @grid_power = @add_point(name) }
   @columns = @add_lines(grid.columns)
   @rows = @add_lines(grid.rows)
@@ -26,10 +35,14 @@ fn Circuit.add_board(edit self, grid: Grid) fails WiringProblem {
 
 fn Circuit.add_lines(edit self, lines: [Line]) -> List<Terminal> fails WiringProblem {
   claim if succeeds { @parts == old @parts + line_parts(lines) }
+  claim if succeeds { @are_terminals_of(result, lines) }
+  claim if succeeds { @gains_points(old self, name => starts_at(lines, name)) }
 
   var terminals = List<Terminal>()
   for at, line in lines {
     invariant @parts == old @parts + line_parts(lines[..at])
+    invariant @are_terminals_of(terminals, lines[..at])
+    invariant @gains_points(old self, name => starts_at(lines[..at], name))
 
     @add_part(line.name, [:dead_line, :grounded_line])
     terminals.push(Terminal { name: line.name, point: @add_point(line.point) })
@@ -55,10 +68,13 @@ fn Circuit.check_board(self, nets: Nets) fails WiringProblem {
 }
 
 fn Circuit.add_switches(edit self, switches: [Switch], nets: Nets) fails WiringProblem {
+  proved require @switches.is_empty()
   claim if succeeds { @parts == old @parts + switch_parts(switches) }
+  claim if succeeds { @are_switches_of(switches) }
 
   for at, switch in switches {
     invariant @parts == old @parts + switch_parts(switches[..at])
+    invariant @are_switches_of(switches[..at])
 
     @add_switch(switch, nets)
   }

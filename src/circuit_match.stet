@@ -1,0 +1,87 @@
+// What it means for a circuit, whose points have numbers, to match its description. Only claims use
+// this.
+
+part of circuit
+
+pub spec fn Circuit.matches_wiring(self) -> Bool {
+  @has_the_copper() and @are_loads_of(@wiring.loads) and @are_switches_of(@wiring.grid.switches)
+}
+
+// Whether it has the described points, conductors and lines.
+pub spec fn Circuit.has_the_copper(self) -> Bool {
+  (every name: Text { @points.has(name) == has_point(@wiring, name) })
+    and @is_named(ground, @wiring.ground)
+    and @are_supplies_of(@wiring.supplies)
+    and @are_conductors_of(@conductors, leads_of(@wiring))
+    and @is_board_of(@wiring.grid)
+}
+
+pub spec fn Circuit.is_named(self, point: Point, name: Text) -> Bool { @points.get(name) == point }
+
+spec fn Circuit.are_supplies_of(self, names: [Text]) -> Bool {
+  @supplies.size == names.size and every i in 0..names.size { @is_named(@supplies[i], names[i]) }
+}
+
+pub spec fn Circuit.is_span_of(self, span: Span, link: Link) -> Bool {
+  span.name == link.name
+    and @is_named(span.from, link.from)
+    and @is_named(span.to, link.to)
+    and link.from != link.to
+}
+
+spec fn Circuit.are_conductors_of(self, conductors: [Conductor], leads: [Lead]) -> Bool {
+  conductors.size == leads.size and every i in 0..leads.size {
+    @is_span_of(conductors[i].span, leads[i].link) and conductors[i].connector == leads[i].connector
+  }
+}
+
+spec fn Circuit.are_loads_of(self, loads: [Link]) -> Bool {
+  (every load in loads {
+    @loads.get(load.name) is some(span) and @is_span_of(span, load)
+  })
+    and every name, _ in @loads {
+      any load in loads { load.name == name }
+    }
+}
+
+spec fn Circuit.is_board_of(self, grid: Grid) -> Bool {
+  (@grid_power is none) == (grid.power is none)
+    and (if @grid_power is some(point) and grid.power is some(name) { @is_named(point, name) })
+    and @are_terminals_of(@columns, grid.columns)
+    and @are_terminals_of(@rows, grid.rows)
+}
+
+spec fn Circuit.are_terminals_of(self, terminals: [Terminal], lines: [Line]) -> Bool {
+  terminals.size == lines.size and every i in 0..lines.size {
+    terminals[i].name == lines[i].name and @is_named(terminals[i].point, lines[i].point)
+  }
+}
+
+spec fn Circuit.are_switches_of(self, switches: [Switch]) -> Bool {
+  switches.all_distinct(switch => switch.number)
+    and (every switch in switches {
+      @switches.get(switch.number) is some(contact) and @is_contact_of(contact, switch)
+    })
+    and every number, _ in @switches {
+      any switch in switches { switch.number == number }
+    }
+}
+
+pub spec fn Circuit.is_contact_of(self, contact: Contact, switch: Switch) -> Bool {
+  contact.number == switch.number
+    and contact.name == switch.name
+    and @is_named(contact.column_side, switch.column_side)
+    and @is_named(contact.row_side, switch.row_side)
+}
+
+// Whether the points that it had before still have their numbers, and it has only gained these.
+spec fn Circuit.gains_points(self, before: Circuit, is_new: fn(Text) -> Bool) -> Bool {
+  (every name, point in before.points { @is_named(point, name) }) and every name: Text {
+    @points.has(name) == (before.points.has(name) or is_new(name))
+  }
+}
+
+spec fn Circuit.gains_conductors(self, before: Circuit, leads: [Lead]) -> Bool {
+  before.conductors.is_prefix_of(@conductors)
+    and @are_conductors_of(@conductors[before.conductors.size..], leads)
+}
