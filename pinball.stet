@@ -13,6 +13,7 @@ import ./src/readings {
 }
 import ./src/signature { Signature }
 import ./src/spec/copper { has_point }
+import ./src/spec/outcomes { is_outcome }
 import ./src/spec/parts { faults_of, parts_of }
 import ./src/usual { Efforts }
 import ./src/wiring { Wiring, WiringProblem }
@@ -37,10 +38,16 @@ export fn Machine.new(wiring: Wiring) -> Machine fails WiringProblem {
       }
   }
 
+  // What it predicts is what the fault does in this wiring.
+  claim if succeeds { result.is_true_to(wiring) }
+
   circuit = Circuit(wiring)
   sound = Signature(circuit, none)
   signatures = Map.of(circuit.faults, fault => (fault, Signature(circuit, fault)))
-  Machine { circuit, sound, signatures }
+  prove every fault in circuit.faults { Signature(circuit, fault).is_for(circuit, fault) }
+  machine = Machine { circuit, sound, signatures }
+  proof machine.is_true_to_its_wiring()
+  machine
 }
 
 // Returns every single fault that the machine can have.
@@ -184,6 +191,14 @@ export fn Machine.diagnose(self, observations: [Observation], offers: [Offer]) -
   proof if next is some(at) { @rules_out_a_suspect(offers[at].test, suspects) }
   prove if next is not none { suspects.size > 1 }
   Diagnosis { verdict: verdict_for(next is not none, has_symptom, suspects.size), suspects, next }
+}
+
+spec fn Machine.is_true_to(self, wiring: Wiring) -> Bool {
+  every fault: Fault? {
+    every test: Test {
+      if @predict(fault, test) returns reading { is_outcome(wiring, fault, test, reading) }
+    }
+  }
 }
 
 // Whether each observation is what `predict` gives for this fault, or with none for a sound

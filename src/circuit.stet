@@ -5,7 +5,8 @@ part circuit_grid, circuit_match
 import graph { UnionFind }
 import ./faults { Fault, FaultKind }
 import ./spec/copper {
-  Lead, as_leads, ends_at, has_board_at, has_pin_at, has_point, leads_of, pins_of, starts_at,
+  Lead, as_leads, ends_at, has_board_at, has_pin_at, has_point, is_fed, is_live, is_path, is_wired,
+  leads_of, lines_of, shorts, unbroken, pins_of, starts_at,
 }
 import ./spec/parts {
   Part, are_named, connector_parts, faults_of, line_parts, link_parts, parts_of, switch_parts,
@@ -98,14 +99,26 @@ fn all_but_switches(wiring: Wiring) -> Circuit fails WiringProblem {
 
 // Works out which points are joined in a machine that has this fault, or in a sound one.
 pub fn Circuit.nets(self, fault: Fault?) -> Nets {
+  claim if @has_the_copper() { @are_nets_of(result, fault) }
+
+  spec leads = leads_of(@wiring)
   var sets = UnionFind.new()
-  for conductor in @conductors {
+  for at, conductor in @conductors {
+    invariant if @has_the_copper() { @are_sets_of(sets, unbroken(leads[..at], fault)) }
+
     if fault is some(cause) and conductor.is_opened_by(cause) { continue }
     _ = sets.union(conductor.span.from, conductor.span.to)
   }
 
   if fault is some(cause) and cause.kind == :grounded_line {
-    for line in @lines() {
+    for at, line in @lines() {
+      invariant if @has_the_copper() {
+        @are_sets_of(
+          sets,
+          unbroken(leads, fault) + shorts(lines_of(@wiring)[..at], @wiring.ground, fault),
+        )
+      }
+
       if line.name == cause.part { _ = sets.union(line.point, ground) }
     }
   }

@@ -4,6 +4,7 @@
 part of circuit
 
 pub spec fn Circuit.matches_wiring(self) -> Bool {
+  opaque
   @has_the_copper() and @are_loads_of(@wiring.loads) and @are_switches_of(@wiring.grid.switches)
 }
 
@@ -74,6 +75,23 @@ pub spec fn Circuit.is_contact_of(self, contact: Contact, switch: Switch) -> Boo
     and @is_named(contact.row_side, switch.row_side)
 }
 
+// Whether the nets join exactly the points that are wired together under this fault.
+pub spec fn Circuit.are_nets_of(self, nets: Nets, fault: Fault?) -> Bool {
+  nets.labels.size == @points.size and every a, p in @points {
+    every b, q in @points {
+      (nets.labels[p] == nets.labels[q]) == is_wired(@wiring, fault, a, b)
+    }
+  }
+}
+
+spec fn Circuit.are_sets_of(self, sets: UnionFind, links: [Link]) -> Bool {
+  every a, p in @points {
+    every b, q in @points {
+      (sets.smallest_in_set(p) == sets.smallest_in_set(q)) == is_path(links, a, b)
+    }
+  }
+}
+
 // Whether the points that it had before still have their numbers, and it has only gained these.
 spec fn Circuit.gains_points(self, before: Circuit, is_new: fn(Text) -> Bool) -> Bool {
   (every name, point in before.points { @is_named(point, name) }) and every name: Text {
@@ -84,4 +102,22 @@ spec fn Circuit.gains_points(self, before: Circuit, is_new: fn(Text) -> Bool) ->
 spec fn Circuit.gains_conductors(self, before: Circuit, leads: [Lead]) -> Bool {
   before.conductors.is_prefix_of(@conductors)
     and @are_conductors_of(@conductors[before.conductors.size..], leads)
+}
+
+pub proof fn Circuit.has_power_if_live(self, nets: Nets, fault: Fault?, point: Point, name: Text) {
+  require @has_the_copper(), @are_nets_of(nets, fault), @is_named(point, name)
+  claim if @has_power(nets, point) returns has_power { has_power == is_live(@wiring, fault, name) }
+
+  prove every i in 0..@supplies.size {
+    (nets.labels[@supplies[i]] == nets.labels[point])
+      == is_wired(@wiring, fault, @wiring.supplies[i], name)
+  }
+}
+
+pub proof fn Circuit.feeds_if_fed(self, nets: Nets, fault: Fault?, span: Span, load: Link) {
+  require @has_the_copper(), @are_nets_of(nets, fault), @is_span_of(span, load)
+  claim if @feeds(nets, span) returns feeds { feeds == is_fed(@wiring, fault, load) }
+
+  @has_power_if_live(nets, fault, span.from, load.from)
+  @has_power_if_live(nets, fault, span.to, load.to)
 }

@@ -129,3 +129,21 @@ proof fn Machine.differs_if_reveals(self, fault: Fault, signature: Signature, te
     tidy_readings_agree_if_equal(faulty, normal)
   }
 }
+
+proof fn Machine.is_true_to_its_wiring(self) {
+  require @circuit.matches_wiring(), @sound.is_for(@circuit, none)
+  require every fault, signature in @signatures { signature.is_for(@circuit, fault) }
+  claim @is_true_to(@circuit.wiring)
+
+  prove every fault: Fault? {
+    every test: Test {
+      if @predict(fault, test) returns reading { is_outcome(@circuit.wiring, fault, test, reading) }
+    }
+  } by {
+    if fault is some(cause) {
+      @signatures[cause].reads_the_outcome(@circuit, fault, test)
+    } else {
+      @sound.reads_the_outcome(@circuit, none, test)
+    }
+  }
+}

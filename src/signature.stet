@@ -3,8 +3,9 @@
 import ./circuit { Circuit, Nets }
 import ./faults { Fault, has }
 import ./probes { Clue, Probe }
-import ./readings { Reading, is_tidy }
+import ./readings { Reading, Test, is_tidy }
 import ./screen { Screen }
+import ./spec/outcomes { is_outcome }
 
 // A fault, compiled so that the result of any test can be read off without tracing a wire. A table
 // of results wouldn't do, since a restorer may test any two points or hold any set of switches.
@@ -12,6 +13,8 @@ pub type Signature { fault: Fault?, nets: Nets, screen: Screen }
 
 // With no fault, it's the signature of a sound machine.
 pub fn Signature.new(circuit: Circuit, fault: Fault?) -> Signature {
+  claim if circuit.matches_wiring() { result.is_for(circuit, fault) }
+
   nets = circuit.nets(fault)
   Signature { fault, nets, screen: Screen(circuit, fault, nets) }
 }
@@ -34,4 +37,27 @@ pub fn Signature.explains(self, circuit: Circuit, clues: [Clue]) -> Bool {
 
 fn answer(is_yes: Bool) -> Reading {
   if is_yes { :yes } else { :no }
+}
+
+pub spec fn Signature.is_for(self, circuit: Circuit, fault: Fault?) -> Bool {
+  opaque
+  @fault == fault and circuit.are_nets_of(@nets, fault)
+}
+
+pub proof fn Signature.reads_the_outcome(self, circuit: Circuit, fault: Fault?, test: Test) {
+  require circuit.matches_wiring(), @is_for(circuit, fault)
+  claim if Probe(circuit, test) returns probe and @reading(circuit, probe) returns reading {
+    is_outcome(circuit.wiring, fault, test, reading)
+  }
+
+  match test {
+    :energize(name) => if circuit.wiring.loads.first_where(load => load.name == name)
+        is some(load) {
+      circuit.feeds_if_fed(@nets, fault, circuit.loads[name], load)
+    }
+    :power_at(name) => if circuit.points.get(name) is some(point) {
+      circuit.has_power_if_live(@nets, fault, point, name)
+    }
+    else => {}
+  }
 }

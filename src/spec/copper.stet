@@ -1,5 +1,6 @@
 // The points that a description names, and the conductors between them. Only claims use this.
 
+import /src/faults { Fault }
 import /src/wiring { Connector, Grid, Line, Link, Wiring }
 
 // A fuse, a wire or a pin. A pin also has its connector's name.
@@ -44,4 +45,48 @@ pub spec fn has_pin_at(connectors: [Connector], point: Text) -> Bool {
 
 pub spec fn starts_at(lines: [Line], point: Text) -> Bool {
   any line in lines { line.point == point }
+}
+
+// Whether a path of these links leads from one point to the other. Such a path either doesn't need
+// the last link, or crosses it once, in one direction or the other.
+pub spec fn is_path(links: [Link], a: Text, b: Text) -> Bool {
+  last = links.last() else return a == b
+  others = links[..links.size - 1]
+  is_path(others, a, b)
+    or (is_path(others, a, last.from) and is_path(others, last.to, b))
+    or (is_path(others, a, last.to) and is_path(others, last.from, b))
+}
+
+// Every part has a name of its own, and a conductor's or a connector's only fault is a break.
+pub spec fn is_broken(lead: Lead, fault: Fault?) -> Bool {
+  fault is some(cause) and (cause.part == lead.link.name or lead.connector == cause.part)
+}
+
+pub spec fn unbroken(leads: [Lead], fault: Fault?) -> [Link] {
+  leads.filter(lead => not is_broken(lead, fault)).map(lead => lead.link)
+}
+
+// A link to ground from the line that this fault shorts, if there is one.
+pub spec fn shorts(lines: [Line], ground: Text, fault: Fault?) -> [Link] {
+  lines
+    .filter(line => fault == Fault { part: line.name, kind: :grounded_line })
+    .map(line => Link { name: line.name, from: line.point, to: ground })
+}
+
+// All that conducts both ways in a machine with this fault, or with none in a sound one.
+pub spec fn copper(wiring: Wiring, fault: Fault?) -> [Link] {
+  unbroken(leads_of(wiring), fault) + shorts(lines_of(wiring), wiring.ground, fault)
+}
+
+pub spec fn is_wired(wiring: Wiring, fault: Fault?, a: Text, b: Text) -> Bool {
+  is_path(copper(wiring, fault), a, b)
+}
+
+pub spec fn is_live(wiring: Wiring, fault: Fault?, point: Text) -> Bool {
+  any supply in wiring.supplies { is_wired(wiring, fault, supply, point) }
+}
+
+pub spec fn is_fed(wiring: Wiring, fault: Fault?, load: Link) -> Bool {
+  (is_live(wiring, fault, load.from) and is_wired(wiring, fault, load.to, wiring.ground))
+    or (is_live(wiring, fault, load.to) and is_wired(wiring, fault, load.from, wiring.ground))
 }

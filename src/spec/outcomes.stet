@@ -1,0 +1,30 @@
+// What each test would show, by following the wires of a description. Only claims use this.
+
+import /src/faults { Fault, FaultKind }
+import /src/readings { Reading, Test }
+import /src/wiring { Wiring }
+import ./copper { is_fed, is_live, is_wired }
+
+// Whether this is what the test shows in a machine with this fault, or with none in a sound one.
+pub spec fn is_outcome(wiring: Wiring, fault: Fault?, test: Test, reading: Reading) -> Bool {
+  match test {
+    :hold(_) => reading is :shows(_)
+    :energize(name) => any load in wiring.loads {
+      load.name == name
+        and says(reading, is_fed(wiring, fault, load) and not is_at(fault, name, :dead_load))
+    }
+    :power_at(point) => says(reading, is_live(wiring, fault, point))
+    :continuity(a, b) => says(reading, is_wired(wiring, fault, a, b))
+    :diode(number) => any switch in wiring.grid.switches {
+      switch.number == number and says(reading, not is_at(fault, switch.name, :shorted_diode))
+    }
+  }
+}
+
+spec fn says(reading: Reading, is_yes: Bool) -> Bool {
+  if is_yes { reading is :yes } else { reading is :no }
+}
+
+pub spec fn is_at(fault: Fault?, part: Text, kind: FaultKind) -> Bool {
+  fault == Fault { part, kind }
+}
