@@ -12,6 +12,7 @@ import ./src/readings {
   tidy_readings_agree_if_equal,
 }
 import ./src/signature { Signature }
+import ./src/spec/checks { has_no_slip }
 import ./src/spec/copper { has_point }
 import ./src/spec/outcomes { is_outcome }
 import ./src/spec/parts { faults_of, parts_of }
@@ -23,6 +24,9 @@ pub type Machine { circuit: Circuit, sound: Signature, signatures: Map<Fault, Si
 
 // Checks a description, and works out what each single fault would do to the machine.
 export fn Machine.new(wiring: Wiring) -> Machine fails WiringProblem {
+  // It refuses a description with a slip in it, and no other.
+  claim succeeds == has_no_slip(wiring)
+
   // No fault of any part is left out, so no other part takes the blame for it.
   claim if succeeds { result.faults() == faults_of(parts_of(wiring)) }
 

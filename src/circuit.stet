@@ -4,9 +4,16 @@ part circuit_grid, circuit_match
 
 import graph { UnionFind }
 import ./faults { Fault, FaultKind }
+import ./proofs/paths {
+  are_one_net, columns_and_rows_are_apart, is_on_line, is_on_one_line, paths_end_at_links,
+}
+import ./spec/checks {
+  are_apart, are_placed, do_clash, has_named_points, has_no_slip, has_sound_board, has_sound_power,
+  have_pins, have_starts, have_two_ends, is_apart, is_on_a_line, is_well_formed,
+}
 import ./spec/copper {
-  Lead, as_leads, ends_at, has_board_at, has_pin_at, has_point, is_fed, is_live, is_path, is_wired,
-  leads_of, lines_of, shorts, unbroken, pins_of, starts_at,
+  Lead, as_leads, copper, ends_at, has_board_at, has_pin_at, has_point, is_fed, is_live, is_path,
+  is_wired, leads_of, lines_of, shorts, unbroken, pins_of, starts_at,
 }
 import ./spec/parts {
   Part, are_named, connector_parts, faults_of, line_parts, link_parts, parts_of, switch_parts,
@@ -42,9 +49,17 @@ pub type Circuit {
   parts: ProofOnly<List<Part>> = proof_only([]),
 }
   claim every at, entry in @points.entry_list() { entry.value == at and not entry.key.is_blank() }
+  claim every number, contact in @switches {
+    contact.number == number and @numbers.get(contact.place) == number
+  }
+  claim every place, number in @numbers {
+    @switches.get(number) is some(contact) and contact.place == place
+  }
   claim @faults == faults_of(@parts) and @faults.all_distinct(fault => fault)
   claim are_named(@parts)
-  claim every part in @parts { @part_names.has(part.name) }
+  claim every name: Text {
+    @part_names.has(name) == any part in @parts { part.name == name }
+  }
   claim every fault in @faults { @part_names.has(fault.part) }
 
 // Which points are joined through conductors. Joined points have the same label.
@@ -53,6 +68,7 @@ pub type Nets { labels: List<u32> }
 pub fn Nets.joins(self, a: Point, b: Point) -> Bool { @labels[a] == @labels[b] }
 
 pub fn Circuit.new(wiring: Wiring) -> Circuit fails WiringProblem {
+  claim succeeds == has_no_slip(wiring)
   claim if succeeds { result.faults == faults_of(parts_of(wiring)) }
   claim if succeeds { identical(result.wiring, wiring) and result.matches_wiring() }
 
@@ -65,6 +81,12 @@ pub fn Circuit.new(wiring: Wiring) -> Circuit fails WiringProblem {
 }
 
 fn all_but_switches(wiring: Wiring) -> Circuit fails WiringProblem {
+  claim if succeeds {
+    is_well_formed(wiring)
+  } else {
+    not is_well_formed(wiring) or not are_named(parts_of(wiring))
+  }
+
   claim if succeeds {
     result.parts + switch_parts(wiring.grid.switches) == parts_of(wiring)
   }
@@ -79,6 +101,7 @@ fn all_but_switches(wiring: Wiring) -> Circuit fails WiringProblem {
 
   var circuit = Circuit { wiring: proof_only(wiring) }
   _ = circuit.add_point(wiring.ground)  // It's first, so its number is `ground`.
+  prove circuit.is_named(ground, wiring.ground)
   circuit.add_supplies(wiring.supplies)
   circuit.add_conductors(wiring.fuses, :blown_fuse)
   circuit.add_conductors(wiring.wires, :broken_wire)
@@ -144,6 +167,8 @@ fn Conductor.is_opened_by(self, fault: Fault) -> Bool {
 }
 
 fn Circuit.add_point(edit self, name: Str) -> Point fails WiringProblem {
+  claim fails == name.is_blank()
+  claim if succeeds and (old @points).is_empty() { result == 0 }
   claim if succeeds {
     @is_named(result, name) and @gains_points(old self, other => other == name)
   }
@@ -154,6 +179,7 @@ fn Circuit.add_point(edit self, name: Str) -> Point fails WiringProblem {
 
 fn Circuit.add_part(edit self, name: Str, kinds: [FaultKind]) fails WiringProblem {
   proved require kinds.all_distinct(kind => kind)
+  claim succeeds == are_named(old @parts + [Part { name, kinds }])
   claim if succeeds { @parts == old @parts + [Part { name, kinds }] }
 
   if name.is_blank() { fail :blank_name }
@@ -171,6 +197,7 @@ fn Circuit.add_link(edit self, link: Link, kind: FaultKind) -> Span fails Wiring
 
 fn Circuit.add_supplies(edit self, names: [Text]) fails WiringProblem {
   proved require @supplies.is_empty()
+  claim succeeds == every name in names { not name.is_blank() }
   claim if succeeds {
     @are_supplies_of(names) and @gains_points(old self, name => names.has(name))
   }
@@ -186,12 +213,13 @@ fn Circuit.add_supplies(edit self, names: [Text]) fails WiringProblem {
 
 fn Circuit.add_conductors(edit self, links: [Link], kind: FaultKind, connector: Text? = none)
     fails WiringProblem {
+  claim succeeds == (are_named(old @parts + link_parts(links, kind)) and have_two_ends(links))
   claim if succeeds { @parts == old @parts + link_parts(links, kind) }
   claim if succeeds { @gains_conductors(old self, as_leads(links, connector)) }
   claim if succeeds { @gains_points(old self, name => ends_at(links, name)) }
 
   for at, link in links {
-    invariant @parts == old @parts + link_parts(links[..at], kind)
+    invariant @parts == old @parts + link_parts(links[..at], kind) and have_two_ends(links[..at])
     invariant @gains_conductors(old self, as_leads(links[..at], connector))
     invariant @gains_points(old self, name => ends_at(links[..at], name))
 
@@ -201,6 +229,7 @@ fn Circuit.add_conductors(edit self, links: [Link], kind: FaultKind, connector: 
 }
 
 fn Circuit.add_connectors(edit self, connectors: [Connector]) fails WiringProblem {
+  claim succeeds == (are_named(old @parts + connector_parts(connectors)) and have_pins(connectors))
   claim if succeeds { @parts == old @parts + connector_parts(connectors) }
   claim if succeeds { @gains_conductors(old self, pins_of(connectors)) }
   claim if succeeds {
@@ -209,9 +238,11 @@ fn Circuit.add_connectors(edit self, connectors: [Connector]) fails WiringProble
 
   for at, connector in connectors {
     invariant @parts == old @parts + connector_parts(connectors[..at])
+      and have_pins(connectors[..at])
     invariant @gains_conductors(old self, pins_of(connectors[..at]))
     invariant @gains_points(old self, name => has_pin_at(connectors[..at], name))
 
+    prove connector_parts(connectors[..at + 1]).is_prefix_of(connector_parts(connectors))
     @add_part(connector.name, [:unplugged])
     if connector.pins.is_empty() { fail :no_pins(connector.name) }
     @add_conductors(connector.pins, :bad_pin, connector.name)
@@ -220,6 +251,7 @@ fn Circuit.add_connectors(edit self, connectors: [Connector]) fails WiringProble
 
 fn Circuit.add_loads(edit self, loads: [Link]) fails WiringProblem {
   proved require @loads.is_empty()
+  claim succeeds == (are_named(old @parts + link_parts(loads, :dead_load)) and have_two_ends(loads))
   claim if succeeds { @parts == old @parts + link_parts(loads, :dead_load) }
   claim if succeeds {
     @are_loads_of(loads) and @gains_points(old self, name => ends_at(loads, name))
@@ -227,6 +259,7 @@ fn Circuit.add_loads(edit self, loads: [Link]) fails WiringProblem {
 
   for at, load in loads {
     invariant @parts == old @parts + link_parts(loads[..at], :dead_load)
+      and have_two_ends(loads[..at])
     invariant @are_loads_of(loads[..at])
     invariant @gains_points(old self, name => ends_at(loads[..at], name))
 
@@ -237,6 +270,19 @@ fn Circuit.add_loads(edit self, loads: [Link]) fails WiringProblem {
 
 // A description of a machine that couldn't work has a slip in it, and would blame the wrong parts.
 fn Circuit.check_power(self, nets: Nets) fails WiringProblem {
+  proved require @has_the_copper() and @are_loads_of(@wiring.loads) and @are_nets_of(nets, none)
+  claim succeeds == has_sound_power(@wiring)
+
+  prove every i in 0..@supplies.size {
+    nets.joins(@supplies[i], ground) == is_wired(@wiring, none, @wiring.supplies[i], @wiring.ground)
+  }
+
+  prove every load in @wiring.loads {
+    if @feeds(nets, @loads[load.name]) returns feeds { feeds == is_fed(@wiring, none, load) }
+  } by {
+    @feeds_if_fed(nets, none, @loads[load.name], load)
+  }
+
   for supply in @supplies {
     if nets.joins(supply, ground) {
       fail :short_circuit(@point_name(ground), @point_name(supply))

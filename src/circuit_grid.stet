@@ -20,6 +20,9 @@ pub fn Circuit.can_scan(self, nets: Nets) -> Bool {
 
 fn Circuit.add_board(edit self, grid: Grid) fails WiringProblem {
   proved require @grid_power is none
+  claim succeeds
+    == (are_named(old @parts + line_parts(grid.columns) + line_parts(grid.rows))
+      and has_named_points(grid))
   claim if succeeds {
     @parts == old @parts + line_parts(grid.columns) + line_parts(grid.rows)
   }
@@ -34,13 +37,14 @@ fn Circuit.add_board(edit self, grid: Grid) fails WiringProblem {
 }
 
 fn Circuit.add_lines(edit self, lines: [Line]) -> List<Terminal> fails WiringProblem {
+  claim succeeds == (are_named(old @parts + line_parts(lines)) and have_starts(lines))
   claim if succeeds { @parts == old @parts + line_parts(lines) }
   claim if succeeds { @are_terminals_of(result, lines) }
   claim if succeeds { @gains_points(old self, name => starts_at(lines, name)) }
 
   var terminals = List<Terminal>()
   for at, line in lines {
-    invariant @parts == old @parts + line_parts(lines[..at])
+    invariant @parts == old @parts + line_parts(lines[..at]) and have_starts(lines[..at])
     invariant @are_terminals_of(terminals, lines[..at])
     invariant @gains_points(old self, name => starts_at(lines[..at], name))
 
@@ -53,12 +57,25 @@ fn Circuit.add_lines(edit self, lines: [Line]) -> List<Terminal> fails WiringPro
 
 // Each line has to be apart from all else, or a sound machine would show the wrong switches.
 fn Circuit.check_board(self, nets: Nets) fails WiringProblem {
+  proved require @has_the_copper() and @are_nets_of(nets, none)
+  claim succeeds == has_sound_board(@wiring)
+
+  proof if @grid_power is some(point) and @wiring.grid.power is some(name) {
+    @has_power_if_live(nets, none, point, name)
+  }
+
   if @grid_power is some(point) and not @has_power(nets, point) {
     fail :unpowered_grid(@point_name(point))
   }
 
   var others = ([ground] + @supplies).map(point => Terminal { name: @point_name(point), point })
-  for line in @lines() {
+  spec lines = lines_of(@wiring)
+  for done, line in @lines() {
+    invariant others.map(other => other.point)
+      == [ground] + @supplies + @lines()[..done].map(other => other.point)
+    invariant are_apart(@wiring, lines[..done])
+
+    proof @is_apart_if_unjoined(nets, others, done)
     if find_joined(others, nets, line.point) is some(at) {
       fail :short_circuit(others[at].name, line.name)
     }
@@ -68,19 +85,37 @@ fn Circuit.check_board(self, nets: Nets) fails WiringProblem {
 }
 
 fn Circuit.add_switches(edit self, switches: [Switch], nets: Nets) fails WiringProblem {
-  proved require @switches.is_empty()
+  proved require @switches.is_empty() and @has_the_copper() and @are_nets_of(nets, none)
+  proved require has_sound_board(@wiring)
+  claim succeeds
+    == (are_named(old @parts + switch_parts(switches)) and are_placed(@wiring, switches))
   claim if succeeds { @parts == old @parts + switch_parts(switches) }
   claim if succeeds { @are_switches_of(switches) }
 
   for at, switch in switches {
     invariant @parts == old @parts + switch_parts(switches[..at])
-    invariant @are_switches_of(switches[..at])
+    invariant @are_switches_of(switches[..at]) and are_placed(@wiring, switches[..at])
 
+    proof @has_room_if_placed(switches, at)
     @add_switch(switch, nets)
   }
 }
 
 fn Circuit.add_switch(edit self, switch: Switch, nets: Nets) fails WiringProblem {
+  proved require @has_the_copper() and @are_nets_of(nets, none) and has_sound_board(@wiring)
+  spec parts = old @parts + switch_parts([switch])
+  claim succeeds == (are_named(parts) and (old self).has_room_for(switch))
+  claim if succeeds {
+    @parts == parts
+      and @switches.get(switch.number) is some(contact)
+      and @is_contact_of(contact, switch)
+      and every other: Int {
+        other == switch.number or @switches.get(other) == (old @switches).get(other)
+      }
+  }
+
+  proof @finds_the_line(nets, @columns, @wiring.grid.columns, switch.column_side)
+  proof @finds_the_line(nets, @rows, @wiring.grid.rows, switch.row_side)
   @add_part(switch.name, [:stuck_open, :stuck_closed, :shorted_diode])
   if @switches.has(switch.number) { fail :repeated_number(switch.number) }
 
@@ -89,6 +124,9 @@ fn Circuit.add_switch(edit self, switch: Switch, nets: Nets) fails WiringProblem
   column = find_joined(@columns, nets, column_side) else fail :unwired_switch(switch.name)
   row = find_joined(@rows, nets, row_side) else fail :unwired_switch(switch.name)
 
+  proof columns_and_rows_are_apart(@wiring)
+  proof is_on_one_line(@wiring, @wiring.grid.columns, column, switch.column_side)
+  proof is_on_one_line(@wiring, @wiring.grid.rows, row, switch.row_side)
   place = Place { column, row }
   if @numbers.get(place) is some(other) { fail :same_place(@switches[other].name, switch.name) }
   @numbers[place] = switch.number

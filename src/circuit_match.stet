@@ -73,6 +73,7 @@ pub spec fn Circuit.is_contact_of(self, contact: Contact, switch: Switch) -> Boo
     and contact.name == switch.name
     and @is_named(contact.column_side, switch.column_side)
     and @is_named(contact.row_side, switch.row_side)
+    and @is_in_the_place_of(contact, switch)
 }
 
 // Whether the nets join exactly the points that are wired together under this fault.
@@ -120,4 +121,77 @@ pub proof fn Circuit.feeds_if_fed(self, nets: Nets, fault: Fault?, span: Span, l
 
   @has_power_if_live(nets, fault, span.from, load.from)
   @has_power_if_live(nets, fault, span.to, load.to)
+}
+
+proof fn Circuit.is_apart_if_unjoined(self, nets: Nets, others: [Terminal], at: Size) {
+  require @has_the_copper(), @are_nets_of(nets, none), at < lines_of(@wiring).size
+  require others.map(other => other.point)
+    == [ground] + @supplies + (@columns + @rows)[..at].map(line => line.point)
+  claim is_apart(@wiring, lines_of(@wiring)[at], lines_of(@wiring)[..at]) == every other in others {
+    nets.labels[other.point] != nets.labels[(@columns + @rows)[at].point]
+  }
+
+  lines = lines_of(@wiring)
+  terminals = @columns + @rows
+  label = nets.labels[terminals[at].point]
+  prove @are_terminals_of(terminals, lines)
+  prove others[0].point == ground
+  prove every i in 0..@supplies.size {
+    others[1 + i].point == @supplies[i]
+      and (nets.labels[@supplies[i]] == label)
+        == is_wired(@wiring, none, @wiring.supplies[i], lines[at].point)
+  }
+
+  prove every i in 0..at {
+    others[1 + @supplies.size + i].point == terminals[i].point
+      and (nets.labels[terminals[i].point] == label)
+        == is_wired(@wiring, none, lines[i].point, lines[at].point)
+  }
+}
+
+// What looking for a point among the columns or the rows finds.
+proof fn Circuit.finds_the_line(
+  self,
+  nets: Nets,
+  terminals: [Terminal],
+  lines: [Line],
+  name: Text,
+) {
+  require @has_the_copper(), @are_nets_of(nets, none), @are_terminals_of(terminals, lines)
+  claim every at in 0..lines.size {
+    is_on_line(@wiring, lines, at, name)
+      == (@points.get(name) is some(point)
+        and nets.labels[terminals[at].point] == nets.labels[point])
+  }
+
+  paths_end_at_links(copper(@wiring, none))
+  prove every link in copper(@wiring, none) { @points.has(link.from) and @points.has(link.to) }
+}
+
+// Whether another switch is where this one's wires put it.
+pub spec fn Circuit.is_in_the_place_of(self, contact: Contact, switch: Switch) -> Bool {
+  is_on_line(@wiring, @wiring.grid.columns, contact.place.column, switch.column_side)
+    and is_on_line(@wiring, @wiring.grid.rows, contact.place.row, switch.row_side)
+}
+
+spec fn Circuit.has_room_for(self, switch: Switch) -> Bool {
+  is_on_a_line(@wiring, @wiring.grid.columns, switch.column_side)
+    and is_on_a_line(@wiring, @wiring.grid.rows, switch.row_side)
+    and not @switches.has(switch.number)
+    and every _, contact in @switches { not @is_in_the_place_of(contact, switch) }
+}
+
+proof fn Circuit.has_room_if_placed(self, switches: [Switch], at: Size) {
+  require at < switches.size, @are_switches_of(switches[..at]), are_placed(@wiring, switches[..at])
+  claim @has_room_for(switches[at]) == are_placed(@wiring, switches[..at + 1])
+
+  (grid, switch) = (@wiring.grid, switches[at])
+  prove every other in switches[..at] {
+    do_clash(@wiring, other, switch)
+      == (other.number == switch.number or @is_in_the_place_of(@switches[other.number], switch))
+  } by {
+    place = @switches[other.number].place
+    are_one_net(@wiring, grid.columns[place.column].point, other.column_side, switch.column_side)
+    are_one_net(@wiring, grid.rows[place.row].point, other.row_side, switch.row_side)
+  }
 }

@@ -90,3 +90,7 @@ pub spec fn is_fed(wiring: Wiring, fault: Fault?, load: Link) -> Bool {
   (is_live(wiring, fault, load.from) and is_wired(wiring, fault, load.to, wiring.ground))
     or (is_live(wiring, fault, load.to) and is_wired(wiring, fault, load.from, wiring.ground))
 }
+
+pub spec fn has_board_power(wiring: Wiring, fault: Fault?) -> Bool {
+  if wiring.grid.power is some(point) { is_live(wiring, fault, point) }
+}

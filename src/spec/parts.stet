@@ -43,3 +43,8 @@ pub spec fn faults_of(parts: [Part]) -> [Fault] {
 pub spec fn are_named(parts: [Part]) -> Bool {
   parts.all_distinct(part => part.name) and every part in parts { not part.name.is_blank() }
 }
+
+pub proof fn earlier_parts_are_named(earlier: [Part], all: [Part]) {
+  about are_named(earlier), are_named(all)
+  claim if earlier.is_prefix_of(all) and are_named(all) { are_named(earlier) }
+}
