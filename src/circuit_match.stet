@@ -164,7 +164,14 @@ proof fn Circuit.finds_the_line(
         and nets.labels[terminals[at].point] == nets.labels[point])
   }
 
-  paths_end_at_links(copper(@wiring, none))
+  prove every line in lines {
+    if is_wired(@wiring, none, line.point, name) {
+      line.point == name or ends_at(copper(@wiring, none), name)
+    }
+  } by {
+    paths_end_at_links(copper(@wiring, none), line.point, name)
+  }
+
   prove every link in copper(@wiring, none) { @points.has(link.from) and @points.has(link.to) }
 }
 

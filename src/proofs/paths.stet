@@ -4,25 +4,19 @@ import /src/spec/checks { are_apart, has_sound_board }
 import /src/spec/copper { copper, ends_at, is_path, is_wired, lines_of }
 import /src/wiring { Line, Link, Wiring }
 
-pub proof fn paths_reverse(links: [Link]) {
-  claim every a: Text { is_path(links, a, a) }
-  claim every a: Text {
-    every b: Text { is_path(links, a, b) == is_path(links, b, a) }
-  }
+proof fn paths_connect(links: [Link], a: Text, b: Text, c: Text) {
+  claim if is_path(links, a, b) and is_path(links, b, c) { is_path(links, a, c) }
 
-  if not links.is_empty() { paths_reverse(links[..links.size - 1]) }
-}
-
-proof fn paths_connect(links: [Link]) {
-  claim every a: Text {
-    every b: Text {
-      every c: Text {
-        if is_path(links, a, b) and is_path(links, b, c) { is_path(links, a, c) }
+  if links.last() is some(last) {
+    others = links[..links.size - 1]
+    prove every from in [a, last.from, last.to] {
+      every to in [c, last.from, last.to] {
+        if is_path(others, from, b) and is_path(others, b, to) { is_path(others, from, to) }
       }
+    } by {
+      paths_connect(others, from, b, to)
     }
   }
-
-  if not links.is_empty() { paths_connect(links[..links.size - 1]) }
 }
 
 // Two points that are wired together are wired to the same things.
@@ -31,18 +25,12 @@ pub proof fn are_one_net(wiring: Wiring, a: Text, b: Text, other: Text) {
   claim is_wired(wiring, none, a, other) == is_wired(wiring, none, b, other)
   claim is_wired(wiring, none, other, a) == is_wired(wiring, none, other, b)
 
-  paths_reverse(copper(wiring, none))
-  paths_connect(copper(wiring, none))
+  paths_connect(copper(wiring, none), a, b, other)
+  paths_connect(copper(wiring, none), b, a, other)
 }
 
-pub proof fn paths_end_at_links(links: [Link]) {
-  claim every a: Text {
-    every b: Text {
-      if is_path(links, a, b) { a == b or ends_at(links, b) }
-    }
-  }
-
-  if not links.is_empty() { paths_end_at_links(links[..links.size - 1]) }
+pub proof fn paths_end_at_links(links: [Link], a: Text, b: Text) {
+  claim if is_path(links, a, b) { a == b or ends_at(links, b) }
 }
 
 pub spec fn is_on_line(wiring: Wiring, lines: [Line], at: Int, point: Text) -> Bool {
@@ -63,7 +51,6 @@ pub proof fn is_on_one_line(wiring: Wiring, lines: [Line], at: Int, point: Text)
   require are_apart(wiring, lines), is_on_line(wiring, lines, at, point)
   claim every other in 0..lines.size { is_on_line(wiring, lines, other, point) == (other == at) }
 
-  paths_reverse(copper(wiring, none))
   prove every other in 0..lines.size {
     is_on_line(wiring, lines, other, point)
       == is_wired(wiring, none, lines[other].point, lines[at].point)

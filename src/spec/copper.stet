@@ -50,11 +50,18 @@ pub spec fn starts_at(lines: [Line], point: Text) -> Bool {
 // Whether a path of these links leads from one point to the other. Such a path either doesn't need
 // the last link, or crosses it once, in one direction or the other.
 pub spec fn is_path(links: [Link], a: Text, b: Text) -> Bool {
+  claim if a == b { result }
+
   last = links.last() else return a == b
   others = links[..links.size - 1]
   is_path(others, a, b)
     or (is_path(others, a, last.from) and is_path(others, last.to, b))
     or (is_path(others, a, last.to) and is_path(others, last.from, b))
+}
+
+proof fn paths_reverse(links: [Link], a: Text, b: Text) {
+  about is_path(links, a, b)
+  claim is_path(links, a, b) == is_path(links, b, a)
 }
 
 // Every part has a name of its own, and a conductor's or a connector's only fault is a break.
