@@ -5,6 +5,7 @@ import ./copper { has_board_power, is_fed, is_live, is_wired, lines_of }
 import ./parts { are_named, parts_of }
 
 pub spec fn has_no_slip(wiring: Wiring) -> Bool {
+  opaque
   are_named(parts_of(wiring))
     and is_well_formed(wiring)
     and has_sound_power(wiring)

@@ -1,6 +1,6 @@
 // The points that a description names, and the conductors between them. Only claims use this.
 
-import /src/faults { Fault }
+import /src/faults { Fault, FaultKind }
 import /src/wiring { Connector, Grid, Line, Link, Wiring }
 
 // A fuse, a wire or a pin. A pin also has its connector's name.
@@ -64,6 +64,10 @@ proof fn paths_reverse(links: [Link], a: Text, b: Text) {
   claim is_path(links, a, b) == is_path(links, b, a)
 }
 
+pub spec fn is_at(fault: Fault?, part: Text, kind: FaultKind) -> Bool {
+  fault == Fault { part, kind }
+}
+
 // Every part has a name of its own, and a conductor's or a connector's only fault is a break.
 pub spec fn is_broken(lead: Lead, fault: Fault?) -> Bool {
   fault is some(cause) and (cause.part == lead.link.name or lead.connector == cause.part)
@@ -76,7 +80,7 @@ pub spec fn unbroken(leads: [Lead], fault: Fault?) -> [Link] {
 // A link to ground from the line that this fault shorts, if there is one.
 pub spec fn shorts(lines: [Line], ground: Text, fault: Fault?) -> [Link] {
   lines
-    .filter(line => fault == Fault { part: line.name, kind: :grounded_line })
+    .filter(line => is_at(fault, line.name, :grounded_line))
     .map(line => Link { name: line.name, from: line.point, to: ground })
 }
 

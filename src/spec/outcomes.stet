@@ -1,9 +1,9 @@
 // What each test would show, by following the wires of a description. Only claims use this.
 
-import /src/faults { Fault, FaultKind }
+import /src/faults { Fault }
 import /src/readings { Reading, Test }
 import /src/wiring { Wiring }
-import ./copper { is_fed, is_live, is_wired }
+import ./copper { is_at, is_fed, is_live, is_wired }
 
 // Whether this is what the test shows in a machine with this fault, or with none in a sound one.
 pub spec fn is_outcome(wiring: Wiring, fault: Fault?, test: Test, reading: Reading) -> Bool {
@@ -23,8 +23,4 @@ pub spec fn is_outcome(wiring: Wiring, fault: Fault?, test: Test, reading: Readi
 
 spec fn says(reading: Reading, is_yes: Bool) -> Bool {
   if is_yes { reading is :yes } else { reading is :no }
-}
-
-pub spec fn is_at(fault: Fault?, part: Text, kind: FaultKind) -> Bool {
-  fault == Fault { part, kind }
 }
