@@ -12,8 +12,8 @@ import ./spec/checks {
   have_pins, have_starts, have_two_ends, is_apart, is_on_a_line, is_well_formed,
 }
 import ./spec/copper {
-  Lead, as_leads, copper, ends_at, has_board_at, has_pin_at, has_point, is_fed, is_live, is_path,
-  is_wired, leads_of, lines_of, shorts, unbroken, pins_of, starts_at,
+  Lead, as_leads, copper, ends_at, has_board_at, has_board_power, has_pin_at, has_point, is_fed,
+  is_live, is_path, is_wired, leads_of, lines_of, shorts, unbroken, pins_of, starts_at,
 }
 import ./spec/parts {
   Part, are_named, connector_parts, faults_of, line_parts, link_parts, parts_of, switch_parts,

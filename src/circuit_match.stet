@@ -115,6 +115,15 @@ pub proof fn Circuit.has_power_if_live(self, nets: Nets, fault: Fault?, point: P
   }
 }
 
+pub proof fn Circuit.can_scan_if_powered(self, nets: Nets, fault: Fault?) {
+  require @has_the_copper(), @are_nets_of(nets, fault)
+  claim if @can_scan(nets) returns can_scan { can_scan == has_board_power(@wiring, fault) }
+
+  if @grid_power is some(point) and @wiring.grid.power is some(name) {
+    @has_power_if_live(nets, fault, point, name)
+  }
+}
+
 pub proof fn Circuit.feeds_if_fed(self, nets: Nets, fault: Fault?, span: Span, load: Link) {
   require @has_the_copper(), @are_nets_of(nets, fault), @is_span_of(span, load)
   claim if @feeds(nets, span) returns feeds { feeds == is_fed(@wiring, fault, load) }

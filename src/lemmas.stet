@@ -131,7 +131,7 @@ proof fn Machine.differs_if_reveals(self, fault: Fault, signature: Signature, te
 }
 
 proof fn Machine.is_true_to_its_wiring(self) {
-  require @circuit.matches_wiring(), @sound.is_for(@circuit, none)
+  require @circuit.matches_wiring(), has_no_slip(@circuit.wiring), @sound.is_for(@circuit, none)
   require every fault, signature in @signatures { signature.is_for(@circuit, fault) }
   claim @is_true_to(@circuit.wiring)
 

@@ -1,8 +1,16 @@
 // What the machine's switch test shows under one fault.
 
+part screen_match
+
 import ./circuit { Circuit, Contact, Nets, Place }
 import ./faults { Fault, has }
+import ./proofs/layout { finds_its_line, grid_parts_are_distinct, line_of }
+import ./proofs/rules { is_ghost, is_held_at, is_silent, the_rules_follow_the_current }
 import ./readings { is_rising, tidied }
+import ./spec/checks { has_no_slip }
+import ./spec/copper { has_board_power, is_at, lines_of }
+import ./spec/scan { are_shown, is_shown }
+import ./wiring { Switch, Wiring }
 
 pub type Screen {
   // The switches that don't show when they're held.
@@ -16,9 +24,23 @@ pub type Screen {
 type Leak = shorted_diode(Place) | grounded_column(Size)
 
 pub fn Screen.new(circuit: Circuit, fault: Fault?, nets: Nets) -> Screen {
+  spec is_matched = circuit.matches_wiring() and circuit.are_nets_of(nets, fault)
+  claim if is_matched { result.is_for(circuit, fault) }
+
   var screen = Screen {}
   can_scan = circuit.can_scan(nets)
+  proof if is_matched { circuit.can_scan_if_powered(nets, fault) }
   for number, switch in circuit.switches {
+    invariant if is_matched {
+      screen.has_only_real_effects(circuit, fault) and every other, contact in circuit.switches {
+        if _rest.has(other) {
+          not screen.silent.has(other) and not screen.always_shown.has(other)
+        } else {
+          screen.has_noted(circuit.wiring, fault, contact)
+        }
+      }
+    }
+
     column = circuit.columns[switch.place.column]
     row = circuit.rows[switch.place.row]
     is_wired =
@@ -46,9 +68,14 @@ pub fn Screen.new(circuit: Circuit, fault: Fault?, nets: Nets) -> Screen {
 // Returns the numbers of the switches that show while these are held, in rising order.
 pub fn Screen.shown(self, circuit: Circuit, held: [Contact]) -> List<Int> {
   claim is_rising(result)
+  claim every number: Int { result.has(number) == @shows(circuit, held, number) }
 
   var shown = copy @always_shown
-  for switch in held {
+  for at, switch in held {
+    invariant every number: Int {
+      shown.has(number) == (@always_shown.has(number) or @shows_as_held(held[..at], number))
+    }
+
     if not @silent.has(switch.number) { shown.push(switch.number) }
   }
 
@@ -63,25 +90,36 @@ pub fn Screen.shown(self, circuit: Circuit, held: [Contact]) -> List<Int> {
 // Returns the places that a leak makes the board read as closed. There's only one fault, so with a
 // leak, every held switch conducts.
 fn ghosts(leak: Leak, held: [Place], column_count: Size) -> List<Place> {
-  var places = List<Place>()
+  claim every place: Place {
+    result.has(place) == leaks_to(leak, held, column_count, place)
+  }
+
   match leak {
     // The column is low all the time, so each of its held switches pulls a row low for every scan.
     :grounded_column(grounded) => {
-      for place in held.filter(place => place.column == grounded) {
-        for column in 0..column_count { places.push(Place { column, row: place.row }) }
-      }
+      in_column = held.filter(place => place.column == grounded)
+      in_column.flat_map(place => whole_row(place.row, column_count))
     }
 
     // Current runs backward through the switch, from another in its column to another in its row.
     // Those are three corners of a rectangle, and the board sees the fourth.
     :shorted_diode(shorted) => {
-      if not held.has(shorted) { return places }
-      for in_row in held.filter(place => place.row == shorted.row) {
-        for in_column in held.filter(place => place.column == shorted.column) {
-          places.push(Place { column: in_row.column, row: in_column.row })
-        }
-      }
+      if not held.has(shorted) { return [] }
+      in_row = held.filter(place => place.row == shorted.row)
+      in_column = held.filter(place => place.column == shorted.column)
+      in_row.flat_map(a => in_column.map(b => Place { column: a.column, row: b.row }))
     }
+  }
+}
+
+fn whole_row(row: Size, column_count: Size) -> List<Place> {
+  claim every place: Place {
+    result.has(place) == (place.row == row and place.column < column_count)
+  }
+
+  places = List.filled_by(column_count, column => Place { column, row })
+  prove every place: Place {
+    if place.row == row and place.column < column_count { places[place.column] == place }
   }
 
   places

@@ -5,6 +5,7 @@ import ./faults { Fault, has }
 import ./probes { Clue, Probe }
 import ./readings { Reading, Test, is_tidy }
 import ./screen { Screen }
+import ./spec/checks { has_no_slip }
 import ./spec/outcomes { is_outcome }
 
 // A fault, compiled so that the result of any test can be read off without tracing a wire. A table
@@ -41,16 +42,19 @@ fn answer(is_yes: Bool) -> Reading {
 
 pub spec fn Signature.is_for(self, circuit: Circuit, fault: Fault?) -> Bool {
   opaque
-  @fault == fault and circuit.are_nets_of(@nets, fault)
+  @fault == fault and circuit.are_nets_of(@nets, fault) and @screen.is_for(circuit, fault)
 }
 
 pub proof fn Signature.reads_the_outcome(self, circuit: Circuit, fault: Fault?, test: Test) {
-  require circuit.matches_wiring(), @is_for(circuit, fault)
+  require circuit.matches_wiring(), has_no_slip(circuit.wiring), @is_for(circuit, fault)
   claim if Probe(circuit, test) returns probe and @reading(circuit, probe) returns reading {
     is_outcome(circuit.wiring, fault, test, reading)
   }
 
   match test {
+    :hold(held) => if Probe(circuit, test) returns :hold(contacts) {
+      @screen.shows_what_the_board_sees(circuit, fault, contacts, held)
+    }
     :energize(name) => if circuit.wiring.loads.first_where(load => load.name == name)
         is some(load) {
       circuit.feeds_if_fed(@nets, fault, circuit.loads[name], load)

@@ -4,11 +4,12 @@ import /src/faults { Fault }
 import /src/readings { Reading, Test }
 import /src/wiring { Wiring }
 import ./copper { is_at, is_fed, is_live, is_wired }
+import ./scan { are_shown }
 
 // Whether this is what the test shows in a machine with this fault, or with none in a sound one.
 pub spec fn is_outcome(wiring: Wiring, fault: Fault?, test: Test, reading: Reading) -> Bool {
   match test {
-    :hold(_) => reading is :shows(_)
+    :hold(held) => reading is :shows(numbers) and are_shown(wiring, fault, held, numbers)
     :energize(name) => any load in wiring.loads {
       load.name == name
         and says(reading, is_fed(wiring, fault, load) and not is_at(fault, name, :dead_load))

@@ -46,6 +46,7 @@ pub spec fn reads_low(wiring: Wiring, fault: Fault?, held: [Int], column: Line, 
 
 // The screen names a switch by the column and the row that it has in a sound machine.
 pub spec fn is_shown(wiring: Wiring, fault: Fault?, held: [Int], switch: Switch) -> Bool {
+  opaque
   any column in wiring.grid.columns {
     any row in wiring.grid.rows {
       is_wired(wiring, none, column.point, switch.column_side)
@@ -53,4 +54,14 @@ pub spec fn is_shown(wiring: Wiring, fault: Fault?, held: [Int], switch: Switch)
         and reads_low(wiring, fault, held, column, row)
     }
   }
+}
+
+// Whether these are the numbers of all of the switches that show, and of no others.
+pub spec fn are_shown(wiring: Wiring, fault: Fault?, held: [Int], numbers: [Int]) -> Bool {
+  (every switch in wiring.grid.switches {
+    numbers.has(switch.number) == is_shown(wiring, fault, held, switch)
+  })
+    and every number in numbers {
+      any switch in wiring.grid.switches { switch.number == number }
+    }
 }
