@@ -14,7 +14,7 @@ import ./src/readings {
 import ./src/signature { Signature }
 import ./src/spec/checks { has_no_slip }
 import ./src/spec/copper { has_point }
-import ./src/spec/outcomes { is_outcome }
+import ./src/spec/outcomes { has_one_outcome, is_outcome }
 import ./src/spec/parts { faults_of, parts_of }
 import ./src/usual { Efforts }
 import ./src/wiring { Wiring, WiringProblem }
@@ -60,6 +60,7 @@ export fn Machine.faults(self) -> List<Fault> { @signatures.keys() }
 // Returns what a test would show if the machine had this fault, or with none if it were sound.
 export fn Machine.predict(self, fault: Fault?, test: Test) -> Reading fails Mistake {
   claim succeeds == (can_do(@circuit, test) and if fault is some(cause) { @faults().has(cause) })
+  claim if succeeds { is_tidy(result) }
 
   probe = Probe(@circuit, test)
   wanted = fault else return @sound.reading(@circuit, probe)
@@ -195,6 +196,35 @@ export fn Machine.diagnose(self, observations: [Observation], offers: [Offer]) -
   proof if next is some(at) { @rules_out_a_suspect(offers[at].test, suspects) }
   prove if next is not none { suspects.size > 1 }
   Diagnosis { verdict: verdict_for(next is not none, has_symptom, suspects.size), suspects, next }
+}
+
+// The two halves together: whatever the wiring, a part's fault is a suspect exactly when it would
+// give the results that were seen. So the real fault is never cleared by a true observation.
+pub proof fn suspects_are_true_to_the_wiring(
+  wiring: Wiring,
+  fault: Fault,
+  observations: [Observation],
+  offers: [Offer],
+) {
+  require faults_of(parts_of(wiring)).has(fault)
+  claim if Machine(wiring) returns machine
+      and machine.diagnose(observations, offers) returns diagnosis
+      and every seen in observations { machine.predict(fault, seen.test) returns _ } {
+    diagnosis.suspects.has(fault)
+      == every seen in observations { is_outcome(wiring, fault, seen.test, seen.reading) }
+  }
+
+  if Machine(wiring) returns machine {
+    prove every seen in observations {
+      if machine.predict(fault, seen.test) returns predicted {
+        agree(predicted, seen.reading) == is_outcome(wiring, fault, seen.test, seen.reading)
+      }
+    } by {
+      if machine.predict(fault, seen.test) returns predicted {
+        has_one_outcome(wiring, fault, seen.test, predicted, seen.reading)
+      }
+    }
+  }
 }
 
 spec fn Machine.is_true_to(self, wiring: Wiring) -> Bool {

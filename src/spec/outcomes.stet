@@ -1,9 +1,11 @@
 // What each test would show, by following the wires of a description. Only claims use this.
 
 import /src/faults { Fault }
-import /src/readings { Reading, Test }
+import /src/readings { Reading, Test, agree }
 import /src/wiring { Wiring }
+import ./checks { has_no_slip }
 import ./copper { is_at, is_fed, is_live, is_wired }
+import ./parts { parts_of }
 import ./scan { are_shown }
 
 // Whether this is what the test shows in a machine with this fault, or with none in a sound one.
@@ -24,4 +26,16 @@ pub spec fn is_outcome(wiring: Wiring, fault: Fault?, test: Test, reading: Readi
 
 spec fn says(reading: Reading, is_yes: Bool) -> Bool {
   if is_yes { reading is :yes } else { reading is :no }
+}
+
+// The definition leaves nothing open: it allows one reading, apart from the order of its switches.
+pub proof fn has_one_outcome(wiring: Wiring, fault: Fault?, test: Test, a: Reading, b: Reading) {
+  require has_no_slip(wiring), is_outcome(wiring, fault, test, a)
+  claim is_outcome(wiring, fault, test, b) == agree(a, b)
+
+  (parts, loads, grid) = (parts_of(wiring), wiring.loads, wiring.grid)
+  start = parts.size - grid.switches.size - grid.rows.size - grid.columns.size - loads.size
+  prove every i in 0..loads.size { parts[start + i].name == loads[i].name }
+  prove loads.all_distinct(load => load.name)
+  prove grid.switches.all_distinct(switch => switch.number)
 }
