@@ -48,7 +48,6 @@ export fn Machine.new(wiring: Wiring) -> Machine fails WiringProblem {
   circuit = Circuit(wiring)
   sound = Signature(circuit, none)
   signatures = Map.of(circuit.faults, fault => (fault, Signature(circuit, fault)))
-  prove every fault in circuit.faults { Signature(circuit, fault).is_for(circuit, fault) }
   machine = Machine { circuit, sound, signatures }
   proof machine.is_true_to_its_wiring()
   machine
@@ -227,6 +226,7 @@ pub proof fn suspects_are_true_to_the_wiring(
   }
 }
 
+// Whether each prediction is what following the current through this wiring gives.
 spec fn Machine.is_true_to(self, wiring: Wiring) -> Bool {
   every fault: Fault? {
     every test: Test {

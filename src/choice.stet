@@ -71,6 +71,8 @@ pub fn find_best(scores: [Score]) -> Size? {
 
     // Beating the leader is enough, since the leader is as good as all that came before.
     invariant if best is some(leader) { is_best(scores[..at], leader) }
+
+    // A later score that only ties with the leader doesn't take its place.
     invariant if best is some(leader) { wins_ties(scores[..at], leader) }
 
     if score.pairs <= 0 { continue }

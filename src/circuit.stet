@@ -80,6 +80,7 @@ pub fn Circuit.new(wiring: Wiring) -> Circuit fails WiringProblem {
   circuit
 }
 
+// The switches come last, since they're placed by following the wires.
 fn all_but_switches(wiring: Wiring) -> Circuit fails WiringProblem {
   claim if succeeds {
     is_well_formed(wiring)
@@ -116,7 +117,6 @@ fn all_but_switches(wiring: Wiring) -> Circuit fails WiringProblem {
   prove circuit.is_named(ground, wiring.ground)
   prove circuit.are_supplies_of(wiring.supplies)
   prove circuit.are_conductors_of(circuit.conductors, leads_of(wiring))
-  prove every name: Text { circuit.points.has(name) == has_point(wiring, name) }
   circuit
 }
 
@@ -204,7 +204,6 @@ fn Circuit.add_supplies(edit self, names: [Text]) fails WiringProblem {
 
   for at, name in names {
     invariant @are_supplies_of(names[..at])
-    invariant @gains_points(old self, other => names[..at].has(other))
 
     supply = @add_point(name)
     @supplies.push(supply)

@@ -45,8 +45,6 @@ fn Circuit.add_lines(edit self, lines: [Line]) -> List<Terminal> fails WiringPro
   var terminals = List<Terminal>()
   for at, line in lines {
     invariant @parts == old @parts + line_parts(lines[..at]) and have_starts(lines[..at])
-    invariant @are_terminals_of(terminals, lines[..at])
-    invariant @gains_points(old self, name => starts_at(lines[..at], name))
 
     @add_part(line.name, [:dead_line, :grounded_line])
     terminals.push(Terminal { name: line.name, point: @add_point(line.point) })

@@ -108,28 +108,16 @@ spec fn Circuit.gains_conductors(self, before: Circuit, leads: [Lead]) -> Bool {
 pub proof fn Circuit.has_power_if_live(self, nets: Nets, fault: Fault?, point: Point, name: Text) {
   require @has_the_copper(), @are_nets_of(nets, fault), @is_named(point, name)
   claim if @has_power(nets, point) returns has_power { has_power == is_live(@wiring, fault, name) }
-
-  prove every i in 0..@supplies.size {
-    (nets.labels[@supplies[i]] == nets.labels[point])
-      == is_wired(@wiring, fault, @wiring.supplies[i], name)
-  }
 }
 
 pub proof fn Circuit.can_scan_if_powered(self, nets: Nets, fault: Fault?) {
   require @has_the_copper(), @are_nets_of(nets, fault)
   claim if @can_scan(nets) returns can_scan { can_scan == has_board_power(@wiring, fault) }
-
-  if @grid_power is some(point) and @wiring.grid.power is some(name) {
-    @has_power_if_live(nets, fault, point, name)
-  }
 }
 
 pub proof fn Circuit.feeds_if_fed(self, nets: Nets, fault: Fault?, span: Span, load: Link) {
   require @has_the_copper(), @are_nets_of(nets, fault), @is_span_of(span, load)
   claim if @feeds(nets, span) returns feeds { feeds == is_fed(@wiring, fault, load) }
-
-  @has_power_if_live(nets, fault, span.from, load.from)
-  @has_power_if_live(nets, fault, span.to, load.to)
 }
 
 proof fn Circuit.is_apart_if_unjoined(self, nets: Nets, others: [Terminal], at: Size) {
@@ -208,6 +196,8 @@ proof fn Circuit.has_room_if_placed(self, switches: [Switch], at: Size) {
   } by {
     place = @switches[other.number].place
     are_one_net(@wiring, grid.columns[place.column].point, other.column_side, switch.column_side)
+
+    // The same goes for the row.
     are_one_net(@wiring, grid.rows[place.row].point, other.row_side, switch.row_side)
   }
 }

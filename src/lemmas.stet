@@ -105,14 +105,6 @@ proof fn Machine.rules_out_a_suspect(self, test: Test, suspects: [Fault]) {
   claim every seen: Reading {
     any suspect in suspects { not agree(@foresee(suspect, test), seen) }
   }
-
-  prove every a: Reading {
-    every b: Reading {
-      every seen: Reading {
-        if agree(a, seen) and agree(b, seen) { agree(a, b) }
-      }
-    }
-  }
 }
 
 proof fn Machine.differs_if_reveals(self, fault: Fault, signature: Signature, test: Test) {
@@ -140,10 +132,9 @@ proof fn Machine.is_true_to_its_wiring(self) {
       if @predict(fault, test) returns reading { is_outcome(@circuit.wiring, fault, test, reading) }
     }
   } by {
-    if fault is some(cause) {
-      @signatures[cause].reads_the_outcome(@circuit, fault, test)
-    } else {
-      @sound.reads_the_outcome(@circuit, none, test)
-    }
+    if fault is some(cause) { @signatures[cause].reads_the_outcome(@circuit, fault, test) }
+
+    // A sound machine has a signature too.
+    @sound.reads_the_outcome(@circuit, none, test)
   }
 }

@@ -117,10 +117,5 @@ fn whole_row(row: Size, column_count: Size) -> List<Place> {
     result.has(place) == (place.row == row and place.column < column_count)
   }
 
-  places = List.filled_by(column_count, column => Place { column, row })
-  prove every place: Place {
-    if place.row == row and place.column < column_count { places[place.column] == place }
-  }
-
-  places
+  List.filled_by(column_count, column => Place { column, row })
 }

@@ -21,7 +21,6 @@ proof fn breaks_add_no_path(leads: [Lead], fault: Fault?, a: Text, b: Text) {
 
   if leads.last() is some(last) {
     others = leads[..leads.size - 1]
-    prove unbroken(leads, none) == unbroken(others, none) + [last.link]
     prove unbroken(leads, fault)
       == unbroken(others, fault) + if is_broken(last, fault) { [] } else { [last.link] }
     breaks_add_no_path(others, fault, a, b)
@@ -36,9 +35,6 @@ proof fn only_a_short_adds_paths(wiring: Wiring, fault: Fault?, a: Text, b: Text
   require not is_a_short(wiring, fault)
   claim if is_wired(wiring, fault, a, b) { is_wired(wiring, none, a, b) }
 
-  prove copper(wiring, fault) == unbroken(leads_of(wiring), fault)
-  prove copper(wiring, none) == unbroken(leads_of(wiring), none)
-
   breaks_add_no_path(leads_of(wiring), fault, a, b)
 }
 
@@ -51,12 +47,6 @@ proof fn keeps_the_wires(wiring: Wiring, fault: Fault?) {
   )
 
   breaks_no_lead(wiring, fault)
-  filter_same(
-    leads_of(wiring),
-    lead => not is_broken(lead, fault),
-    lead => not is_broken(lead, none),
-  )
-  prove shorts(lines_of(wiring), wiring.ground, none).is_empty()
 }
 
 proof fn joins_a_line_to_ground(wiring: Wiring, fault: Fault?, line: Line, a: Text, b: Text) {
@@ -94,10 +84,6 @@ pub proof fn joins_only_along_a_line(wiring: Wiring, fault: Fault?, a: Text, b: 
   is_wired_if_on_one_line(wiring, a, b)
   if lines_of(wiring).first_where(line => is_at(fault, line.name, :grounded_line)) is some(line) {
     joins_a_line_to_ground(wiring, fault, line, a, b)
-    is_wired_if_on_one_line(wiring, a, line.point)
-    is_wired_if_on_one_line(wiring, line.point, b)
-    is_wired_if_on_one_line(wiring, wiring.ground, b)
-    if a != wiring.ground { is_wired_if_on_one_line(wiring, a, wiring.ground) }
   } else {
     only_a_short_adds_paths(wiring, fault, a, b)
     if is_in_the_grid(wiring, fault) {

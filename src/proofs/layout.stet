@@ -38,7 +38,6 @@ pub proof fn is_wired_if_on_one_line(wiring: Wiring, a: Text, b: Text) {
   (on_line, other) = if line_of(wiring, a) >= 0 { (a, b) } else { (b, a) }
   at = line_of(wiring, on_line)
   finds_its_line(wiring, at, on_line)
-  finds_its_line(wiring, at, other)
   are_one_net(wiring, lines[at].point, on_line, other)
 }
 
@@ -55,24 +54,8 @@ pub proof fn lays_out(wiring: Wiring) {
   require has_no_slip(wiring)
   claim is_laid_out(wiring)
 
-  (lines, grid) = (lines_of(wiring), wiring.grid)
-  prove every at, line in lines {
-    line_of(wiring, line.point) == at and line_of(wiring, wiring.ground) != at
-  } by {
-    finds_its_line(wiring, at, line.point)
-    finds_its_line(wiring, at, wiring.ground)
-  }
-
-  prove every switch in grid.switches {
-    every at, line in grid.columns {
-      if is_wired(wiring, none, line.point, switch.column_side) {
-        line_of(wiring, switch.column_side) == at
-      }
-    }
-  } by {
-    finds_its_line(wiring, at, switch.column_side)
-  }
-
+  // The rows come after the columns in `lines_of`.
+  grid = wiring.grid
   prove every switch in grid.switches {
     every at, line in grid.rows {
       if is_wired(wiring, none, line.point, switch.row_side) {
@@ -101,9 +84,7 @@ pub proof fn grid_parts_are_distinct(wiring: Wiring) {
 
   (parts, lines, switches) = (parts_of(wiring), lines_of(wiring), wiring.grid.switches)
   start = parts.size - switches.size - lines.size
-  lays_out(wiring)
   prove every i in 0..lines.size { parts[start + i].name == lines[i].name }
-  prove every i in 0..switches.size { parts[start + lines.size + i].name == switches[i].name }
   prove every i in 0..switches.size {
     every j in 0..i {
       line_of(wiring, switches[i].column_side) != line_of(wiring, switches[j].column_side)

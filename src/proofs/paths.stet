@@ -26,7 +26,6 @@ pub proof fn are_one_net(wiring: Wiring, a: Text, b: Text, other: Text) {
   claim is_wired(wiring, none, other, a) == is_wired(wiring, none, other, b)
 
   paths_connect(copper(wiring, none), a, b, other)
-  paths_connect(copper(wiring, none), b, a, other)
 }
 
 pub proof fn paths_end_at_links(links: [Link], a: Text, b: Text) {
@@ -40,10 +39,6 @@ pub spec fn is_on_line(wiring: Wiring, lines: [Line], at: Int, point: Text) -> B
 pub proof fn columns_and_rows_are_apart(wiring: Wiring) {
   require has_sound_board(wiring)
   claim are_apart(wiring, wiring.grid.columns) and are_apart(wiring, wiring.grid.rows)
-
-  (columns, rows) = (wiring.grid.columns, wiring.grid.rows)
-  prove every i in 0..columns.size { columns[i] == lines_of(wiring)[i] }
-  prove every i in 0..rows.size { rows[i] == lines_of(wiring)[columns.size + i] }
 }
 
 // A point is on one line at most.

@@ -131,11 +131,6 @@ proof fn goes_back_once(wiring: Wiring, fault: Fault?, held: [Int], a: Text, b: 
   backward = backward_steps(wiring, fault, held)
   prove wiring.grid.switches.all_distinct(switch => switch.number)
   prove backward.size <= 1
-  if backward.is_empty() {
-    prove identical(steps, forward_steps(wiring, fault, held))
-  } else {
-    prove identical(steps[..steps.size - 1], forward_steps(wiring, fault, held))
-  }
 }
 
 // From the start of a column, or from ground, to a point on a row.
@@ -184,7 +179,6 @@ proof fn pulls_through_its_switch(
 
   lays_out(wiring)
   grid_parts_are_distinct(wiring)
-  is_on_its_lines(wiring, switch, column, row)
   crosses_one_switch(wiring, fault, held, column.point, row.point)
   joins_only_along_a_line(wiring, fault, column.point, row.point)
   prove every other in wiring.grid.switches {
@@ -221,7 +215,6 @@ proof fn ground_pulls_through_a_short(wiring: Wiring, fault: Fault?, held: [Int]
 
   lays_out(wiring)
   pulls_a_row(wiring, fault, held, wiring.ground, point)
-  prove every at, line in wiring.grid.columns { lines_of(wiring)[at] == line }
 }
 
 proof fn reads_by_rule(
@@ -242,7 +235,6 @@ proof fn reads_by_rule(
   goes_back_once(wiring, fault, held, column.point, row.point)
   ground_pulls_through_a_short(wiring, fault, held, row.point)
   pulls_through_its_switch(wiring, fault, held, switch, column, row)
-  prove every at, line in wiring.grid.columns { lines_of(wiring)[at] == line }
   if is_in_the_grid(wiring, fault) {
     keeps_the_board_powered(wiring, fault)
     joins_only_along_a_line(wiring, fault, column.point, switch.column_side)
@@ -260,7 +252,6 @@ proof fn reads_by_rule(
           == is_held_at(wiring, held, corner_column, line_of(wiring, row.point))
     }
   } by {
-    pulls_a_row(wiring, fault, held, wiring.ground, corner.row_side)
     pulls_a_row(wiring, fault, held, column.point, corner.row_side)
     pulls_a_row(wiring, fault, held, corner.column_side, row.point)
   }

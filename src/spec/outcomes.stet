@@ -36,6 +36,4 @@ pub proof fn has_one_outcome(wiring: Wiring, fault: Fault?, test: Test, a: Readi
   (parts, loads, grid) = (parts_of(wiring), wiring.loads, wiring.grid)
   start = parts.size - grid.switches.size - grid.rows.size - grid.columns.size - loads.size
   prove every i in 0..loads.size { parts[start + i].name == loads[i].name }
-  prove loads.all_distinct(load => load.name)
-  prove grid.switches.all_distinct(switch => switch.number)
 }
