@@ -22,7 +22,8 @@
 7. A slip in my description or my notes, such as an unknown name, is refused and never guessed at.
 
 ## Other rules
-- Suspects are listed in the order of `Machine.faults`, which isn't one of likelihood.
+- Suspects are listed in the order of `Machine.faults`, which isn't one of likelihood: fuses, wires,
+  each connector and its pins, loads, columns, rows and switches, each in the description's order.
 - Of two equally good offers, the one that separates more pairs is suggested, and then the earlier.
   An effort may be 0, and such a test comes first if it separates anything.
 - Observations that contradict each other, as a fault that comes and goes gives, are `unexplained`.
@@ -35,3 +36,4 @@
 - A description is refused if the machine couldn't work when sound: a load or the grid has no power,
   a switch isn't wired from a column to a row, or lines, ground and supplies are wired together.
   Supplies may be joined to each other, and a spare wire or pin may lead nowhere.
+- A description with several slips is refused for just one of them.

@@ -80,24 +80,46 @@ memory grow with the square of the machine's size: 32 by 32 takes about 5 s and 
 
 ## What's proved
 
-For every call of `diagnose` that returns, taking what a fault would do to be what `predict` says:
+These hold for machines of any size, on every call that returns. The claims are in pinball.stet.
 
-- A fault is a suspect exactly when it agrees with every observation.
+**Descriptions**
+
+- `new` refuses a description exactly when it has one of these slips: a blank name, two parts with
+  one name, a part with both ends at one point, a connector with no pins, a supply wired to ground,
+  a load or a grid that wouldn't work, a line wired to ground, a supply or another line, or a switch
+  that isn't wired from a column to a row or shares its number or its place.
+- `faults` lists every fault named above for every described part, once each, and nothing else.
+- `predict` gives what following the current through the described wiring gives, for every test,
+  under each fault and in a sound machine.
+
+**Searches**
+
+- A fault is a suspect exactly when it agrees with every observation, so true observations never
+  clear the real fault. Suspects are listed once each, in the order of `faults`.
 - A suggested test separates two remaining suspects, so whatever it shows rules one out. There's a
   suggestion whenever any offer would separate two.
-- No offer separates more pairs of suspects for its effort than the suggested one.
-- The verdict is `unexplained` exactly when a result is abnormal and there's no suspect. It's never
-  `found` or `tied` while every result is normal, nor `found` while a second fault fits.
-- The call is refused exactly when a test or a reading names a switch, a load or a point that the
-  compiled machine doesn't have, or a reading is the wrong kind for its test.
+- No offer separates more pairs of suspects for its effort than the suggested one. Of those that are
+  as good, it's the one that separates the most pairs, and then the first.
+- Each verdict is given exactly when the table above says. So no part is blamed while every result
+  is normal, and a machine with an abnormal result is never `unconfirmed` or `nothing_wrong`.
+- `symptoms` lists exactly the offers that show something abnormal under the fault, in order.
+- `diagnose`, `predict` and `symptoms` refuse a call exactly when it names a switch, a load, a point
+  or a fault that the description doesn't have, or a reading is the wrong kind for its test.
+
+**Where the proofs stop.** What counts as a slip, which faults a part can have and how current flows
+are defined in src/spec, apart from the code. There, a wire conducts fully or not at all, a diode
+conducts one way, and one thing is wrong at a time. Those definitions haven't been compared with a
+real machine. Nor can a proof tell that a description with no slip is that of your machine. The
+proofs take the claims of Stet's own libraries as given, and don't show that a call returns.
 
 ## What's only tested
 
-- That `predict` is right about the electricity. It's compared with a plain model that follows the
-  current, on random machines. It hasn't been compared with a real machine.
-- The list of faults, the checks on a description, `symptoms`, and how ties between tests are broken.
-- That the usual tests separate any two faults that some test can.
-- The C programs in hosts/c, which test/hosts.sh builds and runs.
+- Which slip or mistake a refusal reports, the names in it, and the words of its message.
+- Which tests `usual_tests` lists, and that they separate any two faults that some test can.
+- Calls from C, also on several threads, and the programs in hosts/c. test/hosts.sh runs those.
+
+The tests also compare predictions, faults and refusals with plain models of their own, on random
+machines. For predictions, those have grids of up to 12 by 12.
 
 Indexes and sums are checked at run time. If one of those checks fails, memory runs out, or C passes
 text that isn't UTF-8 or an unknown `kind`, the process aborts, unless the call is in `pinball_TRY`.
