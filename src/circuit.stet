@@ -130,6 +130,12 @@ pub fn Circuit.nets(self, fault: Fault?) -> Nets {
     invariant if @has_the_copper() { @are_sets_of(sets, unbroken(leads[..at], fault)) }
 
     if fault is some(cause) and conductor.is_opened_by(cause) { continue }
+
+    // Joining two sets is the step that `is_path` takes for one more link.
+    prove if @has_the_copper() {
+      identical(unbroken(leads[..at + 1], fault), unbroken(leads[..at], fault) + [leads[at].link])
+    }
+
     _ = sets.union(conductor.span.from, conductor.span.to)
   }
 
