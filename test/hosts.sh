@@ -66,3 +66,15 @@ Hold 21. Which switches show? (numbers, or none)
 Hold 32. Which switches show? (numbers, or none)
 No single fault explains these results.
 END
+
+# The right target's diode is shorted, which none of the first 13 tests shows.
+normal='32\n21\n12\nyes\n31\n22\n11\nyes\n11 12 21\n11 21 22\n11 31 32\n11 12 22\n12 21 22\n'
+printf "${normal}11 12 31 32\n" | dist/workshop > dist/session.txt
+tail -n 5 dist/session.txt > dist/ending.txt
+diff -u - dist/ending.txt <<'END'
+Every result is normal, but these aren't ruled out:
+  right target: shorted diode
+Hold 32 31 12. Which switches show? (numbers, or none)
+One fault explains these results:
+  right target: shorted diode
+END
