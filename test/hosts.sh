@@ -15,6 +15,10 @@ dist/checks
 compile large
 dist/large 16
 
+compile workshop
+compile restorer
+dist/restorer dist/workshop
+
 # Gives the workshop these answers, and compares all that it prints with standard input.
 session() {
   answers=$1
@@ -23,7 +27,6 @@ session() {
   diff -u - dist/session.txt
 }
 
-compile workshop
 session '21\nnone\nyes\nno\n' 22 <<'END'
 11 suspects.
 Hold 21. Which switches show? (numbers, or none)

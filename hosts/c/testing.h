@@ -34,7 +34,8 @@ static size_t first_symptom(const pinball_Machine *machine, pinball_OfferList of
 
 // Does each suggested test on a machine with this fault, and returns how many it took to find it.
 // A last suspect that's left by normal results alone is confirmed by one of its symptoms.
-static size_t expect_to_find(const pinball_Machine *machine, pinball_OfferList offers, pinball_Fault fault) {
+static inline size_t expect_to_find(const pinball_Machine *machine, pinball_OfferList offers,
+                                    pinball_Fault fault) {
   pinball_Observation *notes = calloc(offers.size, sizeof *notes);
   EXPECT(notes != NULL);
   size_t count = 0;

@@ -1,0 +1,158 @@
+// Plays a restorer at the workshop program, whose path is its argument. Whatever is wrong with the
+// sample machine, true answers have to end in that fault, and for a sound one in no suspect.
+#include <inttypes.h>
+#include <sys/wait.h>
+#include <unistd.h>
+#include "sample.h"
+#include "testing.h"
+
+// More than any search of the sample needs, so that one that goes in circles fails.
+enum { MOST_QUESTIONS = 100 };
+
+typedef struct { pid_t id; FILE *screen, *keyboard; } Workshop;
+
+static Workshop start(const char *path, const char *argument) {
+  int screen[2], keyboard[2];
+  EXPECT(pipe(screen) == 0 && pipe(keyboard) == 0);
+  pid_t id = fork();
+  EXPECT(id >= 0);
+  if (id == 0) {
+    dup2(keyboard[0], STDIN_FILENO);
+    dup2(screen[1], STDOUT_FILENO);
+    close(keyboard[1]);
+    close(screen[0]);
+    execl(path, path, argument, (char *)NULL);
+    _exit(127);
+  }
+  close(keyboard[0]);
+  close(screen[1]);
+  return (Workshop){id, fdopen(screen[0], "r"), fdopen(keyboard[1], "w")};
+}
+
+static pinball_Text text_up_to(const char *line, const char *words) {
+  const char *end = strstr(line, words);
+  EXPECT(end != NULL);
+  return (pinball_Text){line, (size_t)(end - line), 0};
+}
+
+static const char *after(const char *line, const char *words) {
+  const char *found = strstr(line, words);
+  return found ? found + strlen(words) : NULL;
+}
+
+// Returns false if the line isn't a question. The test borrows from the line, and from `held`.
+static bool read_question(const char *line, int64_t held[static 3], pinball_Test *test) {
+  const char *rest;
+  if ((rest = after(line, "Hold "))) {
+    int count = sscanf(rest, "%" SCNd64 " %" SCNd64 " %" SCNd64, &held[0], &held[1], &held[2]);
+    *test = (pinball_Test){.kind = pinball_Test_hold, .hold = {held, (size_t)count, 0}};
+  } else if ((rest = after(line, "diode of switch "))) {
+    *test = (pinball_Test){.kind = pinball_Test_diode, .diode = atoll(rest)};
+  } else if ((rest = after(line, "Does the "))) {
+    *test = (pinball_Test){.kind = pinball_Test_energize, .energize = text_up_to(rest, " work?")};
+  } else if ((rest = after(line, "power at "))) {
+    *test = (pinball_Test){.kind = pinball_Test_power_at, .power_at = text_up_to(rest, "?")};
+  } else if ((rest = after(line, "continuity from "))) {
+    pinball_Text from = text_up_to(rest, " to "), to = text_up_to(after(rest, " to "), "?");
+    *test = (pinball_Test){.kind = pinball_Test_continuity, .continuity = {from, to}};
+  }
+  return rest != NULL;
+}
+
+static pinball_Reading predict(const pinball_Machine *machine, pinball_FaultOrNone fault, pinball_Test test) {
+  pinball_ReadingOrMistake seen = pinball_Machine_predict(machine, fault, &test);
+  EXPECT(seen.kind == pinball_ReadingOrMistake_ok);
+  return seen.ok;
+}
+
+static void type_answer(FILE *keyboard, pinball_Reading reading) {
+  if (reading.kind != pinball_Reading_shows) {
+    fputs(reading.kind == pinball_Reading_yes ? "yes" : "no", keyboard);
+  } else if (reading.shows.size == 0) {
+    fputs("none", keyboard);
+  } else {
+    for (size_t i = 0; i < reading.shows.size; i++) fprintf(keyboard, "%" PRId64 " ", reading.shows.data[i]);
+  }
+  fputs("\n", keyboard);
+  fflush(keyboard);
+}
+
+static void write_right_ending(char *ending, size_t size, pinball_FaultOrNone fault) {
+  static const char *const kinds[] = {
+    [pinball_FaultKind_blown_fuse] = "blown",
+    [pinball_FaultKind_broken_wire] = "broken",
+    [pinball_FaultKind_unplugged] = "unplugged",
+    [pinball_FaultKind_bad_pin] = "bad pin",
+    [pinball_FaultKind_dead_load] = "dead",
+    [pinball_FaultKind_stuck_open] = "stuck open",
+    [pinball_FaultKind_stuck_closed] = "stuck closed",
+    [pinball_FaultKind_shorted_diode] = "shorted diode",
+    [pinball_FaultKind_dead_line] = "dead on the board",
+    [pinball_FaultKind_grounded_line] = "shorted to ground",
+  };
+  if (!fault.is_some) snprintf(ending, size, "Every result is normal, and no suspect is left.\n");
+  else snprintf(ending, size, "One fault explains these results:\n  %.*s: %s\n",
+                PRINTED(fault.value.part), kinds[fault.value.kind]);
+}
+
+// Answers every question, and returns whether what's printed after the last is right.
+static bool ends_right(const char *path, const char *argument, const pinball_Machine *machine,
+                       pinball_FaultOrNone fault) {
+  Workshop workshop = start(path, argument);
+  char line[200], ending[2000] = "", right_ending[200];
+  int question_count = 0;
+  while (fgets(line, sizeof line, workshop.screen)) {
+    int64_t held[3];
+    pinball_Test test;
+    if (!read_question(line, held, &test)) {
+      strncat(ending, line, sizeof ending - strlen(ending) - 1);
+      continue;
+    }
+    EXPECT(++question_count <= MOST_QUESTIONS);
+    pinball_Reading seen = predict(machine, fault, test);
+    type_answer(workshop.keyboard, seen);
+    pinball_drop_Reading(&seen);
+    ending[0] = '\0';
+  }
+
+  fclose(workshop.screen);
+  fclose(workshop.keyboard);
+  int status;
+  EXPECT(waitpid(workshop.id, &status, 0) == workshop.id && status == 0);
+
+  write_right_ending(right_ending, sizeof right_ending, fault);
+  if (strcmp(ending, right_ending) == 0) return true;
+  fprintf(stderr, "The workshop should end with\n%sbut ends with\n%s\n", right_ending, ending);
+  return false;
+}
+
+// Searches from scratch, and from each switch that the fault silences.
+static bool always_ends_right(const char *path, const pinball_Machine *machine, pinball_FaultOrNone fault) {
+  bool is_right = ends_right(path, NULL, machine, fault);
+  for (size_t i = 0; i < sample_wiring.grid.switches.size; i++) {
+    int64_t number = sample_wiring.grid.switches.data[i].number;
+    pinball_Reading seen = predict(machine, fault, (pinball_Test){.kind = pinball_Test_hold, .hold = {&number, 1, 0}});
+    char argument[24];
+    snprintf(argument, sizeof argument, "%" PRId64, number);
+    if (seen.shows.size == 0) is_right &= ends_right(path, argument, machine, fault);
+    pinball_drop_Reading(&seen);
+  }
+  return is_right;
+}
+
+int main(int argument_count, char **arguments) {
+  EXPECT(argument_count == 2);
+  pinball_MachineOrWiringProblem made = pinball_Machine_new(&sample_wiring);
+  EXPECT(made.kind == pinball_MachineOrWiringProblem_ok);
+  pinball_FaultList faults = pinball_Machine_faults(&made.ok);
+
+  bool is_right = always_ends_right(arguments[1], &made.ok, (pinball_FaultOrNone){.is_some = false});
+  for (size_t i = 0; i < faults.size; i++) {
+    is_right &= always_ends_right(arguments[1], &made.ok, (pinball_FaultOrNone){true, faults.data[i]});
+  }
+  EXPECT(is_right);
+
+  printf("The workshop found all %zu faults, and passed the sound machine.\n", faults.size);
+  pinball_drop_FaultList(&faults);
+  pinball_drop_Machine(&made.ok);
+}
