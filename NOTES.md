@@ -7,7 +7,7 @@
 - **Is "nothing is wrong" a suspect?** We say no: a suspect is always a fault in a part. So when one
   suspect is left and every result has been normal, there's no pair to separate and no test is
   suggested. The verdict is then `unconfirmed`, and not `found`, and `Machine.symptoms` lists the tests
-  that would settle it.
+  that would settle it. The workshop program goes on to ask for the easiest of those.
 - **What "best divides them for the effort" means.** We take the test that separates the most pairs
   of suspects for each unit of effort, with every fault as likely as any other.
 

@@ -75,6 +75,9 @@ and using a meter to check for power, continuity or a diode that blocks.
 | `unconfirmed` | Every result is normal, and no offered test separates the suspects that are left |
 | `nothing_wrong` | Every result is normal, and no suspect is left |
 
+Don't stop at `unconfirmed`, since the suspect that's left may be real. Do one of its `symptoms`, if
+it has any, and call `diagnose` again. See `next_offer` in hosts/c/workshop.c.
+
 An 8 by 8 grid with 64 lamps has about 500 faults, and a suggestion takes about 20 ms. Time and
 memory grow with the square of the machine's size: 32 by 32 takes about 5 s and 200 MB.
 
@@ -116,7 +119,8 @@ proofs take the claims of Stet's own libraries as given, and don't show that a c
 
 - Which slip or mistake a refusal reports, the names in it, and the words of its message.
 - Which tests `usual_tests` lists, and that they separate any two faults that some test can.
-- Calls from C, also on several threads, and the programs in hosts/c. test/hosts.sh runs those.
+- Calls from C, also on several threads, and the programs in hosts/c. test/hosts.sh runs those,
+  and checks that the workshop finds each fault of its machine, and passes a sound one.
 
 The tests also compare predictions, faults and refusals with plain models of their own, on random
 machines. For predictions, those have grids of up to 12 by 12.

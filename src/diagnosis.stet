@@ -10,7 +10,7 @@ pub type Verdict =
   // Something is wrong, and no single fault explains it. No part is blamed.
   | unexplained
   // Every result is normal, so there may be no fault at all. The suspects aren't ruled out, and
-  // no offered test separates them.
+  // no offered test separates them. `Machine.symptoms` lists the tests that would settle it.
   | unconfirmed
   // Something is wrong, and just one single fault explains it.
   | found

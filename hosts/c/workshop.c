@@ -1,5 +1,5 @@
-// A small workshop program. It asks for one test after another on the sample machine, until the
-// library has a verdict. The notes and all of the wording are kept here.
+// A small workshop program. It asks for one test after another on the sample machine, until no
+// test could tell it more. The notes and all of the wording are kept here.
 #include <errno.h>
 #include <inttypes.h>
 #include <stdio.h>
@@ -52,17 +52,17 @@ static void print_suspects(pinball_FaultList suspects) {
 }
 
 static void print_diagnosis(const pinball_Diagnosis *diagnosis) {
-  static const char *const endings[] = {
+  static const char *const verdicts[] = {
     [pinball_Verdict_nothing_wrong] = "Every result is normal, and no suspect is left.",
     [pinball_Verdict_unexplained] = "No single fault explains these results.",
     [pinball_Verdict_unconfirmed] = "Every result is normal, but these aren't ruled out:",
     [pinball_Verdict_found] = "One fault explains these results:",
     [pinball_Verdict_tied] = "No test on offer tells these apart:",
   };
-  bool is_over = diagnosis->verdict != pinball_Verdict_keep_testing;
-  if (is_over) puts(endings[diagnosis->verdict]);
+  bool has_verdict = diagnosis->verdict != pinball_Verdict_keep_testing;
+  if (has_verdict) puts(verdicts[diagnosis->verdict]);
   else printf("%zu suspects.\n", diagnosis->suspects.size);
-  if (is_over || diagnosis->suspects.size <= MOST_SUSPECTS_LISTED) print_suspects(diagnosis->suspects);
+  if (has_verdict || diagnosis->suspects.size <= MOST_SUSPECTS_LISTED) print_suspects(diagnosis->suspects);
 }
 
 static void print_question(const pinball_Test *test) {
@@ -132,6 +132,27 @@ static bool ask(const pinball_Test *test, Notes *notes) {
   return has_answer;
 }
 
+// Returns the position of the offer to do next, if any is worth doing. The library only suggests a
+// test that separates two suspects, so those that normal results have left are tried by the easiest
+// of their symptoms. No offer separates them, so they all have the same ones.
+static pinball_IntOrNone next_offer(const pinball_Machine *machine, pinball_OfferSlice offers,
+                                    const pinball_Diagnosis *diagnosis) {
+  if (diagnosis->verdict != pinball_Verdict_unconfirmed) return diagnosis->next;
+
+  pinball_IntListOrMistake symptoms = pinball_Machine_symptoms(machine, &diagnosis->suspects.data[0], offers);
+  if (symptoms.kind != pinball_IntListOrMistake_ok) abort();  // `diagnose` has accepted the offers.
+
+  pinball_IntOrNone easiest = {.is_some = false};
+  for (size_t i = 0; i < symptoms.ok.size; i++) {
+    int64_t at = symptoms.ok.data[i];
+    if (!easiest.is_some || offers.data[at].effort < offers.data[easiest.value].effort) {
+      easiest = (pinball_IntOrNone){.is_some = true, .value = at};
+    }
+  }
+  pinball_drop_IntList(&symptoms.ok);
+  return easiest;
+}
+
 // Returns whether it reached a verdict.
 static bool search(const pinball_Machine *machine, pinball_OfferSlice offers, Notes *notes) {
   for (;;) {
@@ -146,11 +167,10 @@ static bool search(const pinball_Machine *machine, pinball_OfferSlice offers, No
     }
 
     print_diagnosis(&result.ok);
-    bool has_next = result.ok.next.is_some;
-    size_t next = (size_t)result.ok.next.value;
+    pinball_IntOrNone next = next_offer(machine, offers, &result.ok);
     pinball_drop_Diagnosis(&result.ok);
-    if (!has_next) return true;
-    if (!ask(&offers.data[next].test, notes)) return false;
+    if (!next.is_some) return true;
+    if (!ask(&offers.data[next.value].test, notes)) return false;
   }
 }
 
