@@ -64,7 +64,9 @@ a switch that's stuck open or closed, a shorted diode, and a column or row that'
 or shorted to ground. Lamp grids, coil drivers and shorts between two lines aren't modeled.
 
 **Tests** are holding any set of switches and noting all that the screen shows, energizing a load,
-and using a meter to check for power, continuity or a diode that blocks.
+and using a meter to check for power, continuity or a diode that blocks. Tell the restorer two things,
+or a sound part may be blamed. A switch that a ball closes counts as held, so take the balls out.
+And a path through a coil or a lamp doesn't count, though a meter may beep at its few ohms.
 
 | Verdict | Meaning |
 |-|-|

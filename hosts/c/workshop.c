@@ -191,6 +191,9 @@ int main(int argument_count, char **arguments) {
     return 1;
   }
 
+  // The library's tests take both for granted, and would otherwise blame a sound part.
+  puts("Take the balls out first. With a meter, don't count a path through a coil or a lamp.");
+
   Notes notes = {0};
   if (argument_count == 2) {
     add_note(&notes, (pinball_Test){.kind = pinball_Test_hold, .hold = {&silent, 1, 0}},
