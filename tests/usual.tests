@@ -1,9 +1,10 @@
 // Which tests are offered, on machines of any shape.
 
 import /pinball { Machine }
-import /src/readings { Offer, Test }
-import /src/wiring { Wiring }
-import ./bench { efforts, fault, with_grid }
+import /src/faults { Fault }
+import /src/readings { Offer, Reading, Test }
+import /src/wiring { Line, Wiring }
+import ./bench { efforts, fault, link, with_grid }
 import ./model { wired_to }
 import ./random_machine { RandomMachine }
 
@@ -99,4 +100,43 @@ test "every switch, load, live point and stretch of wire is offered once, at its
 
   expected = plain_offers(wiring)
   expect Set.of(offers) == expected and offers.size == expected.size
+}
+
+// Returns each pair of points, each point and each set of switches, as tests.
+fn meter_tests_and_holds(wiring: Wiring) -> List<Test> {
+  links = wiring.fuses + wiring.wires + wiring.connectors.flat_map(plug => plug.pins)
+  var points = Set.of(links.flat_map(link => [link.from, link.to]) + wiring.supplies)
+  points.add(wiring.ground)
+  points.extend((wiring.grid.columns + wiring.grid.rows).map(line => line.point))
+
+  var holds: List<List<Int>> = [[]]
+  for switch in wiring.grid.switches { holds += holds.map(held => held + [switch.number]) }
+
+  var tests = holds.map(held => Test.hold(held))
+  for a in points {
+    tests.push(:power_at(a))
+    tests += points.filter(b => a < b).map(b => Test.continuity(a, b))
+  }
+
+  tests
+}
+
+// A sound machine counts too, or a fault that some test shows could be left with no symptom.
+test "what the usual tests can't tell apart, no test can" (seed: u64) {
+  var made = RandomMachine(seed), wiring = copy made.wiring
+  wiring.wires += [link("loose", "end 1", "end 2"), link("spare", made.any_point(), "end 3")]
+  wiring.grid.columns.push(Line { name: "unused column", point: "unused driver" })
+  machine = Machine(wiring)
+  (offers, others) = (machine.usual_tests(efforts), meter_tests_and_holds(wiring))
+
+  var causes: List<Fault?> = [none], first_to_give = Map<List<Reading>, Fault?>()
+  for cause in machine.faults() { causes.push(cause) }
+  for cause in causes {
+    readings = offers.map(offer => machine.predict(cause, offer.test))
+    alike = first_to_give.get_or_insert(readings, cause)
+    if alike == cause { continue }
+    for other in others {
+      expect machine.predict(cause, other) == machine.predict(alike, other)
+    }
+  }
 }
