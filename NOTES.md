@@ -2,8 +2,22 @@
 
 ## Open questions
 - **Which faults count?** SPEC.md names only the broken wire. We took the breaks, stuck switches,
-  shorted diodes and shorts to ground that README.md lists. A fault of another kind, or two faults
-  at once, can pass for one of those until a test tells them apart.
+  shorted diodes and shorts to ground that README.md lists. A fault of another kind can pass for one
+  of those until a test tells them apart.
+- **Should `found` be checked before a part is replaced?** A search ends as soon as one suspect is
+  left, so two faults at once can be `found` as a third, sound part. In a 3 by 3 machine, that
+  happened for 66 of the 435 pairs of breaks. Doing all of that part's `symptoms` turned 60 of them
+  into `unexplained`. The workshop could ask for those, at the cost of more tests in every search.
+- **Should a meter see through lamps and coils?** We say no, and the restorer has to tell a wire from
+  a load's few ohms. One who trusts the beeper can clear a broken return wire between two lamps, and
+  then a lamp is blamed. `usual_tests` could leave out such tests, or loads could conduct.
+- **Can a switch be closed at rest?** We say no. One that is, such as an opto, is blamed as stuck
+  closed unless the caller adds it to every hold, which `usual_tests` doesn't do.
+- **Should points be declared?** They aren't, so a misspelled point is refused only if something then
+  couldn't work. On one of two pins side by side, it passes for a spare pin, in spite of rule 7.
+  Declared points would catch it, but make each description longer.
+- **Should a name that isn't UTF-8 be refused like other slips?** It aborts the caller's process,
+  unless the call is in `pinball_TRY`. That matters if names come from old files, as in Latin-1.
 - **Is "nothing is wrong" a suspect?** We say no: a suspect is always a fault in a part. So when one
   suspect is left and every result has been normal, there's no pair to separate and no test is
   suggested. The verdict is then `unconfirmed`, and not `found`, and `Machine.symptoms` lists the tests
@@ -15,7 +29,7 @@
 1. A suspect stays on my list exactly when it agrees with every observation that I've made.
 2. A suggested test always separates at least two of my remaining suspects, so it's never wasted.
 3. No test that I could do divides the suspects better for the effort than the suggested one, and
-   I'm never left without a suggestion while one of them would help.
+   I'm never left without a suggestion while one of them would separate two suspects.
 4. If no single fault explains my results, I'm told so, and no part is blamed.
 5. A part is never named as the fault while all of my results are those of a sound machine.
 6. What the library says a fault would do is what that fault does in the wiring that I described.

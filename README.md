@@ -77,6 +77,8 @@ And a path through a coil or a lamp doesn't count, though a meter may beep at it
 | `unconfirmed` | Every result is normal, and no offered test separates the suspects that are left |
 | `nothing_wrong` | Every result is normal, and no suspect is left |
 
+`found` takes it that just one thing is wrong. Two faults at once can pass for a third.
+
 Don't stop at `unconfirmed`, since the suspect that's left may be real. Do one of its `symptoms`, if
 it has any, and call `diagnose` again. See `next_offer` in hosts/c/workshop.c.
 
@@ -114,13 +116,15 @@ These hold for machines of any size, on every call that returns. The claims are 
 **Where the proofs stop.** What counts as a slip, which faults a part can have and how current flows
 are defined in src/spec, apart from the code. There, a wire conducts fully or not at all, a diode
 conducts one way, and one thing is wrong at a time. Those definitions haven't been compared with a
-real machine. Nor can a proof tell that a description with no slip is that of your machine. The
-proofs take the claims of Stet's own libraries as given, and don't show that a call returns.
+real machine. Nor can a proof tell that a description with no slip is that of your machine: a
+misspelled point is accepted if everything would still work. The proofs take the claims of Stet's
+own libraries as given, and don't show that a call returns.
 
 ## What's only tested
 
 - Which slip or mistake a refusal reports, the names in it, and the words of its message.
-- Which tests `usual_tests` lists, and that they separate any two faults that some test can.
+- Which tests `usual_tests` lists, and that they tell faults from each other and from a sound
+  machine whenever some test can.
 - Calls from C, also on several threads, and the programs in hosts/c. test/hosts.sh runs those,
   and checks that the workshop finds each fault of its machine, and passes a sound one.
 
