@@ -102,8 +102,8 @@ test "every switch, load, live point and stretch of wire is offered once, at its
   expect Set.of(offers) == expected and offers.size == expected.size
 }
 
-// Returns each pair of points, each point and each set of switches, as tests.
-fn meter_tests_and_holds(wiring: Wiring) -> List<Test> {
+// Returns every test that can be done, with each pair of points and each set of switches.
+fn all_tests(wiring: Wiring) -> List<Test> {
   links = wiring.fuses + wiring.wires + wiring.connectors.flat_map(plug => plug.pins)
   var points = Set.of(links.flat_map(link => [link.from, link.to]) + wiring.supplies)
   points.add(wiring.ground)
@@ -113,6 +113,8 @@ fn meter_tests_and_holds(wiring: Wiring) -> List<Test> {
   for switch in wiring.grid.switches { holds += holds.map(held => held + [switch.number]) }
 
   var tests = holds.map(held => Test.hold(held))
+  tests += wiring.grid.switches.map(switch => Test.diode(switch.number))
+  tests += wiring.loads.map(load => Test.energize(load.name))
   for a in points {
     tests.push(:power_at(a))
     tests += points.filter(b => a < b).map(b => Test.continuity(a, b))
@@ -127,7 +129,7 @@ test "what the usual tests can't tell apart, no test can" (seed: u64) {
   wiring.wires += [link("loose", "end 1", "end 2"), link("spare", made.any_point(), "end 3")]
   wiring.grid.columns.push(Line { name: "unused column", point: "unused driver" })
   machine = Machine(wiring)
-  (offers, others) = (machine.usual_tests(efforts), meter_tests_and_holds(wiring))
+  (offers, others) = (machine.usual_tests(efforts), all_tests(wiring))
 
   var causes: List<Fault?> = [none], first_to_give = Map<List<Reading>, Fault?>()
   for cause in machine.faults() { causes.push(cause) }
