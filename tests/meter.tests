@@ -1,0 +1,54 @@
+// A meter beeps through lamps and coils, as it does through a wire.
+
+import /pinball { Machine }
+import /src/readings { Offer, Test }
+import /src/wiring { Wiring }
+import ./bench { efforts, fault, link, saw }
+import ./sample { sample }
+
+// With "feed" or "return" broken, a meter still finds a way around it, through both lamps.
+fn two_lamps() -> Wiring {
+  Wiring {
+    ground: "ground",
+    supplies: ["6V"],
+    fuses: [link("F1", "6V", "A hot")],
+    wires: [link("feed", "A hot", "B hot"), link("return", "B cold", "ground")],
+    loads: [link("lamp A", "A hot", "ground"), link("lamp B", "B hot", "B cold")],
+  }
+}
+
+test "the wires between two lamps have no usual test for continuity" {
+  expect Machine(two_lamps()).usual_tests(efforts).map(offer => (offer.test, offer.effort)) == [
+    (:energize("lamp A"), 3),
+    (:energize("lamp B"), 3),
+    (:power_at("A hot"), 4),
+    (:power_at("B hot"), 4),
+    (:continuity("6V", "A hot"), 5),
+  ]
+}
+
+test "a broken return wire ties with its lamp, unless the caller offers a test across it" {
+  machine = Machine(two_lamps())
+  broken = fault("return", :broken_wire)
+  var offers = machine.usual_tests(efforts)
+  notes = [
+    saw(:energize("lamp B"), :no),
+    saw(:energize("lamp A"), :yes),
+    saw(:power_at("B hot"), :yes),
+  ]
+  tied = machine.diagnose(notes, offers)
+  expect tied.verdict == :tied and tied.suspects == [broken, fault("lamp B", :dead_load)]
+
+  across = Test.continuity("B cold", "ground")
+  offers.push(Offer { test: across, effort: efforts.continuity })
+  expect machine.diagnose(notes, offers).next == offers.size - 1
+
+  found = machine.diagnose(notes[..] + [saw(across, :no)], offers)
+  expect found.verdict == :found and found.suspects == [broken]
+}
+
+test "the sample machine has no usual test between its coils' power lugs" {
+  offers = Machine(sample()).usual_tests(efforts)
+  between = Test.continuity("sling coil power lug", "bumper coil power lug")
+  expect offers.size == 57 and offers.all(offer => offer.test != between)
+}
