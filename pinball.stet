@@ -14,6 +14,7 @@ import ./src/readings {
 import ./src/signature { Signature }
 import ./src/spec/checks { has_no_slip }
 import ./src/spec/copper { has_point }
+import ./src/spec/meter { can_be_fooled }
 import ./src/spec/outcomes { has_one_outcome, is_outcome }
 import ./src/spec/parts { faults_of, parts_of }
 import ./src/usual { Efforts }
@@ -223,6 +224,13 @@ pub proof fn suspects_are_true_to_the_wiring(
         has_one_outcome(wiring, fault, seen.test, predicted, seen.reading)
       }
     }
+  }
+}
+
+// Whatever the wiring, a meter that beeps through loads gives the right answer to each usual test.
+pub proof fn no_usual_test_can_be_fooled(wiring: Wiring, efforts: Efforts) {
+  claim if Machine(wiring) returns machine and machine.usual_tests(efforts) returns offers {
+    every offer in offers { not can_be_fooled(wiring, offer.test) }
   }
 }
 

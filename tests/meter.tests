@@ -4,6 +4,8 @@ import /pinball { Machine }
 import /src/readings { Offer, Test }
 import /src/wiring { Wiring }
 import ./bench { efforts, fault, link, saw }
+import ./model
+import ./random_machine { RandomMachine }
 import ./sample { sample }
 
 // With "feed" or "return" broken, a meter still finds a way around it, through both lamps.
@@ -51,4 +53,11 @@ test "the sample machine has no usual test between its coils' power lugs" {
   offers = Machine(sample()).usual_tests(efforts)
   between = Test.continuity("sling coil power lug", "bumper coil power lug")
   expect offers.size == 57 and offers.all(offer => offer.test != between)
+}
+
+test "a meter that beeps through loads answers every usual test rightly" (seed: u64) {
+  wiring = RandomMachine(seed).wiring
+  for offer in Machine(wiring).usual_tests(efforts) {
+    expect not model.can_be_fooled(wiring, offer.test)
+  }
 }

@@ -51,6 +51,28 @@ pub fn reading(wiring: Wiring, fault: Fault?, asked: Test) -> Reading {
   if is_yes { :yes } else { :no }
 }
 
+// Returns what a restorer reads who trusts a meter's beep, which takes a working load for a wire.
+pub fn real_reading(wiring: Wiring, fault: Fault?, asked: Test) -> Reading {
+  :continuity(a, b) = asked else return reading(wiring, fault, asked)
+  var steps = copper(wiring, fault)
+  for load in wiring.loads {
+    if is_at(fault, load.name, :dead_load) { continue }
+    steps += [(load.from, load.to), (load.to, load.from)]
+  }
+
+  if spread([a], steps).has(b) { :yes } else { :no }
+}
+
+pub fn can_be_fooled(wiring: Wiring, asked: Test) -> Bool {
+  asked is :continuity(_, _)
+    and (is_fooled(wiring, none, asked)
+      or faults(wiring).any(fault => is_fooled(wiring, fault, asked)))
+}
+
+fn is_fooled(wiring: Wiring, fault: Fault?, asked: Test) -> Bool {
+  real_reading(wiring, fault, asked) != reading(wiring, fault, asked)
+}
+
 // Returns the points that are wired to any of these in a sound machine.
 pub fn wired_to(wiring: Wiring, starts: [Text]) -> Set<Text> {
   spread(starts, copper(wiring, none))

@@ -9,14 +9,15 @@ import ./bench { coils, efforts, fault, saw, with_grid }
 import ./model
 import ./random_machine { RandomMachine }
 
-// Does each suggested test on the model of a machine with this fault, until there's none to do.
+// Does each suggested test on the model of a machine with this fault, with a meter that beeps
+// through loads, until there's none to do.
 fn search(wiring: Wiring, cause: Fault?) -> Diagnosis {
   machine = Machine(wiring)
   offers = machine.usual_tests(efforts)
   var observations = List<Observation>(), result = machine.diagnose([], offers)
   while result.next is some(next) {
     test = offers[next].test
-    observations.push(saw(test, model.reading(wiring, cause, test)))
+    observations.push(saw(test, model.real_reading(wiring, cause, test)))
     count = result.suspects.size
     result = machine.diagnose(observations, offers)
     expect result.suspects.size < count
