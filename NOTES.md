@@ -8,9 +8,6 @@
   left, so two faults at once can be `found` as a third, sound part. In a 3 by 3 machine, that
   happened for 66 of the 435 pairs of breaks. Doing all of that part's `symptoms` turned 60 of them
   into `unexplained`. The workshop could ask for those, at the cost of more tests in every search.
-- **Should a meter see through lamps and coils?** We say no, and the restorer has to tell a wire from
-  a load's few ohms. One who trusts the beeper can clear a broken return wire between two lamps, and
-  then a lamp is blamed. `usual_tests` could leave out such tests, or loads could conduct.
 - **Can a switch be closed at rest?** We say no. One that is, such as an opto, is blamed as stuck
   closed unless the caller adds it to every hold, which `usual_tests` doesn't do.
 - **Should points be declared?** They aren't, so a misspelled point is refused only if something then
@@ -34,6 +31,9 @@
 5. A part is never named as the fault while all of my results are those of a sound machine.
 6. What the library says a fault would do is what that fault does in the wiring that I described.
 7. A slip in my description or my notes, such as an unknown name, is refused and never guessed at.
+8. No usual test can be fooled by a meter that beeps through loads.
+9. The usual tests tell faults from each other, and from a sound machine, whenever some test that
+   can't be fooled does.
 
 ## Other rules
 - Suspects are listed in the order of `Machine.faults`, which isn't one of likelihood: fuses, wires,
@@ -44,8 +44,8 @@
 - Switches that aren't held are open, so take the balls out, or list the switches that they close.
 - Every switch has a diode and a place of its own. Describe two contacts side by side as one switch.
 - A ghost at a place in the grid that has no switch isn't shown. With no power, the grid shows nothing.
-- A meter sees fuses, wires, pins and a line's short to ground, and never a path through a load or a
-  switch.
+- Continuity means a path of fuses, wires, pins and a line's short to ground, and never one through a
+  load or a switch.
 - Names are compared exactly, and can't be blank. A point needs no declaration.
 - A description is refused if the machine couldn't work when sound: a load or the grid has no power,
   a switch isn't wired from a column to a row, or lines, ground and supplies are wired together.

@@ -64,9 +64,14 @@ a switch that's stuck open or closed, a shorted diode, and a column or row that'
 or shorted to ground. Lamp grids, coil drivers and shorts between two lines aren't modeled.
 
 **Tests** are holding any set of switches and noting all that the screen shows, energizing a load,
-and using a meter to check for power, continuity or a diode that blocks. Tell the restorer two things,
-or a sound part may be blamed. A switch that a ball closes counts as held, so take the balls out.
-And a path through a coil or a lamp doesn't count, though a meter may beep at its few ohms.
+and using a meter to check for power, continuity or a diode that blocks. A switch that a ball closes
+counts as held, so tell the restorer to take the balls out, or a sound part may be blamed.
+
+Continuity means a path with no load in it, but a meter beeps through lamps and coils too. A test
+*can be fooled* if counting every working load as a wire would change its answer, in a sound machine
+or under any single fault. `usual_tests` leaves those out, so a search may end as `tied`, as between
+a lamp and its return wire. You may still offer or note any continuity test, but for one that isn't
+among the usual tests, the loads may have to be disconnected.
 
 | Verdict | Meaning |
 |-|-|
@@ -101,6 +106,7 @@ These hold for machines of any size, on every call that returns. The claims are 
 
 **Searches**
 
+- No usual test can be fooled by a meter that beeps through loads.
 - A fault is a suspect exactly when it agrees with every observation, so true observations never
   clear the real fault. Suspects are listed once each, in the order of `faults`.
 - A suggested test separates two remaining suspects, so whatever it shows rules one out. There's a
@@ -124,7 +130,7 @@ own libraries as given, and don't show that a call returns.
 
 - Which slip or mistake a refusal reports, the names in it, and the words of its message.
 - Which tests `usual_tests` lists, and that they tell faults from each other and from a sound
-  machine whenever some test can.
+  machine whenever some test that can't be fooled does.
 - Calls from C, also on several threads, and the programs in hosts/c. test/hosts.sh runs those,
   and checks that the workshop finds each fault of its machine, and passes a sound one.
 

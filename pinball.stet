@@ -67,8 +67,9 @@ export fn Machine.predict(self, fault: Fault?, test: Test) -> Reading fails Mist
   @signature_of(wanted).reading(@circuit, probe)
 }
 
-// Returns tests to offer to `diagnose`. Between them, they separate any two faults that any test
-// can. The caller may change an effort, leave out what can't be done, or offer others as well.
+// Returns tests to offer to `diagnose`. None of them can be fooled by a meter that beeps through
+// loads, and between them they separate any two faults that any such test can. The caller may
+// change an effort, leave out what can't be done, or offer others as well.
 export fn Machine.usual_tests(self, efforts: Efforts) -> List<Offer> {
   usual.usual_tests(@circuit, efforts)
 }

@@ -3,7 +3,7 @@
 part circuit_grid, circuit_match
 
 import graph { UnionFind }
-import ./faults { Fault, FaultKind }
+import ./faults { Fault, FaultKind, has }
 import ./proofs/paths {
   are_one_net, columns_and_rows_are_apart, is_on_line, is_on_one_line, paths_end_at_links,
 }
@@ -15,6 +15,7 @@ import ./spec/copper {
   Lead, as_leads, copper, ends_at, has_board_at, has_board_power, has_pin_at, has_point, is_fed,
   is_live, is_path, is_wired, leads_of, lines_of, shorts, unbroken, pins_of, starts_at,
 }
+import ./spec/meter { working }
 import ./spec/parts {
   Part, are_named, connector_parts, faults_of, line_parts, link_parts, parts_of, switch_parts,
 }
@@ -153,6 +154,27 @@ pub fn Circuit.nets(self, fault: Fault?) -> Nets {
   }
 
   Nets { labels: sets.labels(@points.size).map(label => u32(label)) }
+}
+
+// Given a fault's nets, works out which points are joined if each working load counts as a wire.
+pub fn Circuit.join_by_loads(self, nets: Nets, fault: Fault?) -> Nets {
+  spec is_matched = @matches_wiring() and @are_nets_of(nets, fault)
+  claim if is_matched {
+    @are_paths_of(result, copper(@wiring, fault) + working(@wiring.loads, fault))
+  }
+
+  var sets = UnionFind.new()
+  for at, load in @loads.values() {
+    invariant if is_matched {
+      @are_merged_as(nets, sets, copper(@wiring, fault) + working(@wiring.loads[..at], fault))
+    }
+
+    if has(fault, load.name, :dead_load) { continue }
+    _ = sets.union(nets.labels[load.from], nets.labels[load.to])
+  }
+
+  merged = sets.labels(@points.size)
+  Nets { labels: nets.labels.map(label => u32(merged[label])) }
 }
 
 pub fn Circuit.has_power(self, nets: Nets, point: Point) -> Bool {

@@ -37,12 +37,9 @@ spec fn Circuit.are_conductors_of(self, conductors: [Conductor], leads: [Lead]) 
 }
 
 spec fn Circuit.are_loads_of(self, loads: [Link]) -> Bool {
-  (every load in loads {
+  @loads.keys() == loads.map(load => load.name) and every load in loads {
     @loads.get(load.name) is some(span) and @is_span_of(span, load)
-  })
-    and every name, _ in @loads {
-      any load in loads { load.name == name }
-    }
+  }
 }
 
 spec fn Circuit.is_board_of(self, grid: Grid) -> Bool {
@@ -81,6 +78,23 @@ pub spec fn Circuit.are_nets_of(self, nets: Nets, fault: Fault?) -> Bool {
   nets.labels.size == @points.size and every a, p in @points {
     every b, q in @points {
       (nets.labels[p] == nets.labels[q]) == is_wired(@wiring, fault, a, b)
+    }
+  }
+}
+
+// Whether the nets join exactly the points that these links do.
+pub spec fn Circuit.are_paths_of(self, nets: Nets, links: [Link]) -> Bool {
+  nets.labels.size == @points.size and every a, p in @points {
+    every b, q in @points { (nets.labels[p] == nets.labels[q]) == is_path(links, a, b) }
+  }
+}
+
+// Whether these sets of the nets' labels join exactly the points that the links do.
+spec fn Circuit.are_merged_as(self, nets: Nets, sets: UnionFind, links: [Link]) -> Bool {
+  nets.labels.size == @points.size and every a, p in @points {
+    every b, q in @points {
+      (sets.smallest_in_set(nets.labels[p]) == sets.smallest_in_set(nets.labels[q]))
+        == is_path(links, a, b)
     }
   }
 }

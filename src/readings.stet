@@ -8,7 +8,8 @@ pub type Test =
   | energize(Text)
   // Puts a voltmeter on this point. Does power reach it, other than through a load?
   | power_at(Text)
-  // With the power off, puts a meter on these two points. Is there a path with no load in it?
+  // With the power off, puts a meter on these two points. Is there a path with no load in it? If
+  // it isn't one of the usual tests, the loads may have to be disconnected first.
   | continuity(Text, Text)
   // Puts a meter on the diode of the switch with this number. Does it block in reverse?
   | diode(Int)

@@ -1,7 +1,10 @@
 // Lists the tests that a restorer would try on a machine, so that a caller needn't think them up.
 
 import ./circuit { Circuit, Contact, Nets, Place, Point, ground }
+import ./faults { Fault }
 import ./readings { Offer }
+import ./spec/meter { can_be_fooled, is_fooled }
+import ./spec/parts { faults_of, parts_of }
 
 // The work that each kind of test takes, in any one unit, such as seconds.
 pub data Efforts {
@@ -16,6 +19,10 @@ pub data Efforts {
 }
 
 pub fn usual_tests(circuit: Circuit, efforts: Efforts) -> List<Offer> {
+  claim if is_compiled(circuit) {
+    every offer in result { not can_be_fooled(circuit.wiring, offer.test) }
+  }
+
   var offers = List<Offer>()
   if not circuit.switches.is_empty() {
     offers.push(Offer { test: :hold([]), effort: efforts.hold_one })
@@ -40,7 +47,7 @@ pub fn usual_tests(circuit: Circuit, efforts: Efforts) -> List<Offer> {
     }
   }
 
-  for (a, b) in meter_pairs(circuit, nets) {
+  for (a, b) in never_fooled(circuit, meter_pairs(circuit, nets)) {
     (from, to) = (circuit.point_name(a), circuit.point_name(b))
     offers.push(Offer { test: :continuity(from, to), effort: efforts.continuity })
   }
@@ -63,7 +70,7 @@ fn ghost_makers(circuit: Circuit, switch: Contact) -> List<Int>? {
 
 // Returns the pairs of points to test for continuity. Those across each conductor tell any two
 // breaks apart that can be, and those from where a wire begins find a break in few tests.
-fn meter_pairs(circuit: Circuit, nets: Nets) -> Set<(Point, Point)> {
+fn meter_pairs(circuit: Circuit, nets: Nets) -> List<(Point, Point)> {
   var pairs = circuit.conductors.map(conductor => (conductor.span.from, conductor.span.to))
   line_starts = circuit.lines().map(line => line.point)
   for start in line_starts { pairs.push((start, ground)) }
@@ -73,5 +80,57 @@ fn meter_pairs(circuit: Circuit, nets: Nets) -> Set<(Point, Point)> {
     }
   }
 
-  Set.of(pairs.map(((a, b)) => (min(a, b), max(a, b))))
+  Set.of<(Point, Point)>(pairs.map(((a, b)) => (min(a, b), max(a, b)))).into_list()
+}
+
+// Returns the pairs at which a meter that beeps through loads is right, whatever the fault. No
+// others are needed in place of the rest. If a break parts two points whose test can't be fooled,
+// it also parts the ends of some conductor between them, whose test can't be fooled either.
+fn never_fooled(circuit: Circuit, take pairs: List<(Point, Point)>) -> List<(Point, Point)> {
+  claim if is_compiled(circuit) {
+    every a, p in circuit.points {
+      every b, q in circuit.points {
+        result.has((p, q))
+          == ((old pairs).has((p, q)) and not can_be_fooled(circuit.wiring, :continuity(a, b)))
+      }
+    }
+  }
+
+  drop_fooled(circuit, none, edit pairs)
+  spec candidates = pairs
+  for at, fault in circuit.faults {
+    invariant if is_compiled(circuit) {
+      every a, p in circuit.points {
+        every b, q in circuit.points {
+          pairs.has((p, q))
+            == (candidates.has((p, q)) and every earlier in circuit.faults[..at] {
+              not is_fooled(circuit.wiring, earlier, a, b)
+            })
+        }
+      }
+    }
+
+    drop_fooled(circuit, fault, edit pairs)
+  }
+
+  pairs
+}
+
+fn drop_fooled(circuit: Circuit, fault: Fault?, edit pairs: List<(Point, Point)>) {
+  claim if circuit.matches_wiring() {
+    every a, p in circuit.points {
+      every b, q in circuit.points {
+        pairs.has((p, q))
+          == ((old pairs).has((p, q)) and not is_fooled(circuit.wiring, fault, a, b))
+      }
+    }
+  }
+
+  nets = circuit.nets(fault)
+  with_loads = circuit.join_by_loads(nets, fault)
+  pairs.retain(((a, b)) => with_loads.joins(a, b) == nets.joins(a, b))
+}
+
+spec fn is_compiled(circuit: Circuit) -> Bool {
+  circuit.matches_wiring() and circuit.faults == faults_of(parts_of(circuit.wiring))
 }

@@ -28,7 +28,7 @@ session() {
 }
 
 session '21\nnone\nyes\nno\n' 22 <<'END'
-Take the balls out first. With a meter, don't count a path through a coil or a lamp.
+Take the balls out first.
 11 suspects.
 Hold 21. Which switches show? (numbers, or none)
 6 suspects.
@@ -53,7 +53,7 @@ One fault explains these results:
 END
 
 session '99\nyes\nwhat\n32\nundo\n32, 11 21\n' <<'END'
-Take the balls out first. With a meter, don't count a path through a coil or a lamp.
+Take the balls out first.
 52 suspects.
 Hold 32. Which switches show? (numbers, or none)
 Sorry, there's no switch 99.

@@ -57,7 +57,6 @@ test "the sample machine has no usual test between its coils' power lugs" {
 
 test "a meter that beeps through loads answers every usual test rightly" (seed: u64) {
   wiring = RandomMachine(seed).wiring
-  for offer in Machine(wiring).usual_tests(efforts) {
-    expect not model.can_be_fooled(wiring, offer.test)
-  }
+  tests = Machine(wiring).usual_tests(efforts).map(offer => offer.test)
+  expect model.unfoolable(wiring, tests) == tests
 }

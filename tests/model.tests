@@ -54,23 +54,31 @@ pub fn reading(wiring: Wiring, fault: Fault?, asked: Test) -> Reading {
 // Returns what a restorer reads who trusts a meter's beep, which takes a working load for a wire.
 pub fn real_reading(wiring: Wiring, fault: Fault?, asked: Test) -> Reading {
   :continuity(a, b) = asked else return reading(wiring, fault, asked)
-  var steps = copper(wiring, fault)
-  for load in wiring.loads {
-    if is_at(fault, load.name, :dead_load) { continue }
-    steps += [(load.from, load.to), (load.to, load.from)]
+  if spread([a], copper(wiring, fault) + loads(wiring, fault)).has(b) { :yes } else { :no }
+}
+
+// Returns those of the tests whose answer the loads don't change, under any one fault or none.
+pub fn unfoolable(wiring: Wiring, tests: [Test]) -> List<Test> {
+  var found = fooled(wiring, none, tests)
+  for fault in faults(wiring) { found.add_all(fooled(wiring, fault, tests)) }
+  tests.filter(asked => not found.has(asked))
+}
+
+fn fooled(wiring: Wiring, fault: Fault?, tests: [Test]) -> Set<Test> {
+  steps = copper(wiring, fault)
+  ideal = with_continuity(tests, steps)
+  with_continuity(tests, steps + loads(wiring, fault)).difference(ideal)
+}
+
+fn with_continuity(tests: [Test], steps: [Step]) -> Set<Test> {
+  var reaches = List<Set<Text>>(), found = Set<Test>()
+  for asked in tests {
+    :continuity(a, b) = asked else continue
+    if not reaches.any(reach => reach.has(a)) { reaches.push(spread([a], steps)) }
+    if reaches.any(reach => reach.has(a) and reach.has(b)) { found.add(asked) }
   }
 
-  if spread([a], steps).has(b) { :yes } else { :no }
-}
-
-pub fn can_be_fooled(wiring: Wiring, asked: Test) -> Bool {
-  asked is :continuity(_, _)
-    and (is_fooled(wiring, none, asked)
-      or faults(wiring).any(fault => is_fooled(wiring, fault, asked)))
-}
-
-fn is_fooled(wiring: Wiring, fault: Fault?, asked: Test) -> Bool {
-  real_reading(wiring, fault, asked) != reading(wiring, fault, asked)
+  found
 }
 
 // Returns the points that are wired to any of these in a sound machine.
@@ -97,6 +105,11 @@ fn copper(wiring: Wiring, fault: Fault?) -> List<Step> {
   }
 
   steps
+}
+
+fn loads(wiring: Wiring, fault: Fault?) -> List<Step> {
+  working = wiring.loads.filter(load => not is_at(fault, load.name, :dead_load))
+  working.flat_map(load => [(load.from, load.to), (load.to, load.from)])
 }
 
 fn spread(starts: [Text], steps: [Step]) -> Set<Text> {

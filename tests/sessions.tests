@@ -34,7 +34,6 @@ test "the usual tests of two coils" {
     (:power_at("sling lug"), 4),
     (:power_at("bumper lug"), 4),
     (:continuity("50V", "fused"), 5),
-    (:continuity("sling lug", "bumper lug"), 5),
     (:continuity("fused", "sling lug"), 5),
     (:continuity("ground", "braid"), 5),
   ]
@@ -67,14 +66,16 @@ test "a search of a sound machine blames nothing" (seed: u64) {
   expect search(RandomMachine(seed).wiring, none).verdict is :nothing_wrong | :unconfirmed
 }
 
-test "a search keeps the real fault, and ends with suspects that no test separates" (seed: u64) {
+test "a search keeps the real fault, and ends with suspects that only a foolable test separates" (
+  seed: u64,
+) {
   var made = RandomMachine(seed)
   cause = made.pick(Machine(made.wiring).faults())
   suspects = search(made.wiring, cause).suspects
   expect suspects.has(cause)
 
-  for _ in 0..20 {
-    test = made.any_test()
+  tests = List.filled_by(20, _ => made.any_test())
+  for test in model.unfoolable(made.wiring, tests) {
     reading = model.reading(made.wiring, cause, test)
     expect suspects.all(suspect => model.reading(made.wiring, suspect, test) == reading)
   }

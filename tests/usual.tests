@@ -5,7 +5,7 @@ import /src/faults { Fault }
 import /src/readings { Offer, Reading, Test }
 import /src/wiring { Line, Wiring }
 import ./bench { efforts, fault, link, with_grid }
-import ./model { wired_to }
+import ./model { unfoolable, wired_to }
 import ./random_machine { RandomMachine }
 
 // Returns each switch's column and row.
@@ -76,8 +76,8 @@ fn plain_offers(wiring: Wiring) -> Set<Offer> {
     pairs += wired_to(wiring, [start]).filter(point => point != start).map(point => (start, point))
   }
 
-  for (a, b) in pairs {
-    offers.add(Offer { test: across(a, b), effort: efforts.continuity })
+  for test in unfoolable(wiring, pairs.map(((a, b)) => across(a, b))) {
+    offers.add(Offer { test, effort: efforts.continuity })
   }
 
   offers
@@ -88,7 +88,7 @@ fn across(a: Text, b: Text) -> Test {
   if a < b { :continuity(a, b) } else { :continuity(b, a) }
 }
 
-test "every switch, load, live point and stretch of wire is offered once, at its effort" (
+test "every switch, load, live point and stretch of wire is offered once, unless it can be fooled" (
   seed: u64,
 ) {
   wiring = RandomMachine(seed, most: 6).wiring
@@ -124,12 +124,12 @@ fn all_tests(wiring: Wiring) -> List<Test> {
 }
 
 // A sound machine counts too, or a fault that some test shows could be left with no symptom.
-test "what the usual tests can't tell apart, no test can" (seed: u64) {
+test "what the usual tests can't tell apart, no test can, unless it can be fooled" (seed: u64) {
   var made = RandomMachine(seed), wiring = copy made.wiring
   wiring.wires += [link("loose", "end 1", "end 2"), link("spare", made.any_point(), "end 3")]
   wiring.grid.columns.push(Line { name: "unused column", point: "unused driver" })
   machine = Machine(wiring)
-  (offers, others) = (machine.usual_tests(efforts), all_tests(wiring))
+  (offers, others) = (machine.usual_tests(efforts), unfoolable(wiring, all_tests(wiring)))
 
   var causes: List<Fault?> = [none], first_to_give = Map<List<Reading>, Fault?>()
   for cause in machine.faults() { causes.push(cause) }

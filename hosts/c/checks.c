@@ -25,7 +25,7 @@ static void test_a_broken_power_wire(const pinball_Machine *machine) {
 static void *find_every_fault(void *machine) {
   pinball_FaultList faults = pinball_Machine_faults(machine);
   pinball_OfferList offers = pinball_Machine_usual_tests(machine, &sample_efforts);
-  EXPECT(faults.size == 52);
+  EXPECT(faults.size == 52 && offers.size == 57);
   for (size_t i = 0; i < faults.size; i++) expect_to_find(machine, offers, faults.data[i]);
   pinball_drop_OfferList(&offers);
   pinball_drop_FaultList(&faults);

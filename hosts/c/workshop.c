@@ -191,8 +191,8 @@ int main(int argument_count, char **arguments) {
     return 1;
   }
 
-  // The library's tests take both for granted, and would otherwise blame a sound part.
-  puts("Take the balls out first. With a meter, don't count a path through a coil or a lamp.");
+  // The library's tests take it for granted, and would otherwise blame a sound part.
+  puts("Take the balls out first.");
 
   Notes notes = {0};
   if (argument_count == 2) {
