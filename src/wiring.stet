@@ -17,6 +17,8 @@ pub data Switch {
   name: Text,
   column_side: Text,
   row_side: Text,
+  // It conducts until it's operated, as an opto does until a ball blocks it.
+  is_closed_at_rest: Bool = false,
 }
 
 // The board pulls each column low in turn, and sees which rows follow it.

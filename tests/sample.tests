@@ -61,6 +61,13 @@ pub fn sample() -> Wiring {
   }
 }
 
+// The same machine, whose left target, 31, is closed at rest.
+pub fn sample_with_opto() -> Wiring {
+  var wiring = sample()
+  wiring.grid.switches[2].is_closed_at_rest = true
+  wiring
+}
+
 fn switch(number: Int, name: Str) -> Switch {
   Switch { number, name, column_side: "{name} column lug", row_side: "{name} row lug" }
 }

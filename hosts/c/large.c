@@ -36,7 +36,7 @@ static pinball_Wiring describe(int side) {
       pinball_Text socket = name("socket", c, r);
       PUSH(wiring.wires, name("column wire", c, r), name("column lug", c, r - 1), column_lug);
       PUSH(wiring.wires, name("row wire", c, r), name("row lug", c - 1, r), row_lug);
-      PUSH(wiring.grid.switches, 1000 * c + r, name("switch", c, r), column_lug, row_lug);
+      PUSH(wiring.grid.switches, 1000 * c + r, name("switch", c, r), column_lug, row_lug, false);
       PUSH(wiring.wires, name("lamp wire", c, r), last_socket, socket);
       PUSH(wiring.loads, name("lamp", c, r), socket, wiring.ground);
       last_socket = socket;

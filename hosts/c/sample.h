@@ -8,7 +8,8 @@
 
 #include "literals.h"
 
-#define SWITCH(number, name) {number, TEXT(name), TEXT(name " column lug"), TEXT(name " row lug")}
+#define SWITCH(number, name, is_closed_at_rest) \
+  {number, TEXT(name), TEXT(name " column lug"), TEXT(name " row lug"), is_closed_at_rest}
 
 static const pinball_Wiring sample_wiring = {
   .ground = TEXT("ground"),
@@ -51,8 +52,8 @@ static const pinball_Wiring sample_wiring = {
       {TEXT("row 1"), TEXT("receiver 1")},
       {TEXT("row 2"), TEXT("receiver 2")}),
     .switches = LIST(pinball_Switch,
-      SWITCH(11, "outhole"), SWITCH(21, "sling"), SWITCH(31, "left target"),
-      SWITCH(12, "tilt"), SWITCH(22, "bumper"), SWITCH(32, "right target")),
+      SWITCH(11, "outhole", false), SWITCH(21, "sling", false), SWITCH(31, "left target", false),
+      SWITCH(12, "tilt", false), SWITCH(22, "bumper", false), SWITCH(32, "right target", false)),
   },
 };
 
