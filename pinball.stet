@@ -228,6 +228,46 @@ pub proof fn suspects_are_true_to_the_wiring(
   }
 }
 
+// A sound machine is expected to show each ordinary switch just while it's held, and each one
+// that's closed at rest just while it isn't.
+pub proof fn a_sound_machine_shows_its_closed_switches(wiring: Wiring, held: List<Int>) {
+  claim if Machine(wiring) returns machine and machine.predict(none, :hold(held)) returns reading {
+    reading is :shows(numbers) and every switch in wiring.grid.switches {
+      numbers.has(switch.number)
+        == if switch.is_closed_at_rest {
+          not held.has(switch.number)
+        } else {
+          held.has(switch.number)
+        }
+    }
+  }
+}
+
+// Whatever the wiring, and whichever switches are closed at rest, true results from a sound machine
+// never have a part blamed, nor the machine called faulty.
+pub proof fn a_sound_machine_is_never_blamed(
+  wiring: Wiring,
+  observations: [Observation],
+  offers: [Offer],
+) {
+  require every seen in observations { is_outcome(wiring, none, seen.test, seen.reading) }
+  claim if Machine(wiring) returns machine
+      and machine.diagnose(observations, offers) returns diagnosis
+      and every seen in observations { machine.predict(none, seen.test) returns _ } {
+    diagnosis.verdict is :keep_testing | :unconfirmed | :nothing_wrong
+  }
+
+  if Machine(wiring) returns machine {
+    prove every seen in observations {
+      if machine.predict(none, seen.test) returns predicted { agree(predicted, seen.reading) }
+    } by {
+      if machine.predict(none, seen.test) returns predicted {
+        has_one_outcome(wiring, none, seen.test, predicted, seen.reading)
+      }
+    }
+  }
+}
+
 // Whatever the wiring, a meter that beeps through loads gives the right answer to each usual test.
 pub proof fn no_usual_test_can_be_fooled(wiring: Wiring, efforts: Efforts) {
   claim if Machine(wiring) returns machine and machine.usual_tests(efforts) returns offers {

@@ -131,7 +131,9 @@ fn scan(wiring: Wiring, fault: Fault?, held: [Int]) -> List<Int> {
   if grid.power is some(point) and not spread(wiring.supplies, steps).has(point) { return [] }
 
   for switch in grid.switches {
-    is_closed = held.has(switch.number) or is_at(fault, switch.name, :stuck_closed)
+    var is_closed = switch.is_closed_at_rest
+    if held.has(switch.number) { is_closed = not is_closed }
+    if is_at(fault, switch.name, :stuck_closed) { is_closed = true }
     if not is_closed or is_at(fault, switch.name, :stuck_open) { continue }
     steps.push((switch.column_side, switch.row_side))
     if is_at(fault, switch.name, :shorted_diode) {

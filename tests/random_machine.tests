@@ -1,4 +1,5 @@
-// Makes machines with branches, loops, shared connectors and gaps in their grids.
+// Makes machines with branches, loops, shared connectors and gaps in their grids. None, some or all
+// of their switches are closed at rest.
 
 import random { Rng }
 import /src/readings { Test }
@@ -71,12 +72,14 @@ fn RandomMachine.add_grid(edit self) {
   @wiring.grid.rows = rows.map(net => Line { name: "line {net[0]}", point: net[0] })
 
   gaps_in_five = @pick([0, 1, 1, 2, 3])
+  closed_in_four = @pick([0, 0, 1, 1, 2, 4])
   for c, column in columns {
     for r, row in rows {
       if @below(5) < gaps_in_five { continue }
       number = @most * r - c  // The numbers aren't in the order of the list, and may be negative.
       (column_side, row_side) = (@pick(column), @pick(row))
-      @wiring.grid.switches.push(Switch { number, name: "switch {number}", column_side, row_side })
+      (name, is_closed_at_rest) = ("switch {number}", @below(4) < closed_in_four)
+      @wiring.grid.switches.push(Switch { number, name, column_side, row_side, is_closed_at_rest })
     }
   }
 }

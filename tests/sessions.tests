@@ -8,6 +8,7 @@ import /src/wiring { Wiring }
 import ./bench { coils, efforts, fault, saw, with_grid }
 import ./model
 import ./random_machine { RandomMachine }
+import ./sample { sample_with_opto }
 
 // Does each suggested test on the model of a machine with this fault, with a meter that beeps
 // through loads, until there's none to do.
@@ -60,6 +61,10 @@ test "every fault in a grid is found, apart from pins that back each other up" {
       expect result.verdict == :found and result.suspects == [cause]
     }
   }
+}
+
+test "a search of the sample machine with an opto finds no fault in it" {
+  expect search(sample_with_opto(), none).verdict is :nothing_wrong | :unconfirmed
 }
 
 test "a search of a sound machine blames nothing" (seed: u64) {

@@ -33,6 +33,21 @@ test "so it does for every set of switches in a small grid" {
   }
 }
 
+test "and for every set that's closed at rest, in a smaller one" {
+  (at_rest, holding) = (each(0..16), each(0..16))
+  var wiring = with_grid(2, 2), held = List<Int>()
+  for at, edit switch in wiring.grid.switches {
+    switch.is_closed_at_rest = ((at_rest >> at) & 1) == 1
+    if ((holding >> at) & 1) == 1 { held.push(switch.number) }
+  }
+
+  machine = Machine(wiring)
+  expect machine.predict(none, :hold(held)) == model.reading(wiring, none, :hold(held))
+  for cause in machine.faults() {
+    expect machine.predict(cause, :hold(held)) == model.reading(wiring, cause, :hold(held))
+  }
+}
+
 test "so does a fault of each kind, in grids of up to 12 by 12" (seed: u64) {
   var made = RandomMachine(seed, most: 12)
   machine = Machine(made.wiring)

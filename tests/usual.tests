@@ -8,8 +8,10 @@ import ./bench { efforts, fault, link, with_grid }
 import ./model { unfoolable, wired_to }
 import ./random_machine { RandomMachine }
 
+type Place = (Size?, Size?)
+
 // Returns each switch's column and row.
-fn places(wiring: Wiring) -> List<(Size?, Size?)> {
+fn places(wiring: Wiring) -> List<Place> {
   columns = wiring.grid.columns.map(line => wired_to(wiring, [line.point]))
   rows = wiring.grid.rows.map(line => wired_to(wiring, [line.point]))
   wiring.grid.switches.map(switch => {
@@ -18,24 +20,39 @@ fn places(wiring: Wiring) -> List<(Size?, Size?)> {
   })
 }
 
-// Each switch at the corner of a whole rectangle gets one hold of three, which shows the fourth if
-// its diode is shorted.
+// Each switch at the corner of a whole rectangle gets one test, at the effort of holding three.
 fn expect_ghost_tests(wiring: Wiring) {
   taken = places(wiring)
-  offers = Machine(wiring).usual_tests(efforts)
-  for at, switch in wiring.grid.switches {
-    (column, row) = taken[at]
-    is_corner = taken.any(
+  corners = taken.filter(((column, row)) => {
+    taken.any(
       ((c, r)) => c != column and r != row and taken.has((c, row)) and taken.has((column, r))
     )
-    threes = offers.filter(offer => offer.test is :hold([first, _, _]) and first == switch.number)
-    expect threes.size == if is_corner { 1 } else { 0 }
+  })
 
-    for offer in threes {
-      reading = model.reading(wiring, fault(switch.name, :shorted_diode), offer.test)
-      expect reading is :shows([_, _, _, _]) and offer.effort == efforts.hold_three
-    }
-  }
+  offers = Machine(wiring).usual_tests(efforts).filter(offer => offer.effort == efforts.hold_three)
+  expect offers.size == corners.size
+  for at, corner in corners { expect_a_ghost(wiring, taken, corner, offers[at].test) }
+}
+
+// The test holds what it takes to close three corners and open the fourth, which then shows only if
+// this corner's diode is shorted.
+fn expect_a_ghost(wiring: Wiring, taken: [Place], corner: Place, test: Test) {
+  switches = wiring.grid.switches
+  switch_at = Map.of_pairs(List.filled_by(taken.size, at => (taken[at], switches[at])))
+  shorted = fault(switch_at[corner].name, :shorted_diode)
+  :shows(normal) = model.reading(wiring, none, test) else panic("it isn't a hold")
+  :shows(faulty) = model.reading(wiring, shorted, test) else panic("it isn't a hold")
+
+  // Other switches that are closed at rest may make more ghosts.
+  ghosts = taken.filter(
+    place => faulty.has(switch_at[place].number) and not normal.has(switch_at[place].number)
+  )
+  expect ghosts.any(ghost => {
+    closed = [corner, (corner.0, ghost.1), (ghost.0, corner.1)].map(place => switch_at[place])
+    to_hold = closed.filter(switch => not switch.is_closed_at_rest)
+      + [switch_at[ghost]].filter(switch => switch.is_closed_at_rest)
+    test == :hold(to_hold.map(switch => switch.number))
+  })
 }
 
 test "a diode gets a ghost test if it can have one, whatever gaps a small grid has" {
@@ -43,6 +60,16 @@ test "a diode gets a ghost test if it can have one, whatever gaps a small grid h
   var wiring = with_grid(3, 3)
   for at in reverse 0..9 {
     if ((gaps >> at) & 1) == 1 { wiring.grid.switches.remove(at) }
+  }
+
+  expect_ghost_tests(wiring)
+}
+
+test "so it does whichever switches are closed at rest" {
+  at_rest = each(0..64)
+  var wiring = with_grid(3, 2)
+  for at, edit switch in wiring.grid.switches {
+    switch.is_closed_at_rest = ((at_rest >> at) & 1) == 1
   }
 
   expect_ghost_tests(wiring)
@@ -93,7 +120,7 @@ test "every switch, load, live point and stretch of wire is offered once, unless
 ) {
   wiring = RandomMachine(seed, most: 6).wiring
   var offers =
-    Machine(wiring).usual_tests(efforts).filter(offer => offer.test is not :hold([_, _, _]))
+    Machine(wiring).usual_tests(efforts).filter(offer => offer.effort != efforts.hold_three)
   for edit offer in offers {
     if offer.test is :continuity(a, b) { offer.test = across(a, b) }
   }

@@ -5,8 +5,13 @@ import /src/faults { Fault }
 import /src/wiring { Line, Link, Switch, Wiring }
 import ./copper { has_board_power, is_at, is_wired }
 
+// Holding a switch closes it, unless it's closed at rest. Then holding it opens it.
+pub spec fn should_be_closed(switch: Switch, held: [Int]) -> Bool {
+  held.has(switch.number) != switch.is_closed_at_rest
+}
+
 pub spec fn is_closed(switch: Switch, fault: Fault?, held: [Int]) -> Bool {
-  (held.has(switch.number) or is_at(fault, switch.name, :stuck_closed))
+  (should_be_closed(switch, held) or is_at(fault, switch.name, :stuck_closed))
     and not is_at(fault, switch.name, :stuck_open)
 }
 
