@@ -8,8 +8,6 @@
   left, so two faults at once can be `found` as a third, sound part. In a 3 by 3 machine, that
   happened for 66 of the 435 pairs of breaks. Doing all of that part's `symptoms` turned 60 of them
   into `unexplained`. The workshop could ask for those, at the cost of more tests in every search.
-- **Can a switch be closed at rest?** We say no. One that is, such as an opto, is blamed as stuck
-  closed unless the caller adds it to every hold, which `usual_tests` doesn't do.
 - **Should points be declared?** They aren't, so a misspelled point is refused only if something then
   couldn't work. On one of two pins side by side, it passes for a spare pin, in spite of rule 7.
   Declared points would catch it, but make each description longer.
@@ -34,6 +32,7 @@
 8. No usual test can be fooled by a meter that beeps through loads.
 9. The usual tests tell faults from each other, and from a sound machine, whenever some test that
    can't be fooled does.
+10. A sound machine never has a part blamed, whichever of its switches are closed at rest.
 
 ## Other rules
 - Suspects are listed in the order of `Machine.faults`, which isn't one of likelihood: fuses, wires,
@@ -41,7 +40,7 @@
 - Of two equally good offers, the one that separates more pairs is suggested, and then the earlier.
   An effort may be 0, and such a test comes first if it separates anything.
 - Observations that contradict each other, as a fault that comes and goes gives, are `unexplained`.
-- Switches that aren't held are open, so take the balls out, or list the switches that they close.
+- Switches that aren't held are at rest, so take the balls out, or list the switches that they operate.
 - Every switch has a diode and a place of its own. Describe two contacts side by side as one switch.
 - A ghost at a place in the grid that has no switch isn't shown. With no power, the grid shows nothing.
 - Continuity means a path of fuses, wires, pins and a line's short to ground, and never one through a

@@ -57,15 +57,22 @@ nothing between calls, so threads can share a machine.
 | `symptoms` | Lists the offers that reveal a fault, to confirm a last suspect or check a repair |
 
 **Wiring** is parts between named points. It may branch or loop. Give a shared wire as one link for
-each stretch, and the library follows the wires to find each switch's column and row.
+each stretch, and the library follows the wires to find each switch's column and row. Set
+`is_closed_at_rest` on each switch that conducts until it's operated, such as an opto.
 
 **Faults** are a blown fuse, a broken wire, an unplugged connector, a bad pin, a dead lamp or coil,
 a switch that's stuck open or closed, a shorted diode, and a column or row that's dead on the board
-or shorted to ground. Lamp grids, coil drivers and shorts between two lines aren't modeled.
+or shorted to ground. Lamp grids, coil drivers and shorts between two lines aren't modeled. Stuck open
+and stuck closed are about the contact, whatever its state at rest.
 
 **Tests** are holding any set of switches and noting all that the screen shows, energizing a load,
-and using a meter to check for power, continuity or a diode that blocks. A switch that a ball closes
+and using a meter to check for power, continuity or a diode that blocks. A switch that a ball operates
 counts as held, so tell the restorer to take the balls out, or a sound part may be blamed.
+
+To hold a switch is to operate it. An ordinary one closes, and one that's closed at rest opens. A
+reading is all that the screen shows as closed, held or not. A usual test for a ghost has three
+corners of a rectangle closed and the fourth open. It holds whichever of the four that takes, at the
+effort `hold_three`.
 
 Continuity means a path with no load in it, but a meter beeps through lamps and coils too. A test
 *can be fooled* if counting every working load as a wire would change its answer, in a sound machine
@@ -102,7 +109,8 @@ These hold for machines of any size, on every call that returns. The claims are 
   that isn't wired from a column to a row or shares its number or its place.
 - `faults` lists every fault named above for every described part, once each, and nothing else.
 - `predict` gives what following the current through the described wiring gives, for every test,
-  under each fault and in a sound machine.
+  under each fault and in a sound machine. So a sound machine is expected to show each ordinary
+  switch just while it's held, and each one that's closed at rest just while it isn't.
 
 **Searches**
 
@@ -115,6 +123,8 @@ These hold for machines of any size, on every call that returns. The claims are 
   as good, it's the one that separates the most pairs, and then the first.
 - Each verdict is given exactly when the table above says. So no part is blamed while every result
   is normal, and a machine with an abnormal result is never `unconfirmed` or `nothing_wrong`.
+- True observations of a sound machine never have a part blamed, whichever of its switches are
+  closed at rest.
 - `symptoms` lists exactly the offers that show something abnormal under the fault, in order.
 - `diagnose`, `predict` and `symptoms` refuse a call exactly when it names a switch, a load, a point
   or a fault that the description doesn't have, or a reading is the wrong kind for its test.

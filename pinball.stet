@@ -7,6 +7,7 @@ import ./src/circuit { Circuit }
 import ./src/diagnosis { Diagnosis, verdict_for }
 import ./src/faults { Fault }
 import ./src/probes { Clue, Probe, can_do, makes_sense }
+import ./src/proofs/rules { shows_what_should_be_closed }
 import ./src/readings {
   Mistake, Observation, Offer, Reading, Test, agree, is_rising, is_tidy,
   tidy_readings_agree_if_equal,
@@ -17,6 +18,7 @@ import ./src/spec/copper { has_point }
 import ./src/spec/meter { can_be_fooled }
 import ./src/spec/outcomes { has_one_outcome, is_outcome }
 import ./src/spec/parts { faults_of, parts_of }
+import ./src/spec/scan { is_shown, should_be_closed }
 import ./src/usual { Efforts }
 import ./src/wiring { Wiring, WiringProblem }
 
@@ -239,6 +241,14 @@ pub proof fn a_sound_machine_shows_its_closed_switches(wiring: Wiring, held: Lis
         } else {
           held.has(switch.number)
         }
+    }
+  }
+
+  if Machine(wiring) returns _ {
+    prove every switch in wiring.grid.switches {
+      is_shown(wiring, none, held, switch) == should_be_closed(switch, held)
+    } by {
+      shows_what_should_be_closed(wiring, held, switch)
     }
   }
 }

@@ -41,6 +41,8 @@ pub type Circuit {
   pub readonly rows: List<Terminal> = [],
   // By their numbers.
   pub readonly switches: Map<Int, Contact> = Map(),
+  // The numbers of those that conduct until they're held.
+  pub readonly closed_at_rest: List<Int> = [],
   // The number of the switch at each place that has one.
   pub readonly numbers: Map<Place, Int> = Map(),
   pub readonly faults: List<Fault> = [],
@@ -56,6 +58,7 @@ pub type Circuit {
   claim every place, number in @numbers {
     @switches.get(number) is some(contact) and contact.place == place
   }
+  claim every number in @closed_at_rest { @switches.has(number) }
   claim @faults == faults_of(@parts) and @faults.all_distinct(fault => fault)
   claim are_named(@parts)
   claim every name: Text {

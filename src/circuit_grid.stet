@@ -112,6 +112,11 @@ fn Circuit.add_switch(edit self, switch: Switch, nets: Nets) fails WiringProblem
       }
   }
 
+  claim if succeeds {
+    @closed_at_rest
+      == old @closed_at_rest + if switch.is_closed_at_rest { [switch.number] } else { [] }
+  }
+
   proof @finds_the_line(nets, @columns, @wiring.grid.columns, switch.column_side)
   proof @finds_the_line(nets, @rows, @wiring.grid.rows, switch.row_side)
   @add_part(switch.name, [:stuck_open, :stuck_closed, :shorted_diode])
@@ -135,6 +140,8 @@ fn Circuit.add_switch(edit self, switch: Switch, nets: Nets) fails WiringProblem
     column_side,
     row_side,
   }
+
+  if switch.is_closed_at_rest { @closed_at_rest.push(switch.number) }
 }
 
 fn find_joined(terminals: [Terminal], nets: Nets, point: Point) -> Size? {

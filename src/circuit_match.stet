@@ -60,6 +60,9 @@ spec fn Circuit.are_switches_of(self, switches: [Switch]) -> Bool {
     and (every switch in switches {
       @switches.get(switch.number) is some(contact) and @is_contact_of(contact, switch)
     })
+    and (every switch in switches {
+      @closed_at_rest.has(switch.number) == switch.is_closed_at_rest
+    })
     and every number, _ in @switches {
       any switch in switches { switch.number == number }
     }

@@ -26,7 +26,8 @@ proof fn Machine.matches_if_agrees(
   seen: Observation,
 ) {
   require @is_signature_of(signature, fault), @is_clue_of(clue, seen)
-  claim if signature.reading(@circuit, clue.probe) returns reading {
+  claim if Probe(@circuit, seen.test) returns _
+      and signature.reading(@circuit, clue.probe) returns reading {
     @predict(fault, seen.test) returns predicted
       and predicted == reading
       and agree(reading, seen.reading) == (reading == clue.reading)
@@ -46,6 +47,7 @@ proof fn Machine.explains_if_fits(
 ) {
   require @is_signature_of(signature, fault), clues.size == observations.size
   require every i in 0..clues.size { @is_clue_of(clues[i], observations[i]) }
+  require every seen in observations { Probe(@circuit, seen.test) returns _ }
   claim if signature.explains(@circuit, clues) returns is_explained {
     is_explained == @fits(fault, observations)
   }

@@ -5,6 +5,7 @@ import ./readings { Mistake, Observation, Reading, Test, agree, is_tidy, tidied 
 
 // A test whose names have been found in a circuit.
 pub type Probe =
+  // The switches that the hold leaves closed, if none is stuck.
   | hold(List<Contact>)
   | energize(Span)
   | power_at(Point)
@@ -38,7 +39,7 @@ pub fn Probe.new(circuit: Circuit, test: Test) -> Probe fails Mistake {
   claim succeeds == can_do(circuit, test)
 
   match test {
-    :hold(numbers) => :hold(tidied(numbers).map(number => find_switch(circuit, number)))
+    :hold(numbers) => :hold(find_closed(circuit, numbers))
     :energize(name) => :energize(circuit.loads.get(name) else fail :unknown_load(name))
     :power_at(name) => :power_at(find_point(circuit, name))
     :continuity(a, b) => :continuity(find_point(circuit, a), find_point(circuit, b))
@@ -66,6 +67,26 @@ pub fn Clue.new(circuit: Circuit, observation: Observation) -> Clue fails Mistak
   // A mistyped number would otherwise clear every suspect.
   for number in numbers { _ = find_switch(circuit, number) }
   Clue { probe, reading: :shows(tidied(numbers)) }
+}
+
+// Holding a switch closes it, unless it's closed at rest. Then holding it opens it.
+fn find_closed(circuit: Circuit, held: [Int]) -> List<Contact> fails Mistake {
+  claim succeeds == has_switches(circuit, held)
+  claim if succeeds {
+    every contact in result { circuit.switches.get(contact.number) == contact }
+  }
+
+  claim if succeeds {
+    every number: Int {
+      (any contact in result { contact.number == number })
+        == (held.has(number) != circuit.closed_at_rest.has(number))
+    }
+  }
+
+  at_rest = circuit.closed_at_rest
+  closed =
+    held.filter(number => not at_rest.has(number)) + at_rest.filter(number => not held.has(number))
+  tidied(closed).map(number => find_switch(circuit, number))
 }
 
 fn find_switch(circuit: Circuit, number: Int) -> Contact fails Mistake {

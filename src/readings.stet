@@ -1,8 +1,9 @@
 // The tests that a restorer can do, and what they can show.
 
 pub type Test =
-  // In the machine's switch test, holds the switches with these numbers closed, and no others.
-  // Which switches does the screen show?
+  // In the machine's switch test, operates the switches with these numbers, and no others. That
+  // closes an ordinary one, and opens one that's closed at rest. Which does the screen show as
+  // closed?
   | hold(List<Int>)
   // Fires this coil or lights this lamp. Does it work?
   | energize(Text)

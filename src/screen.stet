@@ -5,22 +5,22 @@ part screen_match
 import ./circuit { Circuit, Contact, Nets, Place }
 import ./faults { Fault, has }
 import ./proofs/layout { finds_its_line, grid_parts_are_distinct, line_of }
-import ./proofs/rules { is_ghost, is_held_at, is_silent, the_rules_follow_the_current }
+import ./proofs/rules { is_closed_at, is_ghost, is_silent, the_rules_follow_the_current }
 import ./readings { is_rising, tidied }
 import ./spec/checks { has_no_slip }
 import ./spec/copper { has_board_power, is_at, lines_of }
-import ./spec/scan { are_shown, is_shown }
+import ./spec/scan { are_shown, is_shown, should_be_closed }
 import ./wiring { Switch, Wiring }
 
 pub type Screen {
-  // The switches that don't show when they're held.
+  // The switches that don't show when they should be closed.
   silent: Set<Int> = Set(),
-  // The switches that show when they aren't held.
+  // The switches that show when they should be open.
   always_shown: List<Int> = [],
   leak: Leak? = none,
 }
 
-// A fault that makes held switches show others as well.
+// A fault that makes closed switches show others as well.
 type Leak = shorted_diode(Place) | grounded_column(Size)
 
 pub fn Screen.new(circuit: Circuit, fault: Fault?, nets: Nets) -> Screen {
@@ -65,22 +65,22 @@ pub fn Screen.new(circuit: Circuit, fault: Fault?, nets: Nets) -> Screen {
   screen
 }
 
-// Returns the numbers of the switches that show while these are held, in rising order.
-pub fn Screen.shown(self, circuit: Circuit, held: [Contact]) -> List<Int> {
+// Returns the numbers of the switches that show while these should be closed, in rising order.
+pub fn Screen.shown(self, circuit: Circuit, closed: [Contact]) -> List<Int> {
   claim is_rising(result)
-  claim every number: Int { result.has(number) == @shows(circuit, held, number) }
+  claim every number: Int { result.has(number) == @shows(circuit, closed, number) }
 
   var shown = copy @always_shown
-  for at, switch in held {
+  for at, switch in closed {
     invariant every number: Int {
-      shown.has(number) == (@always_shown.has(number) or @shows_as_held(held[..at], number))
+      shown.has(number) == (@always_shown.has(number) or @shows_as_closed(closed[..at], number))
     }
 
     if not @silent.has(switch.number) { shown.push(switch.number) }
   }
 
   if @leak is some(leak) {
-    places = ghosts(leak, held.map(switch => switch.place), circuit.columns.size)
+    places = ghosts(leak, closed.map(switch => switch.place), circuit.columns.size)
     shown.append(places.filter_map(place => circuit.numbers.get(place)))
   }
 
@@ -88,25 +88,26 @@ pub fn Screen.shown(self, circuit: Circuit, held: [Contact]) -> List<Int> {
 }
 
 // Returns the places that a leak makes the board read as closed. There's only one fault, so with a
-// leak, every held switch conducts.
-fn ghosts(leak: Leak, held: [Place], column_count: Size) -> List<Place> {
+// leak, each of the `closed` switches conducts.
+fn ghosts(leak: Leak, closed: [Place], column_count: Size) -> List<Place> {
   claim every place: Place {
-    result.has(place) == leaks_to(leak, held, column_count, place)
+    result.has(place) == leaks_to(leak, closed, column_count, place)
   }
 
   match leak {
-    // The column is low all the time, so each of its held switches pulls a row low for every scan.
+    // The column is low all the time, so each of its closed switches pulls a row low for every
+    // scan.
     :grounded_column(grounded) => {
-      in_column = held.filter(place => place.column == grounded)
+      in_column = closed.filter(place => place.column == grounded)
       in_column.flat_map(place => whole_row(place.row, column_count))
     }
 
     // Current runs backward through the switch, from another in its column to another in its row.
     // Those are three corners of a rectangle, and the board sees the fourth.
     :shorted_diode(shorted) => {
-      if not held.has(shorted) { return [] }
-      in_row = held.filter(place => place.row == shorted.row)
-      in_column = held.filter(place => place.column == shorted.column)
+      if not closed.has(shorted) { return [] }
+      in_row = closed.filter(place => place.row == shorted.row)
+      in_column = closed.filter(place => place.column == shorted.column)
       in_row.flat_map(a => in_column.map(b => Place { column: a.column, row: b.row }))
     }
   }

@@ -35,34 +35,33 @@ spec fn Screen.has_only_real_effects(self, circuit: Circuit, fault: Fault?) -> B
   }
 }
 
-spec fn leaks_to(leak: Leak, held: [Place], column_count: Int, place: Place) -> Bool {
+spec fn leaks_to(leak: Leak, closed: [Place], column_count: Int, place: Place) -> Bool {
   match leak {
-    :grounded_column(column) => place.column < column_count and held.has(Place { ..place, column })
-    :shorted_diode(corner) => held.has(corner)
-      and held.has(Place { ..place, row: corner.row })
-      and held.has(Place { ..place, column: corner.column })
+    :grounded_column(column) =>
+      place.column < column_count and closed.has(Place { ..place, column })
+    :shorted_diode(corner) => closed.has(corner)
+      and closed.has(Place { ..place, row: corner.row })
+      and closed.has(Place { ..place, column: corner.column })
   }
 }
 
-spec fn Screen.shows_as_held(self, held: [Contact], number: Int) -> Bool {
-  not @silent.has(number) and any contact in held { contact.number == number }
+spec fn Screen.shows_as_closed(self, closed: [Contact], number: Int) -> Bool {
+  not @silent.has(number) and any contact in closed { contact.number == number }
 }
 
-spec fn Screen.shows(self, circuit: Circuit, held: [Contact], number: Int) -> Bool {
+spec fn Screen.shows(self, circuit: Circuit, closed: [Contact], number: Int) -> Bool {
   @always_shown.has(number)
-    or @shows_as_held(held, number)
+    or @shows_as_closed(closed, number)
     or (@leak is some(leak)
       and circuit.switches.get(number) is some(contact)
-      and leaks_to(leak, held.map(other => other.place), circuit.columns.size, contact.place))
+      and leaks_to(leak, closed.map(other => other.place), circuit.columns.size, contact.place))
 }
 
-// Whether these are the contacts of the switches with these numbers.
-pub spec fn are_contacts_of(circuit: Circuit, contacts: [Contact], numbers: [Int]) -> Bool {
-  (every contact in contacts {
-    circuit.switches.get(contact.number) == contact and numbers.has(contact.number)
-  })
-    and every number in numbers {
-      any contact in contacts { contact.number == number }
+// Whether these are the contacts of the switches that should be closed while those are held.
+pub spec fn are_contacts_of(circuit: Circuit, contacts: [Contact], held: [Int]) -> Bool {
+  (every contact in contacts { circuit.switches.get(contact.number) == contact })
+    and every switch in circuit.wiring.grid.switches {
+      should_be_closed(switch, held) == any contact in contacts { contact.number == switch.number }
     }
 }
 
@@ -103,7 +102,7 @@ proof fn Screen.leaks_to_the_ghosts(
   prove every at, line in wiring.grid.columns { lines_of(wiring)[at] == line }
   prove every place: Place {
     places.has(place)
-      == is_held_at(wiring, held, place.column, wiring.grid.columns.size + place.row)
+      == is_closed_at(wiring, held, place.column, wiring.grid.columns.size + place.row)
   }
 
   prove every corner in wiring.grid.switches {
@@ -112,7 +111,7 @@ proof fn Screen.leaks_to_the_ghosts(
   }
 
   prove every corner in wiring.grid.switches {
-    held.has(corner.number) == places.has(circuit.switches[corner.number].place)
+    should_be_closed(corner, held) == places.has(circuit.switches[corner.number].place)
   }
 }
 

@@ -10,7 +10,8 @@ import ./spec/parts { faults_of, parts_of }
 pub data Efforts {
   // Reading the screen with one switch held, or none.
   hold_one: u32,
-  // Reading it with three switches held, to look for a ghost.
+  // Reading it with three corners of a rectangle closed, to look for a ghost at the fourth. That
+  // takes holding three switches, unless some of the four are closed at rest.
   hold_three: u32,
   energize: u32,
   power_at: u32,
@@ -55,14 +56,17 @@ pub fn usual_tests(circuit: Circuit, efforts: Efforts) -> List<Offer> {
   offers
 }
 
-// Returns three switches that would show a ghost if this one's diode were shorted.
+// Returns the switches to hold so that three corners of a rectangle are closed and the fourth is
+// open. That one shows as a ghost if this switch's diode is shorted.
 fn ghost_makers(circuit: Circuit, switch: Contact) -> List<Int>? {
   corner = switch.place
   for _, ghost in circuit.switches {
     if ghost.place.column == corner.column or ghost.place.row == corner.row { continue }
     in_column = circuit.numbers.get(Place { ..corner, row: ghost.place.row }) else continue
     in_row = circuit.numbers.get(Place { ..corner, column: ghost.place.column }) else continue
-    return [switch.number, in_column, in_row]
+    at_rest = circuit.closed_at_rest
+    to_close = [switch.number, in_column, in_row].filter(number => not at_rest.has(number))
+    return if at_rest.has(ghost.number) { to_close + [ghost.number] } else { to_close }
   }
 
   none

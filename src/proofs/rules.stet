@@ -4,7 +4,9 @@
 import /src/faults { Fault }
 import /src/spec/checks { has_no_slip }
 import /src/spec/copper { has_board_power, is_at, is_wired, lines_of }
-import /src/spec/scan { backward_steps, forward_steps, is_closed, is_shown, pulls_low, reads_low }
+import /src/spec/scan {
+  backward_steps, forward_steps, is_closed, is_shown, pulls_low, reads_low, should_be_closed,
+}
 import /src/wiring { Line, Link, Switch, Wiring }
 import ./faulty_paths { joins_only_along_a_line, keeps_the_board_powered, may_join }
 import ./layout {
@@ -34,9 +36,9 @@ pub spec fn is_silent(
 }
 
 // The column and the row are positions in `lines_of`.
-pub spec fn is_held_at(wiring: Wiring, held: [Int], column: Int, row: Int) -> Bool {
+pub spec fn is_closed_at(wiring: Wiring, held: [Int], column: Int, row: Int) -> Bool {
   any switch in wiring.grid.switches {
-    held.has(switch.number)
+    should_be_closed(switch, held)
       and line_of(wiring, switch.column_side) == column
       and line_of(wiring, switch.row_side) == row
   }
@@ -45,13 +47,13 @@ pub spec fn is_held_at(wiring: Wiring, held: [Int], column: Int, row: Int) -> Bo
 pub spec fn is_ghost(wiring: Wiring, fault: Fault?, held: [Int], switch: Switch) -> Bool {
   (column, row) = (line_of(wiring, switch.column_side), line_of(wiring, switch.row_side))
   (any at, line in wiring.grid.columns {
-    is_at(fault, line.name, :grounded_line) and is_held_at(wiring, held, at, row)
+    is_at(fault, line.name, :grounded_line) and is_closed_at(wiring, held, at, row)
   })
     or any corner in wiring.grid.switches {
       is_at(fault, corner.name, :shorted_diode)
-        and held.has(corner.number)
-        and is_held_at(wiring, held, column, line_of(wiring, corner.row_side))
-        and is_held_at(wiring, held, line_of(wiring, corner.column_side), row)
+        and should_be_closed(corner, held)
+        and is_closed_at(wiring, held, column, line_of(wiring, corner.row_side))
+        and is_closed_at(wiring, held, line_of(wiring, corner.column_side), row)
     }
 }
 
@@ -63,7 +65,7 @@ pub spec fn is_shown_by_rule(
   column: Line,
   row: Line,
 ) -> Bool {
-  (held.has(switch.number) and not is_silent(wiring, fault, switch, column, row))
+  (should_be_closed(switch, held) and not is_silent(wiring, fault, switch, column, row))
     or is_at(fault, switch.name, :stuck_closed)
     or is_at(fault, row.name, :grounded_line)
     or is_ghost(wiring, fault, held, switch)
@@ -122,7 +124,7 @@ proof fn goes_back_once(wiring: Wiring, fault: Fault?, held: [Int], a: Text, b: 
   claim pulls_low(wiring, fault, steps, a, b)
     == (pulls_forward(wiring, fault, held, a, b) or any corner in wiring.grid.switches {
       is_at(fault, corner.name, :shorted_diode)
-        and held.has(corner.number)
+        and should_be_closed(corner, held)
         and pulls_forward(wiring, fault, held, a, corner.row_side)
         and pulls_forward(wiring, fault, held, corner.column_side, b)
     })
@@ -202,7 +204,7 @@ proof fn is_on_its_lines(wiring: Wiring, switch: Switch, column: Line, row: Line
   lays_out(wiring)
 }
 
-// Ground pulls a row low if that's shorted, or through a held switch on a column that is.
+// Ground pulls a row low if that's shorted, or through a closed switch on a column that is.
 proof fn ground_pulls_through_a_short(wiring: Wiring, fault: Fault?, held: [Int], point: Text) {
   require has_no_slip(wiring), line_of(wiring, point) >= wiring.grid.columns.size
 
@@ -210,7 +212,7 @@ proof fn ground_pulls_through_a_short(wiring: Wiring, fault: Fault?, held: [Int]
   claim pulls_forward(wiring, fault, held, wiring.ground, point)
     == (is_at(fault, lines_of(wiring)[row].name, :grounded_line)
       or any at, line in wiring.grid.columns {
-        is_at(fault, line.name, :grounded_line) and is_held_at(wiring, held, at, row)
+        is_at(fault, line.name, :grounded_line) and is_closed_at(wiring, held, at, row)
       })
 
   lays_out(wiring)
@@ -247,9 +249,9 @@ proof fn reads_by_rule(
         (line_of(wiring, corner.column_side), line_of(wiring, corner.row_side))
       not pulls_forward(wiring, fault, held, wiring.ground, corner.row_side)
         and pulls_forward(wiring, fault, held, column.point, corner.row_side)
-          == is_held_at(wiring, held, line_of(wiring, column.point), corner_row)
+          == is_closed_at(wiring, held, line_of(wiring, column.point), corner_row)
         and pulls_forward(wiring, fault, held, corner.column_side, row.point)
-          == is_held_at(wiring, held, corner_column, line_of(wiring, row.point))
+          == is_closed_at(wiring, held, corner_column, line_of(wiring, row.point))
     }
   } by {
     pulls_a_row(wiring, fault, held, column.point, corner.row_side)
@@ -284,4 +286,17 @@ pub proof fn the_rules_follow_the_current(
   } by {
     finds_its_line(wiring, grid.columns.size + at, switch.row_side)
   }
+}
+
+pub proof fn shows_what_should_be_closed(wiring: Wiring, held: [Int], switch: Switch) {
+  require has_no_slip(wiring), wiring.grid.switches.has(switch)
+  claim is_shown(wiring, none, held, switch) == should_be_closed(switch, held)
+
+  lays_out(wiring)
+  grid = wiring.grid
+  (column_at, row_at) = (line_of(wiring, switch.column_side), line_of(wiring, switch.row_side))
+  (column, row) = (grid.columns[column_at], grid.rows[row_at - grid.columns.size])
+  finds_its_line(wiring, column_at, switch.column_side)
+  finds_its_line(wiring, row_at, switch.row_side)
+  the_rules_follow_the_current(wiring, none, held, switch, column, row)
 }
