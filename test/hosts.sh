@@ -4,9 +4,12 @@ set -eu
 
 stet build --lib c pinball.stet -o dist/c
 
+# Any arguments after the program's name are for the compiler.
 compile() {
-  cc -O2 -Wall -Wextra -Werror -iquote dist/c "hosts/c/$1.c" dist/c/pinball_rt.c dist/c/libpinball.a \
-    -pthread -o "dist/$1"
+  program=$1
+  shift
+  cc -O2 -Wall -Wextra -Werror "$@" -iquote dist/c "hosts/c/$program.c" dist/c/pinball_rt.c \
+    dist/c/libpinball.a -pthread -o "dist/$program"
 }
 
 compile checks
@@ -82,4 +85,37 @@ Every result is normal, but these aren't ruled out:
 Hold 32 31 12. Which switches show? (numbers, or none)
 One fault explains these results:
   right target: shorted diode
+END
+
+# From here on, the left target is closed at rest.
+compile workshop -DHAS_OPTO=true
+
+# It's stuck closed.
+session '31\n' 31 <<'END'
+Take the balls out first.
+Switch 31 (left target) is closed at rest, and holding it opens it. List it whenever it shows.
+Hold 31. 31 is closed at rest, so hold it open. Which switches show? (numbers, or none)
+One fault explains these results:
+  left target: stuck closed
+END
+
+# The bumper is stuck open. The left target still shows, since it isn't held.
+session '31\n31 32\n21 31\nyes\n' 22 <<'END'
+Take the balls out first.
+Switch 31 (left target) is closed at rest, and holding it opens it. List it whenever it shows.
+Hold 22. Which switches show? (numbers, or none)
+8 suspects.
+Hold 32. Which switches show? (numbers, or none)
+4 suspects.
+  green-red, sling to bumper: broken
+  J2-2: bad pin
+  column 2: dead on the board
+  bumper: stuck open
+Hold 21. Which switches show? (numbers, or none)
+2 suspects.
+  green-red, sling to bumper: broken
+  bumper: stuck open
+Power off. Is there continuity from sling column lug to bumper column lug? (yes or no)
+One fault explains these results:
+  bumper: stuck open
 END

@@ -8,6 +8,11 @@
 
 #include "literals.h"
 
+// Compile with -DHAS_OPTO=true to make the left target an opto, which is closed at rest.
+#ifndef HAS_OPTO
+#define HAS_OPTO false
+#endif
+
 #define SWITCH(number, name, is_closed_at_rest) \
   {number, TEXT(name), TEXT(name " column lug"), TEXT(name " row lug"), is_closed_at_rest}
 
@@ -52,7 +57,7 @@ static const pinball_Wiring sample_wiring = {
       {TEXT("row 1"), TEXT("receiver 1")},
       {TEXT("row 2"), TEXT("receiver 2")}),
     .switches = LIST(pinball_Switch,
-      SWITCH(11, "outhole", false), SWITCH(21, "sling", false), SWITCH(31, "left target", false),
+      SWITCH(11, "outhole", false), SWITCH(21, "sling", false), SWITCH(31, "left target", HAS_OPTO),
       SWITCH(12, "tilt", false), SWITCH(22, "bumper", false), SWITCH(32, "right target", false)),
   },
 };
