@@ -89,6 +89,8 @@ END
 
 # From here on, the left target is closed at rest.
 compile workshop -DHAS_OPTO=true
+compile restorer -DHAS_OPTO=true
+dist/restorer dist/workshop
 
 # It's stuck closed.
 session '31\n' 31 <<'END'

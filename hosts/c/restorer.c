@@ -41,10 +41,11 @@ static const char *after(const char *line, const char *words) {
 }
 
 // Returns false if the line isn't a question. The test borrows from the line, and from `held`.
-static bool read_question(const char *line, int64_t held[static 3], pinball_Test *test) {
+static bool read_question(const char *line, int64_t held[static 4], pinball_Test *test) {
   const char *rest;
   if ((rest = after(line, "Hold "))) {
-    int count = sscanf(rest, "%" SCNd64 " %" SCNd64 " %" SCNd64, &held[0], &held[1], &held[2]);
+    int count = sscanf(rest, "%" SCNd64 " %" SCNd64 " %" SCNd64 " %" SCNd64,
+                       &held[0], &held[1], &held[2], &held[3]);
     *test = (pinball_Test){.kind = pinball_Test_hold, .hold = {held, (size_t)count, 0}};
   } else if ((rest = after(line, "diode of switch "))) {
     *test = (pinball_Test){.kind = pinball_Test_diode, .diode = atoll(rest)};
@@ -102,7 +103,7 @@ static bool ends_right(const char *path, const char *argument, const pinball_Mac
   char line[200], ending[2000] = "", right_ending[200];
   int question_count = 0;
   while (fgets(line, sizeof line, workshop.screen)) {
-    int64_t held[3];
+    int64_t held[4];
     pinball_Test test;
     if (!read_question(line, held, &test)) {
       strncat(ending, line, sizeof ending - strlen(ending) - 1);
@@ -126,7 +127,14 @@ static bool ends_right(const char *path, const char *argument, const pinball_Mac
   return false;
 }
 
-// Searches from scratch, and from each switch that the fault silences.
+static bool has(pinball_IntList numbers, int64_t number) {
+  for (size_t i = 0; i < numbers.size; i++) {
+    if (numbers.data[i] == number) return true;
+  }
+  return false;
+}
+
+// Searches from scratch, and from each switch that doesn't show when it's held.
 static bool always_ends_right(const char *path, const pinball_Machine *machine, pinball_FaultOrNone fault) {
   bool is_right = ends_right(path, NULL, machine, fault);
   for (size_t i = 0; i < sample_wiring.grid.switches.size; i++) {
@@ -134,7 +142,7 @@ static bool always_ends_right(const char *path, const pinball_Machine *machine, 
     pinball_Reading seen = predict(machine, fault, (pinball_Test){.kind = pinball_Test_hold, .hold = {&number, 1, 0}});
     char argument[24];
     snprintf(argument, sizeof argument, "%" PRId64, number);
-    if (seen.shows.size == 0) is_right &= ends_right(path, argument, machine, fault);
+    if (!has(seen.shows, number)) is_right &= ends_right(path, argument, machine, fault);
     pinball_drop_Reading(&seen);
   }
   return is_right;
