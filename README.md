@@ -13,6 +13,9 @@ returns the remaining suspects and the test that best divides them for the effor
 That starts a search of the machine in hosts/c/sample.h, whose switch 22 has gone silent. Answer
 `21`, `none`, `yes` and `no`, and it finds a bad pin in J3. `undo` takes an answer back.
 
+Compile it with `-DHAS_OPTO=true` to make switch 31 closed at rest. The questions then say what
+holding it means. Given a silent switch, the workshop first asks what does show while that's held.
+
 ## Call it
 
 ```c

@@ -65,11 +65,36 @@ static void print_diagnosis(const pinball_Diagnosis *diagnosis) {
   if (has_verdict || diagnosis->suspects.size <= MOST_SUSPECTS_LISTED) print_suspects(diagnosis->suspects);
 }
 
+static bool is_closed_at_rest(int64_t number) {
+  pinball_SwitchList switches = sample_wiring.grid.switches;
+  for (size_t i = 0; i < switches.size; i++) {
+    if (switches.data[i].number == number) return switches.data[i].is_closed_at_rest;
+  }
+  return false;
+}
+
+// Tells the restorer of each switch that's closed at rest, and returns whether there are any.
+static bool explain_closed_switches(void) {
+  pinball_SwitchList switches = sample_wiring.grid.switches;
+  bool has_any = false;
+  for (size_t i = 0; i < switches.size; i++) {
+    if (!switches.data[i].is_closed_at_rest) continue;
+    printf("Switch %" PRId64 " (%.*s) is closed at rest, and holding it opens it. List it whenever it shows.\n",
+           switches.data[i].number, PRINTED(switches.data[i].name));
+    has_any = true;
+  }
+  return has_any;
+}
+
 static void print_question(const pinball_Test *test) {
   switch (test->kind) {
     case pinball_Test_hold:
       printf("Hold%s", test->hold.size ? "" : " nothing");
       for (size_t i = 0; i < test->hold.size; i++) printf(" %" PRId64, test->hold.data[i]);
+      for (size_t i = 0; i < test->hold.size; i++) {
+        int64_t number = test->hold.data[i];
+        if (is_closed_at_rest(number)) printf(". %" PRId64 " is closed at rest, so hold it open", number);
+      }
       puts(". Which switches show? (numbers, or none)");
       break;
     case pinball_Test_energize:
@@ -174,7 +199,7 @@ static bool search(const pinball_Machine *machine, pinball_OfferSlice offers, No
   }
 }
 
-// An argument is the number of a switch that's known to show nothing when it's held.
+// An argument is the number of a switch that's known not to show when it's held.
 int main(int argument_count, char **arguments) {
   int64_t silent = 0;
   char *end = "";
@@ -193,15 +218,19 @@ int main(int argument_count, char **arguments) {
 
   // The library's tests take it for granted, and would otherwise blame a sound part.
   puts("Take the balls out first.");
+  bool has_closed_switches = explain_closed_switches();
 
   Notes notes = {0};
+  bool has_input = true;
   if (argument_count == 2) {
-    add_note(&notes, (pinball_Test){.kind = pinball_Test_hold, .hold = {&silent, 1, 0}},
-             (pinball_Reading){.kind = pinball_Reading_shows, .shows = {NULL, 0, 0}});
+    // Switches that are closed at rest may show all the same, so the restorer has to say which do.
+    pinball_Test test = {.kind = pinball_Test_hold, .hold = {&silent, 1, 0}};
+    if (has_closed_switches) has_input = ask(&test, &notes);
+    else add_note(&notes, test, (pinball_Reading){.kind = pinball_Reading_shows, .shows = {NULL, 0, 0}});
   }
 
   pinball_OfferList offers = pinball_Machine_usual_tests(&made.ok, &sample_efforts);
-  bool has_verdict = search(&made.ok, (pinball_OfferSlice){offers.data, offers.size}, &notes);
+  bool has_verdict = has_input && search(&made.ok, (pinball_OfferSlice){offers.data, offers.size}, &notes);
 
   while (notes.size > 0) drop_last_note(&notes);
   free(notes.data);
