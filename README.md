@@ -61,12 +61,15 @@ nothing between calls, so threads can share a machine.
 
 **Wiring** is parts between named points. It may branch or loop. Give a shared wire as one link for
 each stretch, and the library follows the wires to find each switch's column and row. Set
-`is_closed_at_rest` on each switch that conducts until it's operated, such as an opto.
+`is_closed_at_rest` on each switch that conducts until it's operated, such as an opto. Points
+aren't declared, so a misspelled one passes if everything would still work, as on one of two pins
+side by side. Names have to be UTF-8, and other text is the caller's mistake.
 
 **Faults** are a blown fuse, a broken wire, an unplugged connector, a bad pin, a dead lamp or coil,
 a switch that's stuck open or closed, a shorted diode, and a column or row that's dead on the board
 or shorted to ground. Lamp grids, coil drivers and shorts between two lines aren't modeled. Stuck open
-and stuck closed are about the contact, whatever its state at rest.
+and stuck closed are about the contact, whatever its state at rest. A fault of another kind can pass
+for one of these until a test tells them apart.
 
 **Tests** are holding any set of switches and noting all that the screen shows, energizing a load,
 and using a meter to check for power, continuity or a diode that blocks. A switch that a ball operates
@@ -83,6 +86,9 @@ or under any single fault. `usual_tests` leaves those out, so a search may end a
 a lamp and its return wire. You may still offer or note any continuity test, but for one that isn't
 among the usual tests, the loads may have to be disconnected.
 
+The best test is the one that separates the most pairs of suspects for its effort, with every fault
+taken to be as likely as any other.
+
 | Verdict | Meaning |
 |-|-|
 | `keep_testing` | There's a test to do next |
@@ -94,8 +100,9 @@ among the usual tests, the loads may have to be disconnected.
 
 `found` takes it that just one thing is wrong. Two faults at once can pass for a third.
 
-Don't stop at `unconfirmed`, since the suspect that's left may be real. Do one of its `symptoms`, if
-it has any, and call `diagnose` again. See `next_offer` in hosts/c/workshop.c.
+"Nothing is wrong" isn't a suspect, so no test is suggested just to tell a last suspect from a sound
+machine. Don't stop at `unconfirmed`, since the suspect that's left may be real. Do one of its
+`symptoms`, if it has any, and call `diagnose` again. See `next_offer` in hosts/c/workshop.c.
 
 An 8 by 8 grid with 64 lamps has about 500 faults, and a suggestion takes about 20 ms. Time and
 memory grow with the square of the machine's size: 32 by 32 takes about 5 s and 200 MB.
