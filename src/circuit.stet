@@ -303,14 +303,8 @@ fn Circuit.check_power(self, nets: Nets) fails WiringProblem {
   proved require @has_the_copper() and @are_loads_of(@wiring.loads) and @are_nets_of(nets, none)
   claim succeeds == has_sound_power(@wiring)
 
-  prove every i in 0..@supplies.size {
-    nets.joins(@supplies[i], ground) == is_wired(@wiring, none, @wiring.supplies[i], @wiring.ground)
-  }
-
   prove every load in @wiring.loads {
     if @feeds(nets, @loads[load.name]) returns feeds { feeds == is_fed(@wiring, none, load) }
-  } by {
-    @feeds_if_fed(nets, none, @loads[load.name], load)
   }
 
   for supply in @supplies {

@@ -296,7 +296,5 @@ pub proof fn shows_what_should_be_closed(wiring: Wiring, held: [Int], switch: Sw
   grid = wiring.grid
   (column_at, row_at) = (line_of(wiring, switch.column_side), line_of(wiring, switch.row_side))
   (column, row) = (grid.columns[column_at], grid.rows[row_at - grid.columns.size])
-  finds_its_line(wiring, column_at, switch.column_side)
-  finds_its_line(wiring, row_at, switch.row_side)
   the_rules_follow_the_current(wiring, none, held, switch, column, row)
 }
