@@ -24,11 +24,11 @@ None.
 - Of two equally good offers, the one that separates more pairs is suggested, and then the earlier.
   An effort may be 0, and such a test comes first if it separates anything.
 - Observations that contradict each other, as a fault that comes and goes gives, are `unexplained`.
-- Switches that aren't held are at rest, so take the balls out, or list the switches that they operate.
+- Switches that aren't held are at rest, so take the balls out, or list those that they operate.
 - Every switch has a diode and a place of its own. Describe two contacts side by side as one switch.
 - A ghost at a place in the grid that has no switch isn't shown. With no power, the grid shows nothing.
-- Continuity means a path of fuses, wires, pins and a line's short to ground, and never one through a
-  load or a switch.
+- Continuity means a path of fuses, wires, pins and a line's short to ground, and never one through
+  a load or a switch.
 - Names are compared exactly, and can't be blank. A point needs no declaration.
 - A description is refused if the machine couldn't work when sound: a load or the grid has no power,
   a switch isn't wired from a column to a row, or lines, ground and supplies are wired together.

@@ -67,13 +67,13 @@ side by side. Names have to be UTF-8, and other text is the caller's mistake.
 
 **Faults** are a blown fuse, a broken wire, an unplugged connector, a bad pin, a dead lamp or coil,
 a switch that's stuck open or closed, a shorted diode, and a column or row that's dead on the board
-or shorted to ground. Lamp grids, coil drivers and shorts between two lines aren't modeled. Stuck open
-and stuck closed are about the contact, whatever its state at rest. A fault of another kind can pass
-for one of these until a test tells them apart.
+or shorted to ground. Lamp grids, coil drivers and shorts between two lines aren't modeled. Stuck
+open and stuck closed are about the contact, whatever its state at rest. A fault of another kind can
+pass for one of these until a test tells them apart.
 
 **Tests** are holding any set of switches and noting all that the screen shows, energizing a load,
-and using a meter to check for power, continuity or a diode that blocks. A switch that a ball operates
-counts as held, so tell the restorer to take the balls out, or a sound part may be blamed.
+and using a meter to check for power, continuity or a diode that blocks. A switch that a ball
+operates counts as held, so tell the restorer to take the balls out, or a sound part may be blamed.
 
 To hold a switch is to operate it. An ordinary one closes, and one that's closed at rest opens. A
 reading is all that the screen shows as closed, held or not. A usual test for a ghost has three
@@ -105,7 +105,9 @@ machine. Don't stop at `unconfirmed`, since the suspect that's left may be real.
 `symptoms`, if it has any, and call `diagnose` again. See `next_offer` in hosts/c/workshop.c.
 
 An 8 by 8 grid with 64 lamps has about 500 faults, and a suggestion takes about 20 ms. Time and
-memory grow with the square of the machine's size: 32 by 32 takes about 5 s and 200 MB.
+memory grow with the square of the machine's size: 32 by 32 takes about 5 s and 200 MB. Switches
+that are closed at rest add to every reading. A suggestion takes about 60 ms if all of the 8 by 8
+are, and 10 s if 32 of the 32 by 32 are.
 
 ## What's proved
 
@@ -139,12 +141,12 @@ These hold for machines of any size, on every call that returns. The claims are 
 - `diagnose`, `predict` and `symptoms` refuse a call exactly when it names a switch, a load, a point
   or a fault that the description doesn't have, or a reading is the wrong kind for its test.
 
-**Where the proofs stop.** What counts as a slip, which faults a part can have and how current flows
-are defined in src/spec, apart from the code. There, a wire conducts fully or not at all, a diode
-conducts one way, and one thing is wrong at a time. Those definitions haven't been compared with a
-real machine. Nor can a proof tell that a description with no slip is that of your machine: a
-misspelled point is accepted if everything would still work. The proofs take the claims of Stet's
-own libraries as given, and don't show that a call returns.
+**Where the proofs stop.** What counts as a slip, which faults a part can have, how current flows
+and what fools a meter are defined in src/spec, apart from the code. There, a wire conducts fully or
+not at all, a diode conducts one way, and one thing is wrong at a time. Those definitions haven't
+been compared with a real machine. Nor can a proof tell that a description with no slip is that of
+your machine: a misspelled point is accepted if everything would still work. The proofs take the
+claims of Stet's own libraries as given, and don't show that a call returns.
 
 ## What's only tested
 
@@ -152,7 +154,8 @@ own libraries as given, and don't show that a call returns.
 - Which tests `usual_tests` lists, and that they tell faults from each other and from a sound
   machine whenever some test that can't be fooled does.
 - Calls from C, also on several threads, and the programs in hosts/c. test/hosts.sh runs those,
-  and checks that the workshop finds each fault of its machine, and passes a sound one.
+  and checks that the workshop finds each fault of its machine, and passes a sound one, with and
+  without the opto.
 
 The tests also compare predictions, faults and refusals with plain models of their own, on random
 machines. For predictions, those have grids of up to 12 by 12.
