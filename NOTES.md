@@ -4,26 +4,37 @@
 None.
 
 ## Rules that must always hold
-1. A suspect stays on my list exactly when it agrees with every observation that I've made.
+1. A suspect stays on my list exactly when it agrees with every observation that I've made. When I
+   follow a log, the suspects are exactly what the smallest explanations of the whole log leave.
 2. A suggested test always separates at least two of my remaining suspects, so it's never wasted.
 3. No test that I could do divides the suspects better for the effort than the suggested one, and
    I'm never left without a suggestion while one of them would separate two suspects.
-4. If no single fault explains my results, I'm told so, and no part is blamed.
+4. If no single fault explains my results, I'm told so. No part is then blamed, unless I've allowed
+   several faults, and a combination within my limit explains them.
 5. A part is never named as the fault while all of my results are those of a sound machine.
-6. What the library says a fault would do is what that fault does in the wiring that I described.
+6. What the library says a fault, or a combination of them, would do is what it does in the wiring
+   that I described.
 7. The slips that README.md lists, in my description or my notes, are refused and never guessed at.
    A misspelled point in my description passes if everything would still work.
-8. No usual test can be fooled by a meter that beeps through loads.
-9. The usual tests tell faults from each other, and from a sound machine, whenever some test that
-   can't be fooled does.
+8. No usual test can be fooled by a meter that beeps through loads, while at most one thing is wrong.
+9. The usual tests tell single faults from each other, and from a sound machine, whenever some test
+   that can't be fooled does.
 10. A sound machine never has a part blamed, whichever of its switches are closed at rest.
+11. I'm never told `repaired` while a test that failed hasn't passed since.
+12. With no repairs in my log, the suspects, next test and verdict are those of the single-fault
+    search, unless that says `unexplained` and my limit is above 1.
 
 ## Other rules
 - Suspects are listed in the order of `Machine.faults`, which isn't one of likelihood: fuses, wires,
   each connector and its pins, loads, columns, rows and switches, each in the description's order.
+- A log's suspects have their faults in that order. They're sorted by their first fault, then their
+  second and third, with a missing fault first.
 - Of two equally good offers, the one that separates more pairs is suggested, and then the earlier.
   An effort may be 0, and such a test comes first if it separates anything.
-- Observations that contradict each other, as a fault that comes and goes gives, are `unexplained`.
+- Observations that contradict each other, as a fault that comes and goes gives, are `unexplained`,
+  unless a repair between them accounts for it.
+- Holding the same switches in another order or with one listed twice, or swapping a meter's leads,
+  is the same test, so it closes a complaint. Any other test leaves the complaint open.
 - Switches that aren't held are at rest, so take the balls out, or list those that they operate.
 - Every switch has a diode and a place of its own. Describe two contacts side by side as one switch.
 - A ghost at a place in the grid that has no switch isn't shown. With no power, the grid shows nothing.
@@ -33,4 +44,6 @@ None.
 - A description is refused if the machine couldn't work when sound: a load or the grid has no power,
   a switch isn't wired from a column to a row, or lines, ground and supplies are wired together.
   Supplies may be joined to each other, and a spare wire or pin may lead nowhere.
-- A description with several slips is refused for just one of them.
+- A description or a call with several slips is refused for just one of them.
+- With `--faults`, the workshop asks the open complaints again from the oldest. It stops at
+  `repaired`, `nothing_wrong` and `unexplained`. `undo` takes back the last answer or repair.
