@@ -4,6 +4,7 @@ part src/lemmas
 
 import ./src/choice { Score, count_separated, find_best, is_as_good, is_best, separated_pairs }
 import ./src/circuit { Circuit }
+import ./src/damage { Damage }
 import ./src/diagnosis { Diagnosis, verdict_for }
 import ./src/faults { Fault }
 import ./src/probes { Clue, Probe, can_do, makes_sense }
@@ -69,9 +70,24 @@ export fn Machine.predict(self, fault: Fault?, test: Test) -> Reading fails Mist
   @signature_of(wanted).reading(@circuit, probe)
 }
 
-// Returns tests to offer to `diagnose`. None of them can be fooled by a meter that beeps through
-// loads, and between them they separate any two faults that any such test can. The caller may
-// change an effort, leave out what can't be done, or offer others as well.
+// Returns what a test would show if the machine had all of these faults at once. One may hide or
+// reveal another. Their order doesn't matter, and nor do repeats.
+export fn Machine.predict_together(self, faults: [Fault], test: Test) -> Reading fails Mistake {
+  probe = Probe(@circuit, test)
+  positions = faults.map(fault => {
+    @circuit.find_fault(fault.part, fault.kind) else fail Mistake.unknown_fault(fault.part)
+  })
+
+  for fault in faults {
+    if faults.any(other => fault.rules_out(other)) { fail :stuck_both_ways(fault.part) }
+  }
+
+  Damage(@circuit, positions).reading(@circuit, probe)
+}
+
+// Returns tests to offer to `diagnose`. Under one fault, none of them can be fooled by a meter that
+// beeps through loads, and between them they separate any two faults that any such test can. The
+// caller may change an effort, leave out what can't be done, or offer others as well.
 export fn Machine.usual_tests(self, efforts: Efforts) -> List<Offer> {
   usual.usual_tests(@circuit, efforts)
 }

@@ -46,7 +46,8 @@ pub type Circuit {
   // The number of the switch at each place that has one.
   pub readonly numbers: Map<Place, Int> = Map(),
   pub readonly faults: List<Fault> = [],
-  part_names: Set<Text> = Set(),
+  // Where each part's faults are in that list.
+  pub readonly part_faults: Map<Text, List<Size>> = Map(),
   // What it's made from, and the parts of that which have been added so far.
   pub readonly wiring: ProofOnly<Wiring>,
   parts: ProofOnly<List<Part>> = proof_only([]),
@@ -62,14 +63,17 @@ pub type Circuit {
   claim @faults == faults_of(@parts) and @faults.all_distinct(fault => fault)
   claim are_named(@parts)
   claim every name: Text {
-    @part_names.has(name) == any part in @parts { part.name == name }
+    @part_faults.has(name) == any part in @parts { part.name == name }
   }
-  claim every fault in @faults { @part_names.has(fault.part) }
+  claim every fault in @faults { @part_faults.has(fault.part) }
 
 // Which points are joined through conductors. Joined points have the same label.
 pub type Nets { labels: List<u32> }
 
 pub fn Nets.joins(self, a: Point, b: Point) -> Bool { @labels[a] == @labels[b] }
+
+// Labels are less than the number of points.
+pub fn Nets.label(self, point: Point) -> u32 { @labels[point] }
 
 pub fn Circuit.new(wiring: Wiring) -> Circuit fails WiringProblem {
   claim succeeds == has_no_slip(wiring)
@@ -128,32 +132,25 @@ fn all_but_switches(wiring: Wiring) -> Circuit fails WiringProblem {
 pub fn Circuit.nets(self, fault: Fault?) -> Nets {
   claim if @has_the_copper() { @are_nets_of(result, fault) }
 
-  spec leads = leads_of(@wiring)
+  @nets_where(
+    part => fault is some(cause) and cause.part == part,
+    line => has(fault, line, :grounded_line),
+  )
+}
+
+// The same for any faults, given which parts have one, and which lines are shorted to ground.
+pub fn Circuit.nets_where(self, is_faulty: fn(Str) -> Bool, is_grounded: fn(Str) -> Bool) -> Nets {
   var sets = UnionFind.new()
-  for at, conductor in @conductors {
-    invariant if @has_the_copper() { @are_sets_of(sets, unbroken(leads[..at], fault)) }
-
-    if fault is some(cause) and conductor.is_opened_by(cause) { continue }
-
-    // Joining two sets is the step that `is_path` takes for one more link.
-    prove if @has_the_copper() {
-      identical(unbroken(leads[..at + 1], fault), unbroken(leads[..at], fault) + [leads[at].link])
-    }
-
+  for conductor in @conductors {
+    // Every fault of a conductor or a connector is a break, so its name is enough.
+    if is_faulty(conductor.span.name) { continue }
+    if conductor.connector is some(connector) and is_faulty(connector) { continue }
     _ = sets.union(conductor.span.from, conductor.span.to)
   }
 
-  if fault is some(cause) and cause.kind == :grounded_line {
-    for at, line in @lines() {
-      invariant if @has_the_copper() {
-        @are_sets_of(
-          sets,
-          unbroken(leads, fault) + shorts(lines_of(@wiring)[..at], @wiring.ground, fault),
-        )
-      }
-
-      if line.name == cause.part { _ = sets.union(line.point, ground) }
-    }
+  for at in 0..@columns.size + @rows.size {
+    line = @line(at)
+    if is_grounded(line.name) { _ = sets.union(line.point, ground) }
   }
 
   Nets { labels: sets.labels(@points.size).map(label => u32(label)) }
@@ -192,9 +189,10 @@ pub fn Circuit.feeds(self, nets: Nets, load: Span) -> Bool {
 
 pub fn Circuit.point_name(self, point: Point) -> Text { @points.key_at(point) }
 
-// Every fault of a conductor or a connector is a break, so its name is enough.
-fn Conductor.is_opened_by(self, fault: Fault) -> Bool {
-  @span.name == fault.part or @connector == fault.part
+// Returns a fault's position in `faults`, if the machine can have it.
+pub fn Circuit.find_fault(self, part: Str, kind: FaultKind) -> Size? {
+  positions = try @part_faults.get(part)
+  positions.first_where(at => @faults[at].kind == kind)
 }
 
 fn Circuit.add_point(edit self, name: Str) -> Point fails WiringProblem {
@@ -214,7 +212,8 @@ fn Circuit.add_part(edit self, name: Str, kinds: [FaultKind]) fails WiringProble
   claim if succeeds { @parts == old @parts + [Part { name, kinds }] }
 
   if name.is_blank() { fail :blank_name }
-  if not @part_names.add(name) { fail :repeated_name(name) }
+  if @part_faults.has(name) { fail :repeated_name(name) }
+  @part_faults[name] = List.filled_by(kinds.size, i => @faults.size + i)
   @faults += kinds.map(kind => Fault { part: name, kind })
   @parts = proof_only(@parts + [Part { name, kinds }])
 }

@@ -13,6 +13,11 @@ pub data Contact { number: Int, name: Text, place: Place, column_side: Point, ro
 
 pub fn Circuit.lines(self) -> List<Terminal> { @columns + @rows }
 
+// Returns one of `lines`, without copying them all.
+fn Circuit.line(self, at: Size) -> read Terminal {
+  if at < @columns.size { @columns[at] } else { @rows[at - @columns.size] }
+}
+
 // Returns whether the board has the power to read switches.
 pub fn Circuit.can_scan(self, nets: Nets) -> Bool {
   @grid_power.map(point => @has_power(nets, point)) else true

@@ -14,7 +14,8 @@ pub type FaultKind =
   | shorted_diode
   // The board doesn't drive this column, or doesn't read this row.
   | dead_line
-  // This column or row is shorted to ground, anywhere along its wire.
+  // This column or row is shorted to ground. With one fault, that may be anywhere along its wire.
+  // With several, it's at the point where the line begins on the board.
   | grounded_line
 
 // One thing wrong with one part, which has the name that the wiring gave it.
@@ -23,4 +24,10 @@ pub data Fault { part: Text, kind: FaultKind }
 // Returns whether a machine's one fault, if any, is of this kind and in this part.
 pub fn has(fault: Fault?, part: Str, kind: FaultKind) -> Bool {
   fault is some(cause) and cause.kind == kind and cause.part == part
+}
+
+// Any two faults can go together, except one switch stuck both open and closed.
+pub fn Fault.rules_out(self, other: Fault) -> Bool {
+  @part == other.part
+    and (@kind, other.kind) is (:stuck_open, :stuck_closed) | (:stuck_closed, :stuck_open)
 }

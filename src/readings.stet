@@ -21,6 +21,10 @@ pub type Reading =
   // The number of every switch that the screen shows as closed.
   | shows(List<Int>)
 
+pub fn answer(is_yes: Bool) -> Reading {
+  if is_yes { :yes } else { :no }
+}
+
 // A test that was done, and what it showed. Switch numbers may be in any order.
 pub data Observation { test: Test, reading: Reading }
 
@@ -35,6 +39,8 @@ pub type Mistake =
   | unknown_fault(Text)
   // A `hold` was answered with yes or no, or another test with switches.
   | wrong_kind_of_reading
+  // A combination has this switch stuck both open and closed.
+  | stuck_both_ways(Text)
 
 Mistake is Shown {
   fn text(self) -> Text { @message() }
@@ -48,6 +54,7 @@ export fn Mistake.message(self) -> Text {
     :unknown_point(name) => "there's no point named {name}"
     :unknown_fault(part) => "there's no part named {part} that can have that fault"
     :wrong_kind_of_reading => "holding switches shows switches, and other tests show yes or no"
+    :stuck_both_ways(name) => "{name} can't be stuck both open and closed"
   }
 }
 

@@ -3,7 +3,7 @@
 import ./circuit { Circuit, Nets }
 import ./faults { Fault, has }
 import ./probes { Clue, Probe }
-import ./readings { Reading, Test, is_tidy }
+import ./readings { Reading, Test, answer, is_tidy }
 import ./screen { Screen }
 import ./spec/checks { has_no_slip }
 import ./spec/outcomes { is_outcome }
@@ -34,10 +34,6 @@ pub fn Signature.reading(self, circuit: Circuit, probe: Probe) -> Reading {
 
 pub fn Signature.explains(self, circuit: Circuit, clues: [Clue]) -> Bool {
   clues.all(clue => @reading(circuit, clue.probe) == clue.reading)
-}
-
-fn answer(is_yes: Bool) -> Reading {
-  if is_yes { :yes } else { :no }
 }
 
 pub spec fn Signature.is_for(self, circuit: Circuit, fault: Fault?) -> Bool {

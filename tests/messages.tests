@@ -32,4 +32,5 @@ test mistake_words {
   :unknown_point("lug")    => "there's no point named lug"
   :unknown_fault("F9")     => "there's no part named F9 that can have that fault"
   :wrong_kind_of_reading   => "holding switches shows switches, and other tests show yes or no"
+  :stuck_both_ways("tilt") => "tilt can't be stuck both open and closed"
 }

@@ -30,19 +30,27 @@ pub fn faults(wiring: Wiring) -> List<Fault> {
   found
 }
 
+pub fn is_possible(causes: [Fault]) -> Bool {
+  not causes.any(cause => cause.kind == :stuck_open and is_at(causes, cause.part, :stuck_closed))
+}
+
 pub fn reading(wiring: Wiring, fault: Fault?, asked: Test) -> Reading {
-  steps = copper(wiring, fault)
+  reading_together(wiring, listed(fault), asked)
+}
+
+pub fn reading_together(wiring: Wiring, causes: [Fault], asked: Test) -> Reading {
+  steps = copper(wiring, causes)
   is_yes = match asked {
-    :hold(held) => return :shows(scan(wiring, fault, held))
+    :hold(held) => return :shows(scan(wiring, causes, held))
     :power_at(point) => spread(wiring.supplies, steps).has(point)
     :continuity(a, b) => spread([a], steps).has(b)
     :diode(number) => wiring.grid.switches.all(switch => {
-      switch.number != number or not is_at(fault, switch.name, :shorted_diode)
+      switch.number != number or not is_at(causes, switch.name, :shorted_diode)
     })
     :energize(name) => {
       load = wiring.loads.first_where(load => load.name == name) else panic("no such load")
       (high, low) = (spread(wiring.supplies, steps), spread([wiring.ground], steps))
-      not is_at(fault, name, :dead_load)
+      not is_at(causes, name, :dead_load)
         and ((high.has(load.from) and low.has(load.to))
           or (high.has(load.to) and low.has(load.from)))
     }
@@ -54,20 +62,21 @@ pub fn reading(wiring: Wiring, fault: Fault?, asked: Test) -> Reading {
 // Returns what a restorer reads who trusts a meter's beep, which takes a working load for a wire.
 pub fn real_reading(wiring: Wiring, fault: Fault?, asked: Test) -> Reading {
   :continuity(a, b) = asked else return reading(wiring, fault, asked)
-  if spread([a], copper(wiring, fault) + loads(wiring, fault)).has(b) { :yes } else { :no }
+  steps = copper(wiring, listed(fault)) + loads(wiring, listed(fault))
+  if spread([a], steps).has(b) { :yes } else { :no }
 }
 
 // Returns those of the tests whose answer the loads don't change, under any one fault or none.
 pub fn unfoolable(wiring: Wiring, tests: [Test]) -> List<Test> {
-  var found = fooled(wiring, none, tests)
-  for fault in faults(wiring) { found.add_all(fooled(wiring, fault, tests)) }
+  var found = fooled(wiring, [], tests)
+  for fault in faults(wiring) { found.add_all(fooled(wiring, [fault], tests)) }
   tests.filter(asked => not found.has(asked))
 }
 
-fn fooled(wiring: Wiring, fault: Fault?, tests: [Test]) -> Set<Test> {
-  steps = copper(wiring, fault)
+fn fooled(wiring: Wiring, causes: [Fault], tests: [Test]) -> Set<Test> {
+  steps = copper(wiring, causes)
   ideal = with_continuity(tests, steps)
-  with_continuity(tests, steps + loads(wiring, fault)).difference(ideal)
+  with_continuity(tests, steps + loads(wiring, causes)).difference(ideal)
 }
 
 fn with_continuity(tests: [Test], steps: [Step]) -> Set<Test> {
@@ -82,24 +91,26 @@ fn with_continuity(tests: [Test], steps: [Step]) -> Set<Test> {
 }
 
 // Returns the points that are wired to any of these in a sound machine.
-pub fn wired_to(wiring: Wiring, starts: [Text]) -> Set<Text> {
-  spread(starts, copper(wiring, none))
+pub fn wired_to(wiring: Wiring, starts: [Text]) -> Set<Text> { spread(starts, copper(wiring, [])) }
+
+fn listed(fault: Fault?) -> List<Fault> {
+  if fault is some(cause) { [cause] } else { [] }
 }
 
-fn is_at(fault: Fault?, part: Str, kind: FaultKind) -> Bool { fault == Fault { part, kind } }
+fn is_at(causes: [Fault], part: Str, kind: FaultKind) -> Bool { causes.has(Fault { part, kind }) }
 
-fn copper(wiring: Wiring, fault: Fault?) -> List<Step> {
-  var links = wiring.fuses.filter(fuse => not is_at(fault, fuse.name, :blown_fuse))
-  links += wiring.wires.filter(wire => not is_at(fault, wire.name, :broken_wire))
+fn copper(wiring: Wiring, causes: [Fault]) -> List<Step> {
+  var links = wiring.fuses.filter(fuse => not is_at(causes, fuse.name, :blown_fuse))
+  links += wiring.wires.filter(wire => not is_at(causes, wire.name, :broken_wire))
   for connector in wiring.connectors {
-    if is_at(fault, connector.name, :unplugged) { continue }
-    links += connector.pins.filter(pin => not is_at(fault, pin.name, :bad_pin))
+    if is_at(causes, connector.name, :unplugged) { continue }
+    links += connector.pins.filter(pin => not is_at(causes, pin.name, :bad_pin))
   }
 
   var steps = List<Step>()
   for link in links { steps += [(link.from, link.to), (link.to, link.from)] }
   for line in wiring.grid.columns + wiring.grid.rows {
-    if is_at(fault, line.name, :grounded_line) {
+    if is_at(causes, line.name, :grounded_line) {
       steps += [(line.point, wiring.ground), (wiring.ground, line.point)]
     }
   }
@@ -107,8 +118,8 @@ fn copper(wiring: Wiring, fault: Fault?) -> List<Step> {
   steps
 }
 
-fn loads(wiring: Wiring, fault: Fault?) -> List<Step> {
-  working = wiring.loads.filter(load => not is_at(fault, load.name, :dead_load))
+fn loads(wiring: Wiring, causes: [Fault]) -> List<Step> {
+  working = wiring.loads.filter(load => not is_at(causes, load.name, :dead_load))
   working.flat_map(load => [(load.from, load.to), (load.to, load.from)])
 }
 
@@ -125,31 +136,31 @@ fn spread(starts: [Text], steps: [Step]) -> Set<Text> {
 }
 
 // Does what the board does: pulls each column low in turn, and reads the rows.
-fn scan(wiring: Wiring, fault: Fault?, held: [Int]) -> List<Int> {
+fn scan(wiring: Wiring, causes: [Fault], held: [Int]) -> List<Int> {
   grid = wiring.grid
-  var steps = copper(wiring, fault), shown = List<Int>()
+  var steps = copper(wiring, causes), shown = List<Int>()
   if grid.power is some(point) and not spread(wiring.supplies, steps).has(point) { return [] }
 
   for switch in grid.switches {
     var is_closed = switch.is_closed_at_rest
     if held.has(switch.number) { is_closed = not is_closed }
-    if is_at(fault, switch.name, :stuck_closed) { is_closed = true }
-    if not is_closed or is_at(fault, switch.name, :stuck_open) { continue }
+    if is_at(causes, switch.name, :stuck_closed) { is_closed = true }
+    if not is_closed or is_at(causes, switch.name, :stuck_open) { continue }
     steps.push((switch.column_side, switch.row_side))
-    if is_at(fault, switch.name, :shorted_diode) {
+    if is_at(causes, switch.name, :shorted_diode) {
       steps.push((switch.row_side, switch.column_side))
     }
   }
 
-  sound = copper(wiring, none)
+  sound = copper(wiring, [])
   rows = grid.rows.map(row => (row, spread([row.point], sound)))
   for column in grid.columns {
     var pulled_low: List<Text> = [wiring.ground]
-    if not is_at(fault, column.name, :dead_line) { pulled_low.push(column.point) }
+    if not is_at(causes, column.name, :dead_line) { pulled_low.push(column.point) }
     (low, on_column) = (spread(pulled_low, steps), spread([column.point], sound))
 
     for (row, on_row) in rows {
-      if not low.has(row.point) or is_at(fault, row.name, :dead_line) { continue }
+      if not low.has(row.point) or is_at(causes, row.name, :dead_line) { continue }
       for switch in grid.switches {
         if on_column.has(switch.column_side) and on_row.has(switch.row_side) {
           shown.push(switch.number)

@@ -2,8 +2,10 @@
 // of their switches are closed at rest.
 
 import random { Rng }
+import /src/faults { Fault }
 import /src/readings { Test }
 import /src/wiring { Connector, Line, Link, Switch, Wiring }
+import ./model
 
 // It has up to `most` each of supplies, connectors, loads, columns, rows and points along a wire.
 pub type RandomMachine {
@@ -43,6 +45,20 @@ pub fn RandomMachine.any_point(edit self) -> Text { @pick(@points) }
 pub fn RandomMachine.any_hold(edit self) -> Test {
   share = @below(4)
   :hold(@wiring.grid.switches.map(switch => switch.number).filter(_ => @below(4) < share))
+}
+
+// Returns up to this many faults that can go together. Those of the grid interact the most, so
+// they're drawn more often.
+pub fn RandomMachine.any_combination(edit self, most: Size) -> List<Fault> {
+  all = model.faults(@wiring)
+  in_grid = all.filter(fault => fault.kind is :stuck_closed | :shorted_diode | :grounded_line)
+  var causes = List<Fault>()
+  for _ in 0..most {
+    cause = if @below(3) == 0 { @pick(in_grid) } else { @pick(all) }
+    if model.is_possible(causes + [cause]) { causes.push_unique(cause) }
+  }
+
+  causes
 }
 
 pub fn RandomMachine.pick<T: Copy + Owned>(edit self, choices: [T]) -> T {
