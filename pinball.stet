@@ -1,18 +1,21 @@
-// Finds the single fault in a pinball machine's wiring that explains what its restorer has seen.
+// Finds the faults in a pinball machine's wiring that explain what its restorer has seen.
 
 part src/lemmas
 
 import ./src/choice { Score, count_separated, find_best, is_as_good, is_best, separated_pairs }
 import ./src/circuit { Circuit }
+import ./src/complaints { open_complaints }
 import ./src/damage { Damage }
-import ./src/diagnosis { Diagnosis, verdict_for }
+import ./src/diagnosis { Diagnosis, Progress, verdict_after_repairs, verdict_for }
 import ./src/faults { Fault }
+import ./src/history { History }
 import ./src/probes { Clue, Probe, can_do, makes_sense }
 import ./src/proofs/rules { shows_what_should_be_closed }
 import ./src/readings {
-  Mistake, Observation, Offer, Reading, Test, agree, is_rising, is_tidy,
+  Entry, Mistake, Observation, Offer, Reading, Test, agree, is_rising, is_tidy,
   tidy_readings_agree_if_equal,
 }
+import ./src/search { each_once, single_explanations, smallest_explanations }
 import ./src/signature { Signature }
 import ./src/spec/checks { has_no_slip }
 import ./src/spec/copper { has_point }
@@ -215,6 +218,46 @@ export fn Machine.diagnose(self, observations: [Observation], offers: [Offer]) -
   proof if next is some(at) { @rules_out_a_suspect(offers[at].test, suspects) }
   prove if next is not none { suspects.size > 1 }
   Diagnosis { verdict: verdict_for(next is not none, has_symptom, suspects.size), suspects, next }
+}
+
+// Follows a machine through a log of observations and repairs, supposing that it began with as few
+// faults as explain them, up to a limit of 1, 2 or 3. Returns what may be left of those, and the
+// offered test to do next. Nothing is kept between calls.
+export fn Machine.follow(self, log: [Entry], offers: [Offer], limit: Int) -> Progress
+    fails Mistake {
+  if limit is not 1..=3 { fail :bad_limit(limit) }
+  history = History(@circuit, log)
+  probes = offers.map(offer => Probe(@circuit, offer.test))
+
+  has_symptom = not history.fits(@circuit, [])
+  explanations = if has_symptom {
+    smallest_explanations(@circuit, history, limit)
+  } else {
+    single_explanations(@circuit, history)
+  }
+
+  var left = each_once(explanations.map(start => history.left_of(start)))
+  if not has_symptom { left.retain(suspect => not suspect.is_empty()) }
+
+  damages = left.map(suspect => Damage(@circuit, suspect))
+  scores = List.filled_by(offers.size, at => {
+    readings = damages.map(damage => damage.reading(@circuit, probes[at]))
+    Score { pairs: count_separated(readings), effort: offers[at].effort }
+  })
+
+  next = find_best(scores)
+  open = open_complaints(@circuit, log)
+  Progress {
+    verdict: if left.size == 1 and left[0].is_empty() {
+      verdict_after_repairs(open)
+    } else {
+      verdict_for(next is not none, has_symptom, left.size)
+    },
+    suspects: left.map(suspect => suspect.map(at => @circuit.faults[at])),
+    next,
+    fault_count: if has_symptom and explanations.first() is some(first) { first.size } else { 0 },
+    open_complaints: open,
+  }
 }
 
 // The two halves together: whatever the wiring, a part's fault is a suspect exactly when it would

@@ -2,6 +2,7 @@
 
 import ./faults { Fault }
 
+// For `Machine.follow`, read "suspect" for "single fault". Only that gives the last two.
 pub type Verdict =
   // There's a test to do next. Until a result is abnormal, the machine may still be sound.
   | keep_testing
@@ -16,6 +17,10 @@ pub type Verdict =
   | found
   // Something is wrong, and several single faults explain it that no offered test separates.
   | tied
+  // The only suspect is the empty one, but a test that failed hasn't passed since.
+  | retest
+  // The only suspect is the empty one, and each test that failed has passed since.
+  | repaired
 
 pub data Diagnosis {
   verdict: Verdict,
@@ -26,6 +31,20 @@ pub data Diagnosis {
   next: Size?,
 }
 
+// How a machine stands at the end of a log.
+pub data Progress {
+  verdict: Verdict,
+  // What each of the smallest explanations leaves after all of the repairs, which may be nothing.
+  suspects: List<List<Fault>>,
+  // As in `Diagnosis`.
+  next: Size?,
+  // How many faults each explanation has, repaired ones included. It's 0 if every result is normal,
+  // or nothing within the limit explains them.
+  fault_count: Size,
+  // The position in the log of each test's latest observation, where that's abnormal.
+  open_complaints: List<Size>,
+}
+
 // A symptom is a result that a sound machine wouldn't give.
 pub table verdict_for(has_next: Bool, has_symptom: Bool, suspect_count: Size) -> Verdict {
   true  | _     | _ => :keep_testing
@@ -34,4 +53,9 @@ pub table verdict_for(has_next: Bool, has_symptom: Bool, suspect_count: Size) ->
   false | true  | 0 => :unexplained
   false | true  | 1 => :found
   false | true  | _ => :tied
+}
+
+// The verdict when the repairs have removed every fault that the results point to.
+pub fn verdict_after_repairs(open_complaints: [Size]) -> Verdict {
+  if open_complaints.is_empty() { :repaired } else { :retest }
 }

@@ -28,6 +28,12 @@ pub fn answer(is_yes: Bool) -> Reading {
 // A test that was done, and what it showed. Switch numbers may be in any order.
 pub data Observation { test: Test, reading: Reading }
 
+// One line of a restorer's log.
+pub type Entry =
+  | observed(Observation)
+  // The part with this name has none of its faults from here on. A connector's pins are mended too.
+  | repaired(Text)
+
 // A test that the restorer is able to do, and the work that it takes, in any one unit.
 pub data Offer { test: Test, effort: u32 }
 
@@ -41,6 +47,10 @@ pub type Mistake =
   | wrong_kind_of_reading
   // A combination has this switch stuck both open and closed.
   | stuck_both_ways(Text)
+  // A repair names a part that the machine doesn't have.
+  | unknown_part(Text)
+  // The limit on the number of faults isn't 1, 2 or 3.
+  | bad_limit(Int)
 
 Mistake is Shown {
   fn text(self) -> Text { @message() }
@@ -55,6 +65,8 @@ export fn Mistake.message(self) -> Text {
     :unknown_fault(part) => "there's no part named {part} that can have that fault"
     :wrong_kind_of_reading => "holding switches shows switches, and other tests show yes or no"
     :stuck_both_ways(name) => "{name} can't be stuck both open and closed"
+    :unknown_part(name) => "there's no part named {name}"
+    :bad_limit(limit) => "the limit has to be 1, 2 or 3 faults, and not {limit}"
   }
 }
 

@@ -1,4 +1,4 @@
-// A small machine that the tests share.
+// Small machines that the tests share.
 
 import /src/faults { Fault, FaultKind }
 import /src/readings { Observation, Reading, Test }
@@ -40,6 +40,17 @@ pub fn coils() -> Wiring {
       },
     ],
     loads: [link("sling", "sling lug", "braid"), link("bumper", "braid", "bumper lug")],
+  }
+}
+
+// With "feed" or "return" broken, a meter still finds a way around it, through both lamps.
+pub fn two_lamps() -> Wiring {
+  Wiring {
+    ground: "ground",
+    supplies: ["6V"],
+    fuses: [link("F1", "6V", "A hot")],
+    wires: [link("feed", "A hot", "B hot"), link("return", "B cold", "ground")],
+    loads: [link("lamp A", "A hot", "ground"), link("lamp B", "B hot", "B cold")],
   }
 }
 

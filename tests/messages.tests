@@ -33,4 +33,6 @@ test mistake_words {
   :unknown_fault("F9")     => "there's no part named F9 that can have that fault"
   :wrong_kind_of_reading   => "holding switches shows switches, and other tests show yes or no"
   :stuck_both_ways("tilt") => "tilt can't be stuck both open and closed"
+  :unknown_part("F9")      => "there's no part named F9"
+  :bad_limit(4)            => "the limit has to be 1, 2 or 3 faults, and not 4"
 }

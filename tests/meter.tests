@@ -2,22 +2,10 @@
 
 import /pinball { Machine }
 import /src/readings { Offer, Test }
-import /src/wiring { Wiring }
-import ./bench { efforts, fault, link, saw }
+import ./bench { efforts, fault, saw, two_lamps }
 import ./model
 import ./random_machine { RandomMachine }
 import ./sample { sample }
-
-// With "feed" or "return" broken, a meter still finds a way around it, through both lamps.
-fn two_lamps() -> Wiring {
-  Wiring {
-    ground: "ground",
-    supplies: ["6V"],
-    fuses: [link("F1", "6V", "A hot")],
-    wires: [link("feed", "A hot", "B hot"), link("return", "B cold", "ground")],
-    loads: [link("lamp A", "A hot", "ground"), link("lamp B", "B hot", "B cold")],
-  }
-}
 
 test "the wires between two lamps have no usual test for continuity" {
   expect Machine(two_lamps()).usual_tests(efforts).map(offer => (offer.test, offer.effort)) == [

@@ -1,7 +1,17 @@
 // The machine in hosts/c/sample.h, which has a map of its switches.
 
+import /src/usual { Efforts }
 import /src/wiring { Connector, Grid, Line, Switch, Wiring }
 import ./bench { link }
+
+pub const sample_efforts = Efforts {
+  hold_one: 5,
+  hold_three: 20,
+  energize: 10,
+  power_at: 45,
+  continuity: 90,
+  diode: 120,
+}
 
 pub fn sample() -> Wiring {
   Wiring {
