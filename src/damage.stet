@@ -10,8 +10,10 @@ import ./readings { Reading, answer, tidied }
 pub type Damage {
   present: FaultSet,
   nets: Nets,
-  // The steps through the switches that are stuck closed.
-  stuck_steps: List<Step>,
+  // The switches that have each kind of fault, by their numbers.
+  stuck_open: Set<Int>,
+  stuck_closed: Set<Int>,
+  shorted_diodes: Set<Int>,
   dead_columns: List<Bool>,
   dead_rows: List<Bool>,
 }
@@ -31,16 +33,15 @@ pub fn Damage.new(circuit: Circuit, positions: [Size]) -> Damage {
     line => present.has(circuit, line, :grounded_line),
   )
 
-  var stuck_steps = List<Step>()
-  for _, switch in circuit.switches {
-    if present.has(circuit, switch.name, :stuck_closed) {
-      add_steps(edit stuck_steps, circuit, present, nets, switch)
-    }
+  Damage {
+    stuck_open: present.switches_with(circuit, :stuck_open),
+    stuck_closed: present.switches_with(circuit, :stuck_closed),
+    shorted_diodes: present.switches_with(circuit, :shorted_diode),
+    dead_columns: circuit.columns.map(line => present.has(circuit, line.name, :dead_line)),
+    dead_rows: circuit.rows.map(line => present.has(circuit, line.name, :dead_line)),
+    present,
+    nets,
   }
-
-  dead_columns = circuit.columns.map(line => present.has(circuit, line.name, :dead_line))
-  dead_rows = circuit.rows.map(line => present.has(circuit, line.name, :dead_line))
-  Damage { present, nets, stuck_steps, dead_columns, dead_rows }
 }
 
 pub fn Damage.reading(self, circuit: Circuit, probe: Probe) -> Reading {
@@ -58,15 +59,25 @@ pub fn Damage.reading(self, circuit: Circuit, probe: Probe) -> Reading {
 fn Damage.shown(self, circuit: Circuit, closed: [Contact]) -> List<Int> {
   if not circuit.can_scan(@nets) { return [] }
 
-  var steps = copy @stuck_steps, shown = List<Int>()
-  for switch in closed { add_steps(edit steps, circuit, @present, @nets, switch) }
-  for column in 0..circuit.columns.size { shown.append(@scan(circuit, steps, column)) }
+  var steps = List<Step>(), shown = List<Int>()
+  for switch in closed { @add_steps(switch, edit steps) }
+  for number in @stuck_closed { @add_steps(circuit.switches[number], edit steps) }
+  for column in 0..circuit.columns.size { @scan(circuit, steps, column, edit shown) }
   tidied(shown)
 }
 
+// Adds the steps through a switch that's closed, unless it's stuck open.
+fn Damage.add_steps(self, switch: Contact, edit steps: List<Step>) {
+  if @stuck_open.has(switch.number) { return }
+
+  (column, row) = (@nets.label(switch.column_side), @nets.label(switch.row_side))
+  steps.push(Step { from: column, to: row })
+  if @shorted_diodes.has(switch.number) { steps.push(Step { from: row, to: column }) }
+}
+
 // Does what the board does for one column: pulls it low, and reads the rows.
-fn Damage.scan(self, circuit: Circuit, steps: [Step], column: Size) -> List<Int> {
-  var is_low = List.filled(circuit.points.size, false), shown = List<Int>()
+fn Damage.scan(self, circuit: Circuit, steps: [Step], column: Size, edit shown: List<Int>) {
+  var is_low = List.filled(circuit.points.size, false)
   is_low[@nets.label(ground)] = true
   if not @dead_columns[column] { is_low[@nets.label(circuit.columns[column].point)] = true }
   spread(edit is_low, steps)
@@ -75,8 +86,6 @@ fn Damage.scan(self, circuit: Circuit, steps: [Step], column: Size) -> List<Int>
     if not is_low[@nets.label(line.point)] or @dead_rows[row] { continue }
     if circuit.numbers.get(Place { column, row }) is some(number) { shown.push(number) }
   }
-
-  shown
 }
 
 fn spread(edit is_low: List<Bool>, steps: [Step]) {
@@ -92,23 +101,6 @@ fn spread(edit is_low: List<Bool>, steps: [Step]) {
   }
 }
 
-// Adds the steps through a switch that's closed, unless it's stuck open.
-fn add_steps(
-  edit steps: List<Step>,
-  circuit: Circuit,
-  present: FaultSet,
-  nets: Nets,
-  switch: Contact,
-) {
-  if present.has(circuit, switch.name, :stuck_open) { return }
-
-  (column, row) = (nets.label(switch.column_side), nets.label(switch.row_side))
-  steps.push(Step { from: column, to: row })
-  if present.has(circuit, switch.name, :shorted_diode) {
-    steps.push(Step { from: row, to: column })
-  }
-}
-
 fn FaultSet.new(circuit: Circuit, positions: [Size]) -> FaultSet {
   var is_present = List.filled(circuit.faults.size, false)
   for at in positions { is_present[at] = true }
@@ -121,4 +113,13 @@ fn FaultSet.has_any(self, circuit: Circuit, part: Str) -> Bool {
 
 fn FaultSet.has(self, circuit: Circuit, part: Str, kind: FaultKind) -> Bool {
   circuit.find_fault(part, kind) is some(at) and @is_present[at]
+}
+
+fn FaultSet.switches_with(self, circuit: Circuit, kind: FaultKind) -> Set<Int> {
+  var numbers = Set<Int>()
+  for number, switch in circuit.switches {
+    if @has(circuit, switch.name, kind) { numbers.add(number) }
+  }
+
+  numbers
 }

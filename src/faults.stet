@@ -18,6 +18,17 @@ pub type FaultKind =
   // With several, it's at the point where the line begins on the board.
   | grounded_line
 
+// What a fault gives the current.
+pub type Paths = more | fewer
+
+pub fn FaultKind.paths(self) -> Paths {
+  match self {
+    :stuck_closed | :shorted_diode | :grounded_line => :more
+    :blown_fuse | :broken_wire | :unplugged | :bad_pin | :dead_load | :stuck_open | :dead_line =>
+      :fewer
+  }
+}
+
 // One thing wrong with one part, which has the name that the wiring gave it.
 pub data Fault { part: Text, kind: FaultKind }
 

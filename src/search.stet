@@ -2,6 +2,7 @@
 // rising positions of its faults in `Circuit.faults`.
 
 import ./circuit { Circuit }
+import ./gaps { find_gaps }
 import ./history { History }
 
 // Returns each single fault that fits the history.
@@ -14,9 +15,12 @@ pub fn single_explanations(circuit: Circuit, history: History) -> List<List<Size
 // they are within the limit.
 pub fn smallest_explanations(circuit: Circuit, history: History, limit: Size) -> List<List<Size>> {
   var starts: List<List<Size>> = [[]]
-  for _ in 0..limit {
-    starts = each_once(starts.flat_map(start => extensions(circuit, start)))
-    explanations = starts.filter(start => history.fits(circuit, start))
+  for size in 1..=limit {
+    if size > 1 {
+      starts = each_once(starts.flat_map(start => extensions(circuit, history, start)))
+    }
+
+    explanations = starts.flat_map(start => completions(circuit, history, start))
     if not explanations.is_empty() { return explanations }
   }
 
@@ -30,14 +34,33 @@ pub fn each_once(take combinations: List<List<Size>>) -> List<List<Size>> {
   combinations
 }
 
-// Returns the combinations that have one more fault than this one.
-fn extensions(circuit: Circuit, start: [Size]) -> List<List<Size>> {
-  others = List.filled_by(circuit.faults.size, at => at).filter(at => can_add(circuit, start, at))
-  others.map(at => with_fault(start, at))
+// Returns the explanations that have one more fault than this start.
+fn completions(circuit: Circuit, history: History, start: [Size]) -> List<List<Size>> {
+  found = find_gaps(circuit, history, start)
+  var culprits =
+    others(circuit, start).filter(at => found.all(gap => gap.is_helped_by(circuit, at)))
+  for gap in found { culprits = gap.lone_culprits(circuit, culprits) }
+  culprits.map(at => with_fault(start, at)).filter(longer => history.fits(circuit, longer))
 }
 
-fn can_add(circuit: Circuit, start: [Size], fault: Size) -> Bool {
-  start.all(at => at != fault and not circuit.faults[at].rules_out(circuit.faults[fault]))
+// Returns ways to add a fault to this start. Each longer explanation that has the start's faults
+// has those of one of these.
+fn extensions(circuit: Circuit, history: History, start: [Size]) -> List<List<Size>> {
+  all = others(circuit, start)
+  var fewest = copy all
+  for gap in find_gaps(circuit, history, start) {
+    culprits = gap.culprits(circuit, all)
+    if culprits.size < fewest.size { fewest = culprits }
+  }
+
+  fewest.map(at => with_fault(start, at))
+}
+
+// Returns the faults that can be added to these.
+fn others(circuit: Circuit, start: [Size]) -> List<Size> {
+  List.filled_by(circuit.faults.size, at => Size(at)).filter(other => {
+    start.all(at => at != other and not circuit.faults[at].rules_out(circuit.faults[other]))
+  })
 }
 
 fn with_fault(start: [Size], fault: Size) -> List<Size> {

@@ -18,6 +18,10 @@ dist/checks
 compile large
 dist/large 16
 
+compile neglected
+dist/neglected 10 0
+dist/neglected 4 8
+
 compile workshop
 compile restorer
 dist/restorer dist/workshop

@@ -15,6 +15,10 @@ static void expect(bool is_true, const char *condition, const char *file, int li
   exit(1);
 }
 
+static inline bool is_same_text(pinball_Text a, pinball_Text b) {
+  return a.size == b.size && memcmp(a.data, b.data, a.size) == 0;
+}
+
 static pinball_Diagnosis diagnose(const pinball_Machine *machine, pinball_ObservationSlice notes,
                                   pinball_OfferList offers) {
   pinball_DiagnosisOrMistake result =
@@ -54,8 +58,7 @@ static inline size_t expect_to_find(const pinball_Machine *machine, pinball_Offe
 
   EXPECT(diagnosis.verdict == pinball_Verdict_found && diagnosis.suspects.size == 1);
   pinball_Fault found = diagnosis.suspects.data[0];
-  EXPECT(found.kind == fault.kind && found.part.size == fault.part.size);
-  EXPECT(memcmp(found.part.data, fault.part.data, fault.part.size) == 0);
+  EXPECT(found.kind == fault.kind && is_same_text(found.part, fault.part));
 
   pinball_drop_Diagnosis(&diagnosis);
   for (size_t i = 0; i < count; i++) pinball_drop_Reading(&notes[i].reading);

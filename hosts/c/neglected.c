@@ -1,0 +1,111 @@
+// Times `follow` with a limit of 3, after whole checkouts of an 8 by 8 machine with up to five
+// random faults. Its arguments are how many machines to try with each number of faults, and how many
+// of their switches are closed at rest.
+#include "large.h"
+
+enum { LIMIT = 3, MOST_FAULTS = 5, MOST_SECONDS = 5 };
+
+typedef struct { pinball_Entry *data; size_t size; } Log;
+
+static void observe(const pinball_Machine *machine, pinball_FaultSlice faults, pinball_Test test, Log *log) {
+  pinball_ReadingOrMistake seen = pinball_Machine_predict_together(machine, faults, &test);
+  EXPECT(seen.kind == pinball_ReadingOrMistake_ok);
+  PUSH(*log, .kind = pinball_Entry_observed, .observed = {test, seen.ok});
+}
+
+// Holds nothing, holds each switch alone and energizes each lamp, from the first or from the last.
+static void check_out(const pinball_Machine *machine, const pinball_Wiring *wiring, pinball_FaultSlice faults,
+                      bool is_backward, Log *log) {
+  observe(machine, faults, (pinball_Test){.kind = pinball_Test_hold}, log);
+  size_t count = wiring->loads.size;  // There are as many switches.
+  for (size_t i = 0; i < count; i++) {
+    int64_t *number = &wiring->grid.switches.data[is_backward ? count - 1 - i : i].number;
+    observe(machine, faults, (pinball_Test){.kind = pinball_Test_hold, .hold = {number, 1, 0}}, log);
+  }
+  for (size_t i = 0; i < count; i++) {
+    pinball_Text lamp = wiring->loads.data[is_backward ? count - 1 - i : i].name;
+    observe(machine, faults, (pinball_Test){.kind = pinball_Test_energize, .energize = lamp}, log);
+  }
+}
+
+// The kind is drawn first half of the time, so that the rare kinds come up too.
+static pinball_Fault any_fault(pinball_FaultList all) {
+  pinball_FaultKind kind = (pinball_FaultKind)(rand() % (pinball_FaultKind_grounded_line + 1));
+  pinball_Fault fault;
+  int tries = rand() % 2 ? 1 : 100;
+  do fault = all.data[(size_t)rand() % all.size];
+  while (fault.kind != kind && --tries > 0);
+  return fault;
+}
+
+static void draw_from_different_parts(pinball_FaultList all, pinball_Fault *faults, size_t count) {
+  for (size_t drawn = 0; drawn < count;) {
+    faults[drawn] = any_fault(all);
+    size_t first = 0;
+    while (!is_same_text(faults[first].part, faults[drawn].part)) first++;
+    if (first == drawn) drawn++;
+  }
+}
+
+// Returns how long it took, and counts the machines that nothing explains.
+static double follow(const pinball_Machine *machine, Log log, pinball_OfferList offers, size_t fault_count,
+                     int *unexplained) {
+  double start = seconds();
+  pinball_ProgressOrMistake result = pinball_Machine_follow(
+      machine, (pinball_EntrySlice){log.data, log.size}, (pinball_OfferSlice){offers.data, offers.size}, LIMIT);
+  double taken = seconds() - start;
+
+  EXPECT(result.kind == pinball_ProgressOrMistake_ok && taken < MOST_SECONDS);
+  EXPECT((size_t)result.ok.fault_count <= fault_count);
+  EXPECT(fault_count > LIMIT || result.ok.verdict != pinball_Verdict_unexplained);
+  *unexplained += result.ok.verdict == pinball_Verdict_unexplained;
+  pinball_drop_Progress(&result.ok);
+  return taken;
+}
+
+// Each machine is checked out, has one fault repaired, and is checked out again.
+static void time_machines(const pinball_Wiring *wiring, int rounds) {
+  pinball_MachineOrWiringProblem made = pinball_Machine_new(wiring);
+  EXPECT(made.kind == pinball_MachineOrWiringProblem_ok);
+  pinball_FaultList all = pinball_Machine_faults(&made.ok);
+  pinball_OfferList offers = pinball_Machine_usual_tests(&made.ok, &efforts);
+
+  for (size_t count = 1; count <= MOST_FAULTS; count++) {
+    double total = 0, longest = 0;
+    int unexplained = 0;
+    for (int round = 0; round < rounds; round++) {
+      pinball_Fault faults[MOST_FAULTS];
+      draw_from_different_parts(all, faults, count);
+      Log log = {0};
+      for (size_t repairs = 0; repairs <= 1; repairs++) {
+        if (repairs) PUSH(log, .kind = pinball_Entry_repaired, .repaired = faults[0].part);
+        check_out(&made.ok, wiring, (pinball_FaultSlice){faults + repairs, count - repairs}, round % 2, &log);
+        double taken = follow(&made.ok, log, offers, count, &unexplained);
+        total += taken;
+        if (taken > longest) longest = taken;
+      }
+
+      for (size_t i = 0; i < log.size; i++) {
+        if (log.data[i].kind == pinball_Entry_observed) pinball_drop_Reading(&log.data[i].observed.reading);
+      }
+      free(log.data);
+    }
+    printf("  %zu faults: %.3f s on average, and %.3f s at most. %d of %d calls were unexplained.\n",
+           count, total / (2 * rounds), longest, unexplained, 2 * rounds);
+  }
+
+  pinball_drop_OfferList(&offers);
+  pinball_drop_FaultList(&all);
+  pinball_drop_Machine(&made.ok);
+}
+
+int main(int argument_count, char **arguments) {
+  EXPECT(argument_count == 3);
+  pinball_Wiring wiring = describe(8);
+  pinball_SwitchList switches = wiring.grid.switches;
+  size_t closed = (size_t)atoi(arguments[2]);
+  for (size_t i = 0; i < closed; i++) switches.data[i * 5 % switches.size].is_closed_at_rest = true;
+
+  printf("With %zu switches closed at rest:\n", closed);
+  time_machines(&wiring, atoi(arguments[1]));
+}
