@@ -47,3 +47,5 @@ None.
 - A description or a call with several slips is refused for just one of them.
 - With `--faults`, the workshop asks the open complaints again from the oldest. It stops at
   `repaired`, `nothing_wrong` and `unexplained`. `undo` takes back the last answer or repair.
+- With `--faults 2` or `3` and a silent switch, the workshop first asks what does show while that's
+  held, since a second fault may make others show.

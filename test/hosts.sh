@@ -91,6 +91,96 @@ One fault explains these results:
   right target: shorted diode
 END
 
+# The outhole is stuck closed, and the bumper is stuck open. Each is repaired, and then retested.
+session '11\n11 32\n11 21\nyes\nwhat\nrepaired J9\nrepaired outhole\nrepaired tilt\nundo\nrepaired bumper\n22\n32\n21\n' --faults 2 22 <<'END'
+Take the balls out first.
+At any question, you can type undo, or repaired and the name of a part.
+Hold 22. Which switches show? (numbers, or none)
+No single fault explains these results. It takes 2, counting any that you've repaired.
+8 suspects.
+Hold 32. Which switches show? (numbers, or none)
+No single fault explains these results. It takes 2, counting any that you've repaired.
+4 suspects.
+  green-red, sling to bumper: broken + outhole: stuck closed
+  J2-2: bad pin + outhole: stuck closed
+  column 2: dead on the board + outhole: stuck closed
+  outhole: stuck closed + bumper: stuck open
+Hold 21. Which switches show? (numbers, or none)
+No single fault explains these results. It takes 2, counting any that you've repaired.
+2 suspects.
+  green-red, sling to bumper: broken + outhole: stuck closed
+  outhole: stuck closed + bumper: stuck open
+Power off. Is there continuity from sling column lug to bumper column lug? (yes or no)
+No single fault explains these results. It takes 2, counting any that you've repaired.
+This is what's left to repair:
+  outhole: stuck closed + bumper: stuck open
+What have you repaired? (repaired PART, or undo)
+Sorry, that isn't an answer.
+No single fault explains these results. It takes 2, counting any that you've repaired.
+This is what's left to repair:
+  outhole: stuck closed + bumper: stuck open
+What have you repaired? (repaired PART, or undo)
+Sorry, there's no part named J9.
+No single fault explains these results. It takes 2, counting any that you've repaired.
+This is what's left to repair:
+  outhole: stuck closed + bumper: stuck open
+What have you repaired? (repaired PART, or undo)
+No single fault explains these results. It takes 2, counting any that you've repaired.
+This is what's left to repair:
+  bumper: stuck open
+What have you repaired? (repaired PART, or undo)
+No single fault explains these results. It takes 2, counting any that you've repaired.
+This is what's left to repair:
+  bumper: stuck open
+What have you repaired? (repaired PART, or undo)
+No single fault explains these results. It takes 2, counting any that you've repaired.
+This is what's left to repair:
+  bumper: stuck open
+What have you repaired? (repaired PART, or undo)
+No single fault explains these results. It takes 2, counting any that you've repaired.
+The repairs may have mended it. Retest what failed.
+Hold 22. Which switches show? (numbers, or none)
+No single fault explains these results. It takes 2, counting any that you've repaired.
+The repairs may have mended it. Retest what failed.
+Hold 32. Which switches show? (numbers, or none)
+No single fault explains these results. It takes 2, counting any that you've repaired.
+The repairs may have mended it. Retest what failed.
+Hold 21. Which switches show? (numbers, or none)
+No single fault explains these results. It takes 2, counting any that you've repaired.
+It's repaired. Each test that failed has passed since.
+END
+
+# A repair is taken at any question. No two faults then explain what shows.
+session 'repaired F1\n11 12 21\n' --faults 2 <<'END'
+Take the balls out first.
+At any question, you can type undo, or repaired and the name of a part.
+52 suspects.
+Hold 32. Which switches show? (numbers, or none)
+51 suspects.
+Hold 32. Which switches show? (numbers, or none)
+No single fault explains these results.
+Nor do up to 2 together.
+END
+
+# With --faults 1, a silent switch needs no question. The input may end at the wait for a repair.
+printf '21\nnone\nyes\nno\n' | dist/workshop 22 --faults 1 > dist/session.txt
+tail -n 3 dist/session.txt > dist/ending.txt
+diff -u - dist/ending.txt <<'END'
+One fault explains these results:
+  J3-2: bad pin
+What have you repaired? (repaired PART, or undo)
+END
+
+# A name that isn't UTF-8 is refused like any other. Without --faults, a repair isn't an answer.
+printf 'repaired \377\n' | dist/workshop --faults 3 | grep -aq "^Sorry, there's no part named"
+printf 'repaired F1\n' | dist/workshop | grep -q "^Sorry, that isn't an answer"
+
+for arguments in '--faults' '--faults 0' '--faults 4' '--faults 2x' '--faults 2 --faults 2' '11 12'; do
+  status=0
+  dist/workshop $arguments < /dev/null 2> /dev/null || status=$?
+  [ $status = 2 ]
+done
+
 # From here on, the left target is closed at rest.
 compile workshop -DHAS_OPTO=true
 compile restorer -DHAS_OPTO=true

@@ -1,5 +1,6 @@
 // A small workshop program. It asks for one test after another on the sample machine, until no
-// test could tell it more. The notes and all of the wording are kept here.
+// test could tell it more. With --faults, it allows several faults, and follows them through their
+// repairs. The notes and all of the wording are kept here.
 #include <errno.h>
 #include <inttypes.h>
 #include <stdio.h>
@@ -9,8 +10,9 @@
 
 enum { MOST_SUSPECTS_LISTED = 6 };
 
-// Each note's test is borrowed from the offers, and its switch numbers come from `grow`.
-typedef struct { pinball_Observation *data; size_t size; } Notes;
+// Each note's test is borrowed from the offers, and its switch numbers come from `grow`. A repair's
+// name is borrowed from `repairable`, which has the machine's faults with --faults, and else none.
+typedef struct { pinball_Entry *data; size_t size; pinball_FaultList repairable; } Notes;
 
 static void *grow(void *items, size_t count, size_t item_size) {
   void *grown = realloc(items, count * item_size);
@@ -18,14 +20,30 @@ static void *grow(void *items, size_t count, size_t item_size) {
   return grown;
 }
 
-static void add_note(Notes *notes, pinball_Test test, pinball_Reading reading) {
+static void add_entry(Notes *notes, pinball_Entry entry) {
   notes->data = grow(notes->data, notes->size + 1, sizeof *notes->data);
-  notes->data[notes->size++] = (pinball_Observation){.test = test, .reading = reading};
+  notes->data[notes->size++] = entry;
+}
+
+static void add_note(Notes *notes, pinball_Test test, pinball_Reading reading) {
+  add_entry(notes, (pinball_Entry){.kind = pinball_Entry_observed, .observed = {test, reading}});
+}
+
+// The name is looked up here, since what's typed may not be UTF-8, as the library needs.
+static void add_repair(Notes *notes, const char *name) {
+  for (size_t i = 0; i < notes->repairable.size; i++) {
+    pinball_Text part = notes->repairable.data[i].part;
+    if (part.size != strlen(name) || memcmp(part.data, name, part.size) != 0) continue;
+    add_entry(notes, (pinball_Entry){.kind = pinball_Entry_repaired, .repaired = part});
+    return;
+  }
+  printf("Sorry, there's no part named %s.\n", name);
 }
 
 static void drop_last_note(Notes *notes) {
-  pinball_Reading reading = notes->data[--notes->size].reading;
-  if (reading.kind == pinball_Reading_shows) free(reading.shows.data);
+  pinball_Entry entry = notes->data[--notes->size];
+  if (entry.kind != pinball_Entry_observed) return;
+  if (entry.observed.reading.kind == pinball_Reading_shows) free(entry.observed.reading.shows.data);
 }
 
 static void print_message(pinball_Text message) {
@@ -33,7 +51,8 @@ static void print_message(pinball_Text message) {
   pinball_drop_Text(&message);
 }
 
-static void print_suspects(pinball_FaultList suspects) {
+// Prints faults that go together on one line.
+static void print_suspect(const pinball_Fault *faults, size_t count) {
   static const char *const kinds[] = {
     [pinball_FaultKind_blown_fuse] = "blown",
     [pinball_FaultKind_broken_wire] = "broken",
@@ -46,23 +65,54 @@ static void print_suspects(pinball_FaultList suspects) {
     [pinball_FaultKind_dead_line] = "dead on the board",
     [pinball_FaultKind_grounded_line] = "shorted to ground",
   };
-  for (size_t i = 0; i < suspects.size; i++) {
-    printf("  %.*s: %s\n", PRINTED(suspects.data[i].part), kinds[suspects.data[i].kind]);
+  if (count == 0) printf("  nothing, since the repairs");
+  for (size_t i = 0; i < count; i++) {
+    printf("%s%.*s: %s", i == 0 ? "  " : " + ", PRINTED(faults[i].part), kinds[faults[i].kind]);
   }
+  puts("");
 }
 
-static void print_diagnosis(const pinball_Diagnosis *diagnosis) {
+// Returns whether the suspects should be listed next.
+static bool print_verdict(pinball_Verdict verdict, size_t suspect_count) {
   static const char *const verdicts[] = {
     [pinball_Verdict_nothing_wrong] = "Every result is normal, and no suspect is left.",
     [pinball_Verdict_unexplained] = "No single fault explains these results.",
     [pinball_Verdict_unconfirmed] = "Every result is normal, but these aren't ruled out:",
     [pinball_Verdict_found] = "One fault explains these results:",
     [pinball_Verdict_tied] = "No test on offer tells these apart:",
+    [pinball_Verdict_retest] = "The repairs may have mended it. Retest what failed.",
+    [pinball_Verdict_repaired] = "It's repaired. Each test that failed has passed since.",
   };
-  bool has_verdict = diagnosis->verdict != pinball_Verdict_keep_testing;
-  if (has_verdict) puts(verdicts[diagnosis->verdict]);
-  else printf("%zu suspects.\n", diagnosis->suspects.size);
-  if (has_verdict || diagnosis->suspects.size <= MOST_SUSPECTS_LISTED) print_suspects(diagnosis->suspects);
+  if (verdict == pinball_Verdict_keep_testing) {
+    printf("%zu suspects.\n", suspect_count);
+    return suspect_count <= MOST_SUSPECTS_LISTED;
+  }
+  puts(verdicts[verdict]);
+  return verdict != pinball_Verdict_retest && verdict != pinball_Verdict_repaired;
+}
+
+static void print_diagnosis(const pinball_Diagnosis *diagnosis) {
+  if (!print_verdict(diagnosis->verdict, diagnosis->suspects.size)) return;
+  for (size_t i = 0; i < diagnosis->suspects.size; i++) print_suspect(&diagnosis->suspects.data[i], 1);
+}
+
+static void print_progress(const pinball_Progress *progress, int64_t limit) {
+  bool has_several = progress->fault_count > 1;
+  if (has_several) {
+    printf("No single fault explains these results. It takes %d, counting any that you've repaired.\n",
+           (int)progress->fault_count);
+  }
+
+  bool is_listed = true;
+  if (has_several && progress->verdict == pinball_Verdict_found) puts("This is what's left to repair:");
+  else is_listed = print_verdict(progress->verdict, progress->suspects.size);
+  for (size_t i = 0; is_listed && i < progress->suspects.size; i++) {
+    print_suspect(progress->suspects.data[i].data, progress->suspects.data[i].size);
+  }
+
+  if (progress->verdict == pinball_Verdict_unexplained && limit > 1) {
+    printf("Nor do up to %" PRId64 " together.\n", limit);
+  }
 }
 
 static bool is_closed_at_rest(int64_t number) {
@@ -111,7 +161,6 @@ static void print_question(const pinball_Test *test) {
       printf("Power off. Does the diode of switch %" PRId64 " block in reverse? (yes or no)\n", test->diode);
       break;
   }
-  fflush(stdout);
 }
 
 // Returns false if the line isn't a reading. The library checks that it suits the test.
@@ -140,32 +189,37 @@ static bool parse_reading(const char *line, pinball_Reading *reading) {
   return true;
 }
 
-// Asks for a test, and changes the notes by the answer. Returns false at the end of the input.
+// Asks for a test, or with NULL for a repair, and changes the notes by the answer. Returns false at
+// the end of the input.
 static bool ask(const pinball_Test *test, Notes *notes) {
-  print_question(test);
+  static const char repaired[] = "repaired ";
+  if (test) print_question(test);
+  else puts("What have you repaired? (repaired PART, or undo)");
+  fflush(stdout);
+
   char *line = NULL;
   size_t capacity = 0;
   bool has_answer = getline(&line, &capacity, stdin) >= 0;
   if (has_answer) {
     line[strcspn(line, "\r\n")] = '\0';
     pinball_Reading reading;
+    bool is_repair = notes->repairable.size > 0 && strncmp(line, repaired, strlen(repaired)) == 0;
     if (strcmp(line, "undo") == 0 && notes->size > 0) drop_last_note(notes);
-    else if (parse_reading(line, &reading)) add_note(notes, *test, reading);
+    else if (is_repair) add_repair(notes, line + strlen(repaired));
+    else if (test && parse_reading(line, &reading)) add_note(notes, *test, reading);
     else puts("Sorry, that isn't an answer.");
   }
   free(line);
   return has_answer;
 }
 
-// Returns the position of the offer to do next, if any is worth doing. The library only suggests a
-// test that separates two suspects, so those that normal results have left are tried by the easiest
-// of their symptoms. No offer separates them, so they all have the same ones.
-static pinball_IntOrNone next_offer(const pinball_Machine *machine, pinball_OfferSlice offers,
-                                    const pinball_Diagnosis *diagnosis) {
-  if (diagnosis->verdict != pinball_Verdict_unconfirmed) return diagnosis->next;
-
-  pinball_IntListOrMistake symptoms = pinball_Machine_symptoms(machine, &diagnosis->suspects.data[0], offers);
-  if (symptoms.kind != pinball_IntListOrMistake_ok) abort();  // `diagnose` has accepted the offers.
+// The library only suggests a test that separates two suspects, so those that normal results have
+// left are tried by the easiest of their symptoms, if they have any. No offer separates them, so they
+// all have the same ones.
+static pinball_IntOrNone easiest_symptom(const pinball_Machine *machine, pinball_OfferSlice offers,
+                                         const pinball_Fault *suspect) {
+  pinball_IntListOrMistake symptoms = pinball_Machine_symptoms(machine, suspect, offers);
+  if (symptoms.kind != pinball_IntListOrMistake_ok) abort();  // The search has accepted the offers.
 
   pinball_IntOrNone easiest = {.is_some = false};
   for (size_t i = 0; i < symptoms.ok.size; i++) {
@@ -178,34 +232,104 @@ static pinball_IntOrNone next_offer(const pinball_Machine *machine, pinball_Offe
   return easiest;
 }
 
-// Returns whether it reached a verdict.
+// Says what's wrong with the last note, and drops it, since the earlier ones have been accepted
+// already. Returns false if there's none.
+static bool take_back(pinball_Mistake *mistake, Notes *notes) {
+  print_message(pinball_Mistake_message(mistake));
+  pinball_drop_Mistake(mistake);
+  if (notes->size == 0) return false;
+  drop_last_note(notes);
+  return true;
+}
+
+// Looks for a single fault, by notes that have no repairs. Returns whether it reached a verdict.
 static bool search(const pinball_Machine *machine, pinball_OfferSlice offers, Notes *notes) {
   for (;;) {
-    pinball_ObservationSlice observations = {notes->data, notes->size};
-    pinball_DiagnosisOrMistake result = pinball_Machine_diagnose(machine, observations, offers);
+    pinball_Observation *observations = grow(NULL, notes->size + 1, sizeof *observations);
+    for (size_t i = 0; i < notes->size; i++) observations[i] = notes->data[i].observed;
+    pinball_DiagnosisOrMistake result =
+        pinball_Machine_diagnose(machine, (pinball_ObservationSlice){observations, notes->size}, offers);
+    free(observations);
     if (result.kind == pinball_DiagnosisOrMistake_failed) {
-      print_message(pinball_Mistake_message(&result.failed));
-      pinball_drop_Mistake(&result.failed);
-      if (notes->size == 0) return false;
-      drop_last_note(notes);  // The earlier ones have been accepted already.
+      if (!take_back(&result.failed, notes)) return false;
       continue;
     }
 
     print_diagnosis(&result.ok);
-    pinball_IntOrNone next = next_offer(machine, offers, &result.ok);
+    pinball_IntOrNone next = result.ok.next;
+    if (result.ok.verdict == pinball_Verdict_unconfirmed) {
+      next = easiest_symptom(machine, offers, &result.ok.suspects.data[0]);
+    }
     pinball_drop_Diagnosis(&result.ok);
     if (!next.is_some) return true;
     if (!ask(&offers.data[next.value].test, notes)) return false;
   }
 }
 
-// An argument is the number of a switch that's known not to show when it's held.
+// Returns false if no test is worth doing.
+static bool choose_test(const pinball_Machine *machine, pinball_OfferSlice offers, const Notes *notes,
+                        const pinball_Progress *progress, pinball_Test *test) {
+  if (progress->verdict == pinball_Verdict_retest) {
+    *test = notes->data[progress->open_complaints.data[0]].observed.test;
+    return true;
+  }
+
+  // While every result is normal, each suspect is a single fault.
+  pinball_IntOrNone next = progress->next;
+  if (progress->verdict == pinball_Verdict_unconfirmed) {
+    next = easiest_symptom(machine, offers, &progress->suspects.data[0].data[0]);
+  }
+  if (next.is_some) *test = offers.data[next.value].test;
+  return next.is_some;
+}
+
+// Follows up to this many faults through their repairs. Returns whether it reached a verdict.
+static bool follow(const pinball_Machine *machine, pinball_OfferSlice offers, Notes *notes, int64_t limit) {
+  for (;;) {
+    pinball_ProgressOrMistake result =
+        pinball_Machine_follow(machine, (pinball_EntrySlice){notes->data, notes->size}, offers, limit);
+    if (result.kind == pinball_ProgressOrMistake_failed) {
+      if (!take_back(&result.failed, notes)) return false;
+      continue;
+    }
+
+    print_progress(&result.ok, limit);
+    pinball_Test test;
+    bool has_test = choose_test(machine, offers, notes, &result.ok, &test);
+    bool needs_repair = result.ok.verdict == pinball_Verdict_found || result.ok.verdict == pinball_Verdict_tied;
+    pinball_drop_Progress(&result.ok);
+    if (!has_test && !needs_repair) return true;
+    if (!ask(has_test ? &test : NULL, notes)) return needs_repair;
+  }
+}
+
+typedef struct {
+  int64_t limit;  // It's 0 without --faults.
+  bool has_silent;
+  int64_t silent;  // The number of a switch that's known not to show when it's held.
+} Options;
+
+static bool parse_options(int argument_count, char **arguments, Options *options) {
+  for (int i = 1; i < argument_count; i++) {
+    char *end;
+    if (strcmp(arguments[i], "--faults") == 0 && options->limit == 0 && i + 1 < argument_count) {
+      options->limit = strtoll(arguments[++i], &end, 10);
+      if (options->limit < 1 || options->limit > 3) return false;
+    } else if (!options->has_silent) {
+      options->has_silent = true;
+      options->silent = strtoll(arguments[i], &end, 10);
+    } else {
+      return false;
+    }
+    if (*end) return false;
+  }
+  return true;
+}
+
 int main(int argument_count, char **arguments) {
-  int64_t silent = 0;
-  char *end = "";
-  if (argument_count == 2) silent = strtoll(arguments[1], &end, 10);
-  if (argument_count > 2 || *end) {
-    fputs("usage: workshop [SILENT_SWITCH]\n", stderr);
+  Options options = {0};
+  if (!parse_options(argument_count, arguments, &options)) {
+    fputs("usage: workshop [--faults 1|2|3] [SILENT_SWITCH]\n", stderr);
     return 2;
   }
 
@@ -221,19 +345,28 @@ int main(int argument_count, char **arguments) {
   bool has_closed_switches = explain_closed_switches();
 
   Notes notes = {0};
+  if (options.limit > 0) {
+    puts("At any question, you can type undo, or repaired and the name of a part.");
+    notes.repairable = pinball_Machine_faults(&made.ok);
+  }
+
   bool has_input = true;
-  if (argument_count == 2) {
-    // Switches that are closed at rest may show all the same, so the restorer has to say which do.
-    pinball_Test test = {.kind = pinball_Test_hold, .hold = {&silent, 1, 0}};
-    if (has_closed_switches) has_input = ask(&test, &notes);
+  if (options.has_silent) {
+    // Switches that are closed at rest may show all the same, and so may those that a second fault
+    // closes. Then the restorer has to say which do.
+    pinball_Test test = {.kind = pinball_Test_hold, .hold = {&options.silent, 1, 0}};
+    if (has_closed_switches || options.limit > 1) has_input = ask(&test, &notes);
     else add_note(&notes, test, (pinball_Reading){.kind = pinball_Reading_shows, .shows = {NULL, 0, 0}});
   }
 
   pinball_OfferList offers = pinball_Machine_usual_tests(&made.ok, &sample_efforts);
-  bool has_verdict = has_input && search(&made.ok, (pinball_OfferSlice){offers.data, offers.size}, &notes);
+  pinball_OfferSlice on_offer = {offers.data, offers.size};
+  bool has_verdict = has_input && (options.limit > 0 ? follow(&made.ok, on_offer, &notes, options.limit)
+                                                     : search(&made.ok, on_offer, &notes));
 
   while (notes.size > 0) drop_last_note(&notes);
   free(notes.data);
+  if (options.limit > 0) pinball_drop_FaultList(&notes.repairable);
   pinball_drop_OfferList(&offers);
   pinball_drop_Machine(&made.ok);
   return has_verdict ? 0 : 1;
