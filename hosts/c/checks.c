@@ -32,9 +32,31 @@ static void *find_every_fault(void *machine) {
   return NULL;
 }
 
-static void test_threads_that_share_a_machine(pinball_Machine *machine) {
+// The sling coil is dead and 11 is stuck closed, and then the coil is repaired.
+static void *follow_a_repair(void *machine) {
+  pinball_Test coil = {.kind = pinball_Test_energize, .energize = TEXT("sling coil")};
+  pinball_Entry log[] = {
+    {pinball_Entry_observed, .observed = {coil, {.kind = pinball_Reading_no}}},
+    {pinball_Entry_observed, .observed = {{.kind = pinball_Test_hold}, {pinball_Reading_shows, .shows = LIST(int64_t, 11)}}},
+    {pinball_Entry_repaired, .repaired = TEXT("sling coil")},
+    {pinball_Entry_observed, .observed = {coil, {.kind = pinball_Reading_yes}}},
+  };
+  for (int i = 0; i < 100; i++) {
+    pinball_ProgressOrMistake result =
+        pinball_Machine_follow(machine, (pinball_EntrySlice){log, 4}, (pinball_OfferSlice){NULL, 0}, 3);
+    EXPECT(result.kind == pinball_ProgressOrMistake_ok);
+    pinball_Progress progress = result.ok;
+    EXPECT(progress.verdict == pinball_Verdict_found && progress.fault_count == 2);
+    EXPECT(progress.suspects.data[0].size == 1 && is(progress.suspects.data[0].data[0].part, "outhole"));
+    EXPECT(progress.open_complaints.size == 1 && progress.open_complaints.data[0] == 1);
+    pinball_drop_Progress(&progress);
+  }
+  return NULL;
+}
+
+static void test_threads_that_share_a_machine(pinball_Machine *machine, void *work(void *)) {
   pthread_t threads[4];
-  for (int i = 0; i < 4; i++) EXPECT(pthread_create(&threads[i], NULL, find_every_fault, machine) == 0);
+  for (int i = 0; i < 4; i++) EXPECT(pthread_create(&threads[i], NULL, work, machine) == 0);
   for (int i = 0; i < 4; i++) EXPECT(pthread_join(threads[i], NULL) == 0);
 }
 
@@ -91,7 +113,8 @@ int main(void) {
   EXPECT(made.kind == pinball_MachineOrWiringProblem_ok);
 
   test_a_broken_power_wire(&made.ok);
-  test_threads_that_share_a_machine(&made.ok);
+  test_threads_that_share_a_machine(&made.ok, find_every_fault);
+  test_threads_that_share_a_machine(&made.ok, follow_a_repair);
   test_changing_an_effort(&made.ok);
   test_two_faults_at_once(&made.ok);
   test_a_bad_description();

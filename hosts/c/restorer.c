@@ -1,5 +1,6 @@
 // Plays a restorer at the workshop program, whose path is its argument. Whatever is wrong with the
 // sample machine, true answers have to end in that fault, and for a sound one in no suspect.
+// With --faults 2, true answers and the repairs that it calls for have to see it through any two.
 #include <inttypes.h>
 #include <sys/wait.h>
 #include <unistd.h>
@@ -11,7 +12,7 @@ enum { MOST_QUESTIONS = 100 };
 
 typedef struct { pid_t id; FILE *screen, *keyboard; } Workshop;
 
-static Workshop start(const char *path, const char *argument) {
+static Workshop start(const char *path, const char *first, const char *second) {
   int screen[2], keyboard[2];
   EXPECT(pipe(screen) == 0 && pipe(keyboard) == 0);
   pid_t id = fork();
@@ -21,12 +22,19 @@ static Workshop start(const char *path, const char *argument) {
     dup2(screen[1], STDOUT_FILENO);
     close(keyboard[1]);
     close(screen[0]);
-    execl(path, path, argument, (char *)NULL);
+    execl(path, path, first, second, (char *)NULL);
     _exit(127);
   }
   close(keyboard[0]);
   close(screen[1]);
   return (Workshop){id, fdopen(screen[0], "r"), fdopen(keyboard[1], "w")};
+}
+
+static void finish(Workshop workshop) {
+  fclose(workshop.screen);
+  fclose(workshop.keyboard);
+  int status;
+  EXPECT(waitpid(workshop.id, &status, 0) == workshop.id && status == 0);
 }
 
 static pinball_Text text_up_to(const char *line, const char *words) {
@@ -99,7 +107,7 @@ static void write_right_ending(char *ending, size_t size, pinball_FaultOrNone fa
 // Answers every question, and returns whether what's printed after the last is right.
 static bool ends_right(const char *path, const char *argument, const pinball_Machine *machine,
                        pinball_FaultOrNone fault) {
-  Workshop workshop = start(path, argument);
+  Workshop workshop = start(path, argument, NULL);
   char line[200], ending[2000] = "", right_ending[200];
   int question_count = 0;
   while (fgets(line, sizeof line, workshop.screen)) {
@@ -116,11 +124,7 @@ static bool ends_right(const char *path, const char *argument, const pinball_Mac
     ending[0] = '\0';
   }
 
-  fclose(workshop.screen);
-  fclose(workshop.keyboard);
-  int status;
-  EXPECT(waitpid(workshop.id, &status, 0) == workshop.id && status == 0);
-
+  finish(workshop);
   write_right_ending(right_ending, sizeof right_ending, fault);
   if (strcmp(ending, right_ending) == 0) return true;
   fprintf(stderr, "The workshop should end with\n%sbut ends with\n%s\n", right_ending, ending);
@@ -148,6 +152,65 @@ static bool always_ends_right(const char *path, const pinball_Machine *machine, 
   return is_right;
 }
 
+// Removes a part's faults, and returns how many are left. Each pin is named after its connector.
+static size_t repair(pinball_Text part, pinball_Fault *faults, size_t count) {
+  size_t left = 0;
+  for (size_t i = 0; i < count; i++) {
+    pinball_Text mended = faults[i].part;
+    if (faults[i].kind == pinball_FaultKind_bad_pin && part.size == strlen("J1")) mended.size = part.size;
+    if (!is_same_text(mended, part)) faults[left++] = faults[i];
+  }
+  return left;
+}
+
+// Answers every question, and repairs the first part of the last suspect whenever it's asked to.
+// Returns how many repairs that took. A fault that no question has shown may be left at the end.
+static int follow_pair(const char *path, const pinball_Machine *machine, pinball_Fault a, pinball_Fault b) {
+  Workshop workshop = start(path, "--faults", "2");
+  pinball_Fault faults[] = {a, b};
+  size_t count = 2;
+  char line[200], last_line[200] = "";
+  int question_count = 0, repair_count = 0;
+  while (fgets(line, sizeof line, workshop.screen)) {
+    int64_t held[4];
+    pinball_Test test;
+    if (read_question(line, held, &test)) {
+      EXPECT(++question_count <= MOST_QUESTIONS);
+      pinball_ReadingOrMistake seen =
+          pinball_Machine_predict_together(machine, (pinball_FaultSlice){faults, count}, &test);
+      EXPECT(seen.kind == pinball_ReadingOrMistake_ok);
+      type_answer(workshop.keyboard, seen.ok);
+      pinball_drop_Reading(&seen.ok);
+    } else if (after(line, "What have you repaired?")) {
+      EXPECT(++repair_count <= MOST_QUESTIONS);
+      pinball_Text part = text_up_to(after(last_line, "  "), ":");
+      count = repair(part, faults, count);
+      fprintf(workshop.keyboard, "repaired %.*s\n", PRINTED(part));
+      fflush(workshop.keyboard);
+    }
+    strcpy(last_line, line);
+  }
+
+  finish(workshop);
+  if (after(last_line, "It's repaired.")) EXPECT(count < 2);
+  else EXPECT(after(last_line, "Every result is normal, and no suspect is left.") && repair_count == 0);
+  return repair_count;
+}
+
+static void follow_every_pair(const char *path, const pinball_Machine *machine, pinball_FaultList faults) {
+  int pair_count = 0, repair_count = 0;
+  for (size_t i = 0; i < faults.size; i++) {
+    for (size_t j = 0; j < i; j++) {
+      pinball_Fault a = faults.data[j], b = faults.data[i];
+      if (is_same_text(a.part, b.part) && a.kind == pinball_FaultKind_stuck_open &&
+          b.kind == pinball_FaultKind_stuck_closed) continue;
+      repair_count += follow_pair(path, machine, a, b);
+      pair_count++;
+    }
+  }
+  printf("It followed all %d pairs of faults, through %d repairs.\n", pair_count, repair_count);
+}
+
 int main(int argument_count, char **arguments) {
   EXPECT(argument_count == 2);
   pinball_MachineOrWiringProblem made = pinball_Machine_new(&sample_wiring);
@@ -161,6 +224,7 @@ int main(int argument_count, char **arguments) {
   EXPECT(is_right);
 
   printf("The workshop found all %zu faults, and passed the sound machine.\n", faults.size);
+  follow_every_pair(arguments[1], &made.ok, faults);
   pinball_drop_FaultList(&faults);
   pinball_drop_Machine(&made.ok);
 }
