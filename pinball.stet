@@ -18,7 +18,7 @@ import ./src/readings {
 import ./src/search { each_once, single_explanations, smallest_explanations }
 import ./src/signature { Signature }
 import ./src/spec/checks { has_no_slip }
-import ./src/spec/copper { has_point }
+import ./src/spec/copper { listed, has_point }
 import ./src/spec/meter { can_be_fooled }
 import ./src/spec/outcomes { has_one_outcome, is_outcome }
 import ./src/spec/parts { faults_of, parts_of }
@@ -273,17 +273,17 @@ pub proof fn suspects_are_true_to_the_wiring(
       and machine.diagnose(observations, offers) returns diagnosis
       and every seen in observations { machine.predict(fault, seen.test) returns _ } {
     diagnosis.suspects.has(fault)
-      == every seen in observations { is_outcome(wiring, fault, seen.test, seen.reading) }
+      == every seen in observations { is_outcome(wiring, listed(fault), seen.test, seen.reading) }
   }
 
   if Machine(wiring) returns machine {
     prove every seen in observations {
       if machine.predict(fault, seen.test) returns predicted {
-        agree(predicted, seen.reading) == is_outcome(wiring, fault, seen.test, seen.reading)
+        agree(predicted, seen.reading) == is_outcome(wiring, listed(fault), seen.test, seen.reading)
       }
     } by {
       if machine.predict(fault, seen.test) returns predicted {
-        has_one_outcome(wiring, fault, seen.test, predicted, seen.reading)
+        has_one_outcome(wiring, listed(fault), seen.test, predicted, seen.reading)
       }
     }
   }
@@ -305,7 +305,7 @@ pub proof fn a_sound_machine_shows_its_closed_switches(wiring: Wiring, held: Lis
 
   if Machine(wiring) returns _ {
     prove every switch in wiring.grid.switches {
-      is_shown(wiring, none, held, switch) == should_be_closed(switch, held)
+      is_shown(wiring, [], held, switch) == should_be_closed(switch, held)
     } by {
       shows_what_should_be_closed(wiring, held, switch)
     }
@@ -319,7 +319,7 @@ pub proof fn a_sound_machine_is_never_blamed(
   observations: [Observation],
   offers: [Offer],
 ) {
-  require every seen in observations { is_outcome(wiring, none, seen.test, seen.reading) }
+  require every seen in observations { is_outcome(wiring, [], seen.test, seen.reading) }
   claim if Machine(wiring) returns machine
       and machine.diagnose(observations, offers) returns diagnosis
       and every seen in observations { machine.predict(none, seen.test) returns _ } {
@@ -331,7 +331,7 @@ pub proof fn a_sound_machine_is_never_blamed(
       if machine.predict(none, seen.test) returns predicted { agree(predicted, seen.reading) }
     } by {
       if machine.predict(none, seen.test) returns predicted {
-        has_one_outcome(wiring, none, seen.test, predicted, seen.reading)
+        has_one_outcome(wiring, [], seen.test, predicted, seen.reading)
       }
     }
   }
@@ -348,7 +348,7 @@ pub proof fn no_usual_test_can_be_fooled(wiring: Wiring, efforts: Efforts) {
 spec fn Machine.is_true_to(self, wiring: Wiring) -> Bool {
   every fault: Fault? {
     every test: Test {
-      if @predict(fault, test) returns reading { is_outcome(wiring, fault, test, reading) }
+      if @predict(fault, test) returns reading { is_outcome(wiring, listed(fault), test, reading) }
     }
   }
 }

@@ -12,8 +12,9 @@ import ./spec/checks {
   have_pins, have_starts, have_two_ends, is_apart, is_on_a_line, is_well_formed,
 }
 import ./spec/copper {
-  Lead, as_leads, copper, ends_at, has_board_at, has_board_power, has_pin_at, has_point, is_fed,
-  is_live, is_path, is_wired, leads_of, lines_of, shorts, unbroken, pins_of, starts_at,
+  listed, Lead, as_leads, copper, ends_at, has_board_at, has_board_power, has_pin_at, has_point,
+  is_fed, is_at, is_broken, is_live, is_path, is_wired, leads_of, lines_of, shorts, unbroken,
+  pins_of, starts_at,
 }
 import ./spec/meter { working }
 import ./spec/parts {
@@ -130,27 +131,78 @@ fn all_but_switches(wiring: Wiring) -> Circuit fails WiringProblem {
 
 // Works out which points are joined in a machine that has this fault, or in a sound one.
 pub fn Circuit.nets(self, fault: Fault?) -> Nets {
-  claim if @has_the_copper() { @are_nets_of(result, fault) }
+  claim if @has_the_copper() { @are_nets_of(result, listed(fault)) }
 
   @nets_where(
     part => fault is some(cause) and cause.part == part,
     line => has(fault, line, :grounded_line),
+    proof_only(listed(fault)),
   )
 }
 
 // The same for any faults, given which parts have one, and which lines are shorted to ground.
-pub fn Circuit.nets_where(self, is_faulty: fn(Str) -> Bool, is_grounded: fn(Str) -> Bool) -> Nets {
+pub fn Circuit.nets_where(
+  self,
+  is_faulty: fn(Str) -> Bool,
+  is_grounded: fn(Str) -> Bool,
+  causes: ProofOnly<List<Fault>>,
+) -> Nets {
+  spec is_matched = @has_the_copper() and @are_tests_for(is_faulty, is_grounded, causes)
+  claim if is_matched { @are_nets_of(result, causes) }
+
+  spec leads = leads_of(@wiring)
   var sets = UnionFind.new()
-  for conductor in @conductors {
+  for at, conductor in @conductors {
+    invariant if is_matched { @are_sets_of(sets, unbroken(leads[..at], causes)) }
+
     // Every fault of a conductor or a connector is a break, so its name is enough.
-    if is_faulty(conductor.span.name) { continue }
-    if conductor.connector is some(connector) and is_faulty(connector) { continue }
+    is_open =
+      is_faulty(conductor.span.name) or (conductor.connector is some(name) and is_faulty(name))
+    prove if is_matched {
+      conductor.span.name == leads[at].link.name and conductor.connector == leads[at].connector
+    }
+
+    prove if is_matched { is_open == is_broken(leads[at], causes) }
+    proof if is_matched { one_more_lead(leads, at, causes) }
+    if is_open { continue }
+
+    spec before = sets
     _ = sets.union(conductor.span.from, conductor.span.to)
+    proof if is_matched {
+      @joins_by_a_link(before, sets, unbroken(leads[..at], causes), leads[at].link)
+    }
   }
 
   for at in 0..@columns.size + @rows.size {
+    invariant if is_matched {
+      @are_sets_of(
+        sets,
+        unbroken(leads, causes) + shorts(lines_of(@wiring)[..at], @wiring.ground, causes),
+      )
+    }
+
     line = @line(at)
-    if is_grounded(line.name) { _ = sets.union(line.point, ground) }
+    spec lines = lines_of(@wiring)
+    prove if is_matched {
+      line.name == lines[at].name and @is_named(line.point, lines[at].point)
+    }
+
+    proof if is_matched {
+      one_more_line(unbroken(leads, causes), lines, at, @wiring.ground, causes)
+    }
+
+    if not is_grounded(line.name) { continue }
+
+    spec before = sets
+    _ = sets.union(line.point, ground)
+    proof if is_matched {
+      @joins_by_a_link(
+        before,
+        sets,
+        unbroken(leads, causes) + shorts(lines[..at], @wiring.ground, causes),
+        Link { name: lines[at].name, from: lines[at].point, to: @wiring.ground },
+      )
+    }
   }
 
   Nets { labels: sets.labels(@points.size).map(label => u32(label)) }
@@ -158,15 +210,19 @@ pub fn Circuit.nets_where(self, is_faulty: fn(Str) -> Bool, is_grounded: fn(Str)
 
 // Given a fault's nets, works out which points are joined if each working load counts as a wire.
 pub fn Circuit.join_by_loads(self, nets: Nets, fault: Fault?) -> Nets {
-  spec is_matched = @matches_wiring() and @are_nets_of(nets, fault)
+  spec is_matched = @matches_wiring() and @are_nets_of(nets, listed(fault))
   claim if is_matched {
-    @are_paths_of(result, copper(@wiring, fault) + working(@wiring.loads, fault))
+    @are_paths_of(result, copper(@wiring, listed(fault)) + working(@wiring.loads, fault))
   }
 
   var sets = UnionFind.new()
   for at, load in @loads.values() {
     invariant if is_matched {
-      @are_merged_as(nets, sets, copper(@wiring, fault) + working(@wiring.loads[..at], fault))
+      @are_merged_as(
+        nets,
+        sets,
+        copper(@wiring, listed(fault)) + working(@wiring.loads[..at], fault),
+      )
     }
 
     if has(fault, load.name, :dead_load) { continue }
@@ -299,11 +355,11 @@ fn Circuit.add_loads(edit self, loads: [Link]) fails WiringProblem {
 
 // A description of a machine that couldn't work has a slip in it, and would blame the wrong parts.
 fn Circuit.check_power(self, nets: Nets) fails WiringProblem {
-  proved require @has_the_copper() and @are_loads_of(@wiring.loads) and @are_nets_of(nets, none)
+  proved require @has_the_copper() and @are_loads_of(@wiring.loads) and @are_nets_of(nets, [])
   claim succeeds == has_sound_power(@wiring)
 
   prove every load in @wiring.loads {
-    if @feeds(nets, @loads[load.name]) returns feeds { feeds == is_fed(@wiring, none, load) }
+    if @feeds(nets, @loads[load.name]) returns feeds { feeds == is_fed(@wiring, [], load) }
   }
 
   for supply in @supplies {

@@ -60,11 +60,11 @@ fn Circuit.add_lines(edit self, lines: [Line]) -> List<Terminal> fails WiringPro
 
 // Each line has to be apart from all else, or a sound machine would show the wrong switches.
 fn Circuit.check_board(self, nets: Nets) fails WiringProblem {
-  proved require @has_the_copper() and @are_nets_of(nets, none)
+  proved require @has_the_copper() and @are_nets_of(nets, [])
   claim succeeds == has_sound_board(@wiring)
 
   proof if @grid_power is some(point) and @wiring.grid.power is some(name) {
-    @has_power_if_live(nets, none, point, name)
+    @has_power_if_live(nets, [], point, name)
   }
 
   if @grid_power is some(point) and not @has_power(nets, point) {
@@ -88,7 +88,7 @@ fn Circuit.check_board(self, nets: Nets) fails WiringProblem {
 }
 
 fn Circuit.add_switches(edit self, switches: [Switch], nets: Nets) fails WiringProblem {
-  proved require @switches.is_empty() and @has_the_copper() and @are_nets_of(nets, none)
+  proved require @switches.is_empty() and @has_the_copper() and @are_nets_of(nets, [])
   proved require has_sound_board(@wiring)
   claim succeeds
     == (are_named(old @parts + switch_parts(switches)) and are_placed(@wiring, switches))
@@ -105,7 +105,7 @@ fn Circuit.add_switches(edit self, switches: [Switch], nets: Nets) fails WiringP
 }
 
 fn Circuit.add_switch(edit self, switch: Switch, nets: Nets) fails WiringProblem {
-  proved require @has_the_copper() and @are_nets_of(nets, none) and has_sound_board(@wiring)
+  proved require @has_the_copper() and @are_nets_of(nets, []) and has_sound_board(@wiring)
   spec parts = old @parts + switch_parts([switch])
   claim succeeds == (are_named(parts) and (old self).has_room_for(switch))
   claim if succeeds {

@@ -76,11 +76,11 @@ pub spec fn Circuit.is_contact_of(self, contact: Contact, switch: Switch) -> Boo
     and @is_in_the_place_of(contact, switch)
 }
 
-// Whether the nets join exactly the points that are wired together under this fault.
-pub spec fn Circuit.are_nets_of(self, nets: Nets, fault: Fault?) -> Bool {
+// Whether the nets join exactly the points that are wired together under these faults.
+pub spec fn Circuit.are_nets_of(self, nets: Nets, causes: [Fault]) -> Bool {
   nets.labels.size == @points.size and every a, p in @points {
     every b, q in @points {
-      (nets.labels[p] == nets.labels[q]) == is_wired(@wiring, fault, a, b)
+      (nets.labels[p] == nets.labels[q]) == is_wired(@wiring, causes, a, b)
     }
   }
 }
@@ -103,10 +103,75 @@ spec fn Circuit.are_merged_as(self, nets: Nets, sets: UnionFind, links: [Link]) 
 }
 
 spec fn Circuit.are_sets_of(self, sets: UnionFind, links: [Link]) -> Bool {
+  opaque
   every a, p in @points {
     every b, q in @points {
       (sets.smallest_in_set(p) == sets.smallest_in_set(q)) == is_path(links, a, b)
     }
+  }
+}
+
+// Whether these tell which parts have one of the faults, and which lines they short to ground.
+pub spec fn Circuit.are_tests_for(
+  self,
+  is_faulty: fn(Str) -> Bool,
+  is_grounded: fn(Str) -> Bool,
+  causes: [Fault],
+) -> Bool {
+  (every conductor in @conductors {
+    is_faulty(conductor.span.name) == (any cause in causes { cause.part == conductor.span.name })
+      and if conductor.connector is some(name) {
+        is_faulty(name) == any cause in causes { cause.part == name }
+      }
+  })
+    and every line in @columns + @rows {
+      is_grounded(line.name) == is_at(causes, line.name, :grounded_line)
+    }
+}
+
+// Joining two sets is the step that `is_path` takes for one more link.
+proof fn Circuit.joins_by_a_link(
+  self,
+  before: UnionFind,
+  after: UnionFind,
+  links: [Link],
+  link: Link,
+) {
+  require @are_sets_of(before, links), @points.has(link.from), @points.has(link.to)
+
+  spec (from, to) =
+    (before.smallest_in_set(@points[link.from]), before.smallest_in_set(@points[link.to]))
+
+  require every n: Size {
+    after.smallest_in_set(n)
+      == if before.smallest_in_set(n) == max(from, to) {
+        min(from, to)
+      } else {
+        before.smallest_in_set(n)
+      }
+  }
+
+  claim @are_sets_of(after, links + [link])
+}
+
+proof fn one_more_lead(leads: [Lead], at: Int, causes: [Fault]) {
+  require 0 <= at < leads.size
+  claim if is_broken(leads[at], causes) {
+    identical(unbroken(leads[..at + 1], causes), unbroken(leads[..at], causes))
+  } else {
+    identical(unbroken(leads[..at + 1], causes), unbroken(leads[..at], causes) + [leads[at].link])
+  }
+}
+
+proof fn one_more_line(links: [Link], lines: [Line], at: Int, to: Text, causes: [Fault]) {
+  require 0 <= at < lines.size
+
+  spec (before, after) =
+    (links + shorts(lines[..at], to, causes), links + shorts(lines[..at + 1], to, causes))
+  claim if is_at(causes, lines[at].name, :grounded_line) {
+    identical(after, before + [Link { name: lines[at].name, from: lines[at].point, to }])
+  } else {
+    identical(after, before)
   }
 }
 
@@ -122,23 +187,29 @@ spec fn Circuit.gains_conductors(self, before: Circuit, leads: [Lead]) -> Bool {
     and @are_conductors_of(@conductors[before.conductors.size..], leads)
 }
 
-pub proof fn Circuit.has_power_if_live(self, nets: Nets, fault: Fault?, point: Point, name: Text) {
-  require @has_the_copper(), @are_nets_of(nets, fault), @is_named(point, name)
-  claim if @has_power(nets, point) returns has_power { has_power == is_live(@wiring, fault, name) }
+pub proof fn Circuit.has_power_if_live(
+  self,
+  nets: Nets,
+  causes: [Fault],
+  point: Point,
+  name: Text,
+) {
+  require @has_the_copper(), @are_nets_of(nets, causes), @is_named(point, name)
+  claim if @has_power(nets, point) returns has_power { has_power == is_live(@wiring, causes, name) }
 }
 
-pub proof fn Circuit.can_scan_if_powered(self, nets: Nets, fault: Fault?) {
-  require @has_the_copper(), @are_nets_of(nets, fault)
-  claim if @can_scan(nets) returns can_scan { can_scan == has_board_power(@wiring, fault) }
+pub proof fn Circuit.can_scan_if_powered(self, nets: Nets, causes: [Fault]) {
+  require @has_the_copper(), @are_nets_of(nets, causes)
+  claim if @can_scan(nets) returns can_scan { can_scan == has_board_power(@wiring, causes) }
 }
 
-pub proof fn Circuit.feeds_if_fed(self, nets: Nets, fault: Fault?, span: Span, load: Link) {
-  require @has_the_copper(), @are_nets_of(nets, fault), @is_span_of(span, load)
-  claim if @feeds(nets, span) returns feeds { feeds == is_fed(@wiring, fault, load) }
+pub proof fn Circuit.feeds_if_fed(self, nets: Nets, causes: [Fault], span: Span, load: Link) {
+  require @has_the_copper(), @are_nets_of(nets, causes), @is_span_of(span, load)
+  claim if @feeds(nets, span) returns feeds { feeds == is_fed(@wiring, causes, load) }
 }
 
 proof fn Circuit.is_apart_if_unjoined(self, nets: Nets, others: [Terminal], at: Size) {
-  require @has_the_copper(), @are_nets_of(nets, none), at < lines_of(@wiring).size
+  require @has_the_copper(), @are_nets_of(nets, []), at < lines_of(@wiring).size
   require others.map(other => other.point)
     == [ground] + @supplies + (@columns + @rows)[..at].map(line => line.point)
   claim is_apart(@wiring, lines_of(@wiring)[at], lines_of(@wiring)[..at]) == every other in others {
@@ -153,13 +224,13 @@ proof fn Circuit.is_apart_if_unjoined(self, nets: Nets, others: [Terminal], at: 
   prove every i in 0..@supplies.size {
     others[1 + i].point == @supplies[i]
       and (nets.labels[@supplies[i]] == label)
-        == is_wired(@wiring, none, @wiring.supplies[i], lines[at].point)
+        == is_wired(@wiring, [], @wiring.supplies[i], lines[at].point)
   }
 
   prove every i in 0..at {
     others[1 + @supplies.size + i].point == terminals[i].point
       and (nets.labels[terminals[i].point] == label)
-        == is_wired(@wiring, none, lines[i].point, lines[at].point)
+        == is_wired(@wiring, [], lines[i].point, lines[at].point)
   }
 }
 
@@ -171,7 +242,7 @@ proof fn Circuit.finds_the_line(
   lines: [Line],
   name: Text,
 ) {
-  require @has_the_copper(), @are_nets_of(nets, none), @are_terminals_of(terminals, lines)
+  require @has_the_copper(), @are_nets_of(nets, []), @are_terminals_of(terminals, lines)
   claim every at in 0..lines.size {
     is_on_line(@wiring, lines, at, name)
       == (@points.get(name) is some(point)
@@ -179,14 +250,14 @@ proof fn Circuit.finds_the_line(
   }
 
   prove every line in lines {
-    if is_wired(@wiring, none, line.point, name) {
-      line.point == name or ends_at(copper(@wiring, none), name)
+    if is_wired(@wiring, [], line.point, name) {
+      line.point == name or ends_at(copper(@wiring, []), name)
     }
   } by {
-    paths_end_at_links(copper(@wiring, none), line.point, name)
+    paths_end_at_links(copper(@wiring, []), line.point, name)
   }
 
-  prove every link in copper(@wiring, none) { @points.has(link.from) and @points.has(link.to) }
+  prove every link in copper(@wiring, []) { @points.has(link.from) and @points.has(link.to) }
 }
 
 // Whether another switch is where this one's wires put it.

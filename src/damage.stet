@@ -31,6 +31,7 @@ pub fn Damage.new(circuit: Circuit, positions: [Size]) -> Damage {
   nets = circuit.nets_where(
     part => present.has_any(circuit, part),
     line => present.has(circuit, line, :grounded_line),
+    proof_only(positions.map(at => circuit.faults[at])),
   )
 
   Damage {

@@ -131,7 +131,9 @@ proof fn Machine.is_true_to_its_wiring(self) {
 
   prove every fault: Fault? {
     every test: Test {
-      if @predict(fault, test) returns reading { is_outcome(@circuit.wiring, fault, test, reading) }
+      if @predict(fault, test) returns reading {
+        is_outcome(@circuit.wiring, listed(fault), test, reading)
+      }
     }
   } by {
     if fault is some(cause) { @signatures[cause].reads_the_outcome(@circuit, fault, test) }

@@ -8,7 +8,7 @@ import ./proofs/layout { finds_its_line, grid_parts_are_distinct, line_of }
 import ./proofs/rules { is_closed_at, is_ghost, is_silent, the_rules_follow_the_current }
 import ./readings { is_rising, tidied }
 import ./spec/checks { has_no_slip }
-import ./spec/copper { has_board_power, is_at, lines_of }
+import ./spec/copper { listed, has_board_power, is_at, lines_of }
 import ./spec/scan { are_shown, is_shown, should_be_closed }
 import ./wiring { Switch, Wiring }
 
@@ -24,12 +24,12 @@ pub type Screen {
 type Leak = shorted_diode(Place) | grounded_column(Size)
 
 pub fn Screen.new(circuit: Circuit, fault: Fault?, nets: Nets) -> Screen {
-  spec is_matched = circuit.matches_wiring() and circuit.are_nets_of(nets, fault)
+  spec is_matched = circuit.matches_wiring() and circuit.are_nets_of(nets, listed(fault))
   claim if is_matched { result.is_for(circuit, fault) }
 
   var screen = Screen {}
   can_scan = circuit.can_scan(nets)
-  proof if is_matched { circuit.can_scan_if_powered(nets, fault) }
+  proof if is_matched { circuit.can_scan_if_powered(nets, listed(fault)) }
   for number, switch in circuit.switches {
     invariant if is_matched {
       screen.has_only_real_effects(circuit, fault) and every other, contact in circuit.switches {

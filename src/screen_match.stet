@@ -15,9 +15,10 @@ spec fn Screen.has_noted(self, wiring: Wiring, fault: Fault?, contact: Contact) 
     if switch.number == contact.number {
       @silent.has(switch.number) == is_silent(wiring, fault, switch, column, row)
         and @always_shown.has(switch.number)
-          == (is_at(fault, switch.name, :stuck_closed) or is_at(fault, row.name, :grounded_line))
-        and if is_at(fault, switch.name, :shorted_diode)
-            or is_at(fault, column.name, :grounded_line) {
+          == (is_at(listed(fault), switch.name, :stuck_closed)
+            or is_at(listed(fault), row.name, :grounded_line))
+        and if is_at(listed(fault), switch.name, :shorted_diode)
+            or is_at(listed(fault), column.name, :grounded_line) {
               @leak is not none
             }
     }
@@ -28,9 +29,9 @@ spec fn Screen.has_only_real_effects(self, circuit: Circuit, fault: Fault?) -> B
   (every number in @always_shown { circuit.switches.has(number) }) and match @leak {
     none => true
     some(:grounded_column(at)) => circuit.wiring.grid.columns.get(at) is some(column)
-      and is_at(fault, column.name, :grounded_line)
+      and is_at(listed(fault), column.name, :grounded_line)
     some(:shorted_diode(place)) => any _, contact in circuit.switches {
-      contact.place == place and is_at(fault, contact.name, :shorted_diode)
+      contact.place == place and is_at(listed(fault), contact.name, :shorted_diode)
     }
   }
 }
@@ -106,7 +107,7 @@ proof fn Screen.leaks_to_the_ghosts(
   }
 
   prove every corner in wiring.grid.switches {
-    is_at(fault, corner.name, :shorted_diode)
+    is_at(listed(fault), corner.name, :shorted_diode)
       == (@leak is some(:shorted_diode(place)) and place == circuit.switches[corner.number].place)
   }
 
@@ -126,11 +127,13 @@ pub proof fn Screen.shows_what_the_board_sees(
   require are_contacts_of(circuit, contacts, held)
 
   spec wiring = circuit.wiring
-  claim if @shown(circuit, contacts) returns numbers { are_shown(wiring, fault, held, numbers) }
+  claim if @shown(circuit, contacts) returns numbers {
+    are_shown(wiring, listed(fault), held, numbers)
+  }
 
   places_are_lines(circuit)
   prove every switch in wiring.grid.switches {
-    @shows(circuit, contacts, switch.number) == is_shown(wiring, fault, held, switch)
+    @shows(circuit, contacts, switch.number) == is_shown(wiring, listed(fault), held, switch)
   } by {
     place = circuit.switches[switch.number].place
     (column, row) = (wiring.grid.columns[place.column], wiring.grid.rows[place.row])

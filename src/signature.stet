@@ -6,6 +6,7 @@ import ./probes { Clue, Probe }
 import ./readings { Reading, Test, answer, is_tidy }
 import ./screen { Screen }
 import ./spec/checks { has_no_slip }
+import ./spec/copper { listed }
 import ./spec/outcomes { is_outcome }
 
 // A fault, compiled so that the result of any test can be read off without tracing a wire. A table
@@ -38,13 +39,13 @@ pub fn Signature.explains(self, circuit: Circuit, clues: [Clue]) -> Bool {
 
 pub spec fn Signature.is_for(self, circuit: Circuit, fault: Fault?) -> Bool {
   opaque
-  @fault == fault and circuit.are_nets_of(@nets, fault) and @screen.is_for(circuit, fault)
+  @fault == fault and circuit.are_nets_of(@nets, listed(fault)) and @screen.is_for(circuit, fault)
 }
 
 pub proof fn Signature.reads_the_outcome(self, circuit: Circuit, fault: Fault?, test: Test) {
   require circuit.matches_wiring(), has_no_slip(circuit.wiring), @is_for(circuit, fault)
   claim if Probe(circuit, test) returns probe and @reading(circuit, probe) returns reading {
-    is_outcome(circuit.wiring, fault, test, reading)
+    is_outcome(circuit.wiring, listed(fault), test, reading)
   }
 
   match test {
@@ -53,10 +54,10 @@ pub proof fn Signature.reads_the_outcome(self, circuit: Circuit, fault: Fault?, 
     }
     :energize(name) => if circuit.wiring.loads.first_where(load => load.name == name)
         is some(load) {
-      circuit.feeds_if_fed(@nets, fault, circuit.loads[name], load)
+      circuit.feeds_if_fed(@nets, listed(fault), circuit.loads[name], load)
     }
     :power_at(name) => if circuit.points.get(name) is some(point) {
-      circuit.has_power_if_live(@nets, fault, point, name)
+      circuit.has_power_if_live(@nets, listed(fault), point, name)
     }
     else => {}
   }

@@ -3,7 +3,7 @@
 
 import /src/faults { Fault }
 import /src/spec/checks { has_no_slip }
-import /src/spec/copper { is_broken, is_wired, leads_of, lines_of }
+import /src/spec/copper { listed, is_broken, is_wired, leads_of, lines_of }
 import /src/spec/parts {
   are_named, connector_parts, line_parts, link_parts, parts_of, switch_parts,
 }
@@ -16,7 +16,7 @@ pub spec fn line_of(wiring: Wiring, point: Text) -> Int {
 
   claim -1 <= result < lines_of(wiring).size
 
-  lines_of(wiring).find_where(line => is_wired(wiring, none, line.point, point)) else -1
+  lines_of(wiring).find_where(line => is_wired(wiring, [], line.point, point)) else -1
 }
 
 pub spec fn is_laid_out(wiring: Wiring) -> Bool {
@@ -32,7 +32,7 @@ pub spec fn is_laid_out(wiring: Wiring) -> Bool {
 
 pub proof fn is_wired_if_on_one_line(wiring: Wiring, a: Text, b: Text) {
   require has_no_slip(wiring), line_of(wiring, a) >= 0 or line_of(wiring, b) >= 0
-  claim is_wired(wiring, none, a, b) == (line_of(wiring, a) == line_of(wiring, b))
+  claim is_wired(wiring, [], a, b) == (line_of(wiring, a) == line_of(wiring, b))
 
   lines = lines_of(wiring)
   (on_line, other) = if line_of(wiring, a) >= 0 { (a, b) } else { (b, a) }
@@ -43,7 +43,7 @@ pub proof fn is_wired_if_on_one_line(wiring: Wiring, a: Text, b: Text) {
 
 pub proof fn finds_its_line(wiring: Wiring, at: Int, point: Text) {
   require has_no_slip(wiring), 0 <= at < lines_of(wiring).size
-  claim is_wired(wiring, none, lines_of(wiring)[at].point, point) == (line_of(wiring, point) == at)
+  claim is_wired(wiring, [], lines_of(wiring)[at].point, point) == (line_of(wiring, point) == at)
 
   if is_on_line(wiring, lines_of(wiring), at, point) {
     is_on_one_line(wiring, lines_of(wiring), at, point)
@@ -58,7 +58,7 @@ pub proof fn lays_out(wiring: Wiring) {
   grid = wiring.grid
   prove every switch in grid.switches {
     every at, line in grid.rows {
-      if is_wired(wiring, none, line.point, switch.row_side) {
+      if is_wired(wiring, [], line.point, switch.row_side) {
         line_of(wiring, switch.row_side) == grid.columns.size + at
       }
     }
@@ -104,7 +104,7 @@ pub spec fn is_in_the_grid(wiring: Wiring, fault: Fault?) -> Bool {
 
 pub proof fn breaks_no_lead(wiring: Wiring, fault: Fault?) {
   require are_named(parts_of(wiring)), is_in_the_grid(wiring, fault)
-  claim every lead in leads_of(wiring) { not is_broken(lead, fault) }
+  claim every lead in leads_of(wiring) { not is_broken(lead, listed(fault)) }
 
   (parts, lines, switches) = (parts_of(wiring), lines_of(wiring), wiring.grid.switches)
   leads = link_parts(wiring.fuses, :blown_fuse)

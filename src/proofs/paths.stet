@@ -21,11 +21,11 @@ proof fn paths_connect(links: [Link], a: Text, b: Text, c: Text) {
 
 // Two points that are wired together are wired to the same things.
 pub proof fn are_one_net(wiring: Wiring, a: Text, b: Text, other: Text) {
-  require is_wired(wiring, none, a, b)
-  claim is_wired(wiring, none, a, other) == is_wired(wiring, none, b, other)
-  claim is_wired(wiring, none, other, a) == is_wired(wiring, none, other, b)
+  require is_wired(wiring, [], a, b)
+  claim is_wired(wiring, [], a, other) == is_wired(wiring, [], b, other)
+  claim is_wired(wiring, [], other, a) == is_wired(wiring, [], other, b)
 
-  paths_connect(copper(wiring, none), a, b, other)
+  paths_connect(copper(wiring, []), a, b, other)
 }
 
 pub proof fn paths_end_at_links(links: [Link], a: Text, b: Text) {
@@ -33,7 +33,7 @@ pub proof fn paths_end_at_links(links: [Link], a: Text, b: Text) {
 }
 
 pub spec fn is_on_line(wiring: Wiring, lines: [Line], at: Int, point: Text) -> Bool {
-  0 <= at < lines.size and is_wired(wiring, none, lines[at].point, point)
+  0 <= at < lines.size and is_wired(wiring, [], lines[at].point, point)
 }
 
 pub proof fn columns_and_rows_are_apart(wiring: Wiring) {
@@ -48,7 +48,7 @@ pub proof fn is_on_one_line(wiring: Wiring, lines: [Line], at: Int, point: Text)
 
   prove every other in 0..lines.size {
     is_on_line(wiring, lines, other, point)
-      == is_wired(wiring, none, lines[other].point, lines[at].point)
+      == is_wired(wiring, [], lines[other].point, lines[at].point)
   } by {
     are_one_net(wiring, lines[at].point, point, lines[other].point)
   }

@@ -48,13 +48,13 @@ pub spec fn have_starts(lines: [Line]) -> Bool {
 
 // Whether no supply is wired to ground, and each load works.
 pub spec fn has_sound_power(wiring: Wiring) -> Bool {
-  (every supply in wiring.supplies { not is_wired(wiring, none, supply, wiring.ground) })
-    and every load in wiring.loads { is_fed(wiring, none, load) }
+  (every supply in wiring.supplies { not is_wired(wiring, [], supply, wiring.ground) })
+    and every load in wiring.loads { is_fed(wiring, [], load) }
 }
 
 // Whether the board has its power, and each line is apart from all else.
 pub spec fn has_sound_board(wiring: Wiring) -> Bool {
-  has_board_power(wiring, none) and are_apart(wiring, lines_of(wiring))
+  has_board_power(wiring, []) and are_apart(wiring, lines_of(wiring))
 }
 
 pub spec fn are_apart(wiring: Wiring, lines: [Line]) -> Bool {
@@ -62,8 +62,8 @@ pub spec fn are_apart(wiring: Wiring, lines: [Line]) -> Bool {
 }
 
 pub spec fn is_apart(wiring: Wiring, line: Line, others: [Line]) -> Bool {
-  not is_wired(wiring, none, wiring.ground, line.point)
-    and not is_live(wiring, none, line.point)
+  not is_wired(wiring, [], wiring.ground, line.point)
+    and not is_live(wiring, [], line.point)
     and not is_on_a_line(wiring, others, line.point)
 }
 
@@ -77,11 +77,11 @@ pub spec fn are_placed(wiring: Wiring, switches: [Switch]) -> Bool {
 }
 
 pub spec fn is_on_a_line(wiring: Wiring, lines: [Line], point: Text) -> Bool {
-  any line in lines { is_wired(wiring, none, line.point, point) }
+  any line in lines { is_wired(wiring, [], line.point, point) }
 }
 
 pub spec fn do_clash(wiring: Wiring, a: Switch, b: Switch) -> Bool {
   a.number == b.number
-    or (is_wired(wiring, none, a.column_side, b.column_side)
-      and is_wired(wiring, none, a.row_side, b.row_side))
+    or (is_wired(wiring, [], a.column_side, b.column_side)
+      and is_wired(wiring, [], a.row_side, b.row_side))
 }

@@ -64,44 +64,49 @@ proof fn paths_reverse(links: [Link], a: Text, b: Text) {
   claim is_path(links, a, b) == is_path(links, b, a)
 }
 
-pub spec fn is_at(fault: Fault?, part: Text, kind: FaultKind) -> Bool {
-  fault == Fault { part, kind }
+// What's wrong with a machine is a list of faults. This is the list for one fault, or none.
+pub spec fn listed(fault: Fault?) -> [Fault] {
+  if fault is some(cause) { [cause] } else { [] }
+}
+
+pub spec fn is_at(causes: [Fault], part: Text, kind: FaultKind) -> Bool {
+  any cause in causes { cause.part == part and cause.kind == kind }
 }
 
 // Every part has a name of its own, and a conductor's or a connector's only fault is a break.
-pub spec fn is_broken(lead: Lead, fault: Fault?) -> Bool {
-  fault is some(cause) and (cause.part == lead.link.name or lead.connector == cause.part)
+pub spec fn is_broken(lead: Lead, causes: [Fault]) -> Bool {
+  any cause in causes { cause.part == lead.link.name or lead.connector == cause.part }
 }
 
-pub spec fn unbroken(leads: [Lead], fault: Fault?) -> [Link] {
-  leads.filter(lead => not is_broken(lead, fault)).map(lead => lead.link)
+pub spec fn unbroken(leads: [Lead], causes: [Fault]) -> [Link] {
+  leads.filter(lead => not is_broken(lead, causes)).map(lead => lead.link)
 }
 
-// A link to ground from the line that this fault shorts, if there is one.
-pub spec fn shorts(lines: [Line], ground: Text, fault: Fault?) -> [Link] {
+// A link to ground from the start of each line that these faults short.
+pub spec fn shorts(lines: [Line], ground: Text, causes: [Fault]) -> [Link] {
   lines
-    .filter(line => is_at(fault, line.name, :grounded_line))
+    .filter(line => is_at(causes, line.name, :grounded_line))
     .map(line => Link { name: line.name, from: line.point, to: ground })
 }
 
-// All that conducts both ways in a machine with this fault, or with none in a sound one.
-pub spec fn copper(wiring: Wiring, fault: Fault?) -> [Link] {
-  unbroken(leads_of(wiring), fault) + shorts(lines_of(wiring), wiring.ground, fault)
+// All that conducts both ways in a machine with these faults, or with none in a sound one.
+pub spec fn copper(wiring: Wiring, causes: [Fault]) -> [Link] {
+  unbroken(leads_of(wiring), causes) + shorts(lines_of(wiring), wiring.ground, causes)
 }
 
-pub spec fn is_wired(wiring: Wiring, fault: Fault?, a: Text, b: Text) -> Bool {
-  is_path(copper(wiring, fault), a, b)
+pub spec fn is_wired(wiring: Wiring, causes: [Fault], a: Text, b: Text) -> Bool {
+  is_path(copper(wiring, causes), a, b)
 }
 
-pub spec fn is_live(wiring: Wiring, fault: Fault?, point: Text) -> Bool {
-  any supply in wiring.supplies { is_wired(wiring, fault, supply, point) }
+pub spec fn is_live(wiring: Wiring, causes: [Fault], point: Text) -> Bool {
+  any supply in wiring.supplies { is_wired(wiring, causes, supply, point) }
 }
 
-pub spec fn is_fed(wiring: Wiring, fault: Fault?, load: Link) -> Bool {
-  (is_live(wiring, fault, load.from) and is_wired(wiring, fault, load.to, wiring.ground))
-    or (is_live(wiring, fault, load.to) and is_wired(wiring, fault, load.from, wiring.ground))
+pub spec fn is_fed(wiring: Wiring, causes: [Fault], load: Link) -> Bool {
+  (is_live(wiring, causes, load.from) and is_wired(wiring, causes, load.to, wiring.ground))
+    or (is_live(wiring, causes, load.to) and is_wired(wiring, causes, load.from, wiring.ground))
 }
 
-pub spec fn has_board_power(wiring: Wiring, fault: Fault?) -> Bool {
-  if wiring.grid.power is some(point) { is_live(wiring, fault, point) }
+pub spec fn has_board_power(wiring: Wiring, causes: [Fault]) -> Bool {
+  if wiring.grid.power is some(point) { is_live(wiring, causes, point) }
 }
