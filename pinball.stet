@@ -11,6 +11,7 @@ import ./src/faults { Fault }
 import ./src/history { History }
 import ./src/probes { Clue, Probe, can_do, makes_sense }
 import ./src/proofs/rules { shows_what_should_be_closed }
+import ./src/proofs/same_faults { have_same_outcomes }
 import ./src/readings {
   Entry, Mistake, Observation, Offer, Reading, Test, agree, is_rising, is_tidy,
   tidy_readings_agree_if_equal,
@@ -18,6 +19,7 @@ import ./src/readings {
 import ./src/search { each_once, single_explanations, smallest_explanations }
 import ./src/signature { Signature }
 import ./src/spec/checks { has_no_slip }
+import ./src/spec/combinations { have_same_faults, is_combination }
 import ./src/spec/copper { listed, has_point }
 import ./src/spec/meter { can_be_fooled }
 import ./src/spec/outcomes { has_one_outcome, is_outcome }
@@ -28,6 +30,7 @@ import ./src/wiring { Wiring, WiringProblem }
 
 // A machine's compiled wiring. It never changes, so several threads may use one at once.
 pub type Machine { circuit: Circuit, sound: Signature, signatures: Map<Fault, Signature> }
+  claim @circuit.is_compiled()
 
 // Checks a description, and works out what each single fault would do to the machine.
 export fn Machine.new(wiring: Wiring) -> Machine fails WiringProblem {
@@ -76,6 +79,11 @@ export fn Machine.predict(self, fault: Fault?, test: Test) -> Reading fails Mist
 // Returns what a test would show if the machine had all of these faults at once. One may hide or
 // reveal another. Their order doesn't matter, and nor do repeats.
 export fn Machine.predict_together(self, faults: [Fault], test: Test) -> Reading fails Mistake {
+  claim succeeds == (can_do(@circuit, test) and is_combination(@circuit.wiring, faults))
+  claim if succeeds {
+    is_tidy(result) and is_outcome(@circuit.wiring, faults, test, result)
+  }
+
   probe = Probe(@circuit, test)
   positions = faults.map(fault => {
     @circuit.find_fault(fault.part, fault.kind) else fail Mistake.unknown_fault(fault.part)
@@ -85,7 +93,13 @@ export fn Machine.predict_together(self, faults: [Fault], test: Test) -> Reading
     if faults.any(other => fault.rules_out(other)) { fail :stuck_both_ways(fault.part) }
   }
 
-  Damage(@circuit, positions).reading(@circuit, probe)
+  damage = Damage(@circuit, positions)
+  reading = damage.reading(@circuit, probe)
+  spec causes = @circuit.faults_at(positions)
+  prove have_same_faults(causes, faults)
+  proof damage.reads_the_outcome(@circuit, causes, test)
+  proof have_same_outcomes(@circuit.wiring, causes, faults, test, reading)
+  reading
 }
 
 // Returns tests to offer to `diagnose`. Under one fault, none of them can be fooled by a meter that

@@ -66,7 +66,12 @@ pub type Circuit {
   claim every name: Text {
     @part_faults.has(name) == any part in @parts { part.name == name }
   }
-  claim every fault in @faults { @part_faults.has(fault.part) }
+  claim every at, fault in @faults {
+    @part_faults.get(fault.part) is some(positions) and positions.has(at)
+  }
+  claim every name, positions in @part_faults {
+    every at in positions { at < @faults.size and @faults[at].part == name }
+  }
 
 // Which points are joined through conductors. Joined points have the same label.
 pub type Nets { labels: List<u32> }
@@ -247,6 +252,11 @@ pub fn Circuit.point_name(self, point: Point) -> Text { @points.key_at(point) }
 
 // Returns a fault's position in `faults`, if the machine can have it.
 pub fn Circuit.find_fault(self, part: Str, kind: FaultKind) -> Size? {
+  claim (result is none) == not is_at(@faults, part, kind)
+  claim if result is some(at) {
+    at < @faults.size and @faults[at].part == part and @faults[at].kind == kind
+  }
+
   positions = try @part_faults.get(part)
   positions.first_where(at => @faults[at].kind == kind)
 }
@@ -270,6 +280,11 @@ fn Circuit.add_part(edit self, name: Str, kinds: [FaultKind]) fails WiringProble
   if name.is_blank() { fail :blank_name }
   if @part_faults.has(name) { fail :repeated_name(name) }
   @part_faults[name] = List.filled_by(kinds.size, i => @faults.size + i)
+  prove every i in 0..kinds.size { @part_faults[name][i] == @faults.size + i }
+  prove every at in @faults.size..@faults.size + kinds.size {
+    @part_faults[name][at - @faults.size] == at and @part_faults[name].has(at)
+  }
+
   @faults += kinds.map(kind => Fault { part: name, kind })
   @parts = proof_only(@parts + [Part { name, kinds }])
 }

@@ -8,6 +8,31 @@ pub spec fn Circuit.matches_wiring(self) -> Bool {
   @has_the_copper() and @are_loads_of(@wiring.loads) and @are_switches_of(@wiring.grid.switches)
 }
 
+// Whether it's all that `Circuit.new` claims.
+pub spec fn Circuit.is_compiled(self) -> Bool {
+  @matches_wiring() and has_no_slip(@wiring) and @faults == faults_of(parts_of(@wiring))
+}
+
+pub spec fn Circuit.faults_at(self, positions: [Size]) -> [Fault] {
+  opaque
+
+  claim every at in positions {
+    if at < @faults.size { result.has(@faults[at]) }
+  }
+
+  claim every fault in result {
+    any at in positions { @faults.get(at) == fault }
+  }
+
+  positions
+    .filter(at => at < @faults.size)
+    .map(at => @faults.get(at) else Fault { part: "", kind: :dead_load })
+}
+
+pub spec fn Nets.label_of(self, point: Point) -> Int {
+  if point < @labels.size { @labels[point] } else { -1 }
+}
+
 // Whether it has the described points, conductors and lines.
 pub spec fn Circuit.has_the_copper(self) -> Bool {
   (every name: Text { @points.has(name) == has_point(@wiring, name) })

@@ -66,7 +66,7 @@ pub spec fn are_contacts_of(circuit: Circuit, contacts: [Contact], held: [Int]) 
     }
 }
 
-proof fn places_are_lines(circuit: Circuit) {
+pub proof fn places_are_lines(circuit: Circuit) {
   require circuit.matches_wiring(), has_no_slip(circuit.wiring)
 
   spec wiring = circuit.wiring

@@ -4,7 +4,7 @@ import /src/spec/checks { are_apart, has_sound_board }
 import /src/spec/copper { copper, ends_at, is_path, is_wired, lines_of }
 import /src/wiring { Line, Link, Wiring }
 
-proof fn paths_connect(links: [Link], a: Text, b: Text, c: Text) {
+pub proof fn paths_connect(links: [Link], a: Text, b: Text, c: Text) {
   claim if is_path(links, a, b) and is_path(links, b, c) { is_path(links, a, c) }
 
   if links.last() is some(last) {
