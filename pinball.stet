@@ -4,12 +4,12 @@ part src/lemmas
 
 import ./src/choice { Score, count_separated, find_best, is_as_good, is_best, separated_pairs }
 import ./src/circuit { Circuit }
-import ./src/complaints { open_complaints }
+import ./src/complaints { each_failure_has_passed, open_complaints }
 import ./src/damage { Damage }
 import ./src/diagnosis { Diagnosis, Progress, verdict_after_repairs, verdict_for }
 import ./src/faults { Fault }
 import ./src/history { History }
-import ./src/probes { Clue, Probe, can_do, makes_sense }
+import ./src/probes { Clue, Probe, can_do, can_enter, makes_sense }
 import ./src/proofs/rules { shows_what_should_be_closed }
 import ./src/proofs/same_faults { have_same_outcomes }
 import ./src/readings {
@@ -21,6 +21,7 @@ import ./src/signature { Signature }
 import ./src/spec/checks { has_no_slip }
 import ./src/spec/combinations { have_same_faults, is_combination }
 import ./src/spec/copper { listed, has_point }
+import ./src/spec/logs { has_passed_since, is_abnormal, is_open_complaint }
 import ./src/spec/meter { can_be_fooled }
 import ./src/spec/outcomes { has_one_outcome, is_outcome }
 import ./src/spec/parts { faults_of, parts_of }
@@ -54,6 +55,9 @@ export fn Machine.new(wiring: Wiring) -> Machine fails WiringProblem {
 
   // What it predicts is what the fault does in this wiring.
   claim if succeeds { result.is_true_to(wiring) }
+
+  // The claims about several faults are about this same wiring.
+  claim if succeeds { identical(result.circuit.wiring, wiring) }
 
   circuit = Circuit(wiring)
   sound = Signature(circuit, none)
@@ -214,7 +218,7 @@ export fn Machine.diagnose(self, observations: [Observation], offers: [Offer]) -
   suspects = @faults().filter(fault => @signatures[fault].explains(@circuit, clues))
   has_symptom = not @sound.explains(@circuit, clues)
 
-  prove every i in 0..clues.size { @is_clue_of(clues[i], observations[i]) }
+  prove every i in 0..clues.size { clues[i].is_of(@circuit, observations[i]) }
   prove has_symptom == not is_normal by { @explains_if_fits(none, @sound, clues, observations) }
   prove every fault in @faults() {
     @signatures[fault].explains(@circuit, clues) == @fits(fault, observations)
@@ -239,6 +243,27 @@ export fn Machine.diagnose(self, observations: [Observation], offers: [Offer]) -
 // offered test to do next. Nothing is kept between calls.
 export fn Machine.follow(self, log: [Entry], offers: [Offer], limit: Int) -> Progress
     fails Mistake {
+  // It refuses the slips, and nothing else.
+  claim succeeds
+    == (1 <= limit <= 3
+      and (every entry in log { can_enter(@circuit, entry) })
+      and every offer in offers { can_do(@circuit, offer.test) })
+
+  // The open complaints are each test's latest observation where that's abnormal, in order.
+  spec wiring = @circuit.wiring
+  claim if succeeds {
+    is_rising(result.open_complaints) and every at: Size {
+      result.open_complaints.has(at) == is_open_complaint(wiring, log, at)
+    }
+  }
+
+  // It never says `repaired` while a test that failed hasn't passed since.
+  claim if succeeds and result.verdict == :repaired {
+    every at, entry in log {
+      if is_abnormal(wiring, entry) { has_passed_since(wiring, log, at) }
+    }
+  }
+
   if limit is not 1..=3 { fail :bad_limit(limit) }
   history = History(@circuit, log)
   probes = offers.map(offer => Probe(@circuit, offer.test))
@@ -261,6 +286,8 @@ export fn Machine.follow(self, log: [Entry], offers: [Offer], limit: Int) -> Pro
 
   next = find_best(scores)
   open = open_complaints(@circuit, log)
+  proof if open.is_empty() { each_failure_has_passed(wiring, log) }
+
   Progress {
     verdict: if left.size == 1 and left[0].is_empty() {
       verdict_after_repairs(open)

@@ -70,7 +70,8 @@ pub type Circuit {
     @part_faults.get(fault.part) is some(positions) and positions.has(at)
   }
   claim every name, positions in @part_faults {
-    every at in positions { at < @faults.size and @faults[at].part == name }
+    not positions.is_empty()
+      and every at in positions { at < @faults.size and @faults[at].part == name }
   }
 
 // Which points are joined through conductors. Joined points have the same label.
@@ -273,7 +274,7 @@ fn Circuit.add_point(edit self, name: Str) -> Point fails WiringProblem {
 }
 
 fn Circuit.add_part(edit self, name: Str, kinds: [FaultKind]) fails WiringProblem {
-  proved require kinds.all_distinct(kind => kind)
+  proved require not kinds.is_empty() and kinds.all_distinct(kind => kind)
   claim succeeds == are_named(old @parts + [Part { name, kinds }])
   claim if succeeds { @parts == old @parts + [Part { name, kinds }] }
 

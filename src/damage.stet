@@ -5,13 +5,15 @@ part damage_match
 
 import ./circuit { Circuit, Contact, Nets, Place, Terminal, ground }
 import ./faults { Fault, FaultKind }
-import ./probes { Probe }
+import ./probes { Clue, Probe }
 import ./proofs/current { pulls_along_a_step, pulls_along_a_wire, pulls_connect }
 import ./proofs/layout { finds_its_line, line_of }
-import ./readings { Reading, Test, answer, is_rising, is_tidy, tidied }
+import ./readings {
+  Observation, Reading, Test, tidy_readings_agree_if_equal, answer, is_rising, is_tidy, tidied,
+}
 import ./screen { are_contacts_of, places_are_lines }
 import ./spec/copper { has_board_power, is_at, is_wired, lines_of }
-import ./spec/outcomes { is_outcome }
+import ./spec/outcomes { has_one_outcome, is_outcome }
 import ./spec/scan {
   are_shown, backward_steps, forward_steps, is_closed, is_shown, pulls_low, reads_low,
 }

@@ -432,3 +432,22 @@ pub proof fn Damage.reads_the_outcome(self, circuit: Circuit, causes: [Fault], t
     else => {}
   }
 }
+
+pub proof fn Damage.fits_if_it_is_the_outcome(
+  self,
+  circuit: Circuit,
+  causes: [Fault],
+  clue: Clue,
+  seen: Observation,
+) {
+  require circuit.is_compiled(), @is_for(circuit, causes), clue.is_of(circuit, seen)
+  claim if @reading(circuit, clue.probe) returns reading {
+    (reading == clue.reading) == is_outcome(circuit.wiring, causes, seen.test, seen.reading)
+  }
+
+  @reads_the_outcome(circuit, causes, seen.test)
+  if @reading(circuit, clue.probe) returns reading {
+    has_one_outcome(circuit.wiring, causes, seen.test, reading, seen.reading)
+    tidy_readings_agree_if_equal(reading, clue.reading)
+  }
+}

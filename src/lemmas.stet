@@ -2,14 +2,6 @@
 
 part of pinball
 
-// Whether a clue says what an observation does.
-spec fn Machine.is_clue_of(self, clue: Clue, seen: Observation) -> Bool {
-  Probe(@circuit, seen.test) returns probe
-    and probe == clue.probe
-    and is_tidy(clue.reading)
-    and agree(clue.reading, seen.reading)
-}
-
 spec fn Machine.is_signature_of(self, signature: Signature, fault: Fault?) -> Bool {
   if fault is some(cause) {
     @signatures.has(cause) and identical(signature, @signatures[cause])
@@ -25,7 +17,7 @@ proof fn Machine.matches_if_agrees(
   clue: Clue,
   seen: Observation,
 ) {
-  require @is_signature_of(signature, fault), @is_clue_of(clue, seen)
+  require @is_signature_of(signature, fault), clue.is_of(@circuit, seen)
   claim if Probe(@circuit, seen.test) returns _
       and signature.reading(@circuit, clue.probe) returns reading {
     @predict(fault, seen.test) returns predicted
@@ -46,7 +38,7 @@ proof fn Machine.explains_if_fits(
   observations: [Observation],
 ) {
   require @is_signature_of(signature, fault), clues.size == observations.size
-  require every i in 0..clues.size { @is_clue_of(clues[i], observations[i]) }
+  require every i in 0..clues.size { clues[i].is_of(@circuit, observations[i]) }
   require every seen in observations { Probe(@circuit, seen.test) returns _ }
   claim if signature.explains(@circuit, clues) returns is_explained {
     is_explained == @fits(fault, observations)

@@ -1,7 +1,7 @@
 // Looks up the names in a test once, so that it's quick to try against every fault.
 
 import ./circuit { Circuit, Contact, Point, Span }
-import ./readings { Mistake, Observation, Reading, Test, agree, is_tidy, tidied }
+import ./readings { Entry, Mistake, Observation, Reading, Test, agree, is_tidy, tidied }
 
 // A test whose names have been found in a circuit.
 pub type Probe =
@@ -31,6 +31,14 @@ pub spec fn makes_sense(circuit: Circuit, seen: Observation) -> Bool {
   }
 }
 
+// Whether an observation makes sense, or a repair names a part. Each part has some fault.
+pub spec fn can_enter(circuit: Circuit, entry: Entry) -> Bool {
+  match entry {
+    :observed(seen) => makes_sense(circuit, seen)
+    :repaired(part) => any fault in circuit.faults { fault.part == part }
+  }
+}
+
 pub spec fn has_switches(circuit: Circuit, numbers: [Int]) -> Bool {
   every number in numbers { circuit.switches.has(number) }
 }
@@ -49,6 +57,15 @@ pub fn Probe.new(circuit: Circuit, test: Test) -> Probe fails Mistake {
 
 // An observation that has been checked, with its reading in the form that predictions have.
 pub data Clue { probe: Probe, reading: Reading }
+
+// Whether a clue says what an observation does.
+pub spec fn Clue.is_of(self, circuit: Circuit, seen: Observation) -> Bool {
+  Probe(circuit, seen.test) returns _
+    and Probe(circuit, seen.test) returns probe
+    and probe == @probe
+    and is_tidy(@reading)
+    and agree(@reading, seen.reading)
+}
 
 pub fn Clue.new(circuit: Circuit, observation: Observation) -> Clue fails Mistake {
   claim succeeds == makes_sense(circuit, observation)

@@ -7,6 +7,8 @@ import ./history { History }
 
 // Returns each single fault that fits the history.
 pub fn single_explanations(circuit: Circuit, history: History) -> List<List<Size>> {
+  proved require history.is_checked(circuit)
+
   singles = List.filled_by(circuit.faults.size, at => with_fault([], at))
   singles.filter(start => history.fits(circuit, start))
 }
@@ -14,6 +16,8 @@ pub fn single_explanations(circuit: Circuit, history: History) -> List<List<Size
 // For a history that a sound machine doesn't fit, returns the smallest combinations that do, if
 // they are within the limit.
 pub fn smallest_explanations(circuit: Circuit, history: History, limit: Size) -> List<List<Size>> {
+  proved require history.is_checked(circuit)
+
   var starts: List<List<Size>> = [[]]
   for size in 1..=limit {
     if size > 1 {
@@ -36,6 +40,8 @@ pub fn each_once(take combinations: List<List<Size>>) -> List<List<Size>> {
 
 // Returns the explanations that have one more fault than this start.
 fn completions(circuit: Circuit, history: History, start: [Size]) -> List<List<Size>> {
+  proved require history.is_checked(circuit)
+
   found = find_gaps(circuit, history, start)
   var culprits =
     others(circuit, start).filter(at => found.all(gap => gap.is_helped_by(circuit, at)))
@@ -46,6 +52,8 @@ fn completions(circuit: Circuit, history: History, start: [Size]) -> List<List<S
 // Returns ways to add a fault to this start. Each longer explanation that has the start's faults
 // has those of one of these.
 fn extensions(circuit: Circuit, history: History, start: [Size]) -> List<List<Size>> {
+  proved require history.is_checked(circuit)
+
   all = others(circuit, start)
   var fewest = copy all
   for gap in find_gaps(circuit, history, start) {
