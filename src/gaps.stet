@@ -5,12 +5,16 @@
 // more, it's out of reach with any few of those. So one try can clear hundreds. The same goes for
 // an observation that needs fewer.
 
+part gaps_match
+
 import ./circuit { Circuit }
 import ./damage { Damage }
 import ./faults { Paths }
 import ./history { History, Stage }
 import ./probes { Clue, Probe }
+import ./proofs/more_paths { goes_further, goes_no_further, is_narrower }
 import ./readings { Reading }
+import ./spec/outcomes { is_outcome }
 
 // Some clues of one stage that a start doesn't fit, which all need more paths, or all fewer.
 pub type Gap { start: [Size], stage: read Stage, needs: Paths, obstacles: List<Size> }
@@ -19,12 +23,19 @@ pub type Gap { start: [Size], stage: read Stage, needs: Paths, obstacles: List<S
 type Sieve { obstacles: List<Size>, cleared: List<Size> = [], culprits: List<Size> = [] }
 
 pub fn find_gaps(circuit: Circuit, history: History, start: [Size]) -> List<Gap> {
+  proved require history.is_checked(circuit)
+  claim every gap in result { gap.is_in(circuit, history, start) }
+
   var gaps = List<Gap>()
   for stage in history.stages {
+    invariant every gap in gaps { gap.is_in(circuit, history, start) }
+
     damage = stage.damage(circuit, start)
     misfits = find_misfits(circuit, damage, stage.clues)
     for needs in Paths.all {
-      obstacles = misfits.filter(at => is_out_of_reach(circuit, damage, stage.clues[at], needs))
+      invariant every gap in gaps { gap.is_in(circuit, history, start) }
+
+      obstacles = misfits.filter(at => is_out_of_reach(circuit, stage, damage, at, needs))
       if not obstacles.is_empty() { gaps.push(Gap { start, stage, needs, obstacles }) }
     }
   }
@@ -33,16 +44,27 @@ pub fn find_gaps(circuit: Circuit, history: History, start: [Size]) -> List<Gap>
 }
 
 pub fn Gap.is_helped_by(self, circuit: Circuit, fault: Size) -> Bool {
+  claim result == @wants(circuit, fault)
+
   circuit.faults[fault].kind.paths() == @needs
 }
 
-// Returns those of some helpful faults that can close the gap alone.
+// Returns those of some helpful faults that may close the gap alone.
 pub fn Gap.lone_culprits(self, circuit: Circuit, block: [Size]) -> List<Size> {
+  proved require @is_real(circuit) and every at in block { @wants(circuit, at) }
+  claim every at in result { block.has(at) }
+  claim every at in block { result.has(at) or @outlasts(circuit, [at]) }
   decreases block.size
 
   if block.is_empty() { return [] }
-  damage = @stage.damage(circuit, @start + block)
-  if @obstacles.any(at => is_out_of_reach(circuit, damage, @stage.clues[at], @needs)) { return [] }
+  trial = @start + block
+  damage = @stage.damage(circuit, trial)
+  proof @outlasts_if_beyond(circuit, block, trial)
+  if @obstacles.any(at => is_out_of_reach(circuit, @stage, damage, at, @needs)) {
+    prove @outlasts(circuit, block)
+    return []
+  }
+
   if block.size == 1 { return block }
   @lone_culprits(circuit, block[..block.size / 2])
     + @lone_culprits(circuit, block[block.size / 2..])
@@ -50,19 +72,44 @@ pub fn Gap.lone_culprits(self, circuit: Circuit, block: [Size]) -> List<Size> {
 
 // Returns some of the others, such that any choice of them that closes the gap has one of those.
 pub fn Gap.culprits(self, circuit: Circuit, others: [Size]) -> List<Size> {
+  proved require @is_real(circuit)
+  claim every at in result { others.has(at) }
+  claim every whole: List<Size> {
+    if @is_closed_by(circuit, whole) and every at in whole { @start.has(at) or others.has(at) } {
+      any at in whole { result.has(at) }
+    }
+  }
+
   var sieve = Sieve { obstacles: @obstacles }
-  @sift(circuit, others.filter(at => @is_helped_by(circuit, at)), edit sieve)
+  proof @outlasts_nothing(circuit)
+  helpful = others.filter(at => @is_helped_by(circuit, at))
+  @sift(circuit, helpful, edit sieve)
+  prove every at in others {
+    if @wants(circuit, at) { helpful.has(at) }
+  }
+
   sieve.culprits
 }
 
 // Clears a block of helpful faults at once if it can, and else tries each half.
 fn Gap.sift(self, circuit: Circuit, block: [Size], edit sieve: Sieve) {
+  proved require @is_real(circuit) and @outlasts(circuit, sieve.cleared)
+  proved require every at in sieve.cleared { @wants(circuit, at) }
+  proved require every at in block { @wants(circuit, at) }
+  claim @outlasts(circuit, sieve.cleared) and every at in sieve.cleared { @wants(circuit, at) }
+  claim every at in sieve.culprits { (old sieve.culprits).has(at) or block.has(at) }
+  claim every at: Size {
+    (sieve.cleared.has(at) or sieve.culprits.has(at))
+      == ((old sieve.cleared).has(at) or (old sieve.culprits).has(at) or block.has(at))
+  }
+
   decreases block.size
 
   cleared = sieve.cleared + block
-  damage = @stage.damage(circuit, @start + cleared)
-  obstacles =
-    sieve.obstacles.filter(at => is_out_of_reach(circuit, damage, @stage.clues[at], @needs))
+  trial = @start + cleared
+  damage = @stage.damage(circuit, trial)
+  proof @outlasts_if_beyond(circuit, cleared, trial)
+  obstacles = sieve.obstacles.filter(at => is_out_of_reach(circuit, @stage, damage, at, @needs))
   if not obstacles.is_empty() {
     sieve.cleared = cleared
     sieve.obstacles = obstacles
@@ -95,8 +142,27 @@ fn without(numbers: [Int], others: [Int]) -> List<Int> {
   numbers.filter(number => not others.has(number))
 }
 
-fn is_out_of_reach(circuit: Circuit, damage: Damage, clue: Clue, needs: Paths) -> Bool {
+// Given the damage that some faults do in a stage, returns whether a clue needs more than that.
+fn is_out_of_reach(circuit: Circuit, stage: Stage, damage: Damage, at: Size, needs: Paths) -> Bool {
+  spec is_matched = circuit.is_compiled() and stage.is_for(circuit)
+  claim every trial: List<Size> {
+    if result and is_matched and stage.is_damage_of(circuit, damage, trial) {
+      is_beyond(circuit, stage, trial, needs)
+    }
+  }
+
+  clue = stage.clues[at]
   reading = damage.reading(circuit, clue.probe)
+  prove every trial: List<Size> {
+    if is_matched
+        and stage.is_damage_of(circuit, damage, trial)
+        and is_short_of(clue, reading, needs) {
+      is_beyond(circuit, stage, trial, needs)
+    }
+  } by {
+    puts_it_beyond(circuit, stage, damage, trial, at, needs)
+  }
+
   match needs {
     :more => takes_another_path(clue.probe, clue.reading, reading)
     :fewer => takes_another_path(clue.probe, reading, clue.reading)
@@ -105,6 +171,8 @@ fn is_out_of_reach(circuit: Circuit, damage: Damage, clue: Clue, needs: Paths) -
 
 // Whether a reading shows current getting somewhere that the other doesn't.
 fn takes_another_path(probe: Probe, reading: Reading, other: Reading) -> Bool {
+  claim result == goes_further(probe is :diode(_), reading, other)
+
   match (reading, other) {
     (:shows(these), :shows(those)) => these.any(number => not those.has(number))
     (:yes, :no) => probe is not :diode(_)

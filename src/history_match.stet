@@ -45,6 +45,7 @@ pub spec fn Stage.kept(self, start: [Size]) -> [Size] {
 }
 
 pub spec fn Stage.is_damage_of(self, circuit: Circuit, damage: Damage, start: [Size]) -> Bool {
+  opaque
   damage.is_for(circuit, circuit.faults_at(@kept(start)))
 }
 
