@@ -8,7 +8,6 @@ import ./src/complaints { each_failure_has_passed, open_complaints }
 import ./src/damage { Damage }
 import ./src/diagnosis { Diagnosis, Progress, verdict_after_repairs, verdict_for }
 import ./src/faults { Fault }
-import ./src/history { History }
 import ./src/probes { Clue, Probe, can_do, can_enter, makes_sense }
 import ./src/proofs/rules { shows_what_should_be_closed }
 import ./src/proofs/same_faults { have_same_outcomes }
@@ -16,16 +15,20 @@ import ./src/readings {
   Entry, Mistake, Observation, Offer, Reading, Test, agree, is_rising, is_tidy,
   tidy_readings_agree_if_equal,
 }
-import ./src/search { each_once, single_explanations, smallest_explanations }
 import ./src/signature { Signature }
+import ./src/spec/advice { divides, is_best_advice }
 import ./src/spec/checks { has_no_slip }
 import ./src/spec/combinations { have_same_faults, is_combination }
 import ./src/spec/copper { listed, has_point }
-import ./src/spec/logs { has_passed_since, is_abnormal, is_open_complaint }
+import ./src/spec/logs {
+  are_all_left, are_different, has_passed_since, is_abnormal, is_fault_count, is_left,
+  is_normal_log, is_open_complaint,
+}
 import ./src/spec/meter { can_be_fooled }
 import ./src/spec/outcomes { has_one_outcome, is_outcome }
 import ./src/spec/parts { faults_of, parts_of }
 import ./src/spec/scan { is_shown, should_be_closed }
+import ./src/suspects as several { Suspects }
 import ./src/usual { Efforts }
 import ./src/wiring { Wiring, WiringProblem }
 
@@ -249,8 +252,46 @@ export fn Machine.follow(self, log: [Entry], offers: [Offer], limit: Int) -> Pro
       and (every entry in log { can_enter(@circuit, entry) })
       and every offer in offers { can_do(@circuit, offer.test) })
 
-  // The open complaints are each test's latest observation where that's abnormal, in order.
+  // The suspects are exactly what the smallest explanations of the whole log leave, once each.
   spec wiring = @circuit.wiring
+  claim if succeeds {
+    (every suspect in result.suspects { is_left(wiring, suspect, log, limit) })
+      and are_all_left(wiring, result.suspects, log, limit)
+      and are_different(result.suspects)
+  }
+
+  claim if succeeds { is_fault_count(wiring, result.fault_count, log, limit) }
+
+  // A suggested test separates two suspects, and there's one whenever any offer would.
+  claim if succeeds {
+    (result.next is not none)
+      == any offer in offers { divides(wiring, offer.test, result.suspects) }
+  }
+
+  // It's the best for its effort, and ties go as they do in `diagnose`.
+  claim if succeeds and result.next is some(at) {
+    at < offers.size
+      and divides(wiring, offers[at].test, result.suspects)
+      and is_best_advice(wiring, at, offers, result.suspects)
+  }
+
+  // The verdict says how things stand.
+  spec is_normal = is_normal_log(wiring, log)
+  claim if succeeds {
+    is_mended = result.suspects.size == 1 and result.suspects[0].is_empty()
+    match result.verdict {
+      :keep_testing => result.next is not none
+      :nothing_wrong => is_normal and result.suspects.is_empty()
+      :unconfirmed => is_normal and not result.suspects.is_empty() and result.next is none
+      :unexplained => not is_normal and result.suspects.is_empty()
+      :found => not is_normal and result.suspects.size == 1 and not is_mended
+      :tied => not is_normal and result.suspects.size > 1 and result.next is none
+      :retest => not is_normal and is_mended and not result.open_complaints.is_empty()
+      :repaired => not is_normal and is_mended and result.open_complaints.is_empty()
+    }
+  }
+
+  // The open complaints are each test's latest observation where that's abnormal, in order.
   claim if succeeds {
     is_rising(result.open_complaints) and every at: Size {
       result.open_complaints.has(at) == is_open_complaint(wiring, log, at)
@@ -265,40 +306,19 @@ export fn Machine.follow(self, log: [Entry], offers: [Offer], limit: Int) -> Pro
   }
 
   if limit is not 1..=3 { fail :bad_limit(limit) }
-  history = History(@circuit, log)
-  probes = offers.map(offer => Probe(@circuit, offer.test))
-
-  has_symptom = not history.fits(@circuit, [])
-  explanations = if has_symptom {
-    smallest_explanations(@circuit, history, limit)
-  } else {
-    single_explanations(@circuit, history)
-  }
-
-  var left = each_once(explanations.map(start => history.left_of(start)))
-  if not has_symptom { left.retain(suspect => not suspect.is_empty()) }
-
-  damages = left.map(suspect => Damage(@circuit, suspect))
-  scores = List.filled_by(offers.size, at => {
-    readings = damages.map(damage => damage.reading(@circuit, probes[at]))
-    Score { pairs: count_separated(readings), effort: offers[at].effort }
-  })
-
-  next = find_best(scores)
+  found = Suspects(@circuit, log, limit)
+  suspects = found.faults(@circuit)
+  next = found.choose(@circuit, offers)
   open = open_complaints(@circuit, log)
   proof if open.is_empty() { each_failure_has_passed(wiring, log) }
-
-  Progress {
-    verdict: if left.size == 1 and left[0].is_empty() {
-      verdict_after_repairs(open)
-    } else {
-      verdict_for(next is not none, has_symptom, left.size)
-    },
-    suspects: left.map(suspect => suspect.map(at => @circuit.faults[at])),
-    next,
-    fault_count: if has_symptom and explanations.first() is some(first) { first.size } else { 0 },
-    open_complaints: open,
+  prove if next is not none { suspects.size > 1 }
+  verdict = if suspects.size == 1 and suspects[0].is_empty() {
+    verdict_after_repairs(open)
+  } else {
+    verdict_for(next is not none, found.has_symptom, suspects.size)
   }
+
+  Progress { verdict, suspects, next, fault_count: found.fault_count, open_complaints: open }
 }
 
 // The two halves together: whatever the wiring, a part's fault is a suspect exactly when it would

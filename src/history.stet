@@ -74,6 +74,8 @@ pub fn History.fits(self, circuit: Circuit, start: [Size]) -> Bool {
 
 // Returns those of the faults that all of the repairs leave.
 pub fn History.left_of(self, start: [Size]) -> List<Size> {
+  claim identical(result, @kept(start))
+
   @stages[@stages.size - 1].left_of(start)
 }
 

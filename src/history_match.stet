@@ -20,6 +20,10 @@ pub spec fn History.agrees(self, circuit: Circuit, start: [Size]) -> Bool {
   every stage in @stages { stage.agrees(circuit, start) }
 }
 
+pub spec fn History.kept(self, start: [Size]) -> [Size] {
+  if @stages.last() is some(last) { last.kept(start) } else { start }
+}
+
 pub spec fn Stage.is_for(self, circuit: Circuit) -> Bool {
   @first + @clues.size <= @log.size
     and @is_repaired.size == circuit.faults.size
@@ -68,7 +72,7 @@ proof fn Stage.has_no_repair(self, circuit: Circuit, end: Int) {
   }
 }
 
-pub proof fn Stage.keeps_what_is_left(self, circuit: Circuit, start: [Size], end: Int) {
+proof fn Stage.keeps_what_is_left(self, circuit: Circuit, start: [Size], end: Int) {
   require @is_for(circuit), @first <= end <= @first + @clues.size
   claim have_same_faults(
     circuit.faults_at(@kept(start)),
@@ -76,6 +80,16 @@ pub proof fn Stage.keeps_what_is_left(self, circuit: Circuit, start: [Size], end
   )
 
   @has_no_repair(circuit, end)
+}
+
+pub proof fn History.keeps_what_is_left(self, circuit: Circuit, log: [Entry], start: [Size]) {
+  require @is_for(circuit, log)
+  claim have_same_faults(
+    circuit.faults_at(@kept(start)),
+    left_of(circuit.wiring, circuit.faults_at(start), log),
+  )
+
+  @stages[@stages.size - 1].keeps_what_is_left(circuit, start, log.size)
 }
 
 pub proof fn Stage.agrees_by_what_it_keeps(self, circuit: Circuit, start: [Size], at: Int) {

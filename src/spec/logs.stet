@@ -3,7 +3,7 @@
 import /src/faults { Fault }
 import /src/readings { Entry, Test, have_same_numbers }
 import /src/wiring { Wiring }
-import ./combinations { is_combination }
+import ./combinations { have_same_faults, is_combination }
 import ./copper { leads_of }
 import ./outcomes { is_outcome }
 
@@ -48,6 +48,52 @@ pub spec fn is_explanation(wiring: Wiring, start: [Fault], log: [Entry], limit: 
         if could_begin_with(wiring, other, log) { other.size >= start.size }
       }
     }
+}
+
+// Whether some explanation leaves this suspect. The empty one doesn't count while every result is
+// normal.
+pub spec fn is_left(wiring: Wiring, suspect: [Fault], log: [Entry], limit: Int) -> Bool {
+  opaque
+  not (is_normal_log(wiring, log) and suspect.is_empty()) and any start: List<Fault> {
+    is_explanation(wiring, start, log, limit)
+      and have_same_faults(suspect, left_of(wiring, start, log))
+  }
+}
+
+// Whether what each explanation leaves is among the suspects, with the same exception.
+pub spec fn are_all_left(
+  wiring: Wiring,
+  suspects: [List<Fault>],
+  log: [Entry],
+  limit: Int,
+) -> Bool {
+  opaque
+  every start: List<Fault> {
+    if is_explanation(wiring, start, log, limit) {
+      (is_normal_log(wiring, log) and left_of(wiring, start, log).is_empty())
+        or any suspect in suspects { have_same_faults(suspect, left_of(wiring, start, log)) }
+    }
+  }
+}
+
+pub spec fn are_different(suspects: [List<Fault>]) -> Bool {
+  opaque
+  every i in 0..suspects.size {
+    every j in 0..i { not have_same_faults(suspects[j], suspects[i]) }
+  }
+}
+
+// Whether each explanation has this many faults. It's 0 if there's none, or every result is normal.
+pub spec fn is_fault_count(wiring: Wiring, count: Int, log: [Entry], limit: Int) -> Bool {
+  opaque
+  if not is_normal_log(wiring, log)
+      and any start: List<Fault> { is_explanation(wiring, start, log, limit) } {
+    every start: List<Fault> {
+      if is_explanation(wiring, start, log, limit) { start.size == count }
+    }
+  } else {
+    count == 0
+  }
 }
 
 pub spec fn is_same_test(a: Test, b: Test) -> Bool {
