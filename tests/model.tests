@@ -62,8 +62,11 @@ pub fn reading_together(wiring: Wiring, causes: [Fault], asked: Test) -> Reading
 // Returns what a restorer reads who trusts a meter's beep, which takes a working load for a wire.
 pub fn real_reading(wiring: Wiring, fault: Fault?, asked: Test) -> Reading {
   :continuity(a, b) = asked else return reading(wiring, fault, asked)
-  steps = copper(wiring, listed(fault)) + loads(wiring, listed(fault))
-  if spread([a], steps).has(b) { :yes } else { :no }
+  if beeps(wiring, listed(fault), a, b) { :yes } else { :no }
+}
+
+pub fn beeps(wiring: Wiring, causes: [Fault], a: Text, b: Text) -> Bool {
+  spread([a], copper(wiring, causes) + loads(wiring, causes)).has(b)
 }
 
 // Returns those of the tests whose answer the loads don't change, under any one fault or none.

@@ -5,7 +5,8 @@ import /src/diagnosis { Progress }
 import /src/faults { Fault }
 import /src/readings { Entry, Offer, Reading, Test }
 import /src/wiring { Wiring }
-import ./bench { coils, fault, saw, two_lamps }
+import ./bench { coils, fault, link, saw, two_lamps }
+import ./model
 import ./sample { sample, sample_efforts }
 
 const feed = fault("feed", :broken_wire)
@@ -175,4 +176,41 @@ test "an unknown part, another limit and the single search's mistakes are refuse
   expect follow(sample(), [seen(:hold([11]), :shows([99]))], 3) fails :unknown_switch(99)
   offer = Offer { test: :power_at("C hot"), effort: 1 }
   expect Machine(two_lamps()).follow([], [offer], 3) fails :unknown_point("C hot")
+}
+
+// The last three are the limits that README.md states.
+
+test "fewer faults can pass for more" {
+  machine = Machine(two_lamps())
+  real = [fault("lamp A", :dead_load), lamp_b]
+  log = ["lamp A", "lamp B"].map(
+    lamp => works(lamp, machine.predict_together(real, :energize(lamp)))
+  )
+  result = follow(two_lamps(), log, 3)
+  expect result.verdict == :found and result.suspects == [[fault("F1", :blown_fuse)]]
+}
+
+test "a repair can uncover a fault that no noted test shows" {
+  machine = Machine(two_lamps())
+  (before, after) = ([fault("F1", :blown_fuse), lamp_b], [lamp_b])
+  log: List<Entry> = [
+    works("lamp A", machine.predict_together(before, :energize("lamp A"))),
+    seen(:power_at("A hot"), machine.predict_together(before, :power_at("A hot"))),
+    :repaired("F1"),
+    works("lamp A", machine.predict_together(after, :energize("lamp A"))),
+    seen(:power_at("A hot"), machine.predict_together(after, :power_at("A hot"))),
+  ]
+  expect follow(two_lamps(), log, 3).verdict == :repaired
+}
+
+test "two faults can let a meter that beeps through loads fool a usual test" {
+  // Lamp B has two feeds side by side. With both broken, a meter goes round by the lamps.
+  var wiring = two_lamps()
+  wiring.wires.push(link("second feed", "A hot", "B hot"))
+  across = Test.continuity("A hot", "B hot")
+  expect Machine(wiring).usual_tests(sample_efforts).any(offer => offer.test == across)
+
+  real = [feed, fault("second feed", :broken_wire)]
+  expect Machine(wiring).predict_together(real, across) == :no
+  expect model.beeps(wiring, real, "A hot", "B hot")
 }
