@@ -87,6 +87,8 @@ export fn Machine.predict(self, fault: Fault?, test: Test) -> Reading fails Mist
 // reveal another. Their order doesn't matter, and nor do repeats.
 export fn Machine.predict_together(self, faults: [Fault], test: Test) -> Reading fails Mistake {
   claim succeeds == (can_do(@circuit, test) and is_combination(@circuit.wiring, faults))
+
+  // It's what following the current through the wiring gives.
   claim if succeeds {
     is_tidy(result) and is_outcome(@circuit.wiring, faults, test, result)
   }
@@ -311,7 +313,6 @@ export fn Machine.follow(self, log: [Entry], offers: [Offer], limit: Int) -> Pro
   next = found.choose(@circuit, offers)
   open = open_complaints(@circuit, log)
   proof if open.is_empty() { each_failure_has_passed(wiring, log) }
-  prove if next is not none { suspects.size > 1 }
   verdict = if suspects.size == 1 and suspects[0].is_empty() {
     verdict_after_repairs(open)
   } else {

@@ -17,7 +17,6 @@ pub fn open_complaints(circuit: Circuit, log: [Entry]) -> List<Size> fails Mista
   }
 
   sound = Damage(circuit, [])
-  prove identical(circuit.faults_at([]), [])
   var done_later = Set<Test>(), open = List<Size>()
   for at, entry in reverse log {
     invariant every test: Test {
@@ -36,7 +35,6 @@ pub fn open_complaints(circuit: Circuit, log: [Entry]) -> List<Size> fails Mista
     test = standard_form(observation.test)
     proof is_the_only_standard_form(test, observation.test)
     is_latest = done_later.put(test)
-    prove is_latest == every later in at + 1..log.size { not repeats(log[later], log[at]) }
     proof sound.fits_if_it_is_the_outcome(circuit, [], clue, observation)
     if is_latest and sound.reading(circuit, clue.probe) != clue.reading { open.push(at) }
   }
@@ -89,8 +87,6 @@ proof fn has_passed_if_none_is_open(wiring: Wiring, log: [Entry], at: Int) {
   require every i in 0..log.size { not is_open_complaint(wiring, log, i) }
   claim has_passed_since(wiring, log, at)
   decreases log.size - at
-
-  prove not is_open_complaint(wiring, log, at)
 
   if log[at + 1..].find_where(later => repeats(later, log[at])) is some(i)
       and is_abnormal(wiring, log[at + 1 + i]) {

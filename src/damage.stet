@@ -183,18 +183,19 @@ fn spread(net_count: Size, grounded: u32, driven: u32, steps: [Step]) -> List<Bo
   is_low[driven] = true
   while is_spreading {
     invariant is_low.size == net_count and is_low[grounded] and is_low[driven]
-    invariant are_reached(grounded, driven, steps, is_low)
+
+    // A net is only marked if the current reaches it, and a pass that marks none has missed none.
+    invariant every net, low in is_low {
+      if low { is_reached(grounded, driven, steps, net) }
+    }
+
     invariant is_spreading or is_settled(is_low, steps)
     decreases 2 * is_low.count(low => not low) + if is_spreading { 1 } else { 0 }
 
     is_spreading = false
     spec before = is_low
     for at, step in steps {
-      invariant is_low.size == net_count and is_low[grounded] and is_low[driven]
-      invariant are_reached(grounded, driven, steps, is_low)
       invariant is_spreading or (is_low == before and is_settled(is_low, steps[..at]))
-      invariant is_low.count(low => not low) + (if is_spreading { 1 } else { 0 })
-        <= before.count(low => not low)
 
       if is_low[step.from] and not is_low[step.to] {
         is_low[step.to] = true
@@ -210,13 +211,7 @@ fn FaultSet.new(circuit: Circuit, positions: [Size]) -> FaultSet {
   claim result.is_for(circuit, circuit.faults_at(positions))
 
   var is_present = List.filled(circuit.faults.size, false)
-  for done, at in positions {
-    invariant is_present.size == circuit.faults.size
-    invariant every i, is_there in is_present { is_there == positions[..done].has(i) }
-
-    is_present[at] = true
-  }
-
+  for at in positions { is_present[at] = true }
   FaultSet { is_present }
 }
 

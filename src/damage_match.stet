@@ -76,12 +76,6 @@ spec fn is_reached(grounded: Int, driven: Int, steps: [Step], net: Int) -> Bool 
   }
 }
 
-spec fn are_reached(grounded: Int, driven: Int, steps: [Step], is_low: [Bool]) -> Bool {
-  every net, low in is_low {
-    if low { is_reached(grounded, driven, steps, net) }
-  }
-}
-
 spec fn Damage.reads_low(self, circuit: Circuit, steps: [Step], place: Place) -> Bool {
   column = circuit.columns.get(place.column) else return false
   row = circuit.rows.get(place.row) else return false
@@ -206,7 +200,6 @@ proof fn Damage.pulls_past_a_link(
   }
 
   @pulls_a_whole_net(circuit, causes, links, a, b, link.from)
-  @pulls_a_whole_net(circuit, causes, links, a, b, link.to)
   pulls_along_a_step(circuit.wiring, causes, links, link)
   pulls_connect(circuit.wiring, causes, links, a, link.from, link.to)
   pulls_connect(circuit.wiring, causes, links, b, link.from, link.to)
@@ -248,8 +241,6 @@ proof fn Damage.reaches_only_what_is_pulled(
       @pulls_past_a_link(circuit, causes, links, a, b, link)
     }
   }
-
-  prove is_final(is_low, @net_at(circuit, a), @net_at(circuit, b), steps)
 }
 
 proof fn Damage.reaches_what_is_pulled(

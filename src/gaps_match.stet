@@ -2,8 +2,7 @@
 
 part of gaps
 
-// Whether all of a stage's clues could be reached only with another fault of the kind that's
-// needed.
+// Whether nothing fits the stage unless it goes further than the trial, in the way that's needed.
 spec fn is_beyond(circuit: Circuit, stage: Stage, trial: [Size], needs: Paths) -> Bool {
   opaque
   every whole: List<Size> {
@@ -39,16 +38,6 @@ proof fn stays_within(circuit: Circuit, stage: Stage, whole: [Size], trial: [Siz
   }
 
   prove is_within(circuit, stage.kept(whole), stage.kept(trial), needs)
-  prove every cause in real {
-    if cause.kind.paths() == needs { tried.has(cause) }
-  }
-
-  prove every cause in tried {
-    if cause.kind.paths() != needs { real.has(cause) }
-  }
-
-  prove every cause in real { circuit.faults.has(cause) }
-  prove every cause in tried { circuit.faults.has(cause) }
 }
 
 proof fn falls_short(

@@ -39,7 +39,6 @@ pub fn History.new(circuit: Circuit, log: [Entry]) -> History fails Mistake {
   }
 
   for at, entry in log {
-    invariant every earlier in log[..at] { can_enter(circuit, earlier) }
     invariant stage.is_for(circuit)
       and identical(stage.log, log)
       and stage.first + stage.clues.size == at
@@ -52,8 +51,6 @@ pub fn History.new(circuit: Circuit, log: [Entry]) -> History fails Mistake {
       :observed(observation) => stage.clues.push(Clue(circuit, observation))
       :repaired(part) => {
         is_repaired = with_repair(circuit, stage.is_repaired, part)
-        proof stage.has_no_repair(circuit, at)
-        proof one_more_repair(circuit, log, at, part)
         stages.push(stage)
         stage = Stage { is_repaired, clues: [], log: proof_only(log), first: proof_only(at + 1) }
       }
@@ -91,10 +88,6 @@ fn Stage.fits(self, circuit: Circuit, start: [Size]) -> Bool {
 
   damage = @damage(circuit, start)
   for at, clue in @clues {
-    invariant every i in 0..at {
-      agrees_at(circuit.wiring, circuit.faults_at(start), @log, @first + i)
-    }
-
     proof @reads_the_outcome(circuit, damage, start, at)
     if damage.reading(circuit, clue.probe) != clue.reading { return false }
   }

@@ -53,22 +53,10 @@ pub spec fn Stage.is_damage_of(self, circuit: Circuit, damage: Damage, start: [S
   damage.is_for(circuit, circuit.faults_at(@kept(start)))
 }
 
-proof fn one_more_repair(circuit: Circuit, log: [Entry], at: Int, part: Text) {
-  require 0 <= at < log.size, log[at] == :repaired(part)
-  claim every fault in circuit.faults {
-    is_removed(circuit.wiring, log[..at + 1], fault)
-      == (is_removed(circuit.wiring, log[..at], fault) or removes(circuit.wiring, part, fault))
-  }
-}
-
 proof fn Stage.has_no_repair(self, circuit: Circuit, end: Int) {
   require @is_for(circuit), @first <= end <= @first + @clues.size
   claim every at, fault in circuit.faults {
     @is_repaired[at] == is_removed(circuit.wiring, @log[..end], fault)
-  }
-
-  prove every i in @first..end {
-    @clues.get(i - @first) is not none and @log[i] is :observed(_)
   }
 }
 
@@ -133,21 +121,4 @@ pub proof fn History.agrees_with_the_log(self, circuit: Circuit, log: [Entry], s
   spec causes = circuit.faults_at(start)
   claim @agrees(circuit, start)
     == every at in 0..log.size { agrees_at(circuit.wiring, causes, log, at) }
-
-  prove every stage in @stages {
-    stage.agrees(circuit, start) == every at in 0..log.size {
-      if stage.covers(at) { agrees_at(circuit.wiring, causes, log, at) }
-    }
-  } by {
-    stage.agrees_with_its_part(circuit, start)
-  }
-}
-
-proof fn Stage.agrees_with_its_part(self, circuit: Circuit, start: [Size]) {
-  require @first + @clues.size <= @log.size
-
-  spec causes = circuit.faults_at(start)
-  claim @agrees(circuit, start) == every at in 0..@log.size {
-    if @covers(at) { agrees_at(circuit.wiring, causes, @log, at) }
-  }
 }

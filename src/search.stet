@@ -17,7 +17,9 @@ pub fn single_explanations(circuit: Circuit, history: History) -> List<List<Size
 
   singles = List.filled_by(circuit.faults.size, at => with_fault([], at))
   prove every whole: List<Size> {
-    if whole.size == 1 and whole[0] < circuit.faults.size { singles[whole[0]] == whole }
+    if whole.size == 1 and whole[0] < circuit.faults.size {
+      singles[whole[0]] == whole and singles.has(whole)
+    }
   }
 
   singles.filter(start => history.fits(circuit, start))
@@ -36,6 +38,7 @@ pub fn smallest_explanations(circuit: Circuit, history: History, limit: Size) ->
 
   var starts: List<List<Size>> = [[]]
   for size in 0..limit {
+    // Nothing of this size or less fits, and whatever does fit grows from one of the starts.
     invariant takes_at_least(circuit, history, size + 1)
     invariant if size < limit { lead_to_all(circuit, history, starts, size) }
 
@@ -140,8 +143,7 @@ fn completions(circuit: Circuit, history: History, start: [Size]) -> List<List<S
   } by {
     at = one_more(start, whole)
     adds_just_one(start, whole)
-    prove culprits.has(at)
-    if culprits.find(at) is some(i) { same_members_sorted(longer[i], whole, (a, b) => a < b) }
+    if culprits.find(at) is some(i) { is_one_longer(circuit, start, whole, longer[i]) }
   }
 
   longer.filter(whole => history.fits(circuit, whole))
@@ -160,8 +162,6 @@ fn lone_culprits(circuit: Circuit, history: History, start: [Size]) -> List<Size
     every at: Size {
       if completes(circuit, history, start, at) { gap.wants(circuit, at) }
     }
-  } by {
-    needs_it(circuit, history, start, gap, at)
   }
 
   var culprits =
@@ -169,12 +169,6 @@ fn lone_culprits(circuit: Circuit, history: History, start: [Size]) -> List<Size
   for gap in found {
     invariant every at in culprits {
       can_join(circuit, start, at) and every other in found { other.wants(circuit, at) }
-    }
-
-    invariant every at: Size {
-      if can_join(circuit, start, at) and completes(circuit, history, start, at) {
-        culprits.has(at)
-      }
     }
 
     prove every at: Size {
@@ -225,10 +219,6 @@ fn extensions(circuit: Circuit, history: History, start: [Size]) -> List<List<Si
     }
 
     culprits = gap.culprits(circuit, all)
-    prove every whole: List<Size> {
-      if grows_from(circuit, history, start, whole) { gap.is_closed_by(circuit, whole) }
-    }
-
     if culprits.size < fewest.size { fewest = culprits }
   }
 
@@ -240,7 +230,6 @@ fn others(circuit: Circuit, start: [Size]) -> List<Size> {
   claim every at: Size { result.has(at) == can_join(circuit, start, at) }
 
   every_fault = List.filled_by(circuit.faults.size, at => Size(at))
-  prove every at in 0..circuit.faults.size { every_fault[at] == at }
   every_fault.filter(other => {
     start.all(at => at != other and not circuit.faults[at].rules_out(circuit.faults[other]))
   })

@@ -23,7 +23,6 @@ spec fn can_join(circuit: Circuit, start: [Size], fault: Size) -> Bool {
 }
 
 pub spec fn is_start(circuit: Circuit, history: History, whole: [Size]) -> Bool {
-  opaque
   is_possible(circuit, whole) and history.agrees(circuit, whole)
 }
 
@@ -83,14 +82,21 @@ proof fn adds_just_one(start: [Size], whole: [Size]) {
   pigeonhole(start + [fault], at => at, whole)
 }
 
+// Adding its one other fault to a start gives the same list.
+proof fn is_one_longer(circuit: Circuit, start: [Size], whole: [Size], longer: [Size]) {
+  require is_possible(circuit, start), is_possible(circuit, whole), is_part_of(start, whole)
+  require whole.size == start.size + 1, is_rising(longer)
+  require every at: Size {
+    longer.has(at) == (start.has(at) or at == one_more(start, whole))
+  }
+
+  claim identical(longer, whole)
+
+  adds_just_one(start, whole)
+  same_members_sorted(longer, whole, (a, b) => a < b)
+}
+
 proof fn needs_it(circuit: Circuit, history: History, start: [Size], gap: Gap, fault: Size) {
   require gap.is_in(circuit, history, start), completes(circuit, history, start, fault)
   claim gap.wants(circuit, fault) and not gap.outlasts(circuit, [fault])
-
-  gap.outlasts_nothing(circuit)
-  prove every whole: List<Size> {
-    if history.agrees(circuit, whole) and is_part_of(start, whole) {
-      gap.is_closed_by(circuit, whole)
-    }
-  }
 }

@@ -46,13 +46,11 @@ pub fn Suspects.new(circuit: Circuit, log: [Entry], limit: Size) -> Suspects fai
     single_explanations(circuit, history)
   }
 
-  prove are_found(circuit, history, explanations, limit)
   fault_count = if has_symptom and explanations.first() is some(first) { first.size } else { 0 }
   proof counts_the_faults(circuit, history, log, explanations, limit, fault_count)
 
   remains = explanations.map(start => history.left_of(start))
   left = each_once(remains.filter(suspect => has_symptom or not suspect.is_empty()))
-  prove are_kept(circuit, history, explanations, left)
   proof leaves_the_suspects(circuit, history, log, explanations, limit, left)
   Suspects { has_symptom, fault_count, left }
 }

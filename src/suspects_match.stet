@@ -81,7 +81,6 @@ proof fn could_begin_with_a_start(circuit: Circuit, history: History, log: [Entr
 
   history.agrees_with_the_log(circuit, log, whole)
   prove is_possible(circuit, whole)
-  prove every cause in causes { circuit.faults.has(cause) }
   prove is_combination(circuit.wiring, causes)
 }
 
@@ -114,11 +113,6 @@ proof fn has_positions(circuit: Circuit, causes: [Fault]) {
   claim is_possible(circuit, whole) and whole.size <= causes.size
   claim have_same_faults(circuit.faults_at(whole), causes)
 
-  prove every cause in causes { circuit.faults.has(cause) }
-  prove every a in whole {
-    every b in whole { not do_clash(circuit, a, b) }
-  }
-
   pigeonhole(whole, at => circuit.faults.get(at) else Fault { part: "", kind: :dead_load }, causes)
 }
 
@@ -135,7 +129,6 @@ proof fn starts_at_its_positions(
   claim have_same_faults(circuit.faults_at(whole), causes)
 
   has_positions(circuit, causes)
-  history.agrees_with_the_log(circuit, log, whole)
   prove every at in 0..log.size {
     agrees_at(circuit.wiring, circuit.faults_at(whole), log, at)
   } by {
@@ -217,8 +210,6 @@ proof fn counts_the_faults(
     }
   } by {
     is_found_if_it_explains(circuit, history, log, causes, limit)
-    prove explanations.has(positions_of(circuit, causes))
-    prove is_found(circuit, history, explanations[0], limit)
   }
 }
 
@@ -250,14 +241,6 @@ proof fn differ_by_name(circuit: Circuit, these: [Size], those: [Size]) {
   claim if have_same_faults(circuit.faults_at(these), circuit.faults_at(those)) { these == those }
 
   if have_same_faults(circuit.faults_at(these), circuit.faults_at(those)) {
-    prove every at in these {
-      circuit.faults_at(those).has(circuit.faults[at]) and those.has(at)
-    }
-
-    prove every at in those {
-      circuit.faults_at(these).has(circuit.faults[at]) and these.has(at)
-    }
-
     same_members_sorted(these, those, (a, b) => a < b)
   }
 }
@@ -287,11 +270,8 @@ proof fn lists_what_it_leaves(
   history.keeps_what_is_left(circuit, log, whole)
   leave_the_same(circuit, circuit.faults_at(whole), causes, log)
   prove have_same_faults(circuit.faults_at(history.kept(whole)), remains)
-  if left.find(history.kept(whole)) is some(i) {
-    prove have_same_faults(named(circuit, left)[i], remains)
-  } else {
+  if left.find(history.kept(whole)) is some(i) {} else {
     prove identical(circuit.faults_at(history.kept(whole)), [])
-    prove if not remains.is_empty() { remains.has(remains[0]) }
   }
 }
 
@@ -364,38 +344,6 @@ proof fn tells_apart_if_unequal(
   }
 }
 
-spec fn are_told_by(
-  circuit: Circuit,
-  test: Test,
-  suspects: [List<Fault>],
-  readings: [Reading],
-) -> Bool {
-  readings.size == suspects.size and every i in 0..readings.size {
-    every j in 0..i {
-      tells_apart(circuit.wiring, test, suspects[j], suspects[i]) == (readings[j] != readings[i])
-    }
-  }
-}
-
-proof fn has_as_many_pairs(
-  circuit: Circuit,
-  test: Test,
-  suspects: [List<Fault>],
-  readings: [Reading],
-) {
-  require are_told_by(circuit, test, suspects, readings)
-  claim separated_pairs(readings) == pairs_told_apart(circuit.wiring, test, suspects)
-
-  if not readings.is_empty() {
-    last = readings.size - 1
-    has_as_many_pairs(circuit, test, suspects[..last], readings[..last])
-    prove every n in 0..=last {
-      readings[..n].count(reading => reading != readings[last])
-        == suspects[..n].count(other => tells_apart(circuit.wiring, test, other, suspects[last]))
-    }
-  }
-}
-
 proof fn counts_the_pairs(
   circuit: Circuit,
   test: Test,
@@ -417,6 +365,4 @@ proof fn counts_the_pairs(
   } by {
     tells_apart_if_unequal(circuit, test, suspects[j], suspects[i], readings[j], readings[i])
   }
-
-  has_as_many_pairs(circuit, test, suspects, readings)
 }

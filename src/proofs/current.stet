@@ -16,7 +16,6 @@ pub proof fn pulls_along_a_step(wiring: Wiring, causes: [Fault], steps: [Link], 
 
   others = steps[..steps.size - 1]
   pulls_along_a_wire(wiring, causes, others, step.from, step.from)
-  pulls_along_a_wire(wiring, causes, others, step.to, step.to)
   if others.has(step) { pulls_along_a_step(wiring, causes, others, step) }
 }
 

@@ -57,11 +57,8 @@ proof fn more_links_keep_paths(few: [Link], many: [Link], a: Text, b: Text) {
     more_links_keep_paths(others, many, a, last.from)
     more_links_keep_paths(others, many, last.to, b)
     paths_connect(many, a, last.from, last.to)
-    paths_connect(many, a, last.to, b)
     more_links_keep_paths(others, many, a, last.to)
     more_links_keep_paths(others, many, last.from, b)
-    paths_connect(many, a, last.to, last.from)
-    paths_connect(many, a, last.from, b)
   }
 }
 
@@ -73,7 +70,6 @@ proof fn only_the_grid_adds_paths(wiring: Wiring, cause: Fault) {
 
   prove any part in parts_of(wiring) { part.name == cause.part and part.kinds.has(cause.kind) }
   prove every part in connector_parts(wiring.connectors) { not part.kinds.has(cause.kind) }
-  prove is_in_the_grid(wiring, cause)
 
   breaks_no_lead(wiring, cause)
 }
@@ -175,8 +171,6 @@ proof fn keeps_showing(wiring: Wiring, narrow: [Fault], wide: [Fault], held: [In
   keeps_the_steps(wiring, narrow, wide, held)
   few = forward_steps(wiring, narrow, held) + backward_steps(wiring, narrow, held)
   many = forward_steps(wiring, wide, held) + backward_steps(wiring, wide, held)
-  prove every step in few { many.has(step) }
-  if wiring.grid.power is some(point) { keeps_the_power(wiring, narrow, wide, point) }
   prove every column in wiring.grid.columns {
     every row in wiring.grid.rows {
       if reads_low(wiring, narrow, held, column, row) { reads_low(wiring, wide, held, column, row) }
@@ -185,25 +179,6 @@ proof fn keeps_showing(wiring: Wiring, narrow: [Fault], wide: [Fault], held: [In
     keeps_pulling(wiring, narrow, wide, few, many, wiring.ground, row.point)
     keeps_pulling(wiring, narrow, wide, few, many, column.point, row.point)
   }
-}
-
-proof fn keeps_feeding(wiring: Wiring, narrow: [Fault], wide: [Fault], load: Link) {
-  require has_less_copper(wiring, narrow, wide)
-  claim if is_fed(wiring, narrow, load) { is_fed(wiring, wide, load) }
-
-  keeps_the_power(wiring, narrow, wide, load.from)
-  keeps_the_power(wiring, narrow, wide, load.to)
-  keeps_a_wire(wiring, narrow, wide, load.from, wiring.ground)
-  keeps_a_wire(wiring, narrow, wide, load.to, wiring.ground)
-}
-
-proof fn loads_are_distinct(wiring: Wiring) {
-  require has_no_slip(wiring)
-  claim wiring.loads.all_distinct(load => load.name)
-
-  (parts, loads, grid) = (parts_of(wiring), wiring.loads, wiring.grid)
-  start = parts.size - grid.switches.size - grid.rows.size - grid.columns.size - loads.size
-  prove every i in 0..loads.size { parts[start + i].name == loads[i].name }
 }
 
 pub proof fn goes_no_further(
@@ -222,11 +197,8 @@ pub proof fn goes_no_further(
   match test {
     :hold(held) => keeps_showing(wiring, narrow, wide, held)
     :energize(_) => {
-      loads_are_distinct(wiring)
       prove every load in wiring.loads {
         if is_fed(wiring, narrow, load) { is_fed(wiring, wide, load) }
-      } by {
-        keeps_feeding(wiring, narrow, wide, load)
       }
     }
     :power_at(point) => keeps_the_power(wiring, narrow, wide, point)
