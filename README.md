@@ -2,7 +2,8 @@
 
 A library for C programs. Describe a pinball machine's fuses, connectors, shared wires and switch
 grid, and it works out what each single fault would do. Give it the tests tried so far, and it
-returns the remaining suspects and the test that best divides them for the effort.
+returns the remaining suspects and the test that best divides them for the effort. A second search
+allows up to three faults at once, and follows them through their repairs.
 
 ## Try it
 
@@ -15,6 +16,15 @@ That starts a search of the machine in hosts/c/sample.h, whose switch 22 has gon
 
 Compile it with `-DHAS_OPTO=true` to make switch 31 closed at rest. The questions then say what
 holding it means. Given a silent switch, the workshop first asks what does show while that's held.
+
+With `--faults 1`, `2` or `3` it follows that many faults. It lists each suspect's faults on one
+line, joined by `+`. It takes `repaired PART` or `undo` at any question, and waits for one once it
+has found what's wrong, or can't narrow it down further. Then it retests what failed.
+
+    out/workshop --faults 2 22
+
+Answer `11`, `11 32`, `11 21` and `yes`, and it finds the outhole stuck closed and the bumper stuck
+open. Type `repaired outhole` and `repaired bumper`, and pass the retests with `22`, `32` and `21`.
 
 ## Call it
 
@@ -58,6 +68,8 @@ nothing between calls, so threads can share a machine.
 | `diagnose` | Returns the suspects, the position of the offer to do next, and a verdict |
 | `predict` | Says what a test would show under one fault, or in a sound machine |
 | `symptoms` | Lists the offers that reveal a fault, to confirm a last suspect or check a repair |
+| `follow` | Like `diagnose`, for a log with repairs, and up to three faults |
+| `predict_together` | Says what a test would show under any combination of faults |
 
 **Wiring** is parts between named points. It may branch or loop. Give a shared wire as one link for
 each stretch, and the library follows the wires to find each switch's column and row. Set
@@ -102,12 +114,109 @@ taken to be as likely as any other.
 
 "Nothing is wrong" isn't a suspect, so no test is suggested just to tell a last suspect from a sound
 machine. Don't stop at `unconfirmed`, since the suspect that's left may be real. Do one of its
-`symptoms`, if it has any, and call `diagnose` again. See `next_offer` in hosts/c/workshop.c.
+`symptoms`, if it has any, and call `diagnose` again. See `easiest_symptom` in hosts/c/workshop.c.
 
 An 8 by 8 grid with 64 lamps has about 500 faults, and a suggestion takes about 20 ms. Time and
 memory grow with the square of the machine's size: 32 by 32 takes about 5 s and 200 MB. Switches
 that are closed at rest add to every reading. A suggestion takes about 60 ms if all of the 8 by 8
 are, and 10 s if 32 of the 32 by 32 are.
+
+## Several faults, and repairs
+
+```c
+#include <stdio.h>
+#include "hosts/c/sample.h"
+
+static pinball_Entry works(pinball_Text load, bool does_work) {
+  return (pinball_Entry){pinball_Entry_observed, .observed = {
+    {pinball_Test_energize, .energize = load},
+    {.kind = does_work ? pinball_Reading_yes : pinball_Reading_no},
+  }};
+}
+
+int main(void) {
+  pinball_MachineOrWiringProblem made = pinball_Machine_new(&sample_wiring);
+  if (made.kind != pinball_MachineOrWiringProblem_ok) return 1;
+  pinball_OfferList offers = pinball_Machine_usual_tests(&made.ok, &sample_efforts);
+
+  pinball_Text sling = TEXT("sling coil"), bumper = TEXT("bumper coil");
+  pinball_Entry log[] = {
+    works(sling, false),
+    works(bumper, false),
+    {pinball_Entry_repaired, .repaired = TEXT("F1")},
+    works(sling, true),
+    works(bumper, false),
+    {pinball_Entry_repaired, .repaired = bumper},
+    works(bumper, true),
+  };
+  for (size_t size = 2; size <= 7; size++) {
+    pinball_ProgressOrMistake result = pinball_Machine_follow(
+        &made.ok, (pinball_EntrySlice){log, size}, (pinball_OfferSlice){offers.data, offers.size}, 3);
+    if (result.kind != pinball_ProgressOrMistake_ok) return 1;
+    printf("count %d, %zu suspects, %zu open complaints\n", (int)result.ok.fault_count,
+           result.ok.suspects.size, result.ok.open_complaints.size);
+    pinball_drop_Progress(&result.ok);
+  }
+
+  pinball_drop_OfferList(&offers);
+  pinball_drop_Machine(&made.ok);
+}
+```
+
+| After | Count | Suspects | Open complaints | Verdict |
+|-|-|-|-|-|
+| Neither coil works | 1 | F1, J1, J1-1 or J1-2 | 0, 1 | `keep_testing` |
+| F1 is repaired | 1 | Nothing, J1, J1-1 or J1-2 | 0, 1 | `keep_testing` |
+| The sling works | 1 | Nothing | 1 | `retest` |
+| The bumper still doesn't | 2 | The red wire or the bumper coil | 4 | `keep_testing` |
+| The bumper coil is repaired | 2 | Nothing or the red wire | 4 | `keep_testing` |
+| The bumper works | 2 | Nothing | None | `repaired` |
+
+**A combination** is any set of the machine's faults, except one switch stuck both open and closed.
+They act together, so one may hide or reveal another. A line's short to ground is at the point where
+that line begins on the board.
+
+**A repair** removes all of a part's faults from then on. Repairing a connector mends its pins too,
+but repairing a pin doesn't plug in its connector. No fault ever appears during a log.
+
+**An explanation** is a combination, within your limit, that the machine could have begun with: each
+observation agrees with what was left of it at the time. Only those with the fewest faults count,
+repaired ones included. `fault_count` is that number. It's 0 if there's no explanation, or if every
+result is normal.
+
+**A suspect** is what an explanation leaves after all of the repairs, which may be nothing. While
+every result is normal, the explanations are single faults, and the empty suspect is left out.
+
+**The open complaints** are the log positions of each test's latest observation, where that's
+abnormal. Holding the same switches in another order, or swapping the leads, is the same test.
+
+The next test and the verdicts are those above, with "suspect" for "single fault". There are two
+more verdicts for when the only suspect is the empty one: `retest` if a complaint is open, and else
+`repaired`.
+
+The search has these limits:
+
+- **Fewer faults can pass for more.** Two dead lamps look like their fuse, until a test tells them
+  apart. A higher limit doesn't change that.
+- **A repair can uncover a fault that no noted test shows.** `repaired` only says that the tests
+  that failed now pass, so check the machine out again.
+- **The usual tests are safe from a beeping meter only under one fault.** With two wires side by
+  side both broken, a meter may beep round through the loads, so disconnect those if in doubt.
+
+These times are for an 8 by 8 grid with 64 lamps and a limit of 3, from hosts/c/neglected.c. Each
+machine had random faults, and a whole checkout of 129 tests, then a repair and another checkout.
+
+| Faults in the machine | Average | Longest | Longest if every switch is closed at rest |
+|-|-|-|-|
+| 1 | 3 ms | 13 ms | 10 ms |
+| 2 | 5 ms | 12 ms | 0.2 s |
+| 3 | 30 ms | 0.11 s | 2 s |
+| 4 or 5, often `unexplained` | 50 ms | 0.12 s | 0.6 s |
+
+Long shared wires cost more. With the lamps on a shared return as well, grounded at the far end, the
+slowest log that was tried took 3.4 s. Few tests can cost more than many, since each suspect is
+tried against each offer: three symptoms and nothing else left 21,000 suspects, and took 2.8 s. On
+32 by 32, a whole checkout with three faults took 16 s, and an empty log 60 s and 250 MB.
 
 ## What's proved
 
@@ -124,9 +233,9 @@ These hold for machines of any size, on every call that returns. The claims are 
   under each fault and in a sound machine. So a sound machine is expected to show each ordinary
   switch just while it's held, and each one that's closed at rest just while it isn't.
 
-**Searches**
+**The search for a single fault**
 
-- No usual test can be fooled by a meter that beeps through loads.
+- No usual test can be fooled by a meter that beeps through loads, under one fault or none.
 - A fault is a suspect exactly when it agrees with every observation, so true observations never
   clear the real fault. Suspects are listed once each, in the order of `faults`.
 - A suggested test separates two remaining suspects, so whatever it shows rules one out. There's a
@@ -141,9 +250,22 @@ These hold for machines of any size, on every call that returns. The claims are 
 - `diagnose`, `predict` and `symptoms` refuse a call exactly when it names a switch, a load, a point
   or a fault that the description doesn't have, or a reading is the wrong kind for its test.
 
-**Where the proofs stop.** What counts as a slip, which faults a part can have, how current flows
-and what fools a meter are defined in src/spec, apart from the code. There, a wire conducts fully or
-not at all, a diode conducts one way, and one thing is wrong at a time. Those definitions haven't
+**Several faults, and repairs**
+
+- `predict_together` gives what following the current gives, for every test and combination, in any
+  order and with any repeats.
+- The suspects of `follow` are exactly what the smallest explanations of the whole log leave, once
+  each, and `fault_count` is as described. So the search's shortcuts lose nothing.
+- A suggested test separates two of them. It's the best by the same rule as above, and there's a
+  suggestion whenever any offer would separate two.
+- The open complaints and the verdict are exactly as described. `repaired` is never given while a
+  test that failed hasn't passed since.
+- Both refuse a call exactly when it has one of the mistakes above, an impossible combination, a
+  repair of an unknown part, or a limit other than 1, 2 or 3.
+
+**Where the proofs stop.** What counts as a slip, which faults a part can have, how current flows,
+what fools a meter and what explains a log are defined in src/spec, apart from the code. There, a
+wire conducts fully or not at all, and a sound diode conducts one way. Those definitions haven't
 been compared with a real machine. Nor can a proof tell that a description with no slip is that of
 your machine: a misspelled point is accepted if everything would still work. The proofs take the
 claims of Stet's own libraries as given, and don't show that a call returns.
@@ -153,12 +275,17 @@ claims of Stet's own libraries as given, and don't show that a call returns.
 - Which slip or mistake a refusal reports, the names in it, and the words of its message.
 - Which tests `usual_tests` lists, and that they tell faults from each other and from a sound
   machine whenever some test that can't be fooled does.
+- The order of the suspects of `follow`, and of the faults in each, and that none is there twice.
+- That with no repairs, `follow` gives the suspects, next test and verdict of `diagnose`, unless
+  that's `unexplained` and the limit is above 1.
+- How long a call takes.
 - Calls from C, also on several threads, and the programs in hosts/c. test/hosts.sh runs those,
   and checks that the workshop finds each fault of its machine, and passes a sound one, with and
-  without the opto.
+  without the opto. With `--faults 2`, it plays every pair of faults to the end of a session.
 
 The tests also compare predictions, faults and refusals with plain models of their own, on random
-machines. For predictions, those have grids of up to 12 by 12.
+machines. For predictions, those have grids of up to 12 by 12. Random logs are compared with a
+model that tries every combination.
 
 Indexes and sums are checked at run time. If one of those checks fails, memory runs out, or C passes
 text that isn't UTF-8 or an unknown `kind`, the process aborts, unless the call is in `pinball_TRY`.
