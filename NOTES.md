@@ -1,7 +1,9 @@
 # Notes
 
 ## Open questions
-None.
+- Should a last suspect be ready to repair while every result is normal? Read literally, "the faults
+  that all of the suspects have in common" says yes, but a sound machine's checkout comes to just
+  that, so it would break rules 5 and 10. Those are kept: the list is empty until a result is abnormal.
 
 ## Rules that must always hold
 1. A suspect stays on my list exactly when it agrees with every observation that I've made. When I
@@ -23,6 +25,8 @@ None.
 11. I'm never told `repaired` while a test that failed hasn't passed since.
 12. With no repairs in my log, the suspects, next test and verdict are those of the single-fault
     search, unless that says `unexplained` and my limit is above 1.
+13. A fault that's ready to repair is in every one of my suspects.
+14. I'm never told to repair a fault that my log has already repaired.
 
 ## Other rules
 - Suspects are listed in the order of `Machine.faults`, which isn't one of likelihood: fuses, wires,
@@ -47,5 +51,7 @@ None.
 - A description or a call with several slips is refused for just one of them.
 - With `--faults`, the workshop asks the open complaints again from the oldest. It stops at
   `repaired`, `nothing_wrong` and `unexplained`. `undo` takes back the last answer or repair.
+- With `--faults`, the workshop lists the faults that are ready to repair after the verdict and any
+  suspects, one to a line, unless there are none or the verdict is `found`.
 - With `--faults 2` or `3` and a silent switch, the workshop first asks what does show while that's
   held, since a second fault may make others show.
