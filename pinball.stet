@@ -6,7 +6,7 @@ import ./src/choice { Score, count_separated, find_best, is_as_good, is_best, se
 import ./src/circuit { Circuit }
 import ./src/complaints { each_failure_has_passed, open_complaints }
 import ./src/damage { Damage }
-import ./src/diagnosis { Diagnosis, Progress, verdict_after_repairs, verdict_for }
+import ./src/diagnosis { Diagnosis, Progress, shared_faults, verdict_after_repairs, verdict_for }
 import ./src/faults { Fault }
 import ./src/probes { Clue, Probe, can_do, can_enter, makes_sense }
 import ./src/proofs/rules { shows_what_should_be_closed }
@@ -244,8 +244,8 @@ export fn Machine.diagnose(self, observations: [Observation], offers: [Offer]) -
 }
 
 // Follows a machine through a log of observations and repairs, supposing that it began with as few
-// faults as explain them, up to a limit of 1, 2 or 3. Returns what may be left of those, and the
-// offered test to do next. Nothing is kept between calls.
+// faults as explain them, up to a limit of 1, 2 or 3. Returns what may be left of those, what's
+// ready to repair, and the offered test to do next. Nothing is kept between calls.
 export fn Machine.follow(self, log: [Entry], offers: [Offer], limit: Int) -> Progress
     fails Mistake {
   // It refuses the slips, and nothing else.
@@ -319,7 +319,16 @@ export fn Machine.follow(self, log: [Entry], offers: [Offer], limit: Int) -> Pro
     verdict_for(next is not none, found.has_symptom, suspects.size)
   }
 
-  Progress { verdict, suspects, next, fault_count: found.fault_count, open_complaints: open }
+  // While every result is normal the machine may be sound, so even a last suspect isn't blamed.
+  ready_to_repair = if found.has_symptom { shared_faults(@circuit.faults, suspects) } else { [] }
+  Progress {
+    verdict,
+    suspects,
+    next,
+    fault_count: found.fault_count,
+    open_complaints: open,
+    ready_to_repair,
+  }
 }
 
 // The two halves together: whatever the wiring, a part's fault is a suspect exactly when it would

@@ -43,6 +43,9 @@ pub data Progress {
   fault_count: Size,
   // The position in the log of each test's latest observation, where that's abnormal.
   open_complaints: List<Size>,
+  // The faults that all of the suspects have in common, in the order of `Machine.faults`. It's
+  // empty if there are no suspects, or every result is normal. A later result can take one off it.
+  ready_to_repair: List<Fault>,
 }
 
 // A symptom is a result that a sound machine wouldn't give.
@@ -58,4 +61,10 @@ pub table verdict_for(has_next: Bool, has_symptom: Bool, suspect_count: Size) ->
 // The verdict when the repairs have removed every fault that the results point to.
 pub fn verdict_after_repairs(open_complaints: [Size]) -> Verdict {
   if open_complaints.is_empty() { :repaired } else { :retest }
+}
+
+// Returns those of the faults that are in every suspect, or none if there are no suspects.
+pub fn shared_faults(faults: [Fault], suspects: [List<Fault>]) -> List<Fault> {
+  if suspects.is_empty() { return [] }
+  faults.filter(fault => suspects.all(suspect => suspect.has(fault)))
 }

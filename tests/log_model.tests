@@ -41,7 +41,8 @@ pub fn follow(wiring: Wiring, log: [Entry], offers: [Offer], limit: Size) -> Pro
     else => :tied
   }
 
-  Progress { verdict, suspects, next, fault_count, open_complaints }
+  ready_to_repair = if is_normal { [] } else { in_common(suspects) }
+  Progress { verdict, suspects, next, fault_count, open_complaints, ready_to_repair }
 }
 
 pub fn left_of(wiring: Wiring, start: [Fault], log: [Entry]) -> List<Fault> {
@@ -78,6 +79,11 @@ fn combinations(all: [Fault], size: Size) -> List<List<Fault>> {
 fn rank(all: [Fault], cause: Fault?) -> Int {
   wanted = cause else return -1
   all.find(wanted) else panic("no such fault")
+}
+
+fn in_common(suspects: [List<Fault>]) -> List<Fault> {
+  first = suspects.first() else return []
+  first.filter(cause => suspects.count(suspect => suspect.has(cause)) == suspects.size)
 }
 
 fn best_offer(machine: Machine, suspects: [List<Fault>], offers: [Offer]) -> Size? {
