@@ -22,7 +22,7 @@ import ./src/spec/combinations { have_same_faults, is_combination }
 import ./src/spec/copper { listed, has_point }
 import ./src/spec/logs {
   are_all_left, are_different, has_passed_since, is_abnormal, is_fault_count, is_left,
-  is_normal_log, is_open_complaint,
+  is_normal_log, is_open_complaint, is_removed,
 }
 import ./src/spec/meter { can_be_fooled }
 import ./src/spec/outcomes { has_one_outcome, is_outcome }
@@ -304,6 +304,27 @@ export fn Machine.follow(self, log: [Entry], offers: [Offer], limit: Int) -> Pro
   claim if succeeds and result.verdict == :repaired {
     every at, entry in log {
       if is_abnormal(wiring, entry) { has_passed_since(wiring, log, at) }
+    }
+  }
+
+  // Once a result is abnormal, the faults that are ready to repair are those that the suspects all
+  // have, once each and in the machine's order.
+  claim if succeeds and not is_normal and not result.suspects.is_empty() {
+    result.ready_to_repair
+      == faults_of(parts_of(wiring))
+        .filter(fault => every suspect in result.suspects { suspect.has(fault) })
+  }
+
+  // No part is blamed while the machine may be sound, or when nothing explains the results.
+  claim if succeeds and (is_normal or result.suspects.is_empty()) {
+    result.ready_to_repair.is_empty()
+  }
+
+  // It never calls for a repair that some suspect doesn't need, or that the log has already made.
+  claim if succeeds {
+    every fault in result.ready_to_repair {
+      (every suspect in result.suspects { suspect.has(fault) })
+        and not is_removed(wiring, log, fault)
     }
   }
 

@@ -34,6 +34,16 @@ session() {
   diff -u - dist/session.txt
 }
 
+# The same, for answers that run out before a verdict.
+unfinished_session() {
+  answers=$1
+  shift
+  status=0
+  printf "$answers" | dist/workshop "$@" > dist/session.txt || status=$?
+  diff -u - dist/session.txt
+  [ $status = 1 ]
+}
+
 session '21\nnone\nyes\nno\n' 22 <<'END'
 Take the balls out first.
 11 suspects.
@@ -98,6 +108,8 @@ At any question, you can type undo, or repaired and the name of a part.
 Hold 22. Which switches show? (numbers, or none)
 No single fault explains these results. It takes 2, counting any that you've repaired.
 8 suspects.
+Ready to repair:
+  outhole: stuck closed
 Hold 32. Which switches show? (numbers, or none)
 No single fault explains these results. It takes 2, counting any that you've repaired.
 4 suspects.
@@ -105,11 +117,15 @@ No single fault explains these results. It takes 2, counting any that you've rep
   J2-2: bad pin + outhole: stuck closed
   column 2: dead on the board + outhole: stuck closed
   outhole: stuck closed + bumper: stuck open
+Ready to repair:
+  outhole: stuck closed
 Hold 21. Which switches show? (numbers, or none)
 No single fault explains these results. It takes 2, counting any that you've repaired.
 2 suspects.
   green-red, sling to bumper: broken + outhole: stuck closed
   outhole: stuck closed + bumper: stuck open
+Ready to repair:
+  outhole: stuck closed
 Power off. Is there continuity from sling column lug to bumper column lug? (yes or no)
 No single fault explains these results. It takes 2, counting any that you've repaired.
 This is what's left to repair:
@@ -149,6 +165,38 @@ Hold 21. Which switches show? (numbers, or none)
 No single fault explains these results. It takes 2, counting any that you've repaired.
 It's repaired. Each test that failed has passed since.
 END
+
+# The outhole is ready to repair long before the other fault is settled.
+unfinished_session '11\nrepaired outhole\nundo\n' --faults 2 22 <<'END'
+Take the balls out first.
+At any question, you can type undo, or repaired and the name of a part.
+Hold 22. Which switches show? (numbers, or none)
+No single fault explains these results. It takes 2, counting any that you've repaired.
+8 suspects.
+Ready to repair:
+  outhole: stuck closed
+Hold 32. Which switches show? (numbers, or none)
+No single fault explains these results. It takes 2, counting any that you've repaired.
+8 suspects.
+Hold 32. Which switches show? (numbers, or none)
+No single fault explains these results. It takes 2, counting any that you've repaired.
+8 suspects.
+Ready to repair:
+  outhole: stuck closed
+Hold 32. Which switches show? (numbers, or none)
+END
+
+# A sound machine comes down to one suspect too, which isn't ready to repair.
+for limit in 1 2 3; do
+  printf "${normal}12 31 32\n" | dist/workshop --faults $limit > dist/session.txt
+  tail -n 4 dist/session.txt > dist/ending.txt
+  diff -u - dist/ending.txt <<'END'
+Every result is normal, but these aren't ruled out:
+  right target: shorted diode
+Hold 32 31 12. Which switches show? (numbers, or none)
+Every result is normal, and no suspect is left.
+END
+done
 
 # A repair is taken at any question. No two faults then explain what shows.
 session 'repaired F1\n11 12 21\n' --faults 2 <<'END'
@@ -214,4 +262,17 @@ Hold 21. Which switches show? (numbers, or none)
 Power off. Is there continuity from sling column lug to bumper column lug? (yes or no)
 One fault explains these results:
   bumper: stuck open
+END
+
+# Tied suspects can share faults too, and each has a line of its own.
+printf '11\n11\n11 32\nno\nyes\n' | dist/workshop --faults 3 22 > dist/session.txt
+tail -n 7 dist/session.txt > dist/ending.txt
+diff -u - dist/ending.txt <<'END'
+No test on offer tells these apart:
+  white-brown, outhole to sling: broken + column 2: dead on the board + outhole: stuck closed
+  white-brown, outhole to sling: broken + outhole: stuck closed + bumper: stuck open
+Ready to repair:
+  white-brown, outhole to sling: broken
+  outhole: stuck closed
+What have you repaired? (repaired PART, or undo)
 END

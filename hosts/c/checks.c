@@ -49,6 +49,7 @@ static void *follow_a_repair(void *machine) {
     EXPECT(progress.verdict == pinball_Verdict_found && progress.fault_count == 2);
     EXPECT(progress.suspects.data[0].size == 1 && is(progress.suspects.data[0].data[0].part, "outhole"));
     EXPECT(progress.open_complaints.size == 1 && progress.open_complaints.data[0] == 1);
+    EXPECT(progress.ready_to_repair.size == 1 && is(progress.ready_to_repair.data[0].part, "outhole"));
     pinball_drop_Progress(&progress);
   }
   return NULL;

@@ -163,7 +163,7 @@ static size_t repair(pinball_Text part, pinball_Fault *faults, size_t count) {
   return left;
 }
 
-// Answers every question, and repairs the first part of the last suspect whenever it's asked to.
+// Answers every question, and repairs the first part on the last line listed whenever it's asked to.
 // Returns how many repairs that took. A fault that no question has shown may be left at the end.
 static int follow_pair(const char *path, const pinball_Machine *machine, pinball_Fault a, pinball_Fault b) {
   Workshop workshop = start(path, "--faults", "2");

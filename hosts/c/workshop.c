@@ -110,6 +110,13 @@ static void print_progress(const pinball_Progress *progress, int64_t limit) {
     print_suspect(progress->suspects.data[i].data, progress->suspects.data[i].size);
   }
 
+  // On `found`, these faults have just been listed.
+  pinball_FaultList ready = progress->ready_to_repair;
+  if (ready.size > 0 && progress->verdict != pinball_Verdict_found) {
+    puts("Ready to repair:");
+    for (size_t i = 0; i < ready.size; i++) print_suspect(&ready.data[i], 1);
+  }
+
   if (progress->verdict == pinball_Verdict_unexplained && limit > 1) {
     printf("Nor do up to %" PRId64 " together.\n", limit);
   }
