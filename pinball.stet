@@ -21,8 +21,8 @@ import ./src/spec/checks { has_no_slip }
 import ./src/spec/combinations { have_same_faults, is_combination }
 import ./src/spec/copper { listed, has_point }
 import ./src/spec/logs {
-  are_all_left, are_different, has_passed_since, is_abnormal, is_fault_count, is_left,
-  is_normal_log, is_open_complaint, is_removed,
+  are_all_left, are_different, has_no_repaired_fault, has_passed_since, is_abnormal, is_fault_count,
+  is_left, is_normal_log, is_open_complaint, is_removed,
 }
 import ./src/spec/meter { can_be_fooled }
 import ./src/spec/outcomes { has_one_outcome, is_outcome }
@@ -342,6 +342,7 @@ export fn Machine.follow(self, log: [Entry], offers: [Offer], limit: Int) -> Pro
 
   // While every result is normal the machine may be sound, so even a last suspect isn't blamed.
   ready_to_repair = if found.has_symptom { shared_faults(@circuit.faults, suspects) } else { [] }
+  proof if suspects.first() is some(first) { has_no_repaired_fault(wiring, first, log, limit) }
   Progress {
     verdict,
     suspects,

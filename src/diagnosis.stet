@@ -65,6 +65,18 @@ pub fn verdict_after_repairs(open_complaints: [Size]) -> Verdict {
 
 // Returns those of the faults that are in every suspect, or none if there are no suspects.
 pub fn shared_faults(faults: [Fault], suspects: [List<Fault>]) -> List<Fault> {
+  claim result
+    == if suspects.is_empty() {
+      []
+    } else {
+      faults.filter(fault => every suspect in suspects { suspect.has(fault) })
+    }
+
   if suspects.is_empty() { return [] }
+  proof filter_same(
+    faults,
+    fault => suspects.all(suspect => suspect.has(fault)),
+    fault => every suspect in suspects { suspect.has(fault) },
+  )
   faults.filter(fault => suspects.all(suspect => suspect.has(fault)))
 }

@@ -60,6 +60,11 @@ pub spec fn is_left(wiring: Wiring, suspect: [Fault], log: [Entry], limit: Int) 
   }
 }
 
+pub proof fn has_no_repaired_fault(wiring: Wiring, suspect: [Fault], log: [Entry], limit: Int) {
+  require is_left(wiring, suspect, log, limit)
+  claim every fault in suspect { not is_removed(wiring, log, fault) }
+}
+
 // Whether what each explanation leaves is among the suspects, with the same exception.
 pub spec fn are_all_left(
   wiring: Wiring,
