@@ -44,6 +44,8 @@ pub fn Damage.new(circuit: Circuit, positions: [Size]) -> Damage {
   claim if circuit.is_compiled() { result.is_for(circuit, causes) }
 
   present = FaultSet(circuit, positions)
+
+  // The two tests below pick out just the parts and lines that have these faults.
   proof present.tells_what_is_there(circuit, causes)
   nets = circuit.nets_where(
     part => present.has_any(circuit, part),
@@ -189,6 +191,7 @@ fn spread(net_count: Size, grounded: u32, driven: u32, steps: [Step]) -> List<Bo
       if low { is_reached(grounded, driven, steps, net) }
     }
 
+    // A pass that changes nothing leaves no step to take.
     invariant is_spreading or is_settled(is_low, steps)
     decreases 2 * is_low.count(low => not low) + if is_spreading { 1 } else { 0 }
 

@@ -43,6 +43,8 @@ pub fn History.new(circuit: Circuit, log: [Entry]) -> History fails Mistake {
       and identical(stage.log, log)
       and stage.first + stage.clues.size == at
     invariant every done in stages { done.is_for(circuit) and identical(done.log, log) }
+
+    // Each observation before this stage is in an earlier one.
     invariant every i in 0..stage.first {
       log[i] is :repaired(_) or any done in stages { done.covers(i) }
     }

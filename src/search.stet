@@ -38,8 +38,10 @@ pub fn smallest_explanations(circuit: Circuit, history: History, limit: Size) ->
 
   var starts: List<List<Size>> = [[]]
   for size in 0..limit {
-    // Nothing of this size or less fits, and whatever does fit grows from one of the starts.
+    // Nothing of this size or less fits.
     invariant takes_at_least(circuit, history, size + 1)
+
+    // Whatever does fit grows from one of the starts.
     invariant if size < limit { lead_to_all(circuit, history, starts, size) }
 
     explanations = complete_all(circuit, history, starts, proof_only(size))

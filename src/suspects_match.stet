@@ -270,9 +270,6 @@ proof fn lists_what_it_leaves(
   history.keeps_what_is_left(circuit, log, whole)
   leave_the_same(circuit, circuit.faults_at(whole), causes, log)
   prove have_same_faults(circuit.faults_at(history.kept(whole)), remains)
-  if left.find(history.kept(whole)) is some(i) {} else {
-    prove identical(circuit.faults_at(history.kept(whole)), [])
-  }
 }
 
 proof fn leaves_the_suspects(
