@@ -19,12 +19,14 @@ holding it means. Given a silent switch, the workshop first asks what does show 
 
 With `--faults 1`, `2` or `3` it follows that many faults. It lists each suspect's faults on one
 line, joined by `+`. It takes `repaired PART` or `undo` at any question, and waits for one once it
-has found what's wrong, or can't narrow it down further. Then it retests what failed.
+has found what's wrong, or can't narrow it down further. Then it retests what failed. Any faults that
+are ready to repair are listed before each question, unless it has just listed them as found.
 
     out/workshop --faults 2 22
 
-Answer `11`, `11 32`, `11 21` and `yes`, and it finds the outhole stuck closed and the bumper stuck
-open. Type `repaired outhole` and `repaired bumper`, and pass the retests with `22`, `32` and `21`.
+Answer `11`, and the outhole stuck closed is ready to repair, though eight suspects are left. Go on
+with `11 32`, `11 21` and `yes`, and it finds the bumper stuck open too. Type `repaired outhole` and
+`repaired bumper`, and pass the retests with `22`, `32` and `21`.
 
 ## Call it
 
@@ -68,7 +70,7 @@ nothing between calls, so threads can share a machine.
 | `diagnose` | Returns the suspects, the position of the offer to do next, and a verdict |
 | `predict` | Says what a test would show under one fault, or in a sound machine |
 | `symptoms` | Lists the offers that reveal a fault, to confirm a last suspect or check a repair |
-| `follow` | Like `diagnose`, for a log with repairs, and up to three faults |
+| `follow` | Like `diagnose`, for a log with repairs, and up to three faults. It also lists those that are ready to repair |
 | `predict_together` | Says what a test would show under any combination of faults |
 
 **Wiring** is parts between named points. It may branch or loop. Give a shared wire as one link for
@@ -187,6 +189,16 @@ result is normal.
 **A suspect** is what an explanation leaves after all of the repairs, which may be nothing. While
 every result is normal, the explanations are single faults, and the empty suspect is left out.
 
+**The faults that are ready to repair** are those that all of the suspects have in common, so you can
+mend them, or order the parts, while you look for the others. `ready_to_repair` lists each once, in
+the order of `faults`, whichever tests you offer. Two different faults of one part aren't the same
+fault. The list is empty with no suspects, or with the empty one among them. It's also empty while
+every result is normal, even with just one suspect left, since the machine may be sound.
+
+The list rests on the smallest explanations, so a later result can take a fault off it. With two of
+J2's pins open, J2 unplugged is ready to repair. If its third pin then conducts, the two bad pins
+take its place.
+
 **The open complaints** are the log positions of each test's latest observation, where that's
 abnormal. Holding the same switches in another order, or swapping the leads, is the same test.
 
@@ -260,6 +272,9 @@ These hold for machines of any size, on every call that returns. The claims are 
   suggestion whenever any offer would separate two.
 - The open complaints and the verdict are exactly as described. `repaired` is never given while a
   test that failed hasn't passed since.
+- Once a result is abnormal, the faults that are ready to repair are exactly those that all of the
+  suspects have, once each and in the order of `faults`. There are none before that, or with no
+  suspects. So each is in every suspect, and none is a fault that the log has already repaired.
 - Both refuse a call exactly when it has one of the mistakes above, an impossible combination, a
   repair of an unknown part, or a limit other than 1, 2 or 3.
 
