@@ -247,15 +247,17 @@ These hold for machines of any size, on every call that returns. The claims are 
 
 **The search for a single fault**
 
-- No usual test can be fooled by a meter that beeps through loads, under one fault or none.
-- A fault is a suspect exactly when it agrees with every observation, so true observations never
-  clear the real fault. Suspects are listed once each, in the order of `faults`.
+- No usual test can be fooled by a meter that beeps through the loads that you described, under one
+  fault or none. A meter can also beep through a transformer's winding, so that a blown fuse seems
+  sound. That's covered only if you describe the winding as a load from its supply to ground.
+- A fault is a suspect exactly when it agrees with every observation. So if it's the machine's only
+  fault, true observations never clear it. Suspects are listed once each, in the order of `faults`.
 - A suggested test separates two remaining suspects, so whatever it shows rules one out. There's a
   suggestion whenever any offer would separate two.
 - No offer separates more pairs of suspects for its effort than the suggested one. Of those that are
   as good, it's the one that separates the most pairs, and then the first.
-- Each verdict is given exactly when the table above says. So no part is blamed while every result
-  is normal, and a machine with an abnormal result is never `unconfirmed` or `nothing_wrong`.
+- Each verdict is given exactly when the table of verdicts says. So no part is blamed while every
+  result is normal, and a machine with an abnormal result is never `unconfirmed` or `nothing_wrong`.
 - True observations of a sound machine never have a part blamed, whichever of its switches are
   closed at rest.
 - `symptoms` lists exactly the offers that show something abnormal under the fault, in order.
@@ -267,16 +269,17 @@ These hold for machines of any size, on every call that returns. The claims are 
 - `predict_together` gives what following the current gives, for every test and combination, in any
   order and with any repeats.
 - The suspects of `follow` are exactly what the smallest explanations of the whole log leave, once
-  each, and `fault_count` is as described. So the search's shortcuts lose nothing.
+  each. `fault_count` is the number of faults in such an explanation, or 0 if there's none or every
+  result is normal.
 - A suggested test separates two of them. It's the best by the same rule as above, and there's a
   suggestion whenever any offer would separate two.
-- The open complaints and the verdict are exactly as described. `repaired` is never given while a
-  test that failed hasn't passed since.
+- The open complaints and the verdict are exactly as described above. `repaired` is never given
+  while a test that failed in the log hasn't passed since.
 - Once a result is abnormal, the faults that are ready to repair are exactly those that all of the
   suspects have, once each and in the order of `faults`. There are none before that, or with no
   suspects. So each is in every suspect, and none is a fault that the log has already repaired.
-- Both refuse a call exactly when it has one of the mistakes above, an impossible combination, a
-  repair of an unknown part, or a limit other than 1, 2 or 3.
+- `predict_together` and `follow` refuse a call exactly when it has one of the mistakes above, a
+  switch stuck both open and closed, a repair of an unknown part, or a limit other than 1, 2 or 3.
 
 **Where the proofs stop.** What counts as a slip, which faults a part can have, how current flows,
 what fools a meter and what explains a log are defined in src/spec, apart from the code. There, a
@@ -285,12 +288,16 @@ been compared with a real machine. Nor can a proof tell that a description with 
 your machine: a misspelled point is accepted if everything would still work. The proofs take the
 claims of Stet's own libraries as given, and don't show that a call returns.
 
+A machine may have more faults than it takes to explain your results. Then a sound part can be
+`found` or ready to repair, and a machine that's `repaired` can still have a fault.
+
 ## What's only tested
 
 - Which slip or mistake a refusal reports, the names in it, and the words of its message.
 - Which tests `usual_tests` lists, and that they tell faults from each other and from a sound
   machine whenever some test that can't be fooled does.
-- The order of the suspects of `follow`, and of the faults in each, and that none is there twice.
+- The order of the suspects of `follow`, and of the faults in each, and that no suspect lists a
+  fault twice.
 - That with no repairs, `follow` gives the suspects, next test and verdict of `diagnose`, unless
   that's `unexplained` and the limit is above 1.
 - How long a call takes.
