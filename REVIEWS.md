@@ -40,7 +40,7 @@ Each of these was tried. README.md or NOTES.md already named all but the first.
 - **`repaired` often leaves a fault behind.** With `--faults 3` and no silent switch, it did in 1,629
   of 2,640 sessions with two faults. The workshop exits without advising another checkout.
 - **A sound part can be ready to repair.** One was in 31 of 3,000 sessions with three faults, and
-  never with fewer. With J2-2 bad, column 1 dead and the left target stuck open, it's "row 1: dead
+  never with fewer. With J2-2 bad, column 1 dead and the opto at 31 stuck open, it's "row 1: dead
   on the board". The workshop doesn't warn that a later result can take a fault off the list.
 - **A few symptoms on long strings of lamps are slow.** Take an 8 by 8 grid and three fused strings,
   each with a shared feed and return. Note only that each string's last lamp is dead, with limit 3.
