@@ -1,9 +1,7 @@
 # Notes
 
 ## Open questions
-- Should a last suspect be ready to repair while every result is normal? Read literally, "the faults
-  that all of the suspects have in common" says yes, but a sound machine's checkout comes to just
-  that, so it would break rules 5 and 10. Those are kept: the list is empty until a result is abnormal.
+None.
 
 ## Rules that must always hold
 1. A suspect stays on my list exactly when it agrees with every observation that I've made. When I
@@ -27,6 +25,7 @@
     search, unless that says `unexplained` and my limit is above 1.
 13. A fault that's ready to repair is in every one of my suspects.
 14. I'm never told to repair a fault that my log has already repaired.
+15. Nothing is ready to repair while every result is normal.
 
 ## Other rules
 - Suspects are listed in the order of `Machine.faults`, which isn't one of likelihood: fuses, wires,
