@@ -229,6 +229,47 @@ for arguments in '--faults' '--faults 0' '--faults 4' '--faults 2x' '--faults 2 
   [ $status = 2 ]
 done
 
+# The silent switch is asked about until it has a reading, and again if that's taken back.
+unfinished_session '11.\n111\nyes\nundo\nrepaired F1\n11\nundo\n' --faults 2 22 <<'END'
+Take the balls out first.
+At any question, you can type undo, or repaired and the name of a part.
+Hold 22. Which switches show? (numbers, or none)
+Sorry, that isn't an answer.
+Hold 22. Which switches show? (numbers, or none)
+Sorry, there's no switch 111.
+Hold 22. Which switches show? (numbers, or none)
+Sorry, holding switches shows switches, and other tests show yes or no.
+Hold 22. Which switches show? (numbers, or none)
+Sorry, that isn't an answer.
+Hold 22. Which switches show? (numbers, or none)
+Hold 22. Which switches show? (numbers, or none)
+No single fault explains these results. It takes 2, counting any that you've repaired.
+8 suspects.
+Ready to repair:
+  outhole: stuck closed
+Hold 32. Which switches show? (numbers, or none)
+Hold 22. Which switches show? (numbers, or none)
+END
+
+# So it is if the reading was assumed.
+unfinished_session 'undo\nnone\n' 22 <<'END'
+Take the balls out first.
+11 suspects.
+Hold 21. Which switches show? (numbers, or none)
+Hold 22. Which switches show? (numbers, or none)
+11 suspects.
+Hold 21. Which switches show? (numbers, or none)
+END
+
+# A silent switch that the machine doesn't have is refused before anything else is printed.
+for arguments in '99' '--faults 2 99'; do
+  status=0
+  dist/workshop $arguments < /dev/null > dist/session.txt 2> dist/errors.txt || status=$?
+  echo "Sorry, there's no switch 99." | diff -u - dist/errors.txt
+  diff -u /dev/null dist/session.txt
+  [ $status = 2 ]
+done
+
 # From here on, the left target is closed at rest.
 compile workshop -DHAS_OPTO=true
 compile restorer -DHAS_OPTO=true
@@ -262,6 +303,17 @@ Hold 21. Which switches show? (numbers, or none)
 Power off. Is there continuity from sling column lug to bumper column lug? (yes or no)
 One fault explains these results:
   bumper: stuck open
+END
+
+# A typo doesn't lose the silent switch without --faults either.
+unfinished_session '31.\n31\n' 22 <<'END'
+Take the balls out first.
+Switch 31 (left target) is closed at rest, and holding it opens it. List it whenever it shows.
+Hold 22. Which switches show? (numbers, or none)
+Sorry, that isn't an answer.
+Hold 22. Which switches show? (numbers, or none)
+8 suspects.
+Hold 32. Which switches show? (numbers, or none)
 END
 
 # Tied suspects can share faults too, and each has a line of its own.
