@@ -25,6 +25,8 @@ dist/neglected 4 8
 compile workshop
 compile restorer
 dist/restorer dist/workshop
+compile fumbler
+dist/fumbler dist/workshop
 
 # Gives the workshop these answers, and compares all that it prints with standard input.
 session() {
@@ -274,6 +276,8 @@ done
 compile workshop -DHAS_OPTO=true
 compile restorer -DHAS_OPTO=true
 dist/restorer dist/workshop
+compile fumbler -DHAS_OPTO=true
+dist/fumbler dist/workshop
 
 # It's stuck closed.
 session '31\n' 31 <<'END'

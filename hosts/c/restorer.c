@@ -1,72 +1,11 @@
 // Plays a restorer at the workshop program, whose path is its argument. Whatever is wrong with the
 // sample machine, true answers have to end in that fault, and for a sound one in no suspect.
 // With --faults 2, true answers and the repairs that it calls for have to see it through any two.
-#include <inttypes.h>
-#include <sys/wait.h>
-#include <unistd.h>
 #include "sample.h"
-#include "testing.h"
+#include "session.h"
 
 // More than any search of the sample needs, so that one that goes in circles fails.
 enum { MOST_QUESTIONS = 100 };
-
-typedef struct { pid_t id; FILE *screen, *keyboard; } Workshop;
-
-static Workshop start(const char *path, const char *first, const char *second) {
-  int screen[2], keyboard[2];
-  EXPECT(pipe(screen) == 0 && pipe(keyboard) == 0);
-  pid_t id = fork();
-  EXPECT(id >= 0);
-  if (id == 0) {
-    dup2(keyboard[0], STDIN_FILENO);
-    dup2(screen[1], STDOUT_FILENO);
-    close(keyboard[1]);
-    close(screen[0]);
-    execl(path, path, first, second, (char *)NULL);
-    _exit(127);
-  }
-  close(keyboard[0]);
-  close(screen[1]);
-  return (Workshop){id, fdopen(screen[0], "r"), fdopen(keyboard[1], "w")};
-}
-
-static void finish(Workshop workshop) {
-  fclose(workshop.screen);
-  fclose(workshop.keyboard);
-  int status;
-  EXPECT(waitpid(workshop.id, &status, 0) == workshop.id && status == 0);
-}
-
-static pinball_Text text_up_to(const char *line, const char *words) {
-  const char *end = strstr(line, words);
-  EXPECT(end != NULL);
-  return (pinball_Text){line, (size_t)(end - line), 0};
-}
-
-static const char *after(const char *line, const char *words) {
-  const char *found = strstr(line, words);
-  return found ? found + strlen(words) : NULL;
-}
-
-// Returns false if the line isn't a question. The test borrows from the line, and from `held`.
-static bool read_question(const char *line, int64_t held[static 4], pinball_Test *test) {
-  const char *rest;
-  if ((rest = after(line, "Hold "))) {
-    int count = sscanf(rest, "%" SCNd64 " %" SCNd64 " %" SCNd64 " %" SCNd64,
-                       &held[0], &held[1], &held[2], &held[3]);
-    *test = (pinball_Test){.kind = pinball_Test_hold, .hold = {held, (size_t)count, 0}};
-  } else if ((rest = after(line, "diode of switch "))) {
-    *test = (pinball_Test){.kind = pinball_Test_diode, .diode = atoll(rest)};
-  } else if ((rest = after(line, "Does the "))) {
-    *test = (pinball_Test){.kind = pinball_Test_energize, .energize = text_up_to(rest, " work?")};
-  } else if ((rest = after(line, "power at "))) {
-    *test = (pinball_Test){.kind = pinball_Test_power_at, .power_at = text_up_to(rest, "?")};
-  } else if ((rest = after(line, "continuity from "))) {
-    pinball_Text from = text_up_to(rest, " to "), to = text_up_to(after(rest, " to "), "?");
-    *test = (pinball_Test){.kind = pinball_Test_continuity, .continuity = {from, to}};
-  }
-  return rest != NULL;
-}
 
 static pinball_Reading predict(const pinball_Machine *machine, pinball_FaultOrNone fault, pinball_Test test) {
   pinball_ReadingOrMistake seen = pinball_Machine_predict(machine, fault, &test);
@@ -107,7 +46,7 @@ static void write_right_ending(char *ending, size_t size, pinball_FaultOrNone fa
 // Answers every question, and returns whether what's printed after the last is right.
 static bool ends_right(const char *path, const char *argument, const pinball_Machine *machine,
                        pinball_FaultOrNone fault) {
-  Workshop workshop = start(path, argument, NULL);
+  Workshop workshop = start(path, argument, NULL, NULL);
   char line[200], ending[2000] = "", right_ending[200];
   int question_count = 0;
   while (fgets(line, sizeof line, workshop.screen)) {
@@ -124,7 +63,7 @@ static bool ends_right(const char *path, const char *argument, const pinball_Mac
     ending[0] = '\0';
   }
 
-  finish(workshop);
+  EXPECT(finish(workshop) == 0);
   write_right_ending(right_ending, sizeof right_ending, fault);
   if (strcmp(ending, right_ending) == 0) return true;
   fprintf(stderr, "The workshop should end with\n%sbut ends with\n%s\n", right_ending, ending);
@@ -166,7 +105,7 @@ static size_t repair(pinball_Text part, pinball_Fault *faults, size_t count) {
 // Answers every question, and repairs the first part on the last line listed whenever it's asked to.
 // Returns how many repairs that took. A fault that no question has shown may be left at the end.
 static int follow_pair(const char *path, const pinball_Machine *machine, pinball_Fault a, pinball_Fault b) {
-  Workshop workshop = start(path, "--faults", "2");
+  Workshop workshop = start(path, "--faults", "2", NULL);
   pinball_Fault faults[] = {a, b};
   size_t count = 2;
   char line[200], last_line[200] = "";
@@ -191,7 +130,7 @@ static int follow_pair(const char *path, const pinball_Machine *machine, pinball
     strcpy(last_line, line);
   }
 
-  finish(workshop);
+  EXPECT(finish(workshop) == 0);
   if (after(last_line, "It's repaired.")) EXPECT(count < 2);
   else EXPECT(after(last_line, "Every result is normal, and no suspect is left.") && repair_count == 0);
   return repair_count;
