@@ -26,6 +26,7 @@ None.
 13. A fault that's ready to repair is in every one of my suspects.
 14. I'm never told to repair a fault that my log has already repaired.
 15. Nothing is ready to repair while every result is normal.
+16. Whatever I mistype or undo, the workshop gives no verdict without a reading for my silent switch.
 
 ## Other rules
 - Suspects are listed in the order of `Machine.faults`, which isn't one of likelihood: fuses, wires,
@@ -54,3 +55,4 @@ None.
   suspects, one to a line, unless there are none or the verdict is `found`.
 - With `--faults 2` or `3` and a silent switch, the workshop first asks what does show while that's
   held, since a second fault may make others show.
+- The workshop refuses an unknown silent switch on standard error alone, and exits with 2.

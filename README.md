@@ -12,7 +12,8 @@ allows up to three faults at once, and follows them through their repairs.
     out/workshop 22
 
 That starts a search of the machine in hosts/c/sample.h, whose switch 22 has gone silent. Answer
-`21`, `none`, `yes` and `no`, and it finds a bad pin in J3. `undo` takes an answer back.
+`21`, `none`, `yes` and `no`, and it finds a bad pin in J3. `undo` takes an answer back. Whenever the
+workshop has no reading for the silent switch, as after a typo or `undo`, it asks for that first.
 
 Compile it with `-DHAS_OPTO=true` to make switch 31 closed at rest. The questions then say what
 holding it means. Given a silent switch, the workshop first asks what does show while that's held.

@@ -12,7 +12,12 @@ enum { MOST_SUSPECTS_LISTED = 6 };
 
 // Each note's test is borrowed from the offers, and its switch numbers come from `grow`. A repair's
 // name is borrowed from `repairable`, which has the machine's faults with --faults, and else none.
-typedef struct { pinball_Entry *data; size_t size; pinball_FaultList repairable; } Notes;
+typedef struct {
+  pinball_Entry *data;
+  size_t size;
+  pinball_FaultList repairable;
+  const pinball_Test *first_test;  // Holding the silent switch, or NULL if there's none.
+} Notes;
 
 static void *grow(void *items, size_t count, size_t item_size) {
   void *grown = realloc(items, count * item_size);
@@ -44,6 +49,13 @@ static void drop_last_note(Notes *notes) {
   pinball_Entry entry = notes->data[--notes->size];
   if (entry.kind != pinball_Entry_observed) return;
   if (entry.observed.reading.kind == pinball_Reading_shows) free(entry.observed.reading.shows.data);
+}
+
+static bool has_reading(const Notes *notes) {
+  for (size_t i = 0; i < notes->size; i++) {
+    if (notes->data[i].kind == pinball_Entry_observed) return true;
+  }
+  return false;
 }
 
 static void print_message(pinball_Text message) {
@@ -122,12 +134,13 @@ static void print_progress(const pinball_Progress *progress, int64_t limit) {
   }
 }
 
-static bool is_closed_at_rest(int64_t number) {
+// Returns NULL if the machine has no such switch.
+static const pinball_Switch *find_switch(int64_t number) {
   pinball_SwitchList switches = sample_wiring.grid.switches;
   for (size_t i = 0; i < switches.size; i++) {
-    if (switches.data[i].number == number) return switches.data[i].is_closed_at_rest;
+    if (switches.data[i].number == number) return &switches.data[i];
   }
-  return false;
+  return NULL;
 }
 
 // Tells the restorer of each switch that's closed at rest, and returns whether there are any.
@@ -150,7 +163,8 @@ static void print_question(const pinball_Test *test) {
       for (size_t i = 0; i < test->hold.size; i++) printf(" %" PRId64, test->hold.data[i]);
       for (size_t i = 0; i < test->hold.size; i++) {
         int64_t number = test->hold.data[i];
-        if (is_closed_at_rest(number)) printf(". %" PRId64 " is closed at rest, so hold it open", number);
+        if (!find_switch(number)->is_closed_at_rest) continue;
+        printf(". %" PRId64 " is closed at rest, so hold it open", number);
       }
       puts(". Which switches show? (numbers, or none)");
       break;
@@ -220,6 +234,15 @@ static bool ask(const pinball_Test *test, Notes *notes) {
   return has_answer;
 }
 
+// A verdict without the silent switch's reading would pass over what the restorer came with. So this
+// comes before each one, since an answer may be refused or undone. Returns false at the end of the input.
+static bool ask_first_test_if_needed(Notes *notes) {
+  while (notes->first_test && !has_reading(notes)) {
+    if (!ask(notes->first_test, notes)) return false;
+  }
+  return true;
+}
+
 // The library only suggests a test that separates two suspects, so those that normal results have
 // left are tried by the easiest of their symptoms, if they have any. No offer separates them, so they
 // all have the same ones.
@@ -251,7 +274,7 @@ static bool take_back(pinball_Mistake *mistake, Notes *notes) {
 
 // Looks for a single fault, by notes that have no repairs. Returns whether it reached a verdict.
 static bool search(const pinball_Machine *machine, pinball_OfferSlice offers, Notes *notes) {
-  for (;;) {
+  while (ask_first_test_if_needed(notes)) {
     pinball_Observation *observations = grow(NULL, notes->size + 1, sizeof *observations);
     for (size_t i = 0; i < notes->size; i++) observations[i] = notes->data[i].observed;
     pinball_DiagnosisOrMistake result =
@@ -271,6 +294,7 @@ static bool search(const pinball_Machine *machine, pinball_OfferSlice offers, No
     if (!next.is_some) return true;
     if (!ask(&offers.data[next.value].test, notes)) return false;
   }
+  return false;
 }
 
 // Returns false if no test is worth doing.
@@ -292,7 +316,7 @@ static bool choose_test(const pinball_Machine *machine, pinball_OfferSlice offer
 
 // Follows up to this many faults through their repairs. Returns whether it reached a verdict.
 static bool follow(const pinball_Machine *machine, pinball_OfferSlice offers, Notes *notes, int64_t limit) {
-  for (;;) {
+  while (ask_first_test_if_needed(notes)) {
     pinball_ProgressOrMistake result =
         pinball_Machine_follow(machine, (pinball_EntrySlice){notes->data, notes->size}, offers, limit);
     if (result.kind == pinball_ProgressOrMistake_failed) {
@@ -308,6 +332,7 @@ static bool follow(const pinball_Machine *machine, pinball_OfferSlice offers, No
     if (!has_test && !needs_repair) return true;
     if (!ask(has_test ? &test : NULL, notes)) return needs_repair;
   }
+  return false;
 }
 
 typedef struct {
@@ -339,6 +364,10 @@ int main(int argument_count, char **arguments) {
     fputs("usage: workshop [--faults 1|2|3] [SILENT_SWITCH]\n", stderr);
     return 2;
   }
+  if (options.has_silent && !find_switch(options.silent)) {
+    fprintf(stderr, "Sorry, there's no switch %" PRId64 ".\n", options.silent);
+    return 2;
+  }
 
   pinball_MachineOrWiringProblem made = pinball_Machine_new(&sample_wiring);
   if (made.kind == pinball_MachineOrWiringProblem_failed) {
@@ -357,19 +386,20 @@ int main(int argument_count, char **arguments) {
     notes.repairable = pinball_Machine_faults(&made.ok);
   }
 
-  bool has_input = true;
+  pinball_Test hold_silent = {.kind = pinball_Test_hold, .hold = {&options.silent, 1, 0}};
   if (options.has_silent) {
+    notes.first_test = &hold_silent;
+
     // Switches that are closed at rest may show all the same, and so may those that a second fault
     // closes. Then the restorer has to say which do.
-    pinball_Test test = {.kind = pinball_Test_hold, .hold = {&options.silent, 1, 0}};
-    if (has_closed_switches || options.limit > 1) has_input = ask(&test, &notes);
-    else add_note(&notes, test, (pinball_Reading){.kind = pinball_Reading_shows, .shows = {NULL, 0, 0}});
+    pinball_Reading nothing = {.kind = pinball_Reading_shows, .shows = {NULL, 0, 0}};
+    if (!has_closed_switches && options.limit <= 1) add_note(&notes, hold_silent, nothing);
   }
 
   pinball_OfferList offers = pinball_Machine_usual_tests(&made.ok, &sample_efforts);
   pinball_OfferSlice on_offer = {offers.data, offers.size};
-  bool has_verdict = has_input && (options.limit > 0 ? follow(&made.ok, on_offer, &notes, options.limit)
-                                                     : search(&made.ok, on_offer, &notes));
+  bool has_verdict = options.limit > 0 ? follow(&made.ok, on_offer, &notes, options.limit)
+                                       : search(&made.ok, on_offer, &notes);
 
   while (notes.size > 0) drop_last_note(&notes);
   free(notes.data);
