@@ -272,6 +272,78 @@ for arguments in '99' '--faults 2 99'; do
   [ $status = 2 ]
 done
 
+# The repair of J2-3 doesn't hold. No test has failed since that of F1. Then J2-3 is redone.
+session 'none\n12\nnone\nno\nrepaired J2-3\nnone\nnone\nrepaired F1\nundo\nundo\nundo\n32\n31\nyes\n' --faults 3 <<'END'
+Take the balls out first.
+At any question, you can type undo, or repaired and the name of a part.
+52 suspects.
+Hold 32. Which switches show? (numbers, or none)
+12 suspects.
+Hold 12. Which switches show? (numbers, or none)
+6 suspects.
+  green-orange, target to target: broken
+  white-red, tilt to bumper: broken
+  white-red, bumper to right target: broken
+  J2-3: bad pin
+  column 3: dead on the board
+  right target: stuck open
+Hold 31. Which switches show? (numbers, or none)
+2 suspects.
+  J2-3: bad pin
+  column 3: dead on the board
+Power off. Is there continuity from left target column lug to driver 3? (yes or no)
+One fault explains these results:
+  J2-3: bad pin
+What have you repaired? (repaired PART, or undo)
+The repairs may have mended it. Retest what failed.
+Hold 32. Which switches show? (numbers, or none)
+No single fault explains these results. It takes 2, counting any that you've repaired.
+5 suspects.
+  green-orange, target to target: broken
+  white-red, tilt to bumper: broken
+  white-red, bumper to right target: broken
+  column 3: dead on the board
+  right target: stuck open
+A test has failed since these repairs. If one didn't hold, redo it and undo back to it:
+  J2-3
+Hold 31. Which switches show? (numbers, or none)
+No single fault explains these results. It takes 2, counting any that you've repaired.
+This is what's left to repair:
+  column 3: dead on the board
+A test has failed since these repairs. If one didn't hold, redo it and undo back to it:
+  J2-3
+What have you repaired? (repaired PART, or undo)
+No single fault explains these results. It takes 2, counting any that you've repaired.
+This is what's left to repair:
+  column 3: dead on the board
+A test has failed since these repairs. If one didn't hold, redo it and undo back to it:
+  J2-3
+What have you repaired? (repaired PART, or undo)
+No single fault explains these results. It takes 2, counting any that you've repaired.
+This is what's left to repair:
+  column 3: dead on the board
+A test has failed since these repairs. If one didn't hold, redo it and undo back to it:
+  J2-3
+What have you repaired? (repaired PART, or undo)
+No single fault explains these results. It takes 2, counting any that you've repaired.
+5 suspects.
+  green-orange, target to target: broken
+  white-red, tilt to bumper: broken
+  white-red, bumper to right target: broken
+  column 3: dead on the board
+  right target: stuck open
+A test has failed since these repairs. If one didn't hold, redo it and undo back to it:
+  J2-3
+Hold 31. Which switches show? (numbers, or none)
+The repairs may have mended it. Retest what failed.
+Hold 32. Which switches show? (numbers, or none)
+The repairs may have mended it. Retest what failed.
+Hold 31. Which switches show? (numbers, or none)
+The repairs may have mended it. Retest what failed.
+Power off. Is there continuity from left target column lug to driver 3? (yes or no)
+It's repaired. Each test that failed has passed since.
+END
+
 # From here on, the left target is closed at rest.
 compile workshop -DHAS_OPTO=true
 compile restorer -DHAS_OPTO=true
