@@ -7,21 +7,31 @@ enum { SESSIONS = 1000, MOST_LINES = 20 };
 
 #define PICK(choices) (choices)[(size_t)rand() % (sizeof(choices) / sizeof *(choices))]
 
-// All that's printed before a question, and then the question, which is empty if it has exited.
-typedef struct { char said[4000], question[200]; } Screen;
+// A repair of a part, or with NULL for that, a reading.
+typedef struct { const char *part; char test[200]; bool has_failed; } Note;
 
-// The lines that have been accepted and not undone. One more may have been assumed.
-typedef struct { const char *lines[MOST_LINES + 1]; size_t size; } Notes;
+// What has been accepted and not undone. The first reading may have been assumed.
+typedef struct { Note data[MOST_LINES + 1]; size_t size; } Notes;
 
-static Screen read_screen(Workshop workshop) {
-  Screen screen = {"", ""};
-  char line[sizeof screen.question];
-  while (!screen.question[0] && fgets(line, sizeof line, workshop.screen)) {
-    EXPECT(strlen(screen.said) + strlen(line) < sizeof screen.said);
-    if (after(line, "? (")) strcpy(screen.question, line);
-    else strcat(screen.said, line);
+static Note reading_note(const pinball_Machine *machine, const char *question, const char *answer) {
+  int64_t held[4];
+  pinball_Test test;
+  EXPECT(read_question(question, held, &test));
+
+  // The order of the held switches doesn't matter.
+  Note note = {.part = NULL};
+  if (test.kind == pinball_Test_hold) {
+    uint64_t set = 0;
+    for (size_t i = 0; i < test.hold.size; i++) set |= UINT64_C(1) << held[i];
+    sprintf(note.test, "%" PRIx64, set);
+  } else {
+    strcpy(note.test, question);
   }
-  return screen;
+
+  pinball_Reading normal = predict(machine, (pinball_FaultOrNone){.is_some = false}, test);
+  note.has_failed = strcmp(answer, answer_for(normal).words) != 0;
+  pinball_drop_Reading(&normal);
+  return note;
 }
 
 static const char *any_line(const char *question) {
@@ -42,7 +52,7 @@ static const char *any_line(const char *question) {
 // Until there's a reading, it says nothing and asks about the silent switch. So that's the first one.
 static void check_silent_switch(const char *silent, const Notes *notes, const char *said, const char *question) {
   for (size_t i = 0; i < notes->size; i++) {
-    if (!after(notes->lines[i], "repaired ")) return;
+    if (!notes->data[i].part) return;
   }
 
   int64_t held[4];
@@ -51,11 +61,37 @@ static void check_silent_switch(const char *silent, const Notes *notes, const ch
   EXPECT(test.kind == pinball_Test_hold && test.hold.size == 1 && held[0] == atoll(silent));
 }
 
+static bool is_open_complaint(const Notes *notes, size_t at) {
+  for (size_t later = at + 1; later < notes->size; later++) {
+    if (strcmp(notes->data[later].test, notes->data[at].test) == 0) return false;
+  }
+  return notes->data[at].has_failed;
+}
+
+// The warning comes just before the question, and names the repairs that an open complaint follows.
+static void check_warning(const Notes *notes, const char *said) {
+  char parts[1000] = "", line[100];
+  for (size_t i = 0; i < notes->size; i++) {
+    if (!notes->data[i].part) continue;
+    sprintf(line, "  %s\n", notes->data[i].part);
+    for (size_t later = i + 1; later < notes->size; later++) {
+      if (is_open_complaint(notes, later) && !after(parts, line)) strcat(parts, line);
+    }
+  }
+
+  const char *listed = after(said, WARNING);
+  EXPECT(parts[0] ? listed && strcmp(listed, parts) == 0 : !listed);
+}
+
 // The limit and the silent switch may be NULL.
-static void fumble(const char *path, const char *limit, const char *silent) {
+static void fumble(const char *path, const pinball_Machine *machine, const char *limit, const char *silent) {
   Workshop workshop = limit ? start(path, "--faults", limit, silent) : start(path, silent, NULL, NULL);
   Notes notes = {.size = 0};
-  if (silent && !HAS_OPTO && (!limit || atoi(limit) == 1)) notes.lines[notes.size++] = "none";
+  if (silent && !HAS_OPTO && (!limit || atoi(limit) == 1)) {
+    char unasked[100];
+    sprintf(unasked, "Hold %s.", silent);
+    notes.data[notes.size++] = reading_note(machine, unasked, "none");
+  }
 
   Screen screen = read_screen(workshop);
   for (int i = 0; i < MOST_LINES && screen.question[0]; i++) {
@@ -63,21 +99,27 @@ static void fumble(const char *path, const char *limit, const char *silent) {
     fprintf(workshop.keyboard, "%s\n", line);
     fflush(workshop.keyboard);
 
-    screen = read_screen(workshop);
-    const char *refusal = after(screen.said, "Sorry, ");
-    const char *said = refusal ? after(refusal, "\n") : screen.said;
-    if (!refusal && strcmp(line, "undo") == 0) EXPECT(notes.size-- > 0);
-    else if (!refusal) notes.lines[notes.size++] = line;
+    Screen next = read_screen(workshop);
+    const char *refusal = after(next.said, "Sorry, "), *part = after(line, "repaired "), *said = next.said;
+    if (refusal) said = after(refusal, "\n");
+    else if (strcmp(line, "undo") == 0) EXPECT(notes.size-- > 0);
+    else notes.data[notes.size++] = part ? (Note){.part = part} : reading_note(machine, screen.question, line);
 
-    if (silent) check_silent_switch(silent, &notes, said, screen.question);
+    if (silent) check_silent_switch(silent, &notes, said, next.question);
+    if (next.question[0]) check_warning(&notes, said);
+    screen = next;
   }
   finish(workshop);
 }
 
 int main(int argument_count, char **arguments) {
   EXPECT(argument_count == 2);
+  pinball_MachineOrWiringProblem made = pinball_Machine_new(&sample_wiring);
+  EXPECT(made.kind == pinball_MachineOrWiringProblem_ok);
+
   static const char *const limits[] = {NULL, "1", "2", "3"};
   static const char *const switches[] = {NULL, "11", "12", "21", "22", "31", "32"};
-  for (int i = 0; i < SESSIONS; i++) fumble(arguments[1], PICK(limits), PICK(switches));
+  for (int i = 0; i < SESSIONS; i++) fumble(arguments[1], &made.ok, PICK(limits), PICK(switches));
   printf("It stood up to %d sessions of fumbling.\n", SESSIONS);
+  pinball_drop_Machine(&made.ok);
 }

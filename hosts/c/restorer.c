@@ -1,27 +1,15 @@
 // Plays a restorer at the workshop program, whose path is its argument. Whatever is wrong with the
 // sample machine, true answers have to end in that fault, and for a sound one in no suspect.
 // With --faults 2, true answers and the repairs that it calls for have to see it through any two.
+// If a repair doesn't hold, no other may be called for without a warning that names it.
 #include "sample.h"
 #include "session.h"
 
 // More than any search of the sample needs, so that one that goes in circles fails.
 enum { MOST_QUESTIONS = 100 };
 
-static pinball_Reading predict(const pinball_Machine *machine, pinball_FaultOrNone fault, pinball_Test test) {
-  pinball_ReadingOrMistake seen = pinball_Machine_predict(machine, fault, &test);
-  EXPECT(seen.kind == pinball_ReadingOrMistake_ok);
-  return seen.ok;
-}
-
 static void type_answer(FILE *keyboard, pinball_Reading reading) {
-  if (reading.kind != pinball_Reading_shows) {
-    fputs(reading.kind == pinball_Reading_yes ? "yes" : "no", keyboard);
-  } else if (reading.shows.size == 0) {
-    fputs("none", keyboard);
-  } else {
-    for (size_t i = 0; i < reading.shows.size; i++) fprintf(keyboard, "%" PRId64 " ", reading.shows.data[i]);
-  }
-  fputs("\n", keyboard);
+  fprintf(keyboard, "%s\n", answer_for(reading).words);
   fflush(keyboard);
 }
 
@@ -150,6 +138,35 @@ static void follow_every_pair(const char *path, const pinball_Machine *machine, 
   printf("It followed all %d pairs of faults, through %d repairs.\n", pair_count, repair_count);
 }
 
+// Says that the fault is repaired once it's been found, but goes on answering as if it weren't.
+static void botch_repair(const char *path, const pinball_Machine *machine, pinball_Fault fault) {
+  Workshop workshop = start(path, "--faults", "3", NULL);
+  char warning[200];
+  snprintf(warning, sizeof warning, WARNING "  %.*s\n", PRINTED(fault.part));
+  bool is_botched = false;
+  for (int question_count = 0;; question_count++) {
+    EXPECT(question_count <= MOST_QUESTIONS);
+    Screen screen = read_screen(workshop);
+    bool calls_for_repair = after(screen.question, "What have you") || after(screen.said, "Ready to repair");
+    if (is_botched && calls_for_repair) EXPECT(after(screen.said, warning));
+
+    int64_t held[4];
+    pinball_Test test;
+    if (read_question(screen.question, held, &test)) {
+      pinball_Reading seen = predict(machine, (pinball_FaultOrNone){true, fault}, test);
+      type_answer(workshop.keyboard, seen);
+      pinball_drop_Reading(&seen);
+    } else if (is_botched) {
+      break;
+    } else {
+      fprintf(workshop.keyboard, "repaired %.*s\n", PRINTED(fault.part));
+      fflush(workshop.keyboard);
+      is_botched = true;
+    }
+  }
+  EXPECT(finish(workshop) == 0);
+}
+
 int main(int argument_count, char **arguments) {
   EXPECT(argument_count == 2);
   pinball_MachineOrWiringProblem made = pinball_Machine_new(&sample_wiring);
@@ -164,6 +181,7 @@ int main(int argument_count, char **arguments) {
 
   printf("The workshop found all %zu faults, and passed the sound machine.\n", faults.size);
   follow_every_pair(arguments[1], &made.ok, faults);
+  for (size_t i = 0; i < faults.size; i++) botch_repair(arguments[1], &made.ok, faults.data[i]);
   pinball_drop_FaultList(&faults);
   pinball_drop_Machine(&made.ok);
 }

@@ -7,6 +7,8 @@
 #include <unistd.h>
 #include "testing.h"
 
+#define WARNING "A test has failed since these repairs. If one didn't hold, redo it and undo back to it:\n"
+
 typedef struct { pid_t id; FILE *screen, *keyboard; } Workshop;
 
 // The arguments end at the first that's NULL.
@@ -48,7 +50,21 @@ static const char *after(const char *line, const char *words) {
   return found ? found + strlen(words) : NULL;
 }
 
-// Returns false if the line isn't a question. The test borrows from the line, and from `held`.
+// All that's printed before a question, and then the question, which is empty if it has exited.
+typedef struct { char said[4000], question[200]; } Screen;
+
+static Screen read_screen(Workshop workshop) {
+  Screen screen = {"", ""};
+  char line[sizeof screen.question];
+  while (!screen.question[0] && fgets(line, sizeof line, workshop.screen)) {
+    EXPECT(strlen(screen.said) + strlen(line) < sizeof screen.said);
+    if (after(line, "? (")) strcpy(screen.question, line);
+    else strcat(screen.said, line);
+  }
+  return screen;
+}
+
+// Returns false if the line doesn't ask for a test. The test borrows from the line, and from `held`.
 static bool read_question(const char *line, int64_t held[static 4], pinball_Test *test) {
   const char *rest;
   if ((rest = after(line, "Hold "))) {
@@ -66,6 +82,27 @@ static bool read_question(const char *line, int64_t held[static 4], pinball_Test
     *test = (pinball_Test){.kind = pinball_Test_continuity, .continuity = {from, to}};
   }
   return rest != NULL;
+}
+
+static pinball_Reading predict(const pinball_Machine *machine, pinball_FaultOrNone fault, pinball_Test test) {
+  pinball_ReadingOrMistake seen = pinball_Machine_predict(machine, fault, &test);
+  EXPECT(seen.kind == pinball_ReadingOrMistake_ok);
+  return seen.ok;
+}
+
+typedef struct { char words[100]; } Answer;
+
+// Returns what a restorer would type for a reading.
+static Answer answer_for(pinball_Reading reading) {
+  if (reading.kind == pinball_Reading_yes) return (Answer){"yes"};
+  if (reading.kind == pinball_Reading_no) return (Answer){"no"};
+
+  Answer answer = {"none"};
+  char *end = answer.words;
+  for (size_t i = 0; i < reading.shows.size; i++) {
+    end += sprintf(end, "%s%" PRId64, i == 0 ? "" : " ", reading.shows.data[i]);
+  }
+  return answer;
 }
 
 #endif
