@@ -56,3 +56,5 @@ None.
 - With `--faults 2` or `3` and a silent switch, the workshop first asks what does show while that's
   held, since a second fault may make others show.
 - The workshop refuses an unknown silent switch on standard error alone, and exits with 2.
+- While an open complaint comes later in my notes than a repair, the workshop warns of it just before
+  each question. It lists each such part once, in the order first repaired.

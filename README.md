@@ -21,7 +21,8 @@ holding it means. Given a silent switch, the workshop first asks what does show 
 With `--faults 1`, `2` or `3` it follows that many faults. It lists each suspect's faults on one
 line, joined by `+`. It takes `repaired PART` or `undo` at any question, and waits for one once it
 has found what's wrong, or can't narrow it down further. Then it retests what failed. Any faults that
-are ready to repair are listed before each question, unless it has just listed them as found.
+are ready to repair are listed before each question, unless it has just listed them as found. So
+are the repairs that may not have held: those made before a test that failed and hasn't passed since.
 
     out/workshop --faults 2 22
 
@@ -211,6 +212,9 @@ The search has these limits:
 
 - **Fewer faults can pass for more.** Two dead lamps look like their fuse, until a test tells them
   apart. A higher limit doesn't change that.
+- **A repair is taken to hold, and to mend the whole part.** Otherwise a sound part may be blamed, as
+  when a new fuse blows again, or only the diode of a stuck switch is replaced. Redo such a repair,
+  and take back the notes that follow it.
 - **A repair can uncover a fault that no noted test shows.** `repaired` only says that the tests
   that failed now pass, so check the machine out again.
 - **The usual tests are safe from a beeping meter only under one fault.** With two wires side by

@@ -210,6 +210,8 @@ Hold 32. Which switches show? (numbers, or none)
 Hold 32. Which switches show? (numbers, or none)
 No single fault explains these results.
 Nor do up to 2 together.
+A test has failed since these repairs. If one didn't hold, redo it and undo back to it:
+  F1
 END
 
 # With --faults 1, a silent switch needs no question. The input may end at the wait for a repair.
@@ -249,6 +251,8 @@ No single fault explains these results. It takes 2, counting any that you've rep
 8 suspects.
 Ready to repair:
   outhole: stuck closed
+A test has failed since these repairs. If one didn't hold, redo it and undo back to it:
+  F1
 Hold 32. Which switches show? (numbers, or none)
 Hold 22. Which switches show? (numbers, or none)
 END

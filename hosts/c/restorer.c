@@ -90,13 +90,13 @@ static size_t repair(pinball_Text part, pinball_Fault *faults, size_t count) {
   return left;
 }
 
-// Answers every question, and repairs the first part on the last line listed whenever it's asked to.
+// Answers every question, and repairs the first part on the last line of faults whenever it's asked to.
 // Returns how many repairs that took. A fault that no question has shown may be left at the end.
 static int follow_pair(const char *path, const pinball_Machine *machine, pinball_Fault a, pinball_Fault b) {
   Workshop workshop = start(path, "--faults", "2", NULL);
   pinball_Fault faults[] = {a, b};
   size_t count = 2;
-  char line[200], last_line[200] = "";
+  char line[200], last_line[200] = "", last_faults[200] = "";
   int question_count = 0, repair_count = 0;
   while (fgets(line, sizeof line, workshop.screen)) {
     int64_t held[4];
@@ -110,12 +110,13 @@ static int follow_pair(const char *path, const pinball_Machine *machine, pinball
       pinball_drop_Reading(&seen.ok);
     } else if (after(line, "What have you repaired?")) {
       EXPECT(++repair_count <= MOST_QUESTIONS);
-      pinball_Text part = text_up_to(after(last_line, "  "), ":");
+      pinball_Text part = text_up_to(after(last_faults, "  "), ":");
       count = repair(part, faults, count);
       fprintf(workshop.keyboard, "repaired %.*s\n", PRINTED(part));
       fflush(workshop.keyboard);
     }
     strcpy(last_line, line);
+    if (after(line, ": ")) strcpy(last_faults, line);
   }
 
   EXPECT(finish(workshop) == 0);

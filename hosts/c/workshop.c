@@ -25,6 +25,10 @@ static void *grow(void *items, size_t count, size_t item_size) {
   return grown;
 }
 
+static bool is_same_text(pinball_Text a, pinball_Text b) {
+  return a.size == b.size && memcmp(a.data, b.data, a.size) == 0;
+}
+
 static void add_entry(Notes *notes, pinball_Entry entry) {
   notes->data = grow(notes->data, notes->size + 1, sizeof *notes->data);
   notes->data[notes->size++] = entry;
@@ -38,7 +42,7 @@ static void add_note(Notes *notes, pinball_Test test, pinball_Reading reading) {
 static void add_repair(Notes *notes, const char *name) {
   for (size_t i = 0; i < notes->repairable.size; i++) {
     pinball_Text part = notes->repairable.data[i].part;
-    if (part.size != strlen(name) || memcmp(part.data, name, part.size) != 0) continue;
+    if (!is_same_text(part, (pinball_Text){name, strlen(name), 0})) continue;
     add_entry(notes, (pinball_Entry){.kind = pinball_Entry_repaired, .repaired = part});
     return;
   }
@@ -131,6 +135,30 @@ static void print_progress(const pinball_Progress *progress, int64_t limit) {
 
   if (progress->verdict == pinball_Verdict_unexplained && limit > 1) {
     printf("Nor do up to %" PRId64 " together.\n", limit);
+  }
+}
+
+static bool is_first_repair_of_its_part(const Notes *notes, size_t at) {
+  if (notes->data[at].kind != pinball_Entry_repaired) return false;
+  for (size_t i = 0; i < at; i++) {
+    pinball_Entry earlier = notes->data[i];
+    if (earlier.kind == pinball_Entry_repaired && is_same_text(earlier.repaired, notes->data[at].repaired)) {
+      return false;
+    }
+  }
+  return true;
+}
+
+// The library takes each repair to hold, and blames another part if a test fails after one.
+static void warn_of_doubtful_repairs(const Notes *notes, pinball_IntList open_complaints) {
+  if (open_complaints.size == 0) return;
+  size_t latest = (size_t)open_complaints.data[open_complaints.size - 1];
+  bool has_warned = false;
+  for (size_t i = 0; i < latest; i++) {
+    if (!is_first_repair_of_its_part(notes, i)) continue;
+    if (!has_warned) puts("A test has failed since these repairs. If one didn't hold, redo it and undo back to it:");
+    has_warned = true;
+    printf("  %.*s\n", PRINTED(notes->data[i].repaired));
   }
 }
 
@@ -325,6 +353,7 @@ static bool follow(const pinball_Machine *machine, pinball_OfferSlice offers, No
     }
 
     print_progress(&result.ok, limit);
+    warn_of_doubtful_repairs(notes, result.ok.open_complaints);
     pinball_Test test;
     bool has_test = choose_test(machine, offers, notes, &result.ok, &test);
     bool needs_repair = result.ok.verdict == pinball_Verdict_found || result.ok.verdict == pinball_Verdict_tied;
