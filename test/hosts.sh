@@ -89,6 +89,7 @@ Hold 21. Which switches show? (numbers, or none)
 52 suspects.
 Hold 32. Which switches show? (numbers, or none)
 No single fault explains these results.
+Was an answer wrong? (undo, or no)
 END
 
 # The right target's diode is shorted, which none of the first 13 tests shows.
@@ -212,6 +213,7 @@ No single fault explains these results.
 Nor do up to 2 together.
 A test has failed since these repairs. If one didn't hold, redo it and undo back to it:
   F1
+Was an answer wrong? (undo, or no)
 END
 
 # With --faults 1, a silent switch needs no question. The input may end at the wait for a repair.
@@ -346,6 +348,60 @@ Hold 31. Which switches show? (numbers, or none)
 The repairs may have mended it. Retest what failed.
 Power off. Is there continuity from left target column lug to driver 3? (yes or no)
 It's repaired. Each test that failed has passed since.
+END
+
+# A wrong answer that nothing explains can be taken back.
+session '12\nyes\nundo\n21\nnone\nyes\nno\n' 22 <<'END'
+Take the balls out first.
+11 suspects.
+Hold 21. Which switches show? (numbers, or none)
+No single fault explains these results.
+Was an answer wrong? (undo, or no)
+Sorry, that isn't an answer.
+No single fault explains these results.
+Was an answer wrong? (undo, or no)
+11 suspects.
+Hold 21. Which switches show? (numbers, or none)
+6 suspects.
+  green-red, sling to bumper: broken
+  white-red, J3 to tilt: broken
+  white-red, tilt to bumper: broken
+  J3-2: bad pin
+  row 2: dead on the board
+  bumper: stuck open
+Hold 12. Which switches show? (numbers, or none)
+3 suspects.
+  white-red, J3 to tilt: broken
+  J3-2: bad pin
+  row 2: dead on the board
+Power off. Is there continuity from J3-2 plug to tilt row lug? (yes or no)
+2 suspects.
+  J3-2: bad pin
+  row 2: dead on the board
+Power off. Is there continuity from J3-2 plug to receiver 2? (yes or no)
+One fault explains these results:
+  J3-2: bad pin
+END
+
+# If it wasn't wrong, or the input ends there, the verdict stands.
+for answers in '12\nno\nundo\n' '12\n'; do
+  session "$answers" 22 <<'END'
+Take the balls out first.
+11 suspects.
+Hold 21. Which switches show? (numbers, or none)
+No single fault explains these results.
+Was an answer wrong? (undo, or no)
+END
+done
+
+# A repair that didn't hold may be why nothing explains the results.
+printf '21\nnone\nyes\nno\nrepaired J3-2\nnone\n' | dist/workshop --faults 1 22 > dist/session.txt
+tail -n 4 dist/session.txt > dist/ending.txt
+diff -u - dist/ending.txt <<'END'
+No single fault explains these results.
+A test has failed since these repairs. If one didn't hold, redo it and undo back to it:
+  J3-2
+Was an answer wrong? (undo, or no)
 END
 
 # From here on, the left target is closed at rest.
