@@ -83,6 +83,22 @@ static void check_warning(const Notes *notes, const char *said) {
   EXPECT(parts[0] ? listed && strcmp(listed, parts) == 0 : !listed);
 }
 
+static bool is_unexplained(const Screen *screen) {
+  return after(screen->said, "No single fault explains these results.\n");
+}
+
+// When nothing explains the results, only `no` gives up the search, and only undo or a repair changes it.
+static void check_second_chance(const char *line, bool takes_repairs, const Screen *next) {
+  if (strcmp(line, "no") == 0) {
+    EXPECT(!next->said[0] && !next->question[0]);
+    return;
+  }
+
+  bool is_repair = takes_repairs && after(line, "repaired ") && !after(line, "J9");
+  bool is_accepted = !after(next->said, "Sorry, ");
+  EXPECT(next->question[0] && is_accepted == (is_repair || strcmp(line, "undo") == 0));
+}
+
 // The limit and the silent switch may be NULL.
 static void fumble(const char *path, const pinball_Machine *machine, const char *limit, const char *silent) {
   Workshop workshop = limit ? start(path, "--faults", limit, silent) : start(path, silent, NULL, NULL);
@@ -106,10 +122,14 @@ static void fumble(const char *path, const pinball_Machine *machine, const char 
     else notes.data[notes.size++] = part ? (Note){.part = part} : reading_note(machine, screen.question, line);
 
     if (silent) check_silent_switch(silent, &notes, said, next.question);
-    if (next.question[0]) check_warning(&notes, said);
+    if (is_unexplained(&screen)) check_second_chance(line, limit != NULL, &next);
+    EXPECT(is_unexplained(&next) == (after(next.question, "Was an answer wrong?") != NULL));
+    check_warning(&notes, said);
     screen = next;
   }
-  finish(workshop);
+
+  bool has_verdict = !screen.question[0] || is_unexplained(&screen) || after(screen.question, "What have you");
+  EXPECT(finish(workshop) == (has_verdict ? 0 : 1));
 }
 
 int main(int argument_count, char **arguments) {
