@@ -50,7 +50,9 @@ None.
   Supplies may be joined to each other, and a spare wire or pin may lead nowhere.
 - A description or a call with several slips is refused for just one of them.
 - With `--faults`, the workshop asks the open complaints again from the oldest. It stops at
-  `repaired`, `nothing_wrong` and `unexplained`. `undo` takes back the last answer or repair.
+  `repaired` and `nothing_wrong`. `undo` takes back the last answer or repair.
+- At `unexplained`, the workshop takes only `undo`, `no`, and a repair with `--faults`. On `no` or the
+  end of the input, it exits with 0.
 - With `--faults`, the workshop lists the faults that are ready to repair after the verdict and any
   suspects, one to a line, unless there are none or the verdict is `found`.
 - With `--faults 2` or `3` and a silent switch, the workshop first asks what does show while that's

@@ -14,6 +14,7 @@ allows up to three faults at once, and follows them through their repairs.
 That starts a search of the machine in hosts/c/sample.h, whose switch 22 has gone silent. Answer
 `21`, `none`, `yes` and `no`, and it finds a bad pin in J3. `undo` takes an answer back. Whenever the
 workshop has no reading for the silent switch, as after a typo or `undo`, it asks for that first.
+If nothing explains your answers, it asks whether one was wrong, so that you can undo it.
 
 Compile it with `-DHAS_OPTO=true` to make switch 31 closed at rest. The questions then say what
 holding it means. Given a silent switch, the workshop first asks what does show while that's held.

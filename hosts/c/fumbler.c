@@ -119,12 +119,13 @@ static void fumble(const char *path, const pinball_Machine *machine, const char 
     const char *refusal = after(next.said, "Sorry, "), *part = after(line, "repaired "), *said = next.said;
     if (refusal) said = after(refusal, "\n");
     else if (strcmp(line, "undo") == 0) EXPECT(notes.size-- > 0);
-    else notes.data[notes.size++] = part ? (Note){.part = part} : reading_note(machine, screen.question, line);
+    else if (part) notes.data[notes.size++] = (Note){.part = part};
+    else if (!is_unexplained(&screen)) notes.data[notes.size++] = reading_note(machine, screen.question, line);
 
     if (silent) check_silent_switch(silent, &notes, said, next.question);
     if (is_unexplained(&screen)) check_second_chance(line, limit != NULL, &next);
     EXPECT(is_unexplained(&next) == (after(next.question, "Was an answer wrong?") != NULL));
-    check_warning(&notes, said);
+    if (next.question[0]) check_warning(&notes, said);
     screen = next;
   }
 

@@ -238,35 +238,41 @@ static bool parse_reading(const char *line, pinball_Reading *reading) {
   return true;
 }
 
-// Asks for a test, or with NULL for a repair, and changes the notes by the answer. Returns false at
-// the end of the input.
-static bool ask(const pinball_Test *test, Notes *notes) {
+typedef enum { WHAT_SHOWS, WHAT_IS_REPAIRED, WAS_AN_ANSWER_WRONG } Question;
+
+// Asks a question, and changes the notes by the answer. Only WHAT_SHOWS uses the test. Returns false
+// at the end of the input, or if the restorer says that no answer was wrong.
+static bool ask(Question question, const pinball_Test *test, Notes *notes) {
   static const char repaired[] = "repaired ";
-  if (test) print_question(test);
-  else puts("What have you repaired? (repaired PART, or undo)");
+  switch (question) {
+    case WHAT_SHOWS: print_question(test); break;
+    case WHAT_IS_REPAIRED: puts("What have you repaired? (repaired PART, or undo)"); break;
+    case WAS_AN_ANSWER_WRONG: puts("Was an answer wrong? (undo, or no)"); break;
+  }
   fflush(stdout);
 
   char *line = NULL;
   size_t capacity = 0;
-  bool has_answer = getline(&line, &capacity, stdin) >= 0;
-  if (has_answer) {
+  bool goes_on = getline(&line, &capacity, stdin) >= 0;
+  if (goes_on) {
     line[strcspn(line, "\r\n")] = '\0';
     pinball_Reading reading;
     bool is_repair = notes->repairable.size > 0 && strncmp(line, repaired, strlen(repaired)) == 0;
     if (strcmp(line, "undo") == 0 && notes->size > 0) drop_last_note(notes);
     else if (is_repair) add_repair(notes, line + strlen(repaired));
-    else if (test && parse_reading(line, &reading)) add_note(notes, *test, reading);
+    else if (question == WHAT_SHOWS && parse_reading(line, &reading)) add_note(notes, *test, reading);
+    else if (question == WAS_AN_ANSWER_WRONG && strcmp(line, "no") == 0) goes_on = false;
     else puts("Sorry, that isn't an answer.");
   }
   free(line);
-  return has_answer;
+  return goes_on;
 }
 
 // A verdict without the silent switch's reading would pass over what the restorer came with. So this
 // comes before each one, since an answer may be refused or undone. Returns false at the end of the input.
 static bool ask_first_test_if_needed(Notes *notes) {
   while (notes->first_test && !has_reading(notes)) {
-    if (!ask(notes->first_test, notes)) return false;
+    if (!ask(WHAT_SHOWS, notes->first_test, notes)) return false;
   }
   return true;
 }
@@ -314,13 +320,18 @@ static bool search(const pinball_Machine *machine, pinball_OfferSlice offers, No
     }
 
     print_diagnosis(&result.ok);
+    pinball_Verdict verdict = result.ok.verdict;
     pinball_IntOrNone next = result.ok.next;
-    if (result.ok.verdict == pinball_Verdict_unconfirmed) {
+    if (verdict == pinball_Verdict_unconfirmed) {
       next = easiest_symptom(machine, offers, &result.ok.suspects.data[0]);
     }
     pinball_drop_Diagnosis(&result.ok);
-    if (!next.is_some) return true;
-    if (!ask(&offers.data[next.value].test, notes)) return false;
+
+    if (next.is_some) {
+      if (!ask(WHAT_SHOWS, &offers.data[next.value].test, notes)) return false;
+    } else if (verdict != pinball_Verdict_unexplained || !ask(WAS_AN_ANSWER_WRONG, NULL, notes)) {
+      return true;
+    }
   }
   return false;
 }
@@ -356,10 +367,16 @@ static bool follow(const pinball_Machine *machine, pinball_OfferSlice offers, No
     warn_of_doubtful_repairs(notes, result.ok.open_complaints);
     pinball_Test test;
     bool has_test = choose_test(machine, offers, notes, &result.ok, &test);
-    bool needs_repair = result.ok.verdict == pinball_Verdict_found || result.ok.verdict == pinball_Verdict_tied;
+    pinball_Verdict verdict = result.ok.verdict;
     pinball_drop_Progress(&result.ok);
-    if (!has_test && !needs_repair) return true;
-    if (!ask(has_test ? &test : NULL, notes)) return needs_repair;
+
+    if (has_test) {
+      if (!ask(WHAT_SHOWS, &test, notes)) return false;
+    } else if (verdict == pinball_Verdict_found || verdict == pinball_Verdict_tied) {
+      if (!ask(WHAT_IS_REPAIRED, NULL, notes)) return true;
+    } else if (verdict != pinball_Verdict_unexplained || !ask(WAS_AN_ANSWER_WRONG, NULL, notes)) {
+      return true;
+    }
   }
   return false;
 }
