@@ -54,6 +54,17 @@ pub fn two_lamps() -> Wiring {
   }
 }
 
+// With J1 unplugged, a voltmeter still finds power at "A hot", through both lamps.
+pub fn shared_plug() -> Wiring {
+  pins: List<Link> = [link("J1-1", "6V", "A hot"), link("J1-2", "cold", "ground")]
+  Wiring {
+    ground: "ground",
+    supplies: ["6V"],
+    connectors: [Connector { name: "J1", pins }],
+    loads: [link("lamp A", "A hot", "cold"), link("lamp B", "6V", "cold")],
+  }
+}
+
 // The coils, and a grid whose switch 23 is in column 2 and row 3. Each line goes through a pin of
 // J2 or J3, and then from switch to switch. The wire "row to 23" is the stretch just before 23.
 pub fn with_grid(columns: Digit, rows: Digit) -> Wiring {

@@ -1,8 +1,10 @@
-// A meter beeps through lamps and coils, as it does through a wire.
+// A meter beeps through lamps and coils, as it does through a wire, and a voltmeter reads through
+// them.
 
 import /pinball { Machine }
 import /src/readings { Offer, Test }
-import ./bench { efforts, fault, saw, two_lamps }
+import /src/wiring { Connector }
+import ./bench { efforts, fault, saw, shared_plug, two_lamps }
 import ./model
 import ./random_machine { RandomMachine }
 import ./sample { sample }
@@ -41,6 +43,34 @@ test "the sample machine has no usual test between its coils' power lugs" {
   offers = Machine(sample()).usual_tests(efforts)
   between = Test.continuity("sling coil power lug", "bumper coil power lug")
   expect offers.size == 57 and offers.all(offer => offer.test != between)
+}
+
+test "a point that reads live through two lamps has no usual test for power" {
+  expect Machine(shared_plug()).usual_tests(efforts).map(offer => (offer.test, offer.effort))
+    == [(:energize("lamp A"), 3), (:energize("lamp B"), 3), (:continuity("ground", "cold"), 5)]
+}
+
+test "a shared plug ties with its return pin, unless the caller offers the test for power" {
+  machine = Machine(shared_plug())
+  unplugged = fault("J1", :unplugged)
+  var offers = machine.usual_tests(efforts)
+  notes = [saw(:energize("lamp A"), :no), saw(:energize("lamp B"), :no)]
+  tied = machine.diagnose(notes, offers)
+  expect tied.verdict == :tied and tied.suspects == [unplugged, fault("J1-2", :bad_pin)]
+
+  offers.push(Offer { test: :power_at("A hot"), effort: efforts.power_at })
+  expect machine.diagnose(notes, offers).next == offers.size - 1
+
+  found = machine.diagnose(notes[..] + [saw(:power_at("A hot"), :no)], offers)
+  expect found.verdict == :found and found.suspects == [unplugged]
+}
+
+test "the test for power is usual once the return has a connector of its own" {
+  var wiring = shared_plug()
+  pins = wiring.connectors[0].pins.split_off(1)
+  wiring.connectors.push(Connector { name: "J2", pins })
+  tests = Machine(wiring).usual_tests(efforts).map(offer => offer.test)
+  expect tests.size == 4 and tests.has(:power_at("A hot"))
 }
 
 test "a meter that beeps through loads answers every usual test rightly" (seed: u64) {
