@@ -430,7 +430,8 @@ pub proof fn a_sound_machine_is_never_blamed(
   }
 }
 
-// Whatever the wiring, a meter that beeps through loads gives the right answer to each usual test.
+// Whatever the wiring, a meter gives the right answer to each usual test, though it beeps through
+// loads, and reads power through them.
 pub proof fn no_usual_test_can_be_fooled(wiring: Wiring, efforts: Efforts) {
   claim if Machine(wiring) returns machine and machine.usual_tests(efforts) returns offers {
     every offer in offers { not can_be_fooled(wiring, offer.test) }

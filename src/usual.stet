@@ -108,7 +108,7 @@ fn never_fooled(circuit: Circuit, take pairs: List<(Point, Point)>) -> List<(Poi
         every b, q in circuit.points {
           pairs.has((p, q))
             == (candidates.has((p, q)) and every earlier in circuit.faults[..at] {
-              not is_fooled(circuit.wiring, earlier, a, b)
+              not is_fooled(circuit.wiring, earlier, :continuity(a, b))
             })
         }
       }
@@ -125,7 +125,7 @@ fn drop_fooled(circuit: Circuit, fault: Fault?, edit pairs: List<(Point, Point)>
     every a, p in circuit.points {
       every b, q in circuit.points {
         pairs.has((p, q))
-          == ((old pairs).has((p, q)) and not is_fooled(circuit.wiring, fault, a, b))
+          == ((old pairs).has((p, q)) and not is_fooled(circuit.wiring, fault, :continuity(a, b)))
       }
     }
   }

@@ -73,8 +73,14 @@ test "the test for power is usual once the return has a connector of its own" {
   expect tests.size == 4 and tests.has(:power_at("A hot"))
 }
 
-test "a meter that beeps through loads answers every usual test rightly" (seed: u64) {
+test "a meter that reads through loads answers every usual test rightly" (seed: u64) {
   wiring = RandomMachine(seed).wiring
+  tests = Machine(wiring).usual_tests(efforts).map(offer => offer.test)
+  expect model.unfoolable(wiring, tests) == tests
+}
+
+test "so it does where one plug cuts many feeds and returns" (seed: u64) {
+  wiring = RandomMachine.with_one_plug(seed).wiring
   tests = Machine(wiring).usual_tests(efforts).map(offer => offer.test)
   expect model.unfoolable(wiring, tests) == tests
 }

@@ -59,10 +59,23 @@ pub fn reading_together(wiring: Wiring, causes: [Fault], asked: Test) -> Reading
   if is_yes { :yes } else { :no }
 }
 
-// Returns what a restorer reads who trusts a meter's beep, which takes a working load for a wire.
+// Returns what a restorer reads who trusts a meter, which takes a working load for a wire.
 pub fn real_reading(wiring: Wiring, fault: Fault?, asked: Test) -> Reading {
-  :continuity(a, b) = asked else return reading(wiring, fault, asked)
-  if beeps(wiring, listed(fault), a, b) { :yes } else { :no }
+  is_yes = match asked {
+    :continuity(a, b) => beeps(wiring, listed(fault), a, b)
+    :power_at(point) => with_voltage(wiring, listed(fault)).has(point)
+    else => return reading(wiring, fault, asked)
+  }
+
+  if is_yes { :yes } else { :no }
+}
+
+// Returns the points where a voltmeter finds power. It gets through loads, but not past ground.
+fn with_voltage(wiring: Wiring, causes: [Fault]) -> Set<Text> {
+  wires = copper(wiring, causes)
+  grounded = spread([wiring.ground], wires)
+  steps = wires + loads(wiring, causes)
+  spread(wiring.supplies, steps.filter(((_, to)) => not grounded.has(to)))
 }
 
 pub fn beeps(wiring: Wiring, causes: [Fault], a: Text, b: Text) -> Bool {
@@ -79,7 +92,10 @@ pub fn unfoolable(wiring: Wiring, tests: [Test]) -> List<Test> {
 fn fooled(wiring: Wiring, causes: [Fault], tests: [Test]) -> Set<Test> {
   steps = copper(wiring, causes)
   ideal = with_continuity(tests, steps)
-  with_continuity(tests, steps + loads(wiring, causes)).difference(ideal)
+  var found = with_continuity(tests, steps + loads(wiring, causes)).difference(ideal)
+  seem_live = with_voltage(wiring, causes).difference(spread(wiring.supplies, steps))
+  found.extend(seem_live.map(point => Test.power_at(point)))
+  found
 }
 
 fn with_continuity(tests: [Test], steps: [Step]) -> Set<Test> {

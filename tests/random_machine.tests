@@ -25,6 +25,15 @@ pub fn RandomMachine.new(seed: u64, most: Size = 3) -> RandomMachine {
   made
 }
 
+// It has several loads, one connector and no grid, so that a voltmeter can often be fooled.
+pub fn RandomMachine.with_one_plug(seed: u64) -> RandomMachine {
+  wiring = Wiring { ground: "ground", connectors: [Connector { name: "J0", pins: [] }] }
+  var made = RandomMachine { wiring, most: 5, rng: random.new(seed) }
+  made.add_power()
+  made.wiring.connectors.retain(connector => not connector.pins.is_empty())
+  made
+}
+
 pub fn RandomMachine.below(edit self, limit: Size) -> Int { @rng.below(limit) }
 
 // Returns any test that can be done on this machine.
@@ -121,7 +130,7 @@ fn RandomMachine.add_link(edit self, from: Str, to: Str) {
     0 => @wiring.fuses.push(link)
     1 => @wiring.wires.push(link)
     else => {
-      at = @below(@most)
+      at = @below(@wiring.connectors.size)
       @wiring.connectors[at].pins.push(link)
     }
   }

@@ -10,7 +10,7 @@ import ./model
 import ./random_machine { RandomMachine }
 import ./sample { sample_with_opto }
 
-// Does each suggested test on the model of a machine with this fault, with a meter that beeps
+// Does each suggested test on the model of a machine with this fault, with a meter that reads
 // through loads, until there's none to do.
 fn search(wiring: Wiring, cause: Fault?) -> Diagnosis {
   machine = Machine(wiring)

@@ -92,8 +92,9 @@ fn plain_offers(wiring: Wiring) -> Set<Offer> {
     offers.add(Offer { test: :energize(load.name), effort: efforts.energize })
   }
 
-  for point in wired_to(wiring, wiring.supplies).difference(Set.of(wiring.supplies)) {
-    offers.add(Offer { test: :power_at(point), effort: efforts.power_at })
+  live = wired_to(wiring, wiring.supplies).difference(Set.of(wiring.supplies))
+  for test in unfoolable(wiring, live.map(point => Test.power_at(point))) {
+    offers.add(Offer { test, effort: efforts.power_at })
   }
 
   links = wiring.fuses + wiring.wires + wiring.connectors.flat_map(plug => plug.pins)
@@ -118,7 +119,7 @@ fn across(a: Text, b: Text) -> Test {
 test "every switch, load, live point and stretch of wire is offered once, unless it can be fooled" (
   seed: u64,
 ) {
-  wiring = RandomMachine(seed, most: 6).wiring
+  wiring = each(RandomMachine(seed, most: 6), RandomMachine.with_one_plug(seed)).wiring
   var offers =
     Machine(wiring).usual_tests(efforts).filter(offer => offer.effort != efforts.hold_three)
   for edit offer in offers {
@@ -152,7 +153,7 @@ fn all_tests(wiring: Wiring) -> List<Test> {
 
 // A sound machine counts too, or a fault that some test shows could be left with no symptom.
 test "what the usual tests can't tell apart, no test can, unless it can be fooled" (seed: u64) {
-  var made = RandomMachine(seed), wiring = copy made.wiring
+  var made = each(RandomMachine(seed), RandomMachine.with_one_plug(seed)), wiring = copy made.wiring
   wiring.wires += [link("loose", "end 1", "end 2"), link("spare", made.any_point(), "end 3")]
   wiring.grid.columns.push(Line { name: "unused column", point: "unused driver" })
   machine = Machine(wiring)
