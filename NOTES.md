@@ -16,7 +16,8 @@ None.
    that I described.
 7. The slips that README.md lists, in my description or my notes, are refused and never guessed at.
    A misspelled point in my description passes if everything would still work.
-8. No usual test can be fooled by a meter that beeps through loads, while at most one thing is wrong.
+8. No usual test can be fooled through the loads that I described, by a beeper or a voltmeter, while
+   at most one thing is wrong.
 9. The usual tests tell single faults from each other, and from a sound machine, whenever some test
    that can't be fooled does.
 10. A sound machine never has a part blamed, whichever of its switches are closed at rest.

@@ -97,11 +97,15 @@ reading is all that the screen shows as closed, held or not. A usual test for a 
 corners of a rectangle closed and the fourth open. It holds whichever of the four that takes, at the
 effort `hold_three`.
 
-Continuity means a path with no load in it, but a meter beeps through lamps and coils too. A test
-*can be fooled* if counting every working load as a wire would change its answer, in a sound machine
-or under any single fault. `usual_tests` leaves those out, so a search may end as `tied`, as between
-a lamp and its return wire. You may still offer or note any continuity test, but for one that isn't
-among the usual tests, the loads may have to be disconnected.
+Continuity and power both mean a path with no load in it, but a meter reads through lamps and coils
+too. A test for continuity *can be fooled* if counting every working load as a wire would change its
+answer, in a sound machine or under any single fault. A test for power can be fooled if, under some
+single fault, its point isn't wired to a supply, but a path from a supply reaches it through working
+loads without touching any point that's then wired to ground.
+
+`usual_tests` leaves those out, so a search may end as `tied`, as between a lamp and its return wire,
+or a connector and its return pin. You may still offer or note any test for continuity or power, but
+for one that isn't among the usual tests, the loads may have to be disconnected.
 
 The best test is the one that separates the most pairs of suspects for its effort, with every fault
 taken to be as likely as any other.
@@ -218,8 +222,9 @@ The search has these limits:
   and take back the notes that follow it.
 - **A repair can uncover a fault that no noted test shows.** `repaired` only says that the tests
   that failed now pass, so check the machine out again.
-- **The usual tests are safe from a beeping meter only under one fault.** With two wires side by
-  side both broken, a meter may beep round through the loads, so disconnect those if in doubt.
+- **The usual tests are safe from being fooled only under one fault.** With two wires side by side
+  both broken, a meter may beep round through the loads. With a feed and a shared return both broken,
+  it may read power through them. So disconnect the loads if in doubt.
 
 These times are for an 8 by 8 grid with 64 lamps and a limit of 3, from hosts/c/neglected.c. Each
 machine had random faults, and a whole checkout of 129 tests, then a repair and another checkout.
@@ -253,9 +258,9 @@ These hold for machines of any size, on every call that returns. The claims are 
 
 **The search for a single fault**
 
-- No usual test can be fooled by a meter that beeps through the loads that you described, under one
-  fault or none. A meter can also beep through a transformer's winding, so that a blown fuse seems
-  sound. That's covered only if you describe the winding as a load from its supply to ground.
+- No usual test can be fooled through the loads that you described, by a beeper or a voltmeter, under
+  one fault or none. A meter can also beep through a transformer's winding, so that a blown fuse
+  seems sound. That's covered only if you describe the winding as a load from its supply to ground.
 - A fault is a suspect exactly when it agrees with every observation. So if it's the machine's only
   fault, true observations never clear it. Suspects are listed once each, in the order of `faults`.
 - A suggested test separates two remaining suspects, so whatever it shows rules one out. There's a

@@ -112,7 +112,7 @@ export fn Machine.predict_together(self, faults: [Fault], test: Test) -> Reading
 }
 
 // Returns tests to offer to `diagnose`. Under one fault, none of them can be fooled by a meter that
-// beeps through loads, and between them they separate any two faults that any such test can. The
+// reads through loads, and between them they separate any two faults that any such test can. The
 // caller may change an effort, leave out what can't be done, or offer others as well.
 export fn Machine.usual_tests(self, efforts: Efforts) -> List<Offer> {
   usual.usual_tests(@circuit, efforts)

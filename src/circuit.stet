@@ -16,7 +16,7 @@ import ./spec/copper {
   is_fed, is_at, is_broken, is_live, is_path, is_wired, leads_of, lines_of, shorts, unbroken,
   pins_of, starts_at,
 }
-import ./spec/meter { working }
+import ./spec/meter { floating, working }
 import ./spec/parts {
   Part, are_named, connector_parts, faults_of, line_parts, link_parts, parts_of, switch_parts,
 }
@@ -214,24 +214,26 @@ pub fn Circuit.nets_where(
   Nets { labels: sets.labels(@points.size).map(label => u32(label)) }
 }
 
-// Given a fault's nets, works out which points are joined if each working load counts as a wire.
-pub fn Circuit.join_by_loads(self, nets: Nets, fault: Fault?) -> Nets {
+// A beeper takes each working load for a wire. So does a voltmeter, unless an end of it is
+// grounded.
+pub type Meter = beeper | voltmeter
+
+// Given a fault's nets, works out which points seem to this meter to be joined.
+pub fn Circuit.join_by_loads(self, nets: Nets, fault: Fault?, meter: Meter) -> Nets {
   spec is_matched = @matches_wiring() and @are_nets_of(nets, listed(fault))
   claim if is_matched {
-    @are_paths_of(result, copper(@wiring, listed(fault)) + working(@wiring.loads, fault))
+    @are_paths_of(result, meter.links(@wiring, @wiring.loads, fault))
   }
 
   var sets = UnionFind.new()
   for at, load in @loads.values() {
     invariant if is_matched {
-      @are_merged_as(
-        nets,
-        sets,
-        copper(@wiring, listed(fault)) + working(@wiring.loads[..at], fault),
-      )
+      @are_merged_as(nets, sets, meter.links(@wiring, @wiring.loads[..at], fault))
     }
 
     if has(fault, load.name, :dead_load) { continue }
+    is_grounded = nets.joins(load.from, ground) or nets.joins(load.to, ground)
+    if meter == :voltmeter and is_grounded { continue }
     _ = sets.union(nets.labels[load.from], nets.labels[load.to])
   }
 

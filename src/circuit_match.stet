@@ -117,6 +117,14 @@ pub spec fn Circuit.are_paths_of(self, nets: Nets, links: [Link]) -> Bool {
   }
 }
 
+// All that a meter takes for a wire, with just these loads connected.
+pub spec fn Meter.links(self, wiring: Wiring, loads: [Link], fault: Fault?) -> [Link] {
+  copper(wiring, listed(fault)) + match self {
+    :beeper => working(loads, fault)
+    :voltmeter => floating(wiring, loads, fault)
+  }
+}
+
 // Whether these sets of the nets' labels join exactly the points that the links do.
 spec fn Circuit.are_merged_as(self, nets: Nets, sets: UnionFind, links: [Link]) -> Bool {
   nets.labels.size == @points.size and every a, p in @points {

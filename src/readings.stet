@@ -7,7 +7,8 @@ pub type Test =
   | hold(List<Int>)
   // Fires this coil or lights this lamp. Does it work?
   | energize(Text)
-  // Puts a voltmeter on this point. Does power reach it, other than through a load?
+  // Puts a voltmeter on this point. Does power reach it, other than through a load? If it isn't one
+  // of the usual tests, the loads may have to be disconnected first.
   | power_at(Text)
   // With the power off, puts a meter on these two points. Is there a path with no load in it? If
   // it isn't one of the usual tests, the loads may have to be disconnected first.

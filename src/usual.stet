@@ -2,7 +2,7 @@
 
 import ./circuit { Circuit, Contact, Nets, Place, Point, ground }
 import ./faults { Fault }
-import ./readings { Offer }
+import ./readings { Offer, Test }
 import ./spec/meter { can_be_fooled, is_fooled }
 import ./spec/parts { faults_of, parts_of }
 
@@ -18,6 +18,9 @@ pub data Efforts {
   continuity: u32,
   diode: u32,
 }
+
+// The points to test for power, and the pairs to test for continuity.
+data MeterTests { points: List<Point>, pairs: List<(Point, Point)> }
 
 pub fn usual_tests(circuit: Circuit, efforts: Efforts) -> List<Offer> {
   claim if is_compiled(circuit) {
@@ -41,14 +44,12 @@ pub fn usual_tests(circuit: Circuit, efforts: Efforts) -> List<Offer> {
     offers.push(Offer { test: :energize(name), effort: efforts.energize })
   }
 
-  nets = circuit.nets(none)
-  for name, point in circuit.points {
-    if circuit.has_power(nets, point) and not circuit.supplies.has(point) {
-      offers.push(Offer { test: :power_at(name), effort: efforts.power_at })
-    }
+  safe = never_fooled(circuit, meter_tests(circuit))
+  for point in safe.points {
+    offers.push(Offer { test: :power_at(circuit.point_name(point)), effort: efforts.power_at })
   }
 
-  for (a, b) in never_fooled(circuit, meter_pairs(circuit, nets)) {
+  for (a, b) in safe.pairs {
     (from, to) = (circuit.point_name(a), circuit.point_name(b))
     offers.push(Offer { test: :continuity(from, to), effort: efforts.continuity })
   }
@@ -72,6 +73,13 @@ fn ghost_makers(circuit: Circuit, switch: Contact) -> List<Int>? {
   none
 }
 
+fn meter_tests(circuit: Circuit) -> MeterTests {
+  nets = circuit.nets(none)
+  points = circuit.points.values()
+    .filter(point => circuit.has_power(nets, point) and not circuit.supplies.has(point))
+  MeterTests { points, pairs: meter_pairs(circuit, nets) }
+}
+
 // Returns the pairs of points to test for continuity. Those across each conductor tell any two
 // breaks apart that can be, and those from where a wire begins find a break in few tests.
 fn meter_pairs(circuit: Circuit, nets: Nets) -> List<(Point, Point)> {
@@ -87,52 +95,60 @@ fn meter_pairs(circuit: Circuit, nets: Nets) -> List<(Point, Point)> {
   Set.of<(Point, Point)>(pairs.map(((a, b)) => (min(a, b), max(a, b)))).into_list()
 }
 
-// Returns the pairs at which a meter that beeps through loads is right, whatever the fault. No
-// others are needed in place of the rest. If a break parts two points whose test can't be fooled,
-// it also parts the ends of some conductor between them, whose test can't be fooled either.
-fn never_fooled(circuit: Circuit, take pairs: List<(Point, Point)>) -> List<(Point, Point)> {
+// Returns the tests that the loads don't fool, whatever the fault. No others are needed in place of
+// the rest. Power anywhere else is the same under every fault. And if a break parts two points
+// whose test can't be fooled, it also parts the ends of some conductor between them, whose test
+// can't be fooled either.
+fn never_fooled(circuit: Circuit, take tests: MeterTests) -> MeterTests {
   claim if is_compiled(circuit) {
-    every a, p in circuit.points {
-      every b, q in circuit.points {
-        result.has((p, q))
-          == ((old pairs).has((p, q)) and not can_be_fooled(circuit.wiring, :continuity(a, b)))
-      }
-    }
+    result.are_those_of(circuit, old tests, test => not can_be_fooled(circuit.wiring, test))
   }
 
-  drop_fooled(circuit, none, edit pairs)
-  spec candidates = pairs
+  drop_fooled(circuit, none, edit tests)
+  spec candidates = tests
   for at, fault in circuit.faults {
     invariant if is_compiled(circuit) {
-      every a, p in circuit.points {
-        every b, q in circuit.points {
-          pairs.has((p, q))
-            == (candidates.has((p, q)) and every earlier in circuit.faults[..at] {
-              not is_fooled(circuit.wiring, earlier, :continuity(a, b))
-            })
-        }
-      }
+      tests.are_those_of(circuit, candidates, test => {
+        every earlier in circuit.faults[..at] { not is_fooled(circuit.wiring, earlier, test) }
+      })
     }
 
-    drop_fooled(circuit, fault, edit pairs)
+    drop_fooled(circuit, fault, edit tests)
   }
 
-  pairs
+  tests
 }
 
-fn drop_fooled(circuit: Circuit, fault: Fault?, edit pairs: List<(Point, Point)>) {
+fn drop_fooled(circuit: Circuit, fault: Fault?, edit tests: MeterTests) {
   claim if circuit.matches_wiring() {
-    every a, p in circuit.points {
-      every b, q in circuit.points {
-        pairs.has((p, q))
-          == ((old pairs).has((p, q)) and not is_fooled(circuit.wiring, fault, :continuity(a, b)))
-      }
-    }
+    tests.are_those_of(circuit, old tests, test => not is_fooled(circuit.wiring, fault, test))
   }
 
   nets = circuit.nets(fault)
-  with_loads = circuit.join_by_loads(nets, fault)
-  pairs.retain(((a, b)) => with_loads.joins(a, b) == nets.joins(a, b))
+  by_voltmeter = circuit.join_by_loads(nets, fault, :voltmeter)
+  tests.points.retain(
+    point => circuit.has_power(by_voltmeter, point) == circuit.has_power(nets, point)
+  )
+
+  by_beeper = circuit.join_by_loads(nets, fault, :beeper)
+  tests.pairs.retain(((a, b)) => by_beeper.joins(a, b) == nets.joins(a, b))
+}
+
+// Whether these are exactly the candidates that pass a check.
+spec fn MeterTests.are_those_of(
+  self,
+  circuit: Circuit,
+  candidates: MeterTests,
+  passes: fn(Test) -> Bool,
+) -> Bool {
+  (every name, p in circuit.points {
+    @points.has(p) == (candidates.points.has(p) and passes(:power_at(name)))
+  })
+    and every a, p in circuit.points {
+      every b, q in circuit.points {
+        @pairs.has((p, q)) == (candidates.pairs.has((p, q)) and passes(:continuity(a, b)))
+      }
+    }
 }
 
 spec fn is_compiled(circuit: Circuit) -> Bool {
