@@ -22,6 +22,9 @@ compile neglected
 dist/neglected 10 0
 dist/neglected 4 8
 
+compile reordered
+dist/reordered
+
 compile workshop
 compile restorer
 dist/restorer dist/workshop

@@ -26,7 +26,7 @@ static pinball_Text name(const char *kind, int column, int row) {
     (list).data[(list).size++] = (__typeof__(*(list).data)){__VA_ARGS__}; \
   } while (0)
 
-static pinball_Wiring describe(int side) {
+static inline pinball_Wiring describe(int side) {
   pinball_Wiring wiring = {.ground = TEXT("ground")};
   pinball_Text last_socket = TEXT("fused");
   PUSH(wiring.supplies, "6V", 2, 0);
@@ -52,7 +52,7 @@ static pinball_Wiring describe(int side) {
   return wiring;
 }
 
-static double seconds(void) {
+static inline double seconds(void) {
   struct timespec now;
   clock_gettime(CLOCK_MONOTONIC, &now);
   return (double)now.tv_sec + (double)now.tv_nsec / 1e9;

@@ -1,32 +1,9 @@
 // Times `follow` with a limit of 3, after whole checkouts of an 8 by 8 machine with up to five
 // random faults. Its arguments are how many machines to try with each number of faults, and how many
 // of their switches are closed at rest.
-#include "large.h"
+#include "checkout.h"
 
 enum { LIMIT = 3, MOST_FAULTS = 5, MOST_SECONDS = 5 };
-
-typedef struct { pinball_Entry *data; size_t size; } Log;
-
-static void observe(const pinball_Machine *machine, pinball_FaultSlice faults, pinball_Test test, Log *log) {
-  pinball_ReadingOrMistake seen = pinball_Machine_predict_together(machine, faults, &test);
-  EXPECT(seen.kind == pinball_ReadingOrMistake_ok);
-  PUSH(*log, .kind = pinball_Entry_observed, .observed = {test, seen.ok});
-}
-
-// Holds nothing, holds each switch alone and energizes each lamp, from the first or from the last.
-static void check_out(const pinball_Machine *machine, const pinball_Wiring *wiring, pinball_FaultSlice faults,
-                      bool is_backward, Log *log) {
-  observe(machine, faults, (pinball_Test){.kind = pinball_Test_hold}, log);
-  size_t count = wiring->loads.size;  // There are as many switches.
-  for (size_t i = 0; i < count; i++) {
-    int64_t *number = &wiring->grid.switches.data[is_backward ? count - 1 - i : i].number;
-    observe(machine, faults, (pinball_Test){.kind = pinball_Test_hold, .hold = {number, 1, 0}}, log);
-  }
-  for (size_t i = 0; i < count; i++) {
-    pinball_Text lamp = wiring->loads.data[is_backward ? count - 1 - i : i].name;
-    observe(machine, faults, (pinball_Test){.kind = pinball_Test_energize, .energize = lamp}, log);
-  }
-}
 
 // The kind is drawn first half of the time, so that the rare kinds come up too.
 static pinball_Fault any_fault(pinball_FaultList all) {
@@ -84,11 +61,7 @@ static void time_machines(const pinball_Wiring *wiring, int rounds) {
         total += taken;
         if (taken > longest) longest = taken;
       }
-
-      for (size_t i = 0; i < log.size; i++) {
-        if (log.data[i].kind == pinball_Entry_observed) pinball_drop_Reading(&log.data[i].observed.reading);
-      }
-      free(log.data);
+      drop_log(log);
     }
     printf("  %zu faults: %.3f s on average, and %.3f s at most. %d of %d calls were unexplained.\n",
            count, total / (2 * rounds), longest, unexplained, 2 * rounds);

@@ -1,0 +1,118 @@
+// Checks that `follow` takes about as long whatever order a machine's parts are listed in. These
+// machines have long strings of lamps, where any of many faults could put out each lamp.
+#include "checkout.h"
+
+enum { LIMIT = 3 };
+
+// The columns, the rows, the grid's power and the lamps each have connectors of their own.
+typedef enum { COLUMNS, ROWS, GRID_POWER, LAMPS, HARNESS_COUNT } Harness;
+
+// Leads a point through each of a harness's connectors, with a wire after each pin, and returns the end.
+static pinball_Text through(pinball_Wiring *wiring, Harness harness, pinball_Text point) {
+  for (size_t at = harness; at < wiring->connectors.size; at += HARNESS_COUNT) {
+    int plug = (int)at, pin = (int)wiring->connectors.data[at].pins.size;
+    PUSH(wiring->connectors.data[at].pins, name("pin", plug, pin), point, name("crimp", plug, pin));
+    point = name("lead end", plug, pin);
+    PUSH(wiring->wires, name("lead", plug, pin), name("crimp", plug, pin), point);
+  }
+  return point;
+}
+
+static void add_grid(pinball_Wiring *wiring, int side, pinball_Text power) {
+  pinball_Grid *grid = &wiring->grid;
+  grid->power = (pinball_TextOrNone){true, through(wiring, GRID_POWER, power)};
+  pinball_Text row_ends[side + 1];
+  for (int r = 1; r <= side; r++) {
+    PUSH(grid->rows, name("row", 0, r), name("receiver", 0, r));
+    row_ends[r] = through(wiring, ROWS, name("receiver", 0, r));
+  }
+
+  for (int c = 1; c <= side; c++) {
+    PUSH(grid->columns, name("column", c, 0), name("driver", c, 0));
+    pinball_Text column_end = through(wiring, COLUMNS, name("driver", c, 0));
+    for (int r = 1; r <= side; r++) {
+      PUSH(wiring->wires, name("column wire", c, r), column_end, name("column lug", c, r));
+      PUSH(wiring->wires, name("row wire", c, r), row_ends[r], name("row lug", c, r));
+      column_end = name("column lug", c, r);
+      row_ends[r] = name("row lug", c, r);
+      PUSH(grid->switches, 1000 * c + r, name("switch", c, r), column_end, row_ends[r], false);
+    }
+  }
+}
+
+// Each lamp has a stretch of the feed, and one of the return, which is grounded at the last lamp's end.
+static void add_string(pinball_Wiring *wiring, int string, int lamp_count, pinball_Text power) {
+  pinball_Text hot = through(wiring, LAMPS, power), ground = through(wiring, LAMPS, wiring->ground);
+  for (int i = 1; i <= lamp_count; i++) {
+    pinball_Text cold = name("cold", string, i);
+    PUSH(wiring->wires, name("feed", string, i), hot, name("hot", string, i));
+    PUSH(wiring->wires, name("return", string, i), cold, i < lamp_count ? name("cold", string, i + 1) : ground);
+    hot = name("hot", string, i);
+    PUSH(wiring->loads, name("lamp", string, i), hot, cold);
+  }
+}
+
+// F1 powers the lamps, and F2 the grid.
+static pinball_Wiring describe_long_string(int side, bool has_connectors) {
+  pinball_Wiring wiring = {.ground = TEXT("ground")};
+  PUSH(wiring.supplies, "6V", 2, 0);
+  PUSH(wiring.supplies, "12V", 3, 0);
+  PUSH(wiring.fuses, TEXT("F1"), TEXT("6V"), TEXT("fused"));
+  PUSH(wiring.fuses, TEXT("F2"), TEXT("12V"), TEXT("logic"));
+  for (int i = 0; has_connectors && i < 3 * HARNESS_COUNT; i++) PUSH(wiring.connectors, .name = name("plug", i, 0));
+  add_grid(&wiring, side, (pinball_Text)TEXT("logic"));
+  add_string(&wiring, 1, side * side, (pinball_Text)TEXT("fused"));
+  return wiring;
+}
+
+typedef struct { pinball_Verdict verdict; int64_t fault_count; size_t suspect_count; double seconds; } Outcome;
+
+// Follows a whole checkout. The time is the processor's, so that other programs don't add to it.
+static Outcome follow(const pinball_Wiring *wiring, pinball_Fault faults[static LIMIT]) {
+  pinball_MachineOrWiringProblem made = pinball_Machine_new(wiring);
+  EXPECT(made.kind == pinball_MachineOrWiringProblem_ok);
+  pinball_OfferList offers = pinball_Machine_usual_tests(&made.ok, &efforts);
+  Log log = {0};
+  check_out(&made.ok, wiring, (pinball_FaultSlice){faults, LIMIT}, false, &log);
+
+  clock_t start = clock();
+  pinball_ProgressOrMistake result = pinball_Machine_follow(
+      &made.ok, (pinball_EntrySlice){log.data, log.size}, (pinball_OfferSlice){offers.data, offers.size}, LIMIT);
+  double taken = (double)(clock() - start) / CLOCKS_PER_SEC;
+  EXPECT(result.kind == pinball_ProgressOrMistake_ok);
+  Outcome outcome = {result.ok.verdict, result.ok.fault_count, result.ok.suspects.size, taken};
+
+  pinball_drop_Progress(&result.ok);
+  drop_log(log);
+  pinball_drop_OfferList(&offers);
+  pinball_drop_Machine(&made.ok);
+  return outcome;
+}
+
+#define SWAP(list, i, j) do { \
+    __typeof__(*(list).data) kept = (list).data[i]; \
+    (list).data[i] = (list).data[j]; \
+    (list).data[j] = kept; \
+  } while (0)
+
+static void test_either_fuse_first(int side, bool has_connectors, size_t suspect_count) {
+  pinball_Wiring wiring = describe_long_string(side, has_connectors);
+  pinball_Fault faults[LIMIT] = {
+    {TEXT("F1"), pinball_FaultKind_blown_fuse},
+    {name("switch", 4, 4), pinball_FaultKind_stuck_open},
+    {name("switch", 5, 5), pinball_FaultKind_stuck_open},
+  };
+  for (int i = 0; i < 2; i++) {
+    Outcome outcome = follow(&wiring, faults);
+    printf("%d by %d with %.*s first took %.3f s\n", side, side, PRINTED(wiring.fuses.data[0].name), outcome.seconds);
+    EXPECT(outcome.verdict == pinball_Verdict_keep_testing && outcome.fault_count == 3);
+    EXPECT(outcome.suspect_count == suspect_count);
+    EXPECT(outcome.seconds < 1);
+    SWAP(wiring.fuses, 0, 1);
+  }
+}
+
+int main(void) {
+  test_either_fuse_first(8, true, 18);
+  test_either_fuse_first(12, false, 3);
+}
