@@ -16,11 +16,12 @@ static void observe(const pinball_Machine *machine, pinball_FaultSlice faults, p
 static void check_out(const pinball_Machine *machine, const pinball_Wiring *wiring, pinball_FaultSlice faults,
                       bool is_backward, Log *log) {
   observe(machine, faults, (pinball_Test){.kind = pinball_Test_hold}, log);
-  size_t count = wiring->loads.size;  // There are as many switches.
+  size_t count = wiring->grid.switches.size;
   for (size_t i = 0; i < count; i++) {
     int64_t *number = &wiring->grid.switches.data[is_backward ? count - 1 - i : i].number;
     observe(machine, faults, (pinball_Test){.kind = pinball_Test_hold, .hold = {number, 1, 0}}, log);
   }
+  count = wiring->loads.size;
   for (size_t i = 0; i < count; i++) {
     pinball_Text lamp = wiring->loads.data[is_backward ? count - 1 - i : i].name;
     observe(machine, faults, (pinball_Test){.kind = pinball_Test_energize, .energize = lamp}, log);

@@ -2,7 +2,7 @@
 // machines have long strings of lamps, where any of many faults could put out each lamp.
 #include "checkout.h"
 
-enum { LIMIT = 3 };
+enum { LIMIT = 3, MACHINES = 12, SHUFFLES = 3 };
 
 // The columns, the rows, the grid's power and the lamps each have connectors of their own.
 typedef enum { COLUMNS, ROWS, GRID_POWER, LAMPS, HARNESS_COUNT } Harness;
@@ -52,6 +52,10 @@ static void add_string(pinball_Wiring *wiring, int string, int lamp_count, pinba
   }
 }
 
+static void add_connectors(pinball_Wiring *wiring, int per_harness) {
+  for (int i = 0; i < per_harness * HARNESS_COUNT; i++) PUSH(wiring->connectors, .name = name("plug", i, 0));
+}
+
 // F1 powers the lamps, and F2 the grid.
 static pinball_Wiring describe_long_string(int side, bool has_connectors) {
   pinball_Wiring wiring = {.ground = TEXT("ground")};
@@ -59,7 +63,7 @@ static pinball_Wiring describe_long_string(int side, bool has_connectors) {
   PUSH(wiring.supplies, "12V", 3, 0);
   PUSH(wiring.fuses, TEXT("F1"), TEXT("6V"), TEXT("fused"));
   PUSH(wiring.fuses, TEXT("F2"), TEXT("12V"), TEXT("logic"));
-  for (int i = 0; has_connectors && i < 3 * HARNESS_COUNT; i++) PUSH(wiring.connectors, .name = name("plug", i, 0));
+  if (has_connectors) add_connectors(&wiring, 3);
   add_grid(&wiring, side, (pinball_Text)TEXT("logic"));
   add_string(&wiring, 1, side * side, (pinball_Text)TEXT("fused"));
   return wiring;
@@ -112,7 +116,67 @@ static void test_either_fuse_first(int side, bool has_connectors, size_t suspect
   }
 }
 
+// It has an 8 by 8 grid and one or two fused strings, which may all be behind a main fuse. A string's
+// fuse is blown. Each other fault is another string's fuse, one of its lamps or a switch.
+static pinball_Wiring any_machine(pinball_Fault faults[static LIMIT]) {
+  pinball_Wiring wiring = {.ground = TEXT("ground")};
+  pinball_Text power = TEXT("6V");
+  PUSH(wiring.supplies, "6V", 2, 0);
+  if (rand() % 2) {
+    PUSH(wiring.fuses, TEXT("main fuse"), power, TEXT("bus"));
+    power = (pinball_Text)TEXT("bus");
+  }
+
+  add_connectors(&wiring, rand() % 3);
+  PUSH(wiring.fuses, TEXT("grid fuse"), power, TEXT("logic"));
+  add_grid(&wiring, 8, (pinball_Text)TEXT("logic"));
+  int string_count = 1 + rand() % 2;
+  for (int i = 0; i < string_count; i++) {
+    PUSH(wiring.fuses, name("fuse", i, 0), power, name("fused", i, 0));
+    add_string(&wiring, i, i == 0 ? 40 + rand() % 25 : 3 + rand() % 10, name("fused", i, 0));
+  }
+
+  for (int i = 0; i < LIMIT; i++) {
+    if (i == 0 || (i < string_count && rand() % 3 == 0)) {
+      faults[i] = (pinball_Fault){name("fuse", i, 0), pinball_FaultKind_blown_fuse};
+    } else if (string_count > 1 && rand() % 2) {
+      faults[i] = (pinball_Fault){name("lamp", 1, 2 * i - 1), pinball_FaultKind_dead_load};
+    } else {
+      faults[i] = (pinball_Fault){name("switch", 1 + rand() % 8, 1 + rand() % 8), pinball_FaultKind_stuck_open};
+    }
+  }
+  return wiring;
+}
+
+#define SHUFFLE(list) for (size_t i = 1; i < (list).size; i++) { \
+    size_t j = (size_t)rand() % (i + 1); \
+    SWAP(list, i, j); \
+  }
+
+// The checkout goes in the order of the switches and the loads, so the log is shuffled too.
+static void test_any_order(void) {
+  pinball_Fault faults[LIMIT];
+  pinball_Wiring wiring = any_machine(faults);
+  Outcome first = follow(&wiring, faults);
+  double shortest = first.seconds, longest = first.seconds;
+  for (int round = 0; round < SHUFFLES; round++) {
+    SHUFFLE(wiring.fuses);
+    SHUFFLE(wiring.wires);
+    SHUFFLE(wiring.connectors);
+    SHUFFLE(wiring.loads);
+    SHUFFLE(wiring.grid.switches);
+    Outcome outcome = follow(&wiring, faults);
+    EXPECT(outcome.verdict == first.verdict && outcome.fault_count == first.fault_count);
+    EXPECT(outcome.suspect_count == first.suspect_count);
+    if (outcome.seconds < shortest) shortest = outcome.seconds;
+    if (outcome.seconds > longest) longest = outcome.seconds;
+  }
+  printf("A shuffled machine took from %.3f to %.3f s\n", shortest, longest);
+  EXPECT(longest < 5 * shortest + 0.1);
+}
+
 int main(void) {
+  for (int i = 0; i < MACHINES; i++) test_any_order();
   test_either_fuse_first(8, true, 18);
   test_either_fuse_first(12, false, 3);
 }
