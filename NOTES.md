@@ -61,3 +61,4 @@ None.
 - The workshop refuses an unknown silent switch on standard error alone, and exits with 2.
 - While an open complaint comes later in my notes than a repair, the workshop warns of it just before
   each question. It lists each such part once, in the order first repaired.
+- Following a log takes about as long whichever fuse I list first.

@@ -22,8 +22,8 @@ holding it means. Given a silent switch, the workshop first asks what does show 
 With `--faults 1`, `2` or `3` it follows that many faults. It lists each suspect's faults on one
 line, joined by `+`. It takes `repaired PART` or `undo` at any question, and waits for one once it
 has found what's wrong, or can't narrow it down further. Then it retests what failed. Any faults that
-are ready to repair are listed before each question, unless it has just listed them as found. So
-are the repairs that may not have held: those made before a test that failed and hasn't passed since.
+are ready to repair are listed before each question, unless it has just listed them as found. It
+also warns of each repair that may not have held, while a test that failed after it is still failing.
 
     out/workshop --faults 2 22
 
@@ -241,6 +241,11 @@ slowest log that was tried took 3.4 s. Few tests can cost more than many, since 
 tried against each offer: three symptoms and nothing else left 21,000 suspects, and took 2.8 s. On
 32 by 32, a whole checkout with three faults took 16 s, and an empty log 60 s and 250 MB.
 
+The order of the fuses makes little difference. With the fuse of one long string of lamps blown and
+two switches stuck open, hosts/c/reordered.c takes about 0.2 s either way, at 8 by 8 with connectors
+or 12 by 12 without. The order of a string's own wires can matter if its return is broken partway:
+with 148 lamps on three faulty strings, one log took from 0.07 to 1.2 s.
+
 ## What's proved
 
 These hold for machines of any size, on every call that returns. The claims are in pinball.stet.
@@ -311,10 +316,13 @@ A machine may have more faults than it takes to explain your results. Then a sou
   fault twice.
 - That with no repairs, `follow` gives the suspects, next test and verdict of `diagnose`, unless
   that's `unexplained` and the limit is above 1.
-- How long a call takes.
+- How long a call takes, also with a description's parts in other orders.
 - Calls from C, also on several threads, and the programs in hosts/c. test/hosts.sh runs those,
   and checks that the workshop finds each fault of its machine, and passes a sound one, with and
   without the opto. With `--faults 2`, it plays every pair of faults to the end of a session.
+- That the workshop never loses the silent switch, warns of each repair that may not have held, and
+  offers `undo` when nothing explains the results. Random sessions with typos, wrong answers, repairs
+  and `undo` check those, and the warning is also checked after a failed repair of each fault.
 
 The tests also compare predictions, faults and refusals with plain models of their own, on random
 machines. For predictions, those have grids of up to 12 by 12. Random logs are compared with a

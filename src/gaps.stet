@@ -20,7 +20,13 @@ import ./spec/outcomes { is_outcome }
 pub type Gap { start: [Size], stage: read Stage, needs: Paths, obstacles: List<Size> }
 
 // The obstacles are those of a gap's that are out of reach even with all of the cleared faults.
-type Sieve { obstacles: List<Size>, cleared: List<Size> = [], culprits: List<Size> = [] }
+// Once it has too many culprits to be of use, it stops trying, and counts the rest as culprits too.
+type Sieve {
+  obstacles: List<Size>,
+  too_many: Size,
+  cleared: List<Size> = [],
+  culprits: List<Size> = [],
+}
 
 pub fn find_gaps(circuit: Circuit, history: History, start: [Size]) -> List<Gap> {
   proved require history.is_checked(circuit)
@@ -70,29 +76,47 @@ pub fn Gap.lone_culprits(self, circuit: Circuit, block: [Size]) -> List<Size> {
     + @lone_culprits(circuit, block[block.size / 2..])
 }
 
-// Returns some of the others, such that any choice of them that closes the gap has one of those.
-pub fn Gap.culprits(self, circuit: Circuit, others: [Size]) -> List<Size> {
+// Looks for some of the others, fewer than `too_many`, such that any choice of the others that
+// closes the gap has one of those.
+//
+// A sieve ends up with whichever obstacles outlast the faults that it tries first, and those may be
+// lamps that any of a hundred wires could put out. So each further try takes the obstacles that are
+// left, and begins with the culprits so far, which leads it to another part of the machine.
+pub fn Gap.culprits(
+  self,
+  circuit: Circuit,
+  others: [Size],
+  too_many: Size,
+  tries: Size,
+) -> List<Size>? {
   proved require @is_real(circuit)
-  claim every at in result { others.has(at) }
-  claim every whole: List<Size> {
-    if @is_closed_by(circuit, whole) and every at in whole { @start.has(at) or others.has(at) } {
-      any at in whole { result.has(at) }
-    }
-  }
+  claim if result is some(culprits) { @needs_one_of(circuit, culprits, others) }
 
-  var sieve = Sieve { obstacles: @obstacles }
-  proof @outlasts_nothing(circuit)
   helpful = others.filter(at => @is_helped_by(circuit, at))
-  @sift(circuit, helpful, edit sieve)
-  prove every at in others {
-    if @wants(circuit, at) { helpful.has(at) }
+  var fewest: List<Size>? = none, left = copy @obstacles, blamed = Set<Size>()
+  for _ in 0..tries {
+    invariant if fewest is some(culprits) { @needs_one_of(circuit, culprits, others) }
+
+    if left.is_empty() { break }
+    var sieve = Sieve { obstacles: left, too_many: fewest?.size else too_many }
+    proof @outlasts_nothing(circuit)
+    @sift(circuit, helpful.filter(at => blamed.has(at)), edit sieve)
+    @sift(circuit, helpful.filter(at => not blamed.has(at)), edit sieve)
+    prove every at in others {
+      if @wants(circuit, at) { helpful.has(at) }
+    }
+
+    left.retain(at => not sieve.obstacles.has(at))
+    blamed.extend(sieve.culprits.first_items(sieve.too_many))
+    if sieve.culprits.size < sieve.too_many { fewest = sieve.culprits }
   }
 
-  sieve.culprits
+  fewest
 }
 
-// Clears a block of helpful faults at once if it can, and else tries each half.
-fn Gap.sift(self, circuit: Circuit, block: [Size], edit sieve: Sieve) {
+// Clears a block of helpful faults at once if it can, and else tries each half. If the block is
+// known to have a culprit, it goes straight to the halves.
+fn Gap.sift(self, circuit: Circuit, block: [Size], edit sieve: Sieve, has_culprit: Bool = false) {
   proved require @is_real(circuit) and @outlasts(circuit, sieve.cleared)
   proved require every at in sieve.cleared { @wants(circuit, at) }
   proved require every at in block { @wants(circuit, at) }
@@ -105,20 +129,33 @@ fn Gap.sift(self, circuit: Circuit, block: [Size], edit sieve: Sieve) {
 
   decreases block.size
 
-  cleared = sieve.cleared + block
-  trial = @start + cleared
-  damage = @stage.damage(circuit, trial)
-  proof @outlasts_if_beyond(circuit, cleared, trial)
-  obstacles = sieve.obstacles.filter(at => is_out_of_reach(circuit, @stage, damage, at, @needs))
-  if not obstacles.is_empty() {
-    sieve.cleared = cleared
-    sieve.obstacles = obstacles
-  } else if block.size <= 1 {
+  if block.is_empty() or sieve.culprits.size >= sieve.too_many {
     sieve.culprits.extend(block)
-  } else {
-    @sift(circuit, block[..block.size / 2], edit sieve)
-    @sift(circuit, block[block.size / 2..], edit sieve)
+    return
   }
+
+  if not has_culprit {
+    cleared = sieve.cleared + block
+    trial = @start + cleared
+    damage = @stage.damage(circuit, trial)
+    proof @outlasts_if_beyond(circuit, cleared, trial)
+    obstacles = sieve.obstacles.filter(at => is_out_of_reach(circuit, @stage, damage, at, @needs))
+    if not obstacles.is_empty() {
+      sieve.cleared = cleared
+      sieve.obstacles = obstacles
+      return
+    }
+  }
+
+  if block.size == 1 {
+    sieve.culprits.extend(block)
+    return
+  }
+
+  // If all of the first half is cleared, the culprit is in the second.
+  count = sieve.culprits.size
+  @sift(circuit, block[..block.size / 2], edit sieve)
+  @sift(circuit, block[block.size / 2..], edit sieve, has_culprit: sieve.culprits.size == count)
 }
 
 // Returns the positions of clues that the damage doesn't fit. A switch that's wrong at rest spoils

@@ -114,6 +114,15 @@ pub spec fn Gap.is_closed_by(self, circuit: Circuit, whole: [Size]) -> Bool {
   (every at in @start { whole.has(at) }) and @stage.agrees(circuit, whole)
 }
 
+// Whether the culprits are among the others, and any choice of those that closes the gap has one.
+pub spec fn Gap.needs_one_of(self, circuit: Circuit, culprits: [Size], others: [Size]) -> Bool {
+  (every at in culprits { others.has(at) }) and every whole: List<Size> {
+    if @is_closed_by(circuit, whole) and every at in whole { @start.has(at) or others.has(at) } {
+      any at in whole { culprits.has(at) }
+    }
+  }
+}
+
 // Whether any faults that close the gap have a helpful one that's in neither the start nor the
 // block.
 pub spec fn Gap.outlasts(self, circuit: Circuit, block: [Size]) -> Bool {

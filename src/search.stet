@@ -47,7 +47,7 @@ pub fn smallest_explanations(circuit: Circuit, history: History, limit: Size) ->
     explanations = complete_all(circuit, history, starts, proof_only(size))
     if not explanations.is_empty() { return explanations }
     if size + 1 < limit {
-      starts = extend_all(circuit, history, starts, proof_only(size))
+      starts = extend_all(circuit, history, starts, limit - size, proof_only(size))
     }
   }
 
@@ -92,6 +92,7 @@ fn extend_all(
   circuit: Circuit,
   history: History,
   starts: [List<Size>],
+  room: Size,
   size: ProofOnly<Size>,
 ) -> List<List<Size>> {
   proved require history.is_checked(circuit) and lead_to_all(circuit, history, starts, size)
@@ -108,7 +109,7 @@ fn extend_all(
       }
     }
 
-    found += extensions(circuit, history, start)
+    found += extensions(circuit, history, start, room)
   }
 
   each_once(found)
@@ -185,9 +186,9 @@ fn lone_culprits(circuit: Circuit, history: History, start: [Size]) -> List<Size
   culprits
 }
 
-// Returns ways to add a fault to this start. Each longer explanation that has the start's faults
-// has those of one of these.
-fn extensions(circuit: Circuit, history: History, start: [Size]) -> List<List<Size>> {
+// Returns ways to add a fault to this start, given how many more the limit has room for. Each
+// longer explanation that has the start's faults has those of one of these.
+fn extensions(circuit: Circuit, history: History, start: [Size], room: Size) -> List<List<Size>> {
   spec is_matched = is_possible(circuit, start)
   proved require history.is_checked(circuit)
   claim if is_matched {
@@ -220,8 +221,8 @@ fn extensions(circuit: Circuit, history: History, start: [Size]) -> List<List<Si
       }
     }
 
-    culprits = gap.culprits(circuit, all)
-    if culprits.size < fewest.size { fewest = culprits }
+    // Each fault still to come may be in a different part of the machine, so each gets a try.
+    if gap.culprits(circuit, all, fewest.size, room) is some(culprits) { fewest = culprits }
   }
 
   fewest.map(at => with_fault(start, at))
