@@ -230,12 +230,26 @@ fn FaultSet.has(self, circuit: Circuit, part: Str, kind: FaultKind) -> Bool {
   circuit.find_fault(part, kind) is some(at) and @is_present[at]
 }
 
+fn FaultSet.has_kind(self, circuit: Circuit, kind: FaultKind) -> Bool {
+  proved require @is_present.size == circuit.faults.size
+  claim result == any at, fault in circuit.faults { @is_present[at] and fault.kind == kind }
+
+  for at, fault in circuit.faults {
+    if @is_present[at] and fault.kind == kind { return true }
+  }
+
+  false
+}
+
 fn FaultSet.switches_with(self, circuit: Circuit, kind: FaultKind) -> Set<Int> {
   proved require @is_present.size == circuit.faults.size
   claim every number: Int {
     result.has(number)
       == (circuit.switches.get(number) is some(switch) and @has(circuit, switch.name, kind))
   }
+
+  // Most sets have no fault of this kind, and looking up every switch's name is slow.
+  if not @has_kind(circuit, kind) { return Set() }
 
   var numbers = Set<Int>()
   for number, switch in circuit.switches {
