@@ -407,6 +407,53 @@ A test has failed since these repairs. If one didn't hold, redo it and undo back
 Was an answer wrong? (undo, or no)
 END
 
+# Takes an exit code and then what `session` does, and compares just the last lines.
+session_ends() {
+  wanted=$1 answers=$2
+  shift 2
+  status=0
+  printf "$answers" | dist/workshop "$@" > dist/session.txt || status=$?
+  cat > dist/ending.txt
+  tail -n "$(wc -l < dist/ending.txt)" dist/session.txt | diff -u dist/ending.txt -
+  [ $status = $wanted ]
+}
+
+# A fault that comes and goes gets a sound part blamed. J3-2 was open, and now makes contact.
+session_ends 0 '21\n12\n32\nyes\n' 22 <<'END'
+One fault explains these results:
+  bumper: stuck open
+END
+
+# A short between columns 2 and 3 passes for a switch stuck closed.
+session '22 32\n' <<'END'
+Take the balls out first.
+52 suspects.
+Hold 32. Which switches show? (numbers, or none)
+One fault explains these results:
+  bumper: stuck closed
+END
+
+# The warning lists each part once, in the order first repaired.
+session_ends 1 'repaired J2\nrepaired F1\nrepaired J2\nnone\n' --faults 2 <<'END'
+10 suspects.
+A test has failed since these repairs. If one didn't hold, redo it and undo back to it:
+  J2
+  F1
+Hold 12. Which switches show? (numbers, or none)
+END
+
+# A line may end with a carriage return too, and the last with nothing.
+printf '21\nnone\nyes\nno\n' | dist/workshop 22 > dist/plain.txt
+session '21\r\nnone\r\nyes\r\nno' 22 < dist/plain.txt
+
+for arguments in 'abc' '--faults 4'; do
+  status=0
+  dist/workshop $arguments < /dev/null > dist/session.txt 2> dist/errors.txt || status=$?
+  echo 'usage: workshop [--faults 1|2|3] [SILENT_SWITCH]' | diff -u - dist/errors.txt
+  diff -u /dev/null dist/session.txt
+  [ $status = 2 ]
+done
+
 # From here on, the left target is closed at rest.
 compile workshop -DHAS_OPTO=true
 compile restorer -DHAS_OPTO=true

@@ -43,6 +43,15 @@ pub fn coils() -> Wiring {
   }
 }
 
+pub fn one_lamp() -> Wiring {
+  Wiring {
+    ground: "ground",
+    supplies: ["6V"],
+    fuses: [link("F1", "6V", "socket")],
+    loads: [link("lamp", "socket", "ground")],
+  }
+}
+
 // With "feed" or "return" broken, a meter still finds a way around it, through both lamps.
 pub fn two_lamps() -> Wiring {
   Wiring {
@@ -63,6 +72,14 @@ pub fn shared_plug() -> Wiring {
     connectors: [Connector { name: "J1", pins }],
     loads: [link("lamp A", "A hot", "cold"), link("lamp B", "6V", "cold")],
   }
+}
+
+// The same, with the return pin in a connector of its own, J2.
+pub fn separate_plugs() -> Wiring {
+  var wiring = shared_plug()
+  pins = wiring.connectors[0].pins.split_off(1)
+  wiring.connectors.push(Connector { name: "J2", pins })
+  wiring
 }
 
 // The coils, and a grid whose switch 23 is in column 2 and row 3. Each line goes through a pin of

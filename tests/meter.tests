@@ -3,11 +3,10 @@
 
 import /pinball { Machine }
 import /src/readings { Offer, Test }
-import /src/wiring { Connector }
-import ./bench { efforts, fault, saw, shared_plug, two_lamps }
+import ./bench { efforts, fault, link, one_lamp, saw, separate_plugs, shared_plug, two_lamps }
 import ./model
 import ./random_machine { RandomMachine }
-import ./sample { sample }
+import ./sample { sample, sample_efforts }
 
 test "the wires between two lamps have no usual test for continuity" {
   expect Machine(two_lamps()).usual_tests(efforts).map(offer => (offer.test, offer.effort)) == [
@@ -66,11 +65,18 @@ test "a shared plug ties with its return pin, unless the caller offers the test 
 }
 
 test "the test for power is usual once the return has a connector of its own" {
-  var wiring = shared_plug()
-  pins = wiring.connectors[0].pins.split_off(1)
-  wiring.connectors.push(Connector { name: "J2", pins })
-  tests = Machine(wiring).usual_tests(efforts).map(offer => offer.test)
+  tests = Machine(separate_plugs()).usual_tests(efforts).map(offer => offer.test)
   expect tests.size == 4 and tests.has(:power_at("A hot"))
+}
+
+test "a fuse has no usual test for continuity once its supply's winding is described" {
+  var wiring = one_lamp()
+  expect Machine(wiring).usual_tests(sample_efforts).map(offer => offer.test)
+    == [:energize("lamp"), :power_at("socket"), :continuity("6V", "socket")]
+
+  wiring.loads.push(link("winding", "6V", "ground"))
+  expect Machine(wiring).usual_tests(sample_efforts).map(offer => offer.test)
+    == [:energize("lamp"), :energize("winding"), :power_at("socket")]
 }
 
 test "a meter that reads through loads answers every usual test rightly" (seed: u64) {

@@ -71,7 +71,7 @@ pub fn real_reading(wiring: Wiring, fault: Fault?, asked: Test) -> Reading {
 }
 
 // Returns the points where a voltmeter finds power. It gets through loads, but not past ground.
-fn with_voltage(wiring: Wiring, causes: [Fault]) -> Set<Text> {
+pub fn with_voltage(wiring: Wiring, causes: [Fault]) -> Set<Text> {
   wires = copper(wiring, causes)
   grounded = spread([wiring.ground], wires)
   steps = wires + loads(wiring, causes)

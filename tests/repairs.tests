@@ -5,7 +5,7 @@ import /src/diagnosis { Progress }
 import /src/faults { Fault }
 import /src/readings { Entry, Offer, Reading, Test }
 import /src/wiring { Wiring }
-import ./bench { coils, fault, link, saw, two_lamps }
+import ./bench { coils, fault, link, saw, separate_plugs, two_lamps }
 import ./model
 import ./sample { sample, sample_efforts }
 
@@ -178,7 +178,21 @@ test "an unknown part, another limit and the single search's mistakes are refuse
   expect Machine(two_lamps()).follow([], [offer], 3) fails :unknown_point("C hot")
 }
 
-// The last three are the limits that README.md states.
+test "a machine with only a ground has no tests and no suspects" {
+  wiring = Wiring { ground: "ground" }
+  expect Machine(wiring).usual_tests(sample_efforts).is_empty()
+
+  single = Machine(wiring).diagnose([], [])
+  expect single.verdict == :nothing_wrong and single.suspects.is_empty() and single.next is none
+
+  several = follow(wiring, [], each(1, 2, 3))
+  expect several.verdict == :nothing_wrong and several.suspects.is_empty() and several.next is none
+
+  live = follow(wiring, [seen(:power_at("ground"), :yes)], 3)
+  expect live.verdict == :unexplained and live.open_complaints == [0]
+}
+
+// The rest are limits that README.md states.
 
 test "fewer faults can pass for more" {
   machine = Machine(two_lamps())
@@ -213,4 +227,23 @@ test "two faults can let a meter that beeps through loads fool a usual test" {
   real = [feed, fault("second feed", :broken_wire)]
   expect Machine(wiring).predict_together(real, across) == :no
   expect model.beeps(wiring, real, "A hot", "B hot")
+}
+
+test "two faults can let a voltmeter that reads through loads fool a usual test" {
+  wiring = separate_plugs()
+  expect Machine(wiring).usual_tests(sample_efforts).any(offer => offer.test == :power_at("A hot"))
+
+  real = [fault("J1", :unplugged), fault("J2", :unplugged)]
+  expect Machine(wiring).predict_together(real, :power_at("A hot")) == :no
+  expect model.with_voltage(wiring, real).has("A hot")
+}
+
+test "a short to ground beyond a break is unexplained" {
+  log: List<Entry> = [
+    seen(:continuity("driver 1", "outhole column lug"), :no),
+    seen(:continuity("outhole column lug", "ground"), :yes),
+  ]
+  result = follow(sample(), log, 3)
+  expect result.verdict == :unexplained and result.suspects.is_empty() and result.fault_count == 0
+  expect result.open_complaints == [0, 1] and result.ready_to_repair.is_empty()
 }

@@ -3,7 +3,7 @@ import /src/diagnosis { Diagnosis }
 import /src/faults { Fault }
 import /src/readings { Observation }
 import /src/wiring { Wiring }
-import ./bench { coils, fault, link, saw, with_grid }
+import ./bench { fault, one_lamp, saw, with_grid }
 import ./model
 import ./random_machine { RandomMachine }
 
@@ -44,13 +44,7 @@ test "a fault that comes and goes is blamed on no part" {
 }
 
 test "the last suspect isn't blamed while every result is normal" {
-  wiring = Wiring {
-    ground: "ground",
-    supplies: ["6V"],
-    fuses: [link("F1", "6V", "socket")],
-    loads: [link("lamp", "socket", "ground")],
-  }
-
+  wiring = one_lamp()
   has_power = saw(:power_at("socket"), :yes)
   result = Machine(wiring).diagnose([has_power], [])
   expect result.verdict == :unconfirmed and result.suspects == [fault("lamp", :dead_load)]
