@@ -10,14 +10,26 @@
 
 enum { MOST_SUSPECTS_LISTED = 6 };
 
-// Each note's test is borrowed from the offers, and its switch numbers come from `grow`. A repair's
-// name is borrowed from `repairable`, which has the machine's faults with --faults, and else none.
+// What the command line asks for.
 typedef struct {
-  pinball_Entry *data;
-  size_t size;
-  pinball_FaultList repairable;
-  const pinball_Test *first_test;  // Holding the silent switch, or NULL if there's none.
-} Notes;
+  bool follows_repairs;  // Whether --faults was given.
+  int64_t limit;         // The most faults that the machine is taken to have.
+  bool has_silent;
+  int64_t silent;        // The number of a switch that's known not to show when it's held.
+} Options;
+
+// All that stays the same through a session.
+typedef struct {
+  Options options;
+  const pinball_Machine *machine;
+  pinball_FaultList faults;
+  pinball_OfferSlice offers;
+  pinball_Test hold_silent;  // It's only used if there's a silent switch.
+} Setup;
+
+// The readings and repairs so far. A reading owns its switch numbers, which come from `grow`. Its
+// test and a repair's name are borrowed from the setup.
+typedef struct { pinball_Entry *data; size_t size; } Notes;
 
 static void *grow(void *items, size_t count, size_t item_size) {
   void *grown = realloc(items, count * item_size);
@@ -34,14 +46,14 @@ static void add_entry(Notes *notes, pinball_Entry entry) {
   notes->data[notes->size++] = entry;
 }
 
-static void add_note(Notes *notes, pinball_Test test, pinball_Reading reading) {
+static void add_reading(Notes *notes, pinball_Test test, pinball_Reading reading) {
   add_entry(notes, (pinball_Entry){.kind = pinball_Entry_observed, .observed = {test, reading}});
 }
 
 // The name is looked up here, since what's typed may not be UTF-8, as the library needs.
-static void add_repair(Notes *notes, const char *name) {
-  for (size_t i = 0; i < notes->repairable.size; i++) {
-    pinball_Text part = notes->repairable.data[i].part;
+static void add_repair(const Setup *setup, Notes *notes, const char *name) {
+  for (size_t i = 0; i < setup->faults.size; i++) {
+    pinball_Text part = setup->faults.data[i].part;
     if (!is_same_text(part, (pinball_Text){name, strlen(name), 0})) continue;
     add_entry(notes, (pinball_Entry){.kind = pinball_Entry_repaired, .repaired = part});
     return;
@@ -242,7 +254,7 @@ typedef enum { WHAT_SHOWS, WHAT_IS_REPAIRED, WAS_AN_ANSWER_WRONG } Question;
 
 // Asks a question, and changes the notes by the answer. Only WHAT_SHOWS uses the test. Returns false
 // at the end of the input, or if the restorer says that no answer was wrong.
-static bool ask(Question question, const pinball_Test *test, Notes *notes) {
+static bool ask(const Setup *setup, Question question, const pinball_Test *test, Notes *notes) {
   static const char repaired[] = "repaired ";
   switch (question) {
     case WHAT_SHOWS: print_question(test); break;
@@ -257,10 +269,10 @@ static bool ask(Question question, const pinball_Test *test, Notes *notes) {
   if (goes_on) {
     line[strcspn(line, "\r\n")] = '\0';
     pinball_Reading reading;
-    bool is_repair = notes->repairable.size > 0 && strncmp(line, repaired, strlen(repaired)) == 0;
+    bool is_repair = setup->options.follows_repairs && strncmp(line, repaired, strlen(repaired)) == 0;
     if (strcmp(line, "undo") == 0 && notes->size > 0) drop_last_note(notes);
-    else if (is_repair) add_repair(notes, line + strlen(repaired));
-    else if (question == WHAT_SHOWS && parse_reading(line, &reading)) add_note(notes, *test, reading);
+    else if (is_repair) add_repair(setup, notes, line + strlen(repaired));
+    else if (question == WHAT_SHOWS && parse_reading(line, &reading)) add_reading(notes, *test, reading);
     else if (question == WAS_AN_ANSWER_WRONG && strcmp(line, "no") == 0) goes_on = false;
     else puts("Sorry, that isn't an answer.");
   }
@@ -270,9 +282,9 @@ static bool ask(Question question, const pinball_Test *test, Notes *notes) {
 
 // A verdict without the silent switch's reading would pass over what the restorer came with. So this
 // comes before each one, since an answer may be refused or undone. Returns false at the end of the input.
-static bool ask_first_test_if_needed(Notes *notes) {
-  while (notes->first_test && !has_reading(notes)) {
-    if (!ask(WHAT_SHOWS, notes->first_test, notes)) return false;
+static bool ask_first_test_if_needed(const Setup *setup, Notes *notes) {
+  while (setup->options.has_silent && !has_reading(notes)) {
+    if (!ask(setup, WHAT_SHOWS, &setup->hold_silent, notes)) return false;
   }
   return true;
 }
@@ -280,9 +292,9 @@ static bool ask_first_test_if_needed(Notes *notes) {
 // The library only suggests a test that separates two suspects, so those that normal results have
 // left are tried by the easiest of their symptoms, if they have any. No offer separates them, so they
 // all have the same ones.
-static pinball_IntOrNone easiest_symptom(const pinball_Machine *machine, pinball_OfferSlice offers,
-                                         const pinball_Fault *suspect) {
-  pinball_IntListOrMistake symptoms = pinball_Machine_symptoms(machine, suspect, offers);
+static pinball_IntOrNone easiest_symptom(const Setup *setup, const pinball_Fault *suspect) {
+  pinball_OfferSlice offers = setup->offers;
+  pinball_IntListOrMistake symptoms = pinball_Machine_symptoms(setup->machine, suspect, offers);
   if (symptoms.kind != pinball_IntListOrMistake_ok) abort();  // The search has accepted the offers.
 
   pinball_IntOrNone easiest = {.is_some = false};
@@ -307,12 +319,12 @@ static bool take_back(pinball_Mistake *mistake, Notes *notes) {
 }
 
 // Looks for a single fault, by notes that have no repairs. Returns whether it reached a verdict.
-static bool search(const pinball_Machine *machine, pinball_OfferSlice offers, Notes *notes) {
-  while (ask_first_test_if_needed(notes)) {
+static bool search(const Setup *setup, Notes *notes) {
+  while (ask_first_test_if_needed(setup, notes)) {
     pinball_Observation *observations = grow(NULL, notes->size + 1, sizeof *observations);
     for (size_t i = 0; i < notes->size; i++) observations[i] = notes->data[i].observed;
     pinball_DiagnosisOrMistake result =
-        pinball_Machine_diagnose(machine, (pinball_ObservationSlice){observations, notes->size}, offers);
+        pinball_Machine_diagnose(setup->machine, (pinball_ObservationSlice){observations, notes->size}, setup->offers);
     free(observations);
     if (result.kind == pinball_DiagnosisOrMistake_failed) {
       if (!take_back(&result.failed, notes)) return false;
@@ -323,13 +335,13 @@ static bool search(const pinball_Machine *machine, pinball_OfferSlice offers, No
     pinball_Verdict verdict = result.ok.verdict;
     pinball_IntOrNone next = result.ok.next;
     if (verdict == pinball_Verdict_unconfirmed) {
-      next = easiest_symptom(machine, offers, &result.ok.suspects.data[0]);
+      next = easiest_symptom(setup, &result.ok.suspects.data[0]);
     }
     pinball_drop_Diagnosis(&result.ok);
 
     if (next.is_some) {
-      if (!ask(WHAT_SHOWS, &offers.data[next.value].test, notes)) return false;
-    } else if (verdict != pinball_Verdict_unexplained || !ask(WAS_AN_ANSWER_WRONG, NULL, notes)) {
+      if (!ask(setup, WHAT_SHOWS, &setup->offers.data[next.value].test, notes)) return false;
+    } else if (verdict != pinball_Verdict_unexplained || !ask(setup, WAS_AN_ANSWER_WRONG, NULL, notes)) {
       return true;
     }
   }
@@ -337,7 +349,7 @@ static bool search(const pinball_Machine *machine, pinball_OfferSlice offers, No
 }
 
 // Returns false if no test is worth doing.
-static bool choose_test(const pinball_Machine *machine, pinball_OfferSlice offers, const Notes *notes,
+static bool choose_test(const Setup *setup, const Notes *notes,
                         const pinball_Progress *progress, pinball_Test *test) {
   if (progress->verdict == pinball_Verdict_retest) {
     *test = notes->data[progress->open_complaints.data[0]].observed.test;
@@ -347,17 +359,18 @@ static bool choose_test(const pinball_Machine *machine, pinball_OfferSlice offer
   // While every result is normal, each suspect is a single fault.
   pinball_IntOrNone next = progress->next;
   if (progress->verdict == pinball_Verdict_unconfirmed) {
-    next = easiest_symptom(machine, offers, &progress->suspects.data[0].data[0]);
+    next = easiest_symptom(setup, &progress->suspects.data[0].data[0]);
   }
-  if (next.is_some) *test = offers.data[next.value].test;
+  if (next.is_some) *test = setup->offers.data[next.value].test;
   return next.is_some;
 }
 
 // Follows up to this many faults through their repairs. Returns whether it reached a verdict.
-static bool follow(const pinball_Machine *machine, pinball_OfferSlice offers, Notes *notes, int64_t limit) {
-  while (ask_first_test_if_needed(notes)) {
+static bool follow(const Setup *setup, Notes *notes) {
+  int64_t limit = setup->options.limit;
+  while (ask_first_test_if_needed(setup, notes)) {
     pinball_ProgressOrMistake result =
-        pinball_Machine_follow(machine, (pinball_EntrySlice){notes->data, notes->size}, offers, limit);
+        pinball_Machine_follow(setup->machine, (pinball_EntrySlice){notes->data, notes->size}, setup->offers, limit);
     if (result.kind == pinball_ProgressOrMistake_failed) {
       if (!take_back(&result.failed, notes)) return false;
       continue;
@@ -366,31 +379,44 @@ static bool follow(const pinball_Machine *machine, pinball_OfferSlice offers, No
     print_progress(&result.ok, limit);
     warn_of_doubtful_repairs(notes, result.ok.open_complaints);
     pinball_Test test;
-    bool has_test = choose_test(machine, offers, notes, &result.ok, &test);
+    bool has_test = choose_test(setup, notes, &result.ok, &test);
     pinball_Verdict verdict = result.ok.verdict;
     pinball_drop_Progress(&result.ok);
 
     if (has_test) {
-      if (!ask(WHAT_SHOWS, &test, notes)) return false;
+      if (!ask(setup, WHAT_SHOWS, &test, notes)) return false;
     } else if (verdict == pinball_Verdict_found || verdict == pinball_Verdict_tied) {
-      if (!ask(WHAT_IS_REPAIRED, NULL, notes)) return true;
-    } else if (verdict != pinball_Verdict_unexplained || !ask(WAS_AN_ANSWER_WRONG, NULL, notes)) {
+      if (!ask(setup, WHAT_IS_REPAIRED, NULL, notes)) return true;
+    } else if (verdict != pinball_Verdict_unexplained || !ask(setup, WAS_AN_ANSWER_WRONG, NULL, notes)) {
       return true;
     }
   }
   return false;
 }
 
-typedef struct {
-  int64_t limit;  // It's 0 without --faults.
-  bool has_silent;
-  int64_t silent;  // The number of a switch that's known not to show when it's held.
-} Options;
+// Tells the restorer how to answer, and returns the notes that need no question.
+static Notes begin_session(const Setup *setup) {
+  // The library's tests take it for granted, and would otherwise blame a sound part.
+  puts("Take the balls out first.");
+  bool has_closed_switches = explain_closed_switches();
+  if (setup->options.follows_repairs) {
+    puts("At any question, you can type undo, or repaired and the name of a part.");
+  }
+
+  // Nothing shows while the silent switch is held, unless others are closed at rest or by a second
+  // fault. Where they may be, the restorer has to say which show.
+  Notes notes = {0};
+  if (setup->options.has_silent && !has_closed_switches && setup->options.limit == 1) {
+    add_reading(&notes, setup->hold_silent, (pinball_Reading){.kind = pinball_Reading_shows});
+  }
+  return notes;
+}
 
 static bool parse_options(int argument_count, char **arguments, Options *options) {
   for (int i = 1; i < argument_count; i++) {
     char *end;
-    if (strcmp(arguments[i], "--faults") == 0 && options->limit == 0 && i + 1 < argument_count) {
+    if (strcmp(arguments[i], "--faults") == 0 && !options->follows_repairs && i + 1 < argument_count) {
+      options->follows_repairs = true;
       options->limit = strtoll(arguments[++i], &end, 10);
       if (options->limit < 1 || options->limit > 3) return false;
     } else if (!options->has_silent) {
@@ -405,7 +431,7 @@ static bool parse_options(int argument_count, char **arguments, Options *options
 }
 
 int main(int argument_count, char **arguments) {
-  Options options = {0};
+  Options options = {.limit = 1};
   if (!parse_options(argument_count, arguments, &options)) {
     fputs("usage: workshop [--faults 1|2|3] [SILENT_SWITCH]\n", stderr);
     return 2;
@@ -422,35 +448,23 @@ int main(int argument_count, char **arguments) {
     return 1;
   }
 
-  // The library's tests take it for granted, and would otherwise blame a sound part.
-  puts("Take the balls out first.");
-  bool has_closed_switches = explain_closed_switches();
-
-  Notes notes = {0};
-  if (options.limit > 0) {
-    puts("At any question, you can type undo, or repaired and the name of a part.");
-    notes.repairable = pinball_Machine_faults(&made.ok);
-  }
-
-  pinball_Test hold_silent = {.kind = pinball_Test_hold, .hold = {&options.silent, 1, 0}};
-  if (options.has_silent) {
-    notes.first_test = &hold_silent;
-
-    // Switches that are closed at rest may show all the same, and so may those that a second fault
-    // closes. Then the restorer has to say which do.
-    pinball_Reading nothing = {.kind = pinball_Reading_shows, .shows = {NULL, 0, 0}};
-    if (!has_closed_switches && options.limit <= 1) add_note(&notes, hold_silent, nothing);
-  }
-
+  pinball_FaultList faults = pinball_Machine_faults(&made.ok);
   pinball_OfferList offers = pinball_Machine_usual_tests(&made.ok, &sample_efforts);
-  pinball_OfferSlice on_offer = {offers.data, offers.size};
-  bool has_verdict = options.limit > 0 ? follow(&made.ok, on_offer, &notes, options.limit)
-                                       : search(&made.ok, on_offer, &notes);
+  Setup setup = {
+    .options = options,
+    .machine = &made.ok,
+    .faults = faults,
+    .offers = {offers.data, offers.size},
+    .hold_silent = {.kind = pinball_Test_hold, .hold = {&options.silent, 1, 0}},
+  };
+
+  Notes notes = begin_session(&setup);
+  bool has_verdict = options.follows_repairs ? follow(&setup, &notes) : search(&setup, &notes);
 
   while (notes.size > 0) drop_last_note(&notes);
   free(notes.data);
-  if (options.limit > 0) pinball_drop_FaultList(&notes.repairable);
   pinball_drop_OfferList(&offers);
+  pinball_drop_FaultList(&faults);
   pinball_drop_Machine(&made.ok);
   return has_verdict ? 0 : 1;
 }
