@@ -1,6 +1,8 @@
 // A small workshop program. It asks for one test after another on the sample machine, until no
 // test could tell it more. With --faults, it allows several faults, and follows them through their
 // repairs. The notes and all of the wording are kept here.
+//
+// To see how the library is called, read `main`, `run_session`, `diagnose` and `follow`.
 #include <errno.h>
 #include <inttypes.h>
 #include <stdio.h>
@@ -9,6 +11,8 @@
 #include "sample.h"
 
 enum { MOST_SUSPECTS_LISTED = 6 };
+
+typedef enum { EXIT_WITH_VERDICT = 0, EXIT_WITHOUT_VERDICT = 1, EXIT_BAD_ARGUMENTS = 2 } ExitCode;
 
 // What the command line asks for.
 typedef struct {
@@ -30,6 +34,14 @@ typedef struct {
 // The readings and repairs so far. A reading owns its switch numbers, which come from `grow`. Its
 // test and a repair's name are borrowed from the setup.
 typedef struct { pinball_Entry *data; size_t size; } Notes;
+
+// What the session does next.
+typedef struct {
+  enum { ASK_FOR_READING, ASK_FOR_REPAIR, ASK_IF_ANSWER_WAS_WRONG, DROP_REFUSED_NOTE, STOP } kind;
+  pinball_Test test;  // It's only used to ask for a reading.
+} Step;
+
+typedef enum { GO_ON, VERDICT_ACCEPTED, INPUT_ENDED } Reply;
 
 static void *grow(void *items, size_t count, size_t item_size) {
   void *grown = realloc(items, count * item_size);
@@ -196,7 +208,7 @@ static bool explain_closed_switches(void) {
   return has_any;
 }
 
-static void print_question(const pinball_Test *test) {
+static void print_test(const pinball_Test *test) {
   switch (test->kind) {
     case pinball_Test_hold:
       printf("Hold%s", test->hold.size ? "" : " nothing");
@@ -250,43 +262,31 @@ static bool parse_reading(const char *line, pinball_Reading *reading) {
   return true;
 }
 
-typedef enum { WHAT_SHOWS, WHAT_IS_REPAIRED, WAS_AN_ANSWER_WRONG } Question;
+// Changes the notes by what the restorer typed, or says why not.
+static Reply take_line(const Setup *setup, Notes *notes, Step step, const char *line) {
+  if (step.kind == ASK_IF_ANSWER_WAS_WRONG && strcmp(line, "no") == 0) return VERDICT_ACCEPTED;
 
-// Asks a question, and changes the notes by the answer. Only WHAT_SHOWS uses the test. Returns false
-// at the end of the input, or if the restorer says that no answer was wrong.
-static bool ask(const Setup *setup, Question question, const pinball_Test *test, Notes *notes) {
   static const char repaired[] = "repaired ";
-  switch (question) {
-    case WHAT_SHOWS: print_question(test); break;
-    case WHAT_IS_REPAIRED: puts("What have you repaired? (repaired PART, or undo)"); break;
-    case WAS_AN_ANSWER_WRONG: puts("Was an answer wrong? (undo, or no)"); break;
-  }
-  fflush(stdout);
-
-  char *line = NULL;
-  size_t capacity = 0;
-  bool goes_on = getline(&line, &capacity, stdin) >= 0;
-  if (goes_on) {
-    line[strcspn(line, "\r\n")] = '\0';
-    pinball_Reading reading;
-    bool is_repair = setup->options.follows_repairs && strncmp(line, repaired, strlen(repaired)) == 0;
-    if (strcmp(line, "undo") == 0 && notes->size > 0) drop_last_note(notes);
-    else if (is_repair) add_repair(setup, notes, line + strlen(repaired));
-    else if (question == WHAT_SHOWS && parse_reading(line, &reading)) add_reading(notes, *test, reading);
-    else if (question == WAS_AN_ANSWER_WRONG && strcmp(line, "no") == 0) goes_on = false;
-    else puts("Sorry, that isn't an answer.");
-  }
-  free(line);
-  return goes_on;
+  bool is_repair = setup->options.follows_repairs && strncmp(line, repaired, strlen(repaired)) == 0;
+  pinball_Reading reading;
+  if (strcmp(line, "undo") == 0 && notes->size > 0) drop_last_note(notes);
+  else if (is_repair) add_repair(setup, notes, line + strlen(repaired));
+  else if (step.kind == ASK_FOR_READING && parse_reading(line, &reading)) add_reading(notes, step.test, reading);
+  else puts("Sorry, that isn't an answer.");
+  return GO_ON;
 }
 
-// A verdict without the silent switch's reading would pass over what the restorer came with. So this
-// comes before each one, since an answer may be refused or undone. Returns false at the end of the input.
-static bool ask_first_test_if_needed(const Setup *setup, Notes *notes) {
-  while (setup->options.has_silent && !has_reading(notes)) {
-    if (!ask(setup, WHAT_SHOWS, &setup->hold_silent, notes)) return false;
+static Reply read_reply(const Setup *setup, Notes *notes, Step step) {
+  fflush(stdout);
+  char *line = NULL;
+  size_t capacity = 0;
+  Reply reply = INPUT_ENDED;
+  if (getline(&line, &capacity, stdin) >= 0) {
+    line[strcspn(line, "\r\n")] = '\0';
+    reply = take_line(setup, notes, step, line);
   }
-  return true;
+  free(line);
+  return reply;
 }
 
 // The library only suggests a test that separates two suspects, so those that normal results have
@@ -308,90 +308,96 @@ static pinball_IntOrNone easiest_symptom(const Setup *setup, const pinball_Fault
   return easiest;
 }
 
-// Says what's wrong with the last note, and drops it, since the earlier ones have been accepted
-// already. Returns false if there's none.
-static bool take_back(pinball_Mistake *mistake, Notes *notes) {
+// Says what the library found wrong, and frees the mistake.
+static Step refuse(pinball_Mistake *mistake) {
   print_message(pinball_Mistake_message(mistake));
   pinball_drop_Mistake(mistake);
-  if (notes->size == 0) return false;
-  drop_last_note(notes);
-  return true;
+  return (Step){.kind = DROP_REFUSED_NOTE};
 }
 
-// Looks for a single fault, by notes that have no repairs. Returns whether it reached a verdict.
-static bool search(const Setup *setup, Notes *notes) {
-  while (ask_first_test_if_needed(setup, notes)) {
-    pinball_Observation *observations = grow(NULL, notes->size + 1, sizeof *observations);
-    for (size_t i = 0; i < notes->size; i++) observations[i] = notes->data[i].observed;
-    pinball_DiagnosisOrMistake result =
-        pinball_Machine_diagnose(setup->machine, (pinball_ObservationSlice){observations, notes->size}, setup->offers);
-    free(observations);
-    if (result.kind == pinball_DiagnosisOrMistake_failed) {
-      if (!take_back(&result.failed, notes)) return false;
-      continue;
-    }
+// `next` is the position of the offer to do next, if any is worth doing.
+static Step step_after(const Setup *setup, pinball_Verdict verdict, pinball_IntOrNone next) {
+  if (next.is_some) return (Step){ASK_FOR_READING, setup->offers.data[next.value].test};
+  if (verdict == pinball_Verdict_unexplained) return (Step){.kind = ASK_IF_ANSWER_WAS_WRONG};
 
-    print_diagnosis(&result.ok);
-    pinball_Verdict verdict = result.ok.verdict;
-    pinball_IntOrNone next = result.ok.next;
-    if (verdict == pinball_Verdict_unconfirmed) {
-      next = easiest_symptom(setup, &result.ok.suspects.data[0]);
-    }
-    pinball_drop_Diagnosis(&result.ok);
-
-    if (next.is_some) {
-      if (!ask(setup, WHAT_SHOWS, &setup->offers.data[next.value].test, notes)) return false;
-    } else if (verdict != pinball_Verdict_unexplained || !ask(setup, WAS_AN_ANSWER_WRONG, NULL, notes)) {
-      return true;
-    }
-  }
-  return false;
+  bool has_fault = verdict == pinball_Verdict_found || verdict == pinball_Verdict_tied;
+  return (Step){.kind = has_fault && setup->options.follows_repairs ? ASK_FOR_REPAIR : STOP};
 }
 
-// Returns false if no test is worth doing.
-static bool choose_test(const Setup *setup, const Notes *notes,
-                        const pinball_Progress *progress, pinball_Test *test) {
-  if (progress->verdict == pinball_Verdict_retest) {
-    *test = notes->data[progress->open_complaints.data[0]].observed.test;
-    return true;
+// Prints what the search for a single fault makes of the notes, which have no repairs.
+static Step diagnose(const Setup *setup, const Notes *notes) {
+  pinball_Observation *seen = grow(NULL, notes->size + 1, sizeof *seen);
+  for (size_t i = 0; i < notes->size; i++) seen[i] = notes->data[i].observed;
+  pinball_DiagnosisOrMistake result =
+      pinball_Machine_diagnose(setup->machine, (pinball_ObservationSlice){seen, notes->size}, setup->offers);
+  free(seen);
+  if (result.kind == pinball_DiagnosisOrMistake_failed) return refuse(&result.failed);
+
+  pinball_Diagnosis *diagnosis = &result.ok;
+  print_diagnosis(diagnosis);
+
+  pinball_IntOrNone next = diagnosis->next;
+  if (diagnosis->verdict == pinball_Verdict_unconfirmed) {
+    next = easiest_symptom(setup, &diagnosis->suspects.data[0]);
   }
+  Step step = step_after(setup, diagnosis->verdict, next);
+  pinball_drop_Diagnosis(diagnosis);
+  return step;
+}
+
+// Prints what the search for several faults makes of the notes.
+static Step follow(const Setup *setup, const Notes *notes) {
+  pinball_EntrySlice log = {notes->data, notes->size};
+  pinball_ProgressOrMistake result =
+      pinball_Machine_follow(setup->machine, log, setup->offers, setup->options.limit);
+  if (result.kind == pinball_ProgressOrMistake_failed) return refuse(&result.failed);
+
+  pinball_Progress *progress = &result.ok;
+  print_progress(progress, setup->options.limit);
+  warn_of_doubtful_repairs(notes, progress->open_complaints);
 
   // While every result is normal, each suspect is a single fault.
   pinball_IntOrNone next = progress->next;
   if (progress->verdict == pinball_Verdict_unconfirmed) {
     next = easiest_symptom(setup, &progress->suspects.data[0].data[0]);
   }
-  if (next.is_some) *test = setup->offers.data[next.value].test;
-  return next.is_some;
+  Step step = progress->verdict == pinball_Verdict_retest
+      ? (Step){ASK_FOR_READING, notes->data[progress->open_complaints.data[0]].observed.test}
+      : step_after(setup, progress->verdict, next);
+  pinball_drop_Progress(progress);
+  return step;
 }
 
-// Follows up to this many faults through their repairs. Returns whether it reached a verdict.
-static bool follow(const Setup *setup, Notes *notes) {
-  int64_t limit = setup->options.limit;
-  while (ask_first_test_if_needed(setup, notes)) {
-    pinball_ProgressOrMistake result =
-        pinball_Machine_follow(setup->machine, (pinball_EntrySlice){notes->data, notes->size}, setup->offers, limit);
-    if (result.kind == pinball_ProgressOrMistake_failed) {
-      if (!take_back(&result.failed, notes)) return false;
-      continue;
+// Prints how the search stands, once it can begin.
+static Step next_step(const Setup *setup, const Notes *notes) {
+  // A verdict without the silent switch's reading would pass over what the restorer came with. This
+  // is checked at every step, since an answer may be refused or undone.
+  if (setup->options.has_silent && !has_reading(notes)) return (Step){ASK_FOR_READING, setup->hold_silent};
+
+  return setup->options.follows_repairs ? follow(setup, notes) : diagnose(setup, notes);
+}
+
+static ExitCode run_session(const Setup *setup, Notes *notes) {
+  for (;;) {
+    Step step = next_step(setup, notes);
+    switch (step.kind) {
+      case ASK_FOR_READING: print_test(&step.test); break;
+      case ASK_FOR_REPAIR: puts("What have you repaired? (repaired PART, or undo)"); break;
+      case ASK_IF_ANSWER_WAS_WRONG: puts("Was an answer wrong? (undo, or no)"); break;
+      case STOP: return EXIT_WITH_VERDICT;
+      case DROP_REFUSED_NOTE:
+        // The earlier notes have been accepted already. With no notes, it's an offer that was refused.
+        if (notes->size == 0) return EXIT_WITHOUT_VERDICT;
+        drop_last_note(notes);
+        continue;
     }
 
-    print_progress(&result.ok, limit);
-    warn_of_doubtful_repairs(notes, result.ok.open_complaints);
-    pinball_Test test;
-    bool has_test = choose_test(setup, notes, &result.ok, &test);
-    pinball_Verdict verdict = result.ok.verdict;
-    pinball_drop_Progress(&result.ok);
-
-    if (has_test) {
-      if (!ask(setup, WHAT_SHOWS, &test, notes)) return false;
-    } else if (verdict == pinball_Verdict_found || verdict == pinball_Verdict_tied) {
-      if (!ask(setup, WHAT_IS_REPAIRED, NULL, notes)) return true;
-    } else if (verdict != pinball_Verdict_unexplained || !ask(setup, WAS_AN_ANSWER_WRONG, NULL, notes)) {
-      return true;
+    switch (read_reply(setup, notes, step)) {
+      case GO_ON: break;
+      case VERDICT_ACCEPTED: return EXIT_WITH_VERDICT;
+      case INPUT_ENDED: return step.kind == ASK_FOR_READING ? EXIT_WITHOUT_VERDICT : EXIT_WITH_VERDICT;
     }
   }
-  return false;
 }
 
 // Tells the restorer how to answer, and returns the notes that need no question.
@@ -434,18 +440,18 @@ int main(int argument_count, char **arguments) {
   Options options = {.limit = 1};
   if (!parse_options(argument_count, arguments, &options)) {
     fputs("usage: workshop [--faults 1|2|3] [SILENT_SWITCH]\n", stderr);
-    return 2;
+    return EXIT_BAD_ARGUMENTS;
   }
   if (options.has_silent && !find_switch(options.silent)) {
     fprintf(stderr, "Sorry, there's no switch %" PRId64 ".\n", options.silent);
-    return 2;
+    return EXIT_BAD_ARGUMENTS;
   }
 
   pinball_MachineOrWiringProblem made = pinball_Machine_new(&sample_wiring);
   if (made.kind == pinball_MachineOrWiringProblem_failed) {
     print_message(pinball_WiringProblem_message(&made.failed));
     pinball_drop_WiringProblem(&made.failed);
-    return 1;
+    return EXIT_WITHOUT_VERDICT;
   }
 
   pinball_FaultList faults = pinball_Machine_faults(&made.ok);
@@ -459,12 +465,12 @@ int main(int argument_count, char **arguments) {
   };
 
   Notes notes = begin_session(&setup);
-  bool has_verdict = options.follows_repairs ? follow(&setup, &notes) : search(&setup, &notes);
+  ExitCode code = run_session(&setup, &notes);
 
   while (notes.size > 0) drop_last_note(&notes);
   free(notes.data);
   pinball_drop_OfferList(&offers);
   pinball_drop_FaultList(&faults);
   pinball_drop_Machine(&made.ok);
-  return has_verdict ? 0 : 1;
+  return code;
 }
