@@ -9,7 +9,7 @@ import ./probes { Clue, Probe }
 import ./proofs/current { pulls_along_a_step, pulls_along_a_wire, pulls_connect }
 import ./proofs/layout { finds_its_line, line_of }
 import ./readings {
-  Observation, Reading, Test, tidy_readings_agree_if_equal, answer, is_rising, is_tidy, tidied,
+  Observation, Reading, Test, tidy_readings_agree_if_equal, is_rising, is_tidy, tidied,
 }
 import ./screen { are_contacts_of, places_are_lines }
 import ./spec/copper { has_board_power, is_at, is_wired, lines_of }
@@ -68,15 +68,12 @@ pub fn Damage.new(circuit: Circuit, positions: [Size]) -> Damage {
 pub fn Damage.reading(self, circuit: Circuit, probe: Probe) -> Reading {
   claim is_tidy(result)
 
-  match probe {
-    :hold(_) if not circuit.can_scan(@nets) => :shows([])
-    :hold(closed) => :shows(@shown(circuit, @steps(circuit, closed)))
-    :energize(load) =>
-      answer(circuit.feeds(@nets, load) and not @present.has(circuit, load.name, :dead_load))
-    :power_at(point) => answer(circuit.has_power(@nets, point))
-    :continuity(a, b) => answer(@nets.joins(a, b))
-    :diode(switch) => answer(not @present.has(circuit, switch.name, :shorted_diode))
-  }
+  probe.reading(
+    circuit,
+    @nets,
+    (part, kind) => @present.has(circuit, part, kind),
+    closed => if circuit.can_scan(@nets) { @shown(circuit, @steps(circuit, closed)) } else { [] },
+  )
 }
 
 // Returns the steps through the grid while these switches should be closed.

@@ -1,7 +1,8 @@
 // Looks up the names in a test once, so that it's quick to try against every fault.
 
-import ./circuit { Circuit, Contact, Point, Span }
-import ./readings { Entry, Mistake, Observation, Reading, Test, agree, is_tidy, tidied }
+import ./circuit { Circuit, Contact, Nets, Point, Span }
+import ./faults { FaultKind }
+import ./readings { Entry, Mistake, Observation, Reading, Test, agree, answer, is_tidy, tidied }
 
 // A test whose names have been found in a circuit.
 pub type Probe =
@@ -52,6 +53,24 @@ pub fn Probe.new(circuit: Circuit, test: Test) -> Probe fails Mistake {
     :power_at(name) => :power_at(find_point(circuit, name))
     :continuity(a, b) => :continuity(find_point(circuit, a), find_point(circuit, b))
     :diode(number) => :diode(find_switch(circuit, number))
+  }
+}
+
+// Returns what the test shows, given which points are joined, which faults each part has, and what
+// the screen shows while some switches should be closed.
+pub fn Probe.reading(
+  self,
+  circuit: Circuit,
+  nets: Nets,
+  has_fault: fn(Str, FaultKind) -> Bool,
+  shown: fn([Contact]) -> List<Int>,
+) -> Reading {
+  match self {
+    :hold(closed) => :shows(shown(closed))
+    :energize(load) => answer(circuit.feeds(nets, load) and not has_fault(load.name, :dead_load))
+    :power_at(point) => answer(circuit.has_power(nets, point))
+    :continuity(a, b) => answer(nets.joins(a, b))
+    :diode(switch) => answer(not has_fault(switch.name, :shorted_diode))
   }
 }
 

@@ -3,7 +3,7 @@
 import ./circuit { Circuit, Nets }
 import ./faults { Fault, has }
 import ./probes { Clue, Probe }
-import ./readings { Reading, Test, answer, is_tidy }
+import ./readings { Reading, Test, is_tidy }
 import ./screen { Screen }
 import ./spec/checks { has_no_slip }
 import ./spec/copper { listed }
@@ -24,13 +24,12 @@ pub fn Signature.new(circuit: Circuit, fault: Fault?) -> Signature {
 pub fn Signature.reading(self, circuit: Circuit, probe: Probe) -> Reading {
   claim is_tidy(result)
 
-  match probe {
-    :hold(held) => :shows(@screen.shown(circuit, held))
-    :energize(load) => answer(circuit.feeds(@nets, load) and not has(@fault, load.name, :dead_load))
-    :power_at(point) => answer(circuit.has_power(@nets, point))
-    :continuity(a, b) => answer(@nets.joins(a, b))
-    :diode(switch) => answer(not has(@fault, switch.name, :shorted_diode))
-  }
+  probe.reading(
+    circuit,
+    @nets,
+    (part, kind) => has(@fault, part, kind),
+    closed => @screen.shown(circuit, closed),
+  )
 }
 
 pub fn Signature.explains(self, circuit: Circuit, clues: [Clue]) -> Bool {
