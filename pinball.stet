@@ -2,7 +2,7 @@
 
 part src/lemmas
 
-import ./src/choice { Score, count_separated, find_best, is_as_good, is_best, separated_pairs }
+import ./src/choice { Score, choose, is_as_good, score_of, separated_pairs }
 import ./src/circuit { Circuit }
 import ./src/complaints { each_failure_has_passed, open_complaints }
 import ./src/damage { Damage }
@@ -519,16 +519,6 @@ fn Machine.choose(self, suspects: [Fault], offers: [Offer]) -> Size? fails Mista
   }
 
   signatures = suspects.map(suspect => @signatures[suspect])
-  scores = offers.map(offer => @score(offer, signatures))
-  prove every i in 0..offers.size { @is_score_of(scores[i], offers[i], suspects) } by {
-    @score_counts_pairs(scores[i], offers[i], suspects, signatures)
-  }
-
-  find_best(scores)
-}
-
-fn Machine.score(self, offer: Offer, suspects: [Signature]) -> Score fails Mistake {
-  probe = Probe(@circuit, offer.test)
-  readings = suspects.map(suspect => suspect.reading(@circuit, probe))
-  Score { pairs: count_separated(readings), effort: offer.effort }
+  proof @every_score_counts_pairs(offers, suspects, signatures)
+  choose(@circuit, offers, signatures)
 }

@@ -1,6 +1,13 @@
 // Weighs how well a test divides the suspects against the effort that it takes.
 
-import ./readings { Reading }
+import ./circuit { Circuit }
+import ./probes { Probe, can_do }
+import ./readings { Mistake, Offer, Reading }
+
+// A suspect, compiled so that it can say what any test would show.
+pub trait Predictor {
+  reading(self, circuit: Circuit, probe: Probe) -> Reading uses nothing
+}
 
 pub data Score { pairs: Int, effort: u32 }
 
@@ -32,6 +39,23 @@ pub spec fn wins_ties(scores: [Score], at: Int) -> Bool {
       scores[at].pairs > other.pairs or (scores[at].pairs == other.pairs and at <= other_at)
     }
   }
+}
+
+// Returns the position of the offer that best divides the suspects, if any does.
+pub fn choose<T: Predictor>(circuit: Circuit, offers: [Offer], suspects: [T]) -> Size?
+    fails Mistake {
+  claim succeeds == every offer in offers { can_do(circuit, offer.test) }
+
+  find_best(offers.map(offer => score_of(circuit, offer, suspects)))
+}
+
+pub fn score_of<T: Predictor>(circuit: Circuit, offer: Offer, suspects: [T]) -> Score
+    fails Mistake {
+  claim succeeds == can_do(circuit, offer.test)
+
+  probe = Probe(circuit, offer.test)
+  readings = suspects.map(suspect => suspect.reading(circuit, probe))
+  Score { pairs: count_separated(readings), effort: offer.effort }
 }
 
 // The count is in proportion to the number of suspects that the test can be expected to rule out.

@@ -3,6 +3,7 @@
 
 part damage_match
 
+import ./choice { Predictor }
 import ./circuit { Circuit, Contact, Nets, Place, Terminal, ground }
 import ./faults { Fault, FaultKind }
 import ./probes { Clue, Probe }
@@ -65,15 +66,17 @@ pub fn Damage.new(circuit: Circuit, positions: [Size]) -> Damage {
   }
 }
 
-pub fn Damage.reading(self, circuit: Circuit, probe: Probe) -> Reading {
-  claim is_tidy(result)
+pub Damage is Predictor {
+  fn reading(self, circuit: Circuit, probe: Probe) -> Reading {
+    claim is_tidy(result)
 
-  probe.reading(
-    circuit,
-    @nets,
-    (part, kind) => @present.has(circuit, part, kind),
-    closed => if circuit.can_scan(@nets) { @shown(circuit, @steps(circuit, closed)) } else { [] },
-  )
+    probe.reading(
+      circuit,
+      @nets,
+      (part, kind) => @present.has(circuit, part, kind),
+      closed => if circuit.can_scan(@nets) { @shown(circuit, @steps(circuit, closed)) } else { [] },
+    )
+  }
 }
 
 // Returns the steps through the grid while these switches should be closed.

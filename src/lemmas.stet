@@ -71,7 +71,7 @@ proof fn Machine.score_counts_pairs(
 ) {
   require suspects.size == signatures.size
   require every i in 0..suspects.size { @is_signature_of(signatures[i], suspects[i]) }
-  require @score(offer, signatures) returns returned and returned == score
+  require score_of(@circuit, offer, signatures) returns returned and returned == score
   claim @is_score_of(score, offer, suspects)
 
   if Probe(@circuit, offer.test) returns probe {
@@ -89,6 +89,23 @@ proof fn Machine.score_counts_pairs(
       agree(readings[i], readings[0]) == (readings[i] == readings[0])
     } by {
       tidy_readings_agree_if_equal(readings[i], readings[0])
+    }
+  }
+}
+
+proof fn Machine.every_score_counts_pairs(
+  self,
+  offers: [Offer],
+  suspects: [Fault],
+  signatures: [Signature],
+) {
+  require suspects.size == signatures.size
+  require every i in 0..suspects.size { @is_signature_of(signatures[i], suspects[i]) }
+  claim every offer in offers {
+    if score_of(@circuit, offer, signatures) returns score { @is_score_of(score, offer, suspects) }
+  } by {
+    if score_of(@circuit, offer, signatures) returns score {
+      @score_counts_pairs(score, offer, suspects, signatures)
     }
   }
 }

@@ -1,5 +1,6 @@
 // What one fault does to a machine.
 
+import ./choice { Predictor }
 import ./circuit { Circuit, Nets }
 import ./faults { Fault, has }
 import ./probes { Clue, Probe }
@@ -21,15 +22,17 @@ pub fn Signature.new(circuit: Circuit, fault: Fault?) -> Signature {
   Signature { fault, nets, screen: Screen(circuit, fault, nets) }
 }
 
-pub fn Signature.reading(self, circuit: Circuit, probe: Probe) -> Reading {
-  claim is_tidy(result)
+pub Signature is Predictor {
+  fn reading(self, circuit: Circuit, probe: Probe) -> Reading {
+    claim is_tidy(result)
 
-  probe.reading(
-    circuit,
-    @nets,
-    (part, kind) => has(@fault, part, kind),
-    closed => @screen.shown(circuit, closed),
-  )
+    probe.reading(
+      circuit,
+      @nets,
+      (part, kind) => has(@fault, part, kind),
+      closed => @screen.shown(circuit, closed),
+    )
+  }
 }
 
 pub fn Signature.explains(self, circuit: Circuit, clues: [Clue]) -> Bool {

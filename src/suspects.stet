@@ -3,7 +3,7 @@
 
 part suspects_match
 
-import ./choice { Score, count_separated, find_best, separated_pairs }
+import ./choice { Score, choose, score_of, separated_pairs }
 import ./circuit { Circuit }
 import ./damage { Damage }
 import ./faults { Fault }
@@ -79,32 +79,8 @@ pub fn Suspects.choose(self, circuit: Circuit, offers: [Offer]) -> Size? fails M
 
   damages = @left.map(suspect => Damage(circuit, suspect))
   prove are_damages_of(circuit, damages, suspects)
-  scores = offers.map(offer => @score(circuit, offer, damages))
-  find_best(scores)
-}
-
-fn Suspects.score(self, circuit: Circuit, offer: Offer, damages: [Damage]) -> Score fails Mistake {
-  spec suspects = named(circuit, @left)
-  spec is_matched = circuit.is_compiled() and are_damages_of(circuit, damages, suspects)
-  claim succeeds == can_do(circuit, offer.test)
-  claim if succeeds and is_matched {
-    result.effort == offer.effort
-      and result.pairs == pairs_told_apart(circuit.wiring, offer.test, suspects)
-      and (result.pairs > 0) == divides(circuit.wiring, offer.test, suspects)
-  }
-
-  probe = Probe(circuit, offer.test)
-  readings = damages.map(damage => damage.reading(circuit, probe))
-  prove every i in 0..readings.size {
-    if is_matched {
-      is_tidy(readings[i]) and is_outcome(circuit.wiring, suspects[i], offer.test, readings[i])
-    }
-  } by {
-    damages[i].reads_the_outcome(circuit, suspects[i], offer.test)
-  }
-
-  proof if is_matched { counts_the_pairs(circuit, offer.test, suspects, readings) }
-  Score { pairs: count_separated(readings), effort: offer.effort }
+  proof every_score_counts_pairs(circuit, offers, suspects, damages)
+  choose(circuit, offers, damages)
 }
 
 fn faults_of(circuit: Circuit, positions: [Size]) -> List<Fault> {

@@ -363,3 +363,51 @@ proof fn counts_the_pairs(
     tells_apart_if_unequal(circuit, test, suspects[j], suspects[i], readings[j], readings[i])
   }
 }
+
+// Whether a score is what the wiring says that it should be, for this offer and these suspects.
+spec fn is_score_of(circuit: Circuit, score: Score, offer: Offer, suspects: [List<Fault>]) -> Bool {
+  score.effort == offer.effort
+    and score.pairs == pairs_told_apart(circuit.wiring, offer.test, suspects)
+    and (score.pairs > 0) == divides(circuit.wiring, offer.test, suspects)
+}
+
+proof fn score_counts_pairs(
+  circuit: Circuit,
+  score: Score,
+  offer: Offer,
+  suspects: [List<Fault>],
+  damages: [Damage],
+) {
+  require circuit.is_compiled(), are_damages_of(circuit, damages, suspects)
+  require score_of(circuit, offer, damages) returns returned and returned == score
+  claim is_score_of(circuit, score, offer, suspects)
+
+  if Probe(circuit, offer.test) returns probe {
+    readings = damages.map(damage => damage.reading(circuit, probe))
+    prove every i in 0..readings.size {
+      is_tidy(readings[i]) and is_outcome(circuit.wiring, suspects[i], offer.test, readings[i])
+    } by {
+      damages[i].reads_the_outcome(circuit, suspects[i], offer.test)
+    }
+
+    counts_the_pairs(circuit, offer.test, suspects, readings)
+  }
+}
+
+proof fn every_score_counts_pairs(
+  circuit: Circuit,
+  offers: [Offer],
+  suspects: [List<Fault>],
+  damages: [Damage],
+) {
+  require circuit.is_compiled(), are_damages_of(circuit, damages, suspects)
+  claim every offer in offers {
+    if score_of(circuit, offer, damages) returns score {
+      is_score_of(circuit, score, offer, suspects)
+    }
+  } by {
+    if score_of(circuit, offer, damages) returns score {
+      score_counts_pairs(circuit, score, offer, suspects, damages)
+    }
+  }
+}
