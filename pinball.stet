@@ -1,6 +1,9 @@
 // Finds the faults in a pinball machine's wiring that explain what its restorer has seen.
+//
+// This file has the library's calls and their claims. The workings of `diagnose` are in
+// src/single_fault.stet, and those of `follow` are in src/suspects.stet.
 
-part src/lemmas
+part src/single_fault, src/single_fault_match, src/spec/predictions
 
 import ./src/choice { Score, choose, is_as_good, score_of, separated_pairs }
 import ./src/circuit { Circuit }
@@ -219,24 +222,7 @@ export fn Machine.diagnose(self, observations: [Observation], offers: [Offer]) -
     }
   }
 
-  clues = observations.map(observation => Clue(@circuit, observation))
-  suspects = @faults().filter(fault => @signatures[fault].explains(@circuit, clues))
-  has_symptom = not @sound.explains(@circuit, clues)
-
-  prove every i in 0..clues.size { clues[i].is_of(@circuit, observations[i]) }
-  prove has_symptom == not is_normal by { @explains_if_fits(none, @sound, clues, observations) }
-  prove every fault in @faults() {
-    @signatures[fault].explains(@circuit, clues) == @fits(fault, observations)
-  } by {
-    @explains_if_fits(fault, @signatures[fault], clues, observations)
-  }
-
-  proof filter_same(
-    @faults(),
-    fault => @signatures[fault].explains(@circuit, clues),
-    fault => @fits(fault, observations),
-  )
-
+  (suspects, has_symptom) = @narrow_down(observations)
   next = @choose(suspects, offers)
   proof if next is some(at) { @rules_out_a_suspect(offers[at].test, suspects) }
   prove if next is not none { suspects.size > 1 }
@@ -436,89 +422,4 @@ pub proof fn no_usual_test_can_be_fooled(wiring: Wiring, efforts: Efforts) {
   claim if Machine(wiring) returns machine and machine.usual_tests(efforts) returns offers {
     every offer in offers { not can_be_fooled(wiring, offer.test) }
   }
-}
-
-// Whether each prediction is what following the current through this wiring gives.
-spec fn Machine.is_true_to(self, wiring: Wiring) -> Bool {
-  every fault: Fault? {
-    every test: Test {
-      if @predict(fault, test) returns reading { is_outcome(wiring, listed(fault), test, reading) }
-    }
-  }
-}
-
-// Whether each observation is what `predict` gives for this fault, or with none for a sound
-// machine.
-spec fn Machine.fits(self, fault: Fault?, observations: [Observation]) -> Bool {
-  every seen in observations {
-    @predict(fault, seen.test) returns predicted and agree(predicted, seen.reading)
-  }
-}
-
-// What `predict` gives. The last line is only there because a spec function needs a value for every
-// input, and `choose` claims that no suspect or offer gets that far.
-spec fn Machine.foresee(self, fault: Fault, test: Test) -> Reading {
-  if @predict(fault, test) returns reading { return reading }
-  :no
-}
-
-// Whether a test shows something under this fault that it wouldn't in a sound machine.
-spec fn Machine.reveals(self, test: Test, fault: Fault) -> Bool {
-  @predict(fault, test) returns faulty
-    and @predict(none, test) returns normal
-    and not agree(faulty, normal)
-}
-
-spec fn Machine.separates(self, test: Test, suspects: [Fault]) -> Bool {
-  any a in suspects {
-    any b in suspects { not agree(@foresee(a, test), @foresee(b, test)) }
-  }
-}
-
-spec fn Machine.pairs(self, test: Test, suspects: [Fault]) -> Int {
-  separated_pairs(suspects.map(suspect => @foresee(suspect, test)))
-}
-
-spec fn Machine.is_best_offer(self, best: Offer, offers: [Offer], suspects: [Fault]) -> Bool {
-  every other in offers {
-    is_as_good(@pairs(best.test, suspects), best.effort, @pairs(other.test, suspects), other.effort)
-  }
-}
-
-spec fn Machine.wins_ties(self, best: Int, offers: [Offer], suspects: [Fault]) -> Bool {
-  0 <= best < offers.size and every at, other in offers {
-    pairs = @pairs(offers[best].test, suspects)
-    other_pairs = @pairs(other.test, suspects)
-    if is_as_good(other_pairs, other.effort, pairs, offers[best].effort) {
-      pairs > other_pairs or (pairs == other_pairs and best <= at)
-    }
-  }
-}
-
-fn Machine.signature_of(self, fault: Fault) -> read Signature fails Mistake {
-  @signatures.get(fault) else fail :unknown_fault(fault.part)
-}
-
-fn Machine.choose(self, suspects: [Fault], offers: [Offer]) -> Size? fails Mistake {
-  claim succeeds == every offer in offers { can_do(@circuit, offer.test) }
-  claim if succeeds {
-    every offer in offers {
-      every suspect in suspects { @predict(suspect, offer.test) returns _ }
-    }
-  }
-
-  claim if succeeds {
-    (result is not none) == any offer in offers { @separates(offer.test, suspects) }
-  }
-
-  claim if succeeds and result is some(at) {
-    at < offers.size
-      and @separates(offers[at].test, suspects)
-      and @is_best_offer(offers[at], offers, suspects)
-      and @wins_ties(at, offers, suspects)
-  }
-
-  signatures = suspects.map(suspect => @signatures[suspect])
-  proof @every_score_counts_pairs(offers, suspects, signatures)
-  choose(@circuit, offers, signatures)
 }

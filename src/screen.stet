@@ -1,4 +1,8 @@
 // What the machine's switch test shows under one fault.
+//
+// `Damage` can work that out too, but it follows the current through every column for each reading.
+// A screen lists once what its fault does to each switch, so a reading only looks at those that are
+// closed. `diagnose` takes a reading for every suspect and offer, so it depends on that speed.
 
 part screen_match
 
