@@ -9,7 +9,7 @@ import ./src/choice { Score, choose, is_as_good, score_of, separated_pairs }
 import ./src/circuit { Circuit }
 import ./src/complaints { each_failure_has_passed, open_complaints }
 import ./src/damage { Damage }
-import ./src/diagnosis { Diagnosis, Progress, shared_faults, verdict_after_repairs, verdict_for }
+import ./src/diagnosis { Diagnosis, Progress, shared_faults, verdict_for }
 import ./src/faults { Fault }
 import ./src/probes { Clue, Probe, can_do, can_enter, makes_sense }
 import ./src/proofs/rules { shows_what_should_be_closed }
@@ -226,7 +226,14 @@ export fn Machine.diagnose(self, observations: [Observation], offers: [Offer]) -
   next = @choose(suspects, offers)
   proof if next is some(at) { @rules_out_a_suspect(offers[at].test, suspects) }
   prove if next is not none { suspects.size > 1 }
-  Diagnosis { verdict: verdict_for(next is not none, has_symptom, suspects.size), suspects, next }
+  verdict = verdict_for(
+    next is not none,
+    has_symptom,
+    suspects.size,
+    is_mended: false,
+    has_open_complaint: has_symptom,
+  )
+  Diagnosis { verdict, suspects, next }
 }
 
 // Follows a machine through a log of observations and repairs, supposing that it began with as few
@@ -320,11 +327,13 @@ export fn Machine.follow(self, log: [Entry], offers: [Offer], limit: Int) -> Pro
   next = found.choose(@circuit, offers)
   open = open_complaints(@circuit, log)
   proof if open.is_empty() { each_failure_has_passed(wiring, log) }
-  verdict = if suspects.size == 1 and suspects[0].is_empty() {
-    verdict_after_repairs(open)
-  } else {
-    verdict_for(next is not none, found.has_symptom, suspects.size)
-  }
+  verdict = verdict_for(
+    next is not none,
+    found.has_symptom,
+    suspects.size,
+    is_mended: suspects is [[]],
+    has_open_complaint: not open.is_empty(),
+  )
 
   // While every result is normal the machine may be sound, so even a last suspect isn't blamed.
   ready_to_repair = if found.has_symptom { shared_faults(@circuit.faults, suspects) } else { [] }

@@ -48,19 +48,23 @@ pub data Progress {
   ready_to_repair: List<Fault>,
 }
 
-// A symptom is a result that a sound machine wouldn't give.
-pub table verdict_for(has_next: Bool, has_symptom: Bool, suspect_count: Size) -> Verdict {
-  true  | _     | _ => :keep_testing
-  false | false | 0 => :nothing_wrong
-  false | false | _ => :unconfirmed
-  false | true  | 0 => :unexplained
-  false | true  | 1 => :found
-  false | true  | _ => :tied
-}
-
-// The verdict when the repairs have removed every fault that the results point to.
-pub fn verdict_after_repairs(open_complaints: [Size]) -> Verdict {
-  if open_complaints.is_empty() { :repaired } else { :retest }
+// A symptom is a result that a sound machine wouldn't give. A machine is mended if its only suspect
+// is the empty one, which takes a repair. A complaint is open until its test has passed.
+pub table verdict_for(
+  has_next: Bool,
+  has_symptom: Bool,
+  suspect_count: Size,
+  is_mended: Bool,
+  has_open_complaint: Bool,
+) -> Verdict {
+  true  | _     | _ | _     | _     => :keep_testing
+  false | false | 0 | _     | _     => :nothing_wrong
+  false | false | _ | _     | _     => :unconfirmed
+  false | true  | 0 | _     | _     => :unexplained
+  false | true  | 1 | false | _     => :found
+  false | true  | 1 | true  | true  => :retest
+  false | true  | 1 | true  | false => :repaired
+  false | true  | _ | _     | _     => :tied
 }
 
 // Returns those of the faults that are in every suspect, or none if there are no suspects.
