@@ -226,7 +226,7 @@ The search has these limits:
   both broken, a meter may beep round through the loads. With a feed and a shared return both broken,
   it may read power through them. So disconnect the loads if in doubt.
 
-These times are for an 8 by 8 grid with 64 lamps and a limit of 3, from hosts/c/neglected.c. Each
+These times are for an 8 by 8 grid with 64 lamps and a limit of 3, from test/c/neglected.c. Each
 machine had random faults, and a whole checkout of 129 tests, then a repair and another checkout.
 
 | Faults in the machine | Average | Longest | Longest if every switch is closed at rest |
@@ -242,7 +242,7 @@ tried against each offer: three symptoms and nothing else left 21,000 suspects, 
 32 by 32, a whole checkout with three faults took 16 s, and an empty log 60 s and 250 MB.
 
 The order of the fuses makes little difference. With the fuse of one long string of lamps blown and
-two switches stuck open, hosts/c/reordered.c takes about 0.2 s either way, at 8 by 8 with connectors
+two switches stuck open, test/c/reordered.c takes about 0.2 s either way, at 8 by 8 with connectors
 or 12 by 12 without. The order of a string's own wires can matter if its return is broken partway:
 with 148 lamps on three faulty strings, one log took from 0.07 to 1.2 s.
 
@@ -317,9 +317,9 @@ A machine may have more faults than it takes to explain your results. Then a sou
 - That with no repairs, `follow` gives the suspects, next test and verdict of `diagnose`, unless
   that's `unexplained` and the limit is above 1.
 - How long a call takes, also with a description's parts in other orders.
-- Calls from C, also on several threads, and the programs in hosts/c. test/hosts.sh runs those,
-  and checks that the workshop finds each fault of its machine, and passes a sound one, with and
-  without the opto. With `--faults 2`, it plays every pair of faults to the end of a session.
+- Calls from C, also on several threads, and the workshop. The scripts in test/ run those,
+  and check that the workshop finds each fault of its machine, and passes a sound one, with and
+  without the opto. With `--faults 2`, they play every pair of faults to the end of a session.
 - That the workshop never loses the silent switch, warns of each repair that may not have held, and
   offers `undo` when nothing explains the results. Random sessions with typos, wrong answers, repairs
   and `undo` check those, and the warning is also checked after a failed repair of each fault.
