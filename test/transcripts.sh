@@ -6,25 +6,41 @@ compile workshop hosts/c/workshop.c
 compile opto_workshop hosts/c/workshop.c -DHAS_OPTO=true
 cd "$out"
 
-# Gives a command these answers, and compares all that it prints with standard input.
-session() {
-  answers=$1
-  shift
-  printf "$answers" | "$@" > session.txt
-  diff -u - session.txt
+# run CODE ANSWERS COMMAND... types the answers at the command, which has to exit with that code.
+run() {
+  wanted=$1 typed=$2
+  shift 2
+  code=0
+  printf "$typed" | "$@" > screen.txt 2> errors.txt || code=$?
+  if [ $code != "$wanted" ]; then
+    printf '%s\n' "$* exited with $code, and not $wanted, after $typed" | cat - errors.txt >&2
+    exit 1
+  fi
 }
 
-# The same, for answers that run out before a verdict.
-unfinished_session() {
-  answers=$1
-  shift
-  status=0
-  printf "$answers" | "$@" > session.txt || status=$?
-  diff -u - session.txt
-  [ $status = 1 ]
+# Does that, and compares all that's printed with standard input.
+prints() {
+  run "$@"
+  diff -u - screen.txt
 }
 
-session '21\nnone\nyes\nno\n' ./workshop 22 <<'END'
+# The same, for just the last lines.
+ends_with() {
+  run "$@"
+  cat > ending.txt
+  tail -n $(wc -l < ending.txt) screen.txt | diff -u ending.txt -
+}
+
+# refuses MESSAGE COMMAND... checks that it prints only this, on standard error, and exits with 2.
+refuses() {
+  message=$1
+  shift
+  prints 2 '' "$@" < /dev/null
+  echo "$message" | diff -u - errors.txt
+}
+
+# Switch 22 is silent because J3-2 is bad.
+prints 0 '21\nnone\nyes\nno\n' ./workshop 22 <<'END'
 Take the balls out first.
 11 suspects.
 Hold 21. Which switches show? (numbers, or none)
@@ -49,7 +65,8 @@ One fault explains these results:
   J3-2: bad pin
 END
 
-session '99\nyes\nwhat\n32\nundo\n32, 11 21\n' ./workshop <<'END'
+# A slip is refused, and the question is asked again.
+prints 0 '99\nyes\nwhat\n32\nundo\n32, 11 21\n' ./workshop <<'END'
 Take the balls out first.
 52 suspects.
 Hold 32. Which switches show? (numbers, or none)
@@ -72,9 +89,7 @@ END
 
 # The right target's diode is shorted, which none of the first 13 tests shows.
 normal='32\n21\n12\nyes\n31\n22\n11\nyes\n11 12 21\n11 21 22\n11 31 32\n11 12 22\n12 21 22\n'
-printf "${normal}11 12 31 32\n" | ./workshop > session.txt
-tail -n 5 session.txt > ending.txt
-diff -u - ending.txt <<'END'
+ends_with 0 "${normal}11 12 31 32\n" ./workshop <<'END'
 Every result is normal, but these aren't ruled out:
   right target: shorted diode
 Hold 32 31 12. Which switches show? (numbers, or none)
@@ -83,7 +98,7 @@ One fault explains these results:
 END
 
 # The outhole is stuck closed, and the bumper is stuck open. Each is repaired, and then retested.
-session '11\n11 32\n11 21\nyes\nwhat\nrepaired J9\nrepaired outhole\nrepaired tilt\nundo\nrepaired bumper\n22\n32\n21\n' ./workshop --faults 2 22 <<'END'
+prints 0 '11\n11 32\n11 21\nyes\nwhat\nrepaired J9\nrepaired outhole\nrepaired tilt\nundo\nrepaired bumper\n22\n32\n21\n' ./workshop --faults 2 22 <<'END'
 Take the balls out first.
 At any question, you can type undo, or repaired and the name of a part.
 Hold 22. Which switches show? (numbers, or none)
@@ -148,7 +163,7 @@ It's repaired. Each test that failed has passed since.
 END
 
 # The outhole is ready to repair long before the other fault is settled.
-unfinished_session '11\nrepaired outhole\nundo\n' ./workshop --faults 2 22 <<'END'
+prints 1 '11\nrepaired outhole\nundo\n' ./workshop --faults 2 22 <<'END'
 Take the balls out first.
 At any question, you can type undo, or repaired and the name of a part.
 Hold 22. Which switches show? (numbers, or none)
@@ -169,9 +184,7 @@ END
 
 # A sound machine comes down to one suspect too, which isn't ready to repair.
 for limit in 1 2 3; do
-  printf "${normal}12 31 32\n" | ./workshop --faults $limit > session.txt
-  tail -n 4 session.txt > ending.txt
-  diff -u - ending.txt <<'END'
+  ends_with 0 "${normal}12 31 32\n" ./workshop --faults $limit <<'END'
 Every result is normal, but these aren't ruled out:
   right target: shorted diode
 Hold 32 31 12. Which switches show? (numbers, or none)
@@ -180,7 +193,7 @@ END
 done
 
 # A repair is taken at any question. No two faults then explain what shows.
-session 'repaired F1\n11 12 21\n' ./workshop --faults 2 <<'END'
+prints 0 'repaired F1\n11 12 21\n' ./workshop --faults 2 <<'END'
 Take the balls out first.
 At any question, you can type undo, or repaired and the name of a part.
 52 suspects.
@@ -195,26 +208,24 @@ Was an answer wrong? (undo, or no)
 END
 
 # With --faults 1, a silent switch needs no question. The input may end at the wait for a repair.
-printf '21\nnone\nyes\nno\n' | ./workshop 22 --faults 1 > session.txt
-tail -n 3 session.txt > ending.txt
-diff -u - ending.txt <<'END'
+ends_with 0 '21\nnone\nyes\nno\n' ./workshop 22 --faults 1 <<'END'
 One fault explains these results:
   J3-2: bad pin
 What have you repaired? (repaired PART, or undo)
 END
 
 # A name that isn't UTF-8 is refused like any other. Without --faults, a repair isn't an answer.
-printf 'repaired \377\n' | ./workshop --faults 3 | grep -aq "^Sorry, there's no part named"
-printf 'repaired F1\n' | ./workshop | grep -q "^Sorry, that isn't an answer"
+run 1 'repaired \377\n' ./workshop --faults 3
+grep -aq "^Sorry, there's no part named" screen.txt
+run 1 'repaired F1\n' ./workshop
+grep -q "^Sorry, that isn't an answer" screen.txt
 
-for arguments in '--faults' '--faults 0' '--faults 4' '--faults 2x' '--faults 2 --faults 2' '11 12'; do
-  status=0
-  ./workshop $arguments < /dev/null 2> /dev/null || status=$?
-  [ $status = 2 ]
+for arguments in 'abc' '--faults' '--faults 0' '--faults 4' '--faults 2x' '--faults 2 --faults 2' '11 12'; do
+  refuses 'usage: workshop [--faults 1|2|3] [SILENT_SWITCH]' ./workshop $arguments
 done
 
 # The silent switch is asked about until it has a reading, and again if that's taken back.
-unfinished_session '11.\n111\nyes\nundo\nrepaired F1\n11\nundo\n' ./workshop --faults 2 22 <<'END'
+prints 1 '11.\n111\nyes\nundo\nrepaired F1\n11\nundo\n' ./workshop --faults 2 22 <<'END'
 Take the balls out first.
 At any question, you can type undo, or repaired and the name of a part.
 Hold 22. Which switches show? (numbers, or none)
@@ -237,8 +248,8 @@ Hold 32. Which switches show? (numbers, or none)
 Hold 22. Which switches show? (numbers, or none)
 END
 
-# So it is if the reading was assumed.
-unfinished_session 'undo\nnone\n' ./workshop 22 <<'END'
+# The silent switch is asked about if its assumed reading is taken back.
+prints 1 'undo\nnone\n' ./workshop 22 <<'END'
 Take the balls out first.
 11 suspects.
 Hold 21. Which switches show? (numbers, or none)
@@ -248,16 +259,11 @@ Hold 21. Which switches show? (numbers, or none)
 END
 
 # A silent switch that the machine doesn't have is refused before anything else is printed.
-for arguments in '99' '--faults 2 99'; do
-  status=0
-  ./workshop $arguments < /dev/null > session.txt 2> errors.txt || status=$?
-  echo "Sorry, there's no switch 99." | diff -u - errors.txt
-  diff -u /dev/null session.txt
-  [ $status = 2 ]
-done
+refuses "Sorry, there's no switch 99." ./workshop 99
+refuses "Sorry, there's no switch 99." ./workshop --faults 2 99
 
 # The repair of J2-3 doesn't hold. No test has failed since that of F1. Then J2-3 is redone.
-session 'none\n12\nnone\nno\nrepaired J2-3\nnone\nnone\nrepaired F1\nundo\nundo\nundo\n32\n31\nyes\n' ./workshop --faults 3 <<'END'
+prints 0 'none\n12\nnone\nno\nrepaired J2-3\nnone\nnone\nrepaired F1\nundo\nundo\nundo\n32\n31\nyes\n' ./workshop --faults 3 <<'END'
 Take the balls out first.
 At any question, you can type undo, or repaired and the name of a part.
 52 suspects.
@@ -329,7 +335,7 @@ It's repaired. Each test that failed has passed since.
 END
 
 # A wrong answer that nothing explains can be taken back.
-session '12\nyes\nundo\n21\nnone\nyes\nno\n' ./workshop 22 <<'END'
+prints 0 '12\nyes\nundo\n21\nnone\nyes\nno\n' ./workshop 22 <<'END'
 Take the balls out first.
 11 suspects.
 Hold 21. Which switches show? (numbers, or none)
@@ -363,7 +369,7 @@ END
 
 # If it wasn't wrong, or the input ends there, the verdict stands.
 for answers in '12\nno\nundo\n' '12\n'; do
-  session "$answers" ./workshop 22 <<'END'
+  prints 0 "$answers" ./workshop 22 <<'END'
 Take the balls out first.
 11 suspects.
 Hold 21. Which switches show? (numbers, or none)
@@ -373,34 +379,21 @@ END
 done
 
 # A repair that didn't hold may be why nothing explains the results.
-printf '21\nnone\nyes\nno\nrepaired J3-2\nnone\n' | ./workshop --faults 1 22 > session.txt
-tail -n 4 session.txt > ending.txt
-diff -u - ending.txt <<'END'
+ends_with 0 '21\nnone\nyes\nno\nrepaired J3-2\nnone\n' ./workshop --faults 1 22 <<'END'
 No single fault explains these results.
 A test has failed since these repairs. If one didn't hold, redo it and undo back to it:
   J3-2
 Was an answer wrong? (undo, or no)
 END
 
-# Takes an exit code and then what `session` does, and compares just the last lines.
-session_ends() {
-  wanted=$1 answers=$2
-  shift 2
-  status=0
-  printf "$answers" | "$@" > session.txt || status=$?
-  cat > ending.txt
-  tail -n "$(wc -l < ending.txt)" session.txt | diff -u ending.txt -
-  [ $status = $wanted ]
-}
-
 # A fault that comes and goes gets a sound part blamed. J3-2 was open, and now makes contact.
-session_ends 0 '21\n12\n32\nyes\n' ./workshop 22 <<'END'
+ends_with 0 '21\n12\n32\nyes\n' ./workshop 22 <<'END'
 One fault explains these results:
   bumper: stuck open
 END
 
 # A short between columns 2 and 3 passes for a switch stuck closed.
-session '22 32\n' ./workshop <<'END'
+prints 0 '22 32\n' ./workshop <<'END'
 Take the balls out first.
 52 suspects.
 Hold 32. Which switches show? (numbers, or none)
@@ -409,7 +402,7 @@ One fault explains these results:
 END
 
 # The warning lists each part once, in the order first repaired.
-session_ends 1 'repaired J2\nrepaired F1\nrepaired J2\nnone\n' ./workshop --faults 2 <<'END'
+ends_with 1 'repaired J2\nrepaired F1\nrepaired J2\nnone\n' ./workshop --faults 2 <<'END'
 10 suspects.
 A test has failed since these repairs. If one didn't hold, redo it and undo back to it:
   J2
@@ -418,19 +411,12 @@ Hold 12. Which switches show? (numbers, or none)
 END
 
 # A line may end with a carriage return too, and the last with nothing.
-printf '21\nnone\nyes\nno\n' | ./workshop 22 > plain.txt
-session '21\r\nnone\r\nyes\r\nno' ./workshop 22 < plain.txt
-
-for arguments in 'abc' '--faults 4'; do
-  status=0
-  ./workshop $arguments < /dev/null > session.txt 2> errors.txt || status=$?
-  echo 'usage: workshop [--faults 1|2|3] [SILENT_SWITCH]' | diff -u - errors.txt
-  diff -u /dev/null session.txt
-  [ $status = 2 ]
-done
+run 0 '21\nnone\nyes\nno\n' ./workshop 22
+mv screen.txt plain.txt
+prints 0 '21\r\nnone\r\nyes\r\nno' ./workshop 22 < plain.txt
 
 # The left target is closed at rest, and stuck closed.
-session '31\n' ./opto_workshop 31 <<'END'
+prints 0 '31\n' ./opto_workshop 31 <<'END'
 Take the balls out first.
 Switch 31 (left target) is closed at rest, and holding it opens it. List it whenever it shows.
 Hold 31. 31 is closed at rest, so hold it open. Which switches show? (numbers, or none)
@@ -439,7 +425,7 @@ One fault explains these results:
 END
 
 # The bumper is stuck open. The left target still shows, since it isn't held.
-session '31\n31 32\n21 31\nyes\n' ./opto_workshop 22 <<'END'
+prints 0 '31\n31 32\n21 31\nyes\n' ./opto_workshop 22 <<'END'
 Take the balls out first.
 Switch 31 (left target) is closed at rest, and holding it opens it. List it whenever it shows.
 Hold 22. Which switches show? (numbers, or none)
@@ -460,7 +446,7 @@ One fault explains these results:
 END
 
 # A typo doesn't lose the silent switch without --faults either.
-unfinished_session '31.\n31\n' ./opto_workshop 22 <<'END'
+prints 1 '31.\n31\n' ./opto_workshop 22 <<'END'
 Take the balls out first.
 Switch 31 (left target) is closed at rest, and holding it opens it. List it whenever it shows.
 Hold 22. Which switches show? (numbers, or none)
@@ -471,9 +457,7 @@ Hold 32. Which switches show? (numbers, or none)
 END
 
 # Tied suspects can share faults too, and each has a line of its own.
-printf '11\n11\n11 32\nno\nyes\n' | ./opto_workshop --faults 3 22 > session.txt
-tail -n 7 session.txt > ending.txt
-diff -u - ending.txt <<'END'
+ends_with 0 '11\n11\n11 32\nno\nyes\n' ./opto_workshop --faults 3 22 <<'END'
 No test on offer tells these apart:
   white-brown, outhole to sling: broken + column 2: dead on the board + outhole: stuck closed
   white-brown, outhole to sling: broken + outhole: stuck closed + bumper: stuck open
