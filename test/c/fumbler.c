@@ -112,8 +112,7 @@ static void fumble(const char *path, const pinball_Machine *machine, const char 
   Screen screen = read_screen(workshop);
   for (int i = 0; i < MOST_LINES && screen.question[0]; i++) {
     const char *line = any_line(screen.question);
-    fprintf(workshop.keyboard, "%s\n", line);
-    fflush(workshop.keyboard);
+    type_line(workshop, line);
 
     Screen next = read_screen(workshop);
     const char *refusal = after(next.said, "Sorry, "), *part = after(line, "repaired "), *said = next.said;

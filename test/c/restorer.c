@@ -8,9 +8,39 @@
 // More than any search of the sample needs, so that one that goes in circles fails.
 enum { MOST_QUESTIONS = 100 };
 
-static void type_answer(FILE *keyboard, pinball_Reading reading) {
-  fprintf(keyboard, "%s\n", answer_for(reading).words);
-  fflush(keyboard);
+typedef struct {
+  Workshop workshop;
+  const pinball_Machine *machine;
+  pinball_Fault faults[2];  // What's really wrong with the machine now.
+  size_t fault_count;
+  const char *due_warning;  // What any call for a repair has to come with, or NULL.
+  int question_count;
+} Restorer;
+
+// Answers each test truly. Returns the first screen that asks for something else, or that ends the session.
+static Screen do_tests(Restorer *restorer) {
+  for (;;) {
+    Screen screen = read_screen(restorer->workshop);
+    if (screen.question[0]) EXPECT(++restorer->question_count <= MOST_QUESTIONS);
+    bool calls_for_repair = after(screen.question, "What have you") || after(screen.said, "Ready to repair");
+    if (calls_for_repair && restorer->due_warning) EXPECT(after(screen.said, restorer->due_warning));
+
+    int64_t held[4];
+    pinball_Test test;
+    if (!read_question(screen.question, held, &test)) return screen;
+
+    pinball_FaultSlice faults = {restorer->faults, restorer->fault_count};
+    pinball_ReadingOrMistake seen = pinball_Machine_predict_together(restorer->machine, faults, &test);
+    EXPECT(seen.kind == pinball_ReadingOrMistake_ok);
+    type_line(restorer->workshop, answer_for(seen.ok).words);
+    pinball_drop_Reading(&seen.ok);
+  }
+}
+
+static void type_repair(Workshop workshop, pinball_Text part) {
+  char line[200];
+  snprintf(line, sizeof line, "repaired %.*s", PRINTED(part));
+  type_line(workshop, line);
 }
 
 static void write_right_ending(char *ending, size_t size, pinball_FaultOrNone fault) {
@@ -34,27 +64,14 @@ static void write_right_ending(char *ending, size_t size, pinball_FaultOrNone fa
 // Answers every question, and returns whether what's printed after the last is right.
 static bool ends_right(const char *path, const char *argument, const pinball_Machine *machine,
                        pinball_FaultOrNone fault) {
-  Workshop workshop = start(path, argument, NULL, NULL);
-  char line[200], ending[2000] = "", right_ending[200];
-  int question_count = 0;
-  while (fgets(line, sizeof line, workshop.screen)) {
-    int64_t held[4];
-    pinball_Test test;
-    if (!read_question(line, held, &test)) {
-      strncat(ending, line, sizeof ending - strlen(ending) - 1);
-      continue;
-    }
-    EXPECT(++question_count <= MOST_QUESTIONS);
-    pinball_Reading seen = predict(machine, fault, test);
-    type_answer(workshop.keyboard, seen);
-    pinball_drop_Reading(&seen);
-    ending[0] = '\0';
-  }
+  Restorer restorer = {start(path, argument, NULL, NULL), machine, {fault.value}, .fault_count = fault.is_some};
+  Screen last = do_tests(&restorer);
+  EXPECT(!last.question[0] && finish(restorer.workshop) == 0);
 
-  EXPECT(finish(workshop) == 0);
+  char right_ending[200];
   write_right_ending(right_ending, sizeof right_ending, fault);
-  if (strcmp(ending, right_ending) == 0) return true;
-  fprintf(stderr, "The workshop should end with\n%sbut ends with\n%s\n", right_ending, ending);
+  if (strcmp(last.said, right_ending) == 0) return true;
+  fprintf(stderr, "The workshop should end with\n%sbut ends with\n%s\n", right_ending, last.said);
   return false;
 }
 
@@ -90,37 +107,31 @@ static size_t repair(pinball_Text part, pinball_Fault *faults, size_t count) {
   return left;
 }
 
+// Returns what's said from the start of the last line that has these words. There has to be one.
+static const char *last_line_with(const char *said, const char *words) {
+  const char *last = NULL;
+  for (const char *line = said; line && after(line, words); line = after(line, "\n")) last = line;
+  EXPECT(last != NULL);
+  return last;
+}
+
 // Answers every question, and repairs the first part on the last line of faults whenever it's asked to.
 // Returns how many repairs that took. A fault that no question has shown may be left at the end.
 static int follow_pair(const char *path, const pinball_Machine *machine, pinball_Fault a, pinball_Fault b) {
-  Workshop workshop = start(path, "--faults", "2", NULL);
-  pinball_Fault faults[] = {a, b};
-  size_t count = 2;
-  char line[200], last_line[200] = "", last_faults[200] = "";
-  int question_count = 0, repair_count = 0;
-  while (fgets(line, sizeof line, workshop.screen)) {
-    int64_t held[4];
-    pinball_Test test;
-    if (read_question(line, held, &test)) {
-      EXPECT(++question_count <= MOST_QUESTIONS);
-      pinball_ReadingOrMistake seen =
-          pinball_Machine_predict_together(machine, (pinball_FaultSlice){faults, count}, &test);
-      EXPECT(seen.kind == pinball_ReadingOrMistake_ok);
-      type_answer(workshop.keyboard, seen.ok);
-      pinball_drop_Reading(&seen.ok);
-    } else if (after(line, "What have you repaired?")) {
-      EXPECT(++repair_count <= MOST_QUESTIONS);
-      pinball_Text part = text_up_to(after(last_faults, "  "), ":");
-      count = repair(part, faults, count);
-      fprintf(workshop.keyboard, "repaired %.*s\n", PRINTED(part));
-      fflush(workshop.keyboard);
-    }
-    strcpy(last_line, line);
-    if (after(line, ": ")) strcpy(last_faults, line);
+  Restorer restorer = {start(path, "--faults", "2", NULL), machine, {a, b}, .fault_count = 2};
+  int repair_count = 0;
+  Screen screen = do_tests(&restorer);
+  while (after(screen.question, "What have you repaired?")) {
+    pinball_Text part = text_up_to(after(last_line_with(screen.said, ": "), "  "), ":");
+    restorer.fault_count = repair(part, restorer.faults, restorer.fault_count);
+    type_repair(restorer.workshop, part);
+    repair_count++;
+    screen = do_tests(&restorer);
   }
 
-  EXPECT(finish(workshop) == 0);
-  if (after(last_line, "It's repaired.")) EXPECT(count < 2);
+  EXPECT(!screen.question[0] && finish(restorer.workshop) == 0);
+  const char *last_line = last_line_with(screen.said, "\n");
+  if (after(last_line, "It's repaired.")) EXPECT(restorer.fault_count < 2);
   else EXPECT(after(last_line, "Every result is normal, and no suspect is left.") && repair_count == 0);
   return repair_count;
 }
@@ -141,31 +152,16 @@ static void follow_every_pair(const char *path, const pinball_Machine *machine, 
 
 // Says that the fault is repaired once it's been found, but goes on answering as if it weren't.
 static void botch_repair(const char *path, const pinball_Machine *machine, pinball_Fault fault) {
-  Workshop workshop = start(path, "--faults", "3", NULL);
+  Restorer restorer = {start(path, "--faults", "3", NULL), machine, {fault}, .fault_count = 1};
+  Screen found = do_tests(&restorer);
+  EXPECT(after(found.question, "What have you repaired?"));
+  type_repair(restorer.workshop, fault.part);
+
   char warning[200];
   snprintf(warning, sizeof warning, WARNING "  %.*s\n", PRINTED(fault.part));
-  bool is_botched = false;
-  for (int question_count = 0;; question_count++) {
-    EXPECT(question_count <= MOST_QUESTIONS);
-    Screen screen = read_screen(workshop);
-    bool calls_for_repair = after(screen.question, "What have you") || after(screen.said, "Ready to repair");
-    if (is_botched && calls_for_repair) EXPECT(after(screen.said, warning));
-
-    int64_t held[4];
-    pinball_Test test;
-    if (read_question(screen.question, held, &test)) {
-      pinball_Reading seen = predict(machine, (pinball_FaultOrNone){true, fault}, test);
-      type_answer(workshop.keyboard, seen);
-      pinball_drop_Reading(&seen);
-    } else if (is_botched) {
-      break;
-    } else {
-      fprintf(workshop.keyboard, "repaired %.*s\n", PRINTED(fault.part));
-      fflush(workshop.keyboard);
-      is_botched = true;
-    }
-  }
-  EXPECT(finish(workshop) == 0);
+  restorer.due_warning = warning;
+  do_tests(&restorer);
+  EXPECT(finish(restorer.workshop) == 0);
 }
 
 int main(int argument_count, char **arguments) {

@@ -30,6 +30,11 @@ static Workshop start(const char *path, const char *first, const char *second, c
   return (Workshop){id, fdopen(screen[0], "r"), fdopen(keyboard[1], "w")};
 }
 
+static void type_line(Workshop workshop, const char *line) {
+  fprintf(workshop.keyboard, "%s\n", line);
+  fflush(workshop.keyboard);
+}
+
 // Ends the input, and returns the exit code.
 static int finish(Workshop workshop) {
   fclose(workshop.screen);
