@@ -2,7 +2,7 @@
 #ifndef CHECKOUT_H
 #define CHECKOUT_H
 
-#include "large.h"
+#include "machines.h"
 
 typedef struct { pinball_Entry *data; size_t size; } Log;
 

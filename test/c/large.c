@@ -1,15 +1,15 @@
 // Times the search for a single fault, on a large machine whose side is its argument.
-#include "large.h"
+#include "machines.h"
 
 int main(int argument_count, char **arguments) {
   EXPECT(argument_count == 2);
-  pinball_Wiring wiring = describe(atoi(arguments[1]));
+  pinball_Wiring wiring = describe_plain(atoi(arguments[1]));
 
   double start = seconds();
   pinball_MachineOrWiringProblem made = pinball_Machine_new(&wiring);
   EXPECT(made.kind == pinball_MachineOrWiringProblem_ok);
   pinball_FaultList faults = pinball_Machine_faults(&made.ok);
-  pinball_OfferList offers = pinball_Machine_usual_tests(&made.ok, &efforts);
+  pinball_OfferList offers = pinball_Machine_usual_tests(&made.ok, &sample_efforts);
   printf("%zu faults and %zu tests, compiled in %.3f s\n", faults.size, offers.size, seconds() - start);
 
   start = seconds();

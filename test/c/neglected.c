@@ -45,7 +45,7 @@ static void time_machines(const pinball_Wiring *wiring, int rounds) {
   pinball_MachineOrWiringProblem made = pinball_Machine_new(wiring);
   EXPECT(made.kind == pinball_MachineOrWiringProblem_ok);
   pinball_FaultList all = pinball_Machine_faults(&made.ok);
-  pinball_OfferList offers = pinball_Machine_usual_tests(&made.ok, &efforts);
+  pinball_OfferList offers = pinball_Machine_usual_tests(&made.ok, &sample_efforts);
 
   for (size_t count = 1; count <= MOST_FAULTS; count++) {
     double total = 0, longest = 0;
@@ -74,7 +74,7 @@ static void time_machines(const pinball_Wiring *wiring, int rounds) {
 
 int main(int argument_count, char **arguments) {
   EXPECT(argument_count == 3);
-  pinball_Wiring wiring = describe(8);
+  pinball_Wiring wiring = describe_plain(8);
   pinball_SwitchList switches = wiring.grid.switches;
   size_t closed = (size_t)atoi(arguments[2]);
   for (size_t i = 0; i < closed; i++) switches.data[i * 5 % switches.size].is_closed_at_rest = true;

@@ -4,78 +4,13 @@
 
 enum { LIMIT = 3, MACHINES = 12, SHUFFLES = 3 };
 
-// The columns, the rows, the grid's power and the lamps each have connectors of their own.
-typedef enum { COLUMNS, ROWS, GRID_POWER, LAMPS, HARNESS_COUNT } Harness;
-
-// Leads a point through each of a harness's connectors, with a wire after each pin, and returns the end.
-static pinball_Text through(pinball_Wiring *wiring, Harness harness, pinball_Text point) {
-  for (size_t at = harness; at < wiring->connectors.size; at += HARNESS_COUNT) {
-    int plug = (int)at, pin = (int)wiring->connectors.data[at].pins.size;
-    PUSH(wiring->connectors.data[at].pins, name("pin", plug, pin), point, name("crimp", plug, pin));
-    point = name("lead end", plug, pin);
-    PUSH(wiring->wires, name("lead", plug, pin), name("crimp", plug, pin), point);
-  }
-  return point;
-}
-
-static void add_grid(pinball_Wiring *wiring, int side, pinball_Text power) {
-  pinball_Grid *grid = &wiring->grid;
-  grid->power = (pinball_TextOrNone){true, through(wiring, GRID_POWER, power)};
-  pinball_Text row_ends[side + 1];
-  for (int r = 1; r <= side; r++) {
-    PUSH(grid->rows, name("row", 0, r), name("receiver", 0, r));
-    row_ends[r] = through(wiring, ROWS, name("receiver", 0, r));
-  }
-
-  for (int c = 1; c <= side; c++) {
-    PUSH(grid->columns, name("column", c, 0), name("driver", c, 0));
-    pinball_Text column_end = through(wiring, COLUMNS, name("driver", c, 0));
-    for (int r = 1; r <= side; r++) {
-      PUSH(wiring->wires, name("column wire", c, r), column_end, name("column lug", c, r));
-      PUSH(wiring->wires, name("row wire", c, r), row_ends[r], name("row lug", c, r));
-      column_end = name("column lug", c, r);
-      row_ends[r] = name("row lug", c, r);
-      PUSH(grid->switches, 1000 * c + r, name("switch", c, r), column_end, row_ends[r], false);
-    }
-  }
-}
-
-// Each lamp has a stretch of the feed, and one of the return, which is grounded at the last lamp's end.
-static void add_string(pinball_Wiring *wiring, int string, int lamp_count, pinball_Text power) {
-  pinball_Text hot = through(wiring, LAMPS, power), ground = through(wiring, LAMPS, wiring->ground);
-  for (int i = 1; i <= lamp_count; i++) {
-    pinball_Text cold = name("cold", string, i);
-    PUSH(wiring->wires, name("feed", string, i), hot, name("hot", string, i));
-    PUSH(wiring->wires, name("return", string, i), cold, i < lamp_count ? name("cold", string, i + 1) : ground);
-    hot = name("hot", string, i);
-    PUSH(wiring->loads, name("lamp", string, i), hot, cold);
-  }
-}
-
-static void add_connectors(pinball_Wiring *wiring, int per_harness) {
-  for (int i = 0; i < per_harness * HARNESS_COUNT; i++) PUSH(wiring->connectors, .name = name("plug", i, 0));
-}
-
-// F1 powers the lamps, and F2 the grid.
-static pinball_Wiring describe_long_string(int side, bool has_connectors) {
-  pinball_Wiring wiring = {.ground = TEXT("ground")};
-  PUSH(wiring.supplies, "6V", 2, 0);
-  PUSH(wiring.supplies, "12V", 3, 0);
-  PUSH(wiring.fuses, TEXT("F1"), TEXT("6V"), TEXT("fused"));
-  PUSH(wiring.fuses, TEXT("F2"), TEXT("12V"), TEXT("logic"));
-  if (has_connectors) add_connectors(&wiring, 3);
-  add_grid(&wiring, side, (pinball_Text)TEXT("logic"));
-  add_string(&wiring, 1, side * side, (pinball_Text)TEXT("fused"));
-  return wiring;
-}
-
 typedef struct { pinball_Verdict verdict; int64_t fault_count; size_t suspect_count; double seconds; } Outcome;
 
 // Follows a whole checkout. The time is the processor's, so that other programs don't add to it.
 static Outcome follow(const pinball_Wiring *wiring, pinball_Fault faults[static LIMIT]) {
   pinball_MachineOrWiringProblem made = pinball_Machine_new(wiring);
   EXPECT(made.kind == pinball_MachineOrWiringProblem_ok);
-  pinball_OfferList offers = pinball_Machine_usual_tests(&made.ok, &efforts);
+  pinball_OfferList offers = pinball_Machine_usual_tests(&made.ok, &sample_efforts);
   Log log = {0};
   check_out(&made.ok, wiring, (pinball_FaultSlice){faults, LIMIT}, false, &log);
 
@@ -129,7 +64,8 @@ static pinball_Wiring any_machine(pinball_Fault faults[static LIMIT]) {
 
   add_connectors(&wiring, rand() % 3);
   PUSH(wiring.fuses, TEXT("grid fuse"), power, TEXT("logic"));
-  add_grid(&wiring, 8, (pinball_Text)TEXT("logic"));
+  power_grid(&wiring, (pinball_Text)TEXT("logic"));
+  add_grid(&wiring, 8);
   int string_count = 1 + rand() % 2;
   for (int i = 0; i < string_count; i++) {
     PUSH(wiring.fuses, name("fuse", i, 0), power, name("fused", i, 0));
