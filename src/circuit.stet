@@ -8,8 +8,8 @@ import ./proofs/paths {
   are_one_net, columns_and_rows_are_apart, is_on_line, is_on_one_line, paths_end_at_links,
 }
 import ./spec/checks {
-  are_apart, are_placed, do_clash, has_named_points, has_no_slip, has_sound_board, has_sound_power,
-  have_pins, have_starts, have_two_ends, is_apart, is_on_a_line, is_well_formed,
+  are_apart, are_placed, share_number_or_place, has_named_points, has_no_slip, has_sound_board,
+  has_sound_power, have_pins, have_starts, have_two_ends, is_apart, is_on_a_line, is_well_formed,
 }
 import ./spec/copper {
   listed, Lead, as_leads, copper, ends_at, has_board_at, has_board_power, has_pin_at, has_point,

@@ -312,7 +312,7 @@ proof fn Circuit.has_room_if_placed(self, switches: [Switch], at: Size) {
 
   (grid, switch) = (@wiring.grid, switches[at])
   prove every other in switches[..at] {
-    do_clash(@wiring, other, switch)
+    share_number_or_place(@wiring, other, switch)
       == (other.number == switch.number or @is_in_the_place_of(@switches[other.number], switch))
   } by {
     place = @switches[other.number].place

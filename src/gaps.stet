@@ -16,8 +16,9 @@ import ./proofs/more_paths { goes_further, goes_no_further, is_narrower }
 import ./readings { Reading }
 import ./spec/outcomes { is_outcome }
 
-// Some clues of one stage that a start doesn't fit, which all need more paths, or all fewer.
-pub type Gap { start: [Size], stage: read Stage, needs: Paths, obstacles: List<Size> }
+// Some clues of one stage that a partial combination doesn't fit, which all need more paths, or all
+// fewer.
+pub type Gap { partial: [Size], stage: read Stage, needs: Paths, obstacles: List<Size> }
 
 // The obstacles are those of a gap's that are out of reach even with all of the cleared faults.
 // Once it has too many culprits to be of use, it stops trying, and counts the rest as culprits too.
@@ -28,21 +29,21 @@ type Sieve {
   culprits: List<Size> = [],
 }
 
-pub fn find_gaps(circuit: Circuit, history: History, start: [Size]) -> List<Gap> {
+pub fn find_gaps(circuit: Circuit, history: History, partial: [Size]) -> List<Gap> {
   proved require history.is_checked(circuit)
-  claim every gap in result { gap.is_in(circuit, history, start) }
+  claim every gap in result { gap.is_in(circuit, history, partial) }
 
   var gaps = List<Gap>()
   for stage in history.stages {
-    invariant every gap in gaps { gap.is_in(circuit, history, start) }
+    invariant every gap in gaps { gap.is_in(circuit, history, partial) }
 
-    damage = stage.damage(circuit, start)
+    damage = stage.damage(circuit, partial)
     misfits = find_misfits(circuit, damage, stage.clues)
     for needs in Paths.all {
-      invariant every gap in gaps { gap.is_in(circuit, history, start) }
+      invariant every gap in gaps { gap.is_in(circuit, history, partial) }
 
       obstacles = misfits.filter(at => is_out_of_reach(circuit, stage, damage, at, needs))
-      if not obstacles.is_empty() { gaps.push(Gap { start, stage, needs, obstacles }) }
+      if not obstacles.is_empty() { gaps.push(Gap { partial, stage, needs, obstacles }) }
     }
   }
 
@@ -63,7 +64,7 @@ pub fn Gap.lone_culprits(self, circuit: Circuit, block: [Size]) -> List<Size> {
   decreases block.size
 
   if block.is_empty() { return [] }
-  trial = @start + block
+  trial = @partial + block
   damage = @stage.damage(circuit, trial)
   proof @outlasts_if_beyond(circuit, block, trial)
   if @obstacles.any(at => is_out_of_reach(circuit, @stage, damage, at, @needs)) {
@@ -136,7 +137,7 @@ fn Gap.sift(self, circuit: Circuit, block: [Size], edit sieve: Sieve, has_culpri
 
   if not has_culprit {
     cleared = sieve.cleared + block
-    trial = @start + cleared
+    trial = @partial + cleared
     damage = @stage.damage(circuit, trial)
     proof @outlasts_if_beyond(circuit, cleared, trial)
     obstacles = sieve.obstacles.filter(at => is_out_of_reach(circuit, @stage, damage, at, @needs))

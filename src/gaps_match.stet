@@ -97,40 +97,40 @@ proof fn puts_it_beyond(
   }
 }
 
-pub spec fn Gap.is_in(self, circuit: Circuit, history: History, start: [Size]) -> Bool {
+pub spec fn Gap.is_in(self, circuit: Circuit, history: History, partial: [Size]) -> Bool {
   @is_real(circuit)
-    and identical(@start, start)
+    and identical(@partial, partial)
     and any stage in history.stages { identical(stage, @stage) }
 }
 
 pub spec fn Gap.is_real(self, circuit: Circuit) -> Bool {
-  circuit.is_compiled() and @stage.is_for(circuit) and is_beyond(circuit, @stage, @start, @needs)
+  circuit.is_compiled() and @stage.is_for(circuit) and is_beyond(circuit, @stage, @partial, @needs)
 }
 
 pub spec fn Gap.wants(self, circuit: Circuit, fault: Size) -> Bool { gives(circuit, fault, @needs) }
 
-// Whether these faults include the start, and fit the gap's stage.
+// Whether these faults include the partial combination, and fit the gap's stage.
 pub spec fn Gap.is_closed_by(self, circuit: Circuit, whole: [Size]) -> Bool {
-  (every at in @start { whole.has(at) }) and @stage.agrees(circuit, whole)
+  (every at in @partial { whole.has(at) }) and @stage.agrees(circuit, whole)
 }
 
 // Whether the culprits are among the others, and any choice of those that closes the gap has one.
 pub spec fn Gap.needs_one_of(self, circuit: Circuit, culprits: [Size], others: [Size]) -> Bool {
   (every at in culprits { others.has(at) }) and every whole: List<Size> {
-    if @is_closed_by(circuit, whole) and every at in whole { @start.has(at) or others.has(at) } {
+    if @is_closed_by(circuit, whole) and every at in whole { @partial.has(at) or others.has(at) } {
       any at in whole { culprits.has(at) }
     }
   }
 }
 
-// Whether any faults that close the gap have a helpful one that's in neither the start nor the
-// block.
+// Whether any faults that close the gap have a helpful one that's in neither the partial
+// combination nor the block.
 pub spec fn Gap.outlasts(self, circuit: Circuit, block: [Size]) -> Bool {
   opaque
   every whole: List<Size> {
     if @is_closed_by(circuit, whole) {
       any at in whole {
-        @wants(circuit, at) and not @start.has(at) and not block.has(at)
+        @wants(circuit, at) and not @partial.has(at) and not block.has(at)
       }
     }
   }
@@ -142,6 +142,6 @@ pub proof fn Gap.outlasts_nothing(self, circuit: Circuit) {
 }
 
 proof fn Gap.outlasts_if_beyond(self, circuit: Circuit, block: [Size], trial: [Size]) {
-  require identical(trial, @start + block), every at in block { @wants(circuit, at) }
+  require identical(trial, @partial + block), every at in block { @wants(circuit, at) }
   claim if is_beyond(circuit, @stage, trial, @needs) { @outlasts(circuit, block) }
 }

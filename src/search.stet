@@ -1,5 +1,8 @@
 // Finds the combinations of faults that a machine could have begun with. A combination is the
 // rising positions of its faults in `Circuit.faults`.
+//
+// The search begins with no faults, and adds one at a time. A partial combination is one that it's
+// still adding to, and a whole one is finished. A whole one that fits the history explains it.
 
 part search_match
 
@@ -12,7 +15,7 @@ import ./readings { is_rising }
 pub fn single_explanations(circuit: Circuit, history: History) -> List<List<Size>> {
   proved require history.is_checked(circuit)
   claim every whole: List<Size> {
-    result.has(whole) == (whole.size == 1 and is_start(circuit, history, whole))
+    result.has(whole) == (whole.size == 1 and fits_history(circuit, history, whole))
   }
 
   singles = List.filled_by(circuit.faults.size, at => with_fault([], at))
@@ -22,7 +25,7 @@ pub fn single_explanations(circuit: Circuit, history: History) -> List<List<Size
     }
   }
 
-  singles.filter(start => history.fits(circuit, start))
+  singles.filter(partial => history.fits(circuit, partial))
 }
 
 // For a history that a sound machine doesn't fit, returns the smallest combinations that do, if
@@ -31,23 +34,23 @@ pub fn smallest_explanations(circuit: Circuit, history: History, limit: Size) ->
   proved require history.is_checked(circuit) and not history.agrees(circuit, [])
   claim every whole: List<Size> {
     result.has(whole)
-      == (is_start(circuit, history, whole)
+      == (fits_history(circuit, history, whole)
         and whole.size <= limit
         and takes_at_least(circuit, history, whole.size))
   }
 
-  var starts: List<List<Size>> = [[]]
+  var partials: List<List<Size>> = [[]]
   for size in 0..limit {
     // Nothing of this size or less fits.
     invariant takes_at_least(circuit, history, size + 1)
 
-    // Whatever does fit grows from one of the starts.
-    invariant if size < limit { lead_to_all(circuit, history, starts, size) }
+    // Whatever does fit grows from one of the partial combinations.
+    invariant if size < limit { lead_to_all(circuit, history, partials, size) }
 
-    explanations = complete_all(circuit, history, starts, proof_only(size))
+    explanations = complete_all(circuit, history, partials, proof_only(size))
     if not explanations.is_empty() { return explanations }
     if size + 1 < limit {
-      starts = extend_all(circuit, history, starts, limit - size, proof_only(size))
+      partials = extend_all(circuit, history, partials, limit - size, proof_only(size))
     }
   }
 
@@ -65,24 +68,24 @@ pub fn each_once(combinations: [List<Size>]) -> List<List<Size>> {
 fn complete_all(
   circuit: Circuit,
   history: History,
-  starts: [List<Size>],
+  partials: [List<Size>],
   size: ProofOnly<Size>,
 ) -> List<List<Size>> {
-  proved require history.is_checked(circuit) and lead_to_all(circuit, history, starts, size)
+  proved require history.is_checked(circuit) and lead_to_all(circuit, history, partials, size)
   claim every whole: List<Size> {
-    result.has(whole) == (is_start(circuit, history, whole) and whole.size == size + 1)
+    result.has(whole) == (fits_history(circuit, history, whole) and whole.size == size + 1)
   }
 
   var found = List<List<Size>>()
-  for at, start in starts {
+  for at, partial in partials {
     invariant every whole: List<Size> {
       found.has(whole)
-        == (is_start(circuit, history, whole)
+        == (fits_history(circuit, history, whole)
           and whole.size == size + 1
-          and any done in starts[..at] { is_part_of(done, whole) })
+          and any done in partials[..at] { is_part_of(done, whole) })
     }
 
-    found += completions(circuit, history, start)
+    found += completions(circuit, history, partial)
   }
 
   found
@@ -91,93 +94,95 @@ fn complete_all(
 fn extend_all(
   circuit: Circuit,
   history: History,
-  starts: [List<Size>],
+  partials: [List<Size>],
   room: Size,
   size: ProofOnly<Size>,
 ) -> List<List<Size>> {
-  proved require history.is_checked(circuit) and lead_to_all(circuit, history, starts, size)
+  proved require history.is_checked(circuit) and lead_to_all(circuit, history, partials, size)
   proved require takes_at_least(circuit, history, size + 1)
   claim lead_to_all(circuit, history, result, size + 1)
 
   var found = List<List<Size>>()
-  for at, start in starts {
+  for at, partial in partials {
     invariant every longer in found { is_possible(circuit, longer) and longer.size == size + 1 }
     invariant every whole: List<Size> {
-      if is_start(circuit, history, whole)
-          and any done in starts[..at] { is_part_of(done, whole) } {
+      if fits_history(circuit, history, whole)
+          and any done in partials[..at] { is_part_of(done, whole) } {
         any longer in found { is_part_of(longer, whole) }
       }
     }
 
-    found += extensions(circuit, history, start, room)
+    found += extensions(circuit, history, partial, room)
   }
 
   each_once(found)
 }
 
-// Returns the explanations that have one more fault than this start.
-fn completions(circuit: Circuit, history: History, start: [Size]) -> List<List<Size>> {
-  spec is_matched = is_possible(circuit, start)
+// Returns the explanations that have one more fault than this partial combination.
+fn completions(circuit: Circuit, history: History, partial: [Size]) -> List<List<Size>> {
+  spec is_matched = is_possible(circuit, partial)
   proved require history.is_checked(circuit)
   claim if is_matched {
     every whole: List<Size> {
       result.has(whole)
-        == (is_start(circuit, history, whole)
-          and whole.size == start.size + 1
-          and is_part_of(start, whole))
+        == (fits_history(circuit, history, whole)
+          and whole.size == partial.size + 1
+          and is_part_of(partial, whole))
     }
   }
 
-  culprits = lone_culprits(circuit, history, start)
-  longer = culprits.map(at => with_fault(start, at))
+  culprits = lone_culprits(circuit, history, partial)
+  longer = culprits.map(at => with_fault(partial, at))
   prove if is_matched {
     every whole in longer {
-      is_possible(circuit, whole) and whole.size == start.size + 1 and is_part_of(start, whole)
+      is_possible(circuit, whole) and whole.size == partial.size + 1 and is_part_of(partial, whole)
     }
   }
 
   prove every whole: List<Size> {
     if is_matched
-        and is_start(circuit, history, whole)
-        and whole.size == start.size + 1
-        and is_part_of(start, whole) {
+        and fits_history(circuit, history, whole)
+        and whole.size == partial.size + 1
+        and is_part_of(partial, whole) {
       longer.has(whole)
     }
   } by {
-    at = one_more(start, whole)
-    adds_just_one(start, whole)
-    if culprits.find(at) is some(i) { is_one_longer(circuit, start, whole, longer[i]) }
+    at = one_more(partial, whole)
+    adds_just_one(partial, whole)
+    if culprits.find(at) is some(i) { is_one_longer(circuit, partial, whole, longer[i]) }
   }
 
   longer.filter(whole => history.fits(circuit, whole))
 }
 
-// Returns the faults that may make this start fit, with no others added.
-fn lone_culprits(circuit: Circuit, history: History, start: [Size]) -> List<Size> {
+// Returns the faults that may make this partial combination fit, with no others added.
+fn lone_culprits(circuit: Circuit, history: History, partial: [Size]) -> List<Size> {
   proved require history.is_checked(circuit)
-  claim every at in result { can_join(circuit, start, at) }
+  claim every at in result { can_join(circuit, partial, at) }
   claim every at: Size {
-    if can_join(circuit, start, at) and completes(circuit, history, start, at) { result.has(at) }
+    if can_join(circuit, partial, at) and completes(circuit, history, partial, at) {
+      result.has(at)
+    }
   }
 
-  found = find_gaps(circuit, history, start)
+  found = find_gaps(circuit, history, partial)
   prove every gap in found {
     every at: Size {
-      if completes(circuit, history, start, at) { gap.wants(circuit, at) }
+      if completes(circuit, history, partial, at) { gap.wants(circuit, at) }
     }
   }
 
   var culprits =
-    others(circuit, start).filter(at => found.all(gap => gap.is_helped_by(circuit, at)))
+    others(circuit, partial).filter(at => found.all(gap => gap.is_helped_by(circuit, at)))
   for gap in found {
     invariant every at in culprits {
-      can_join(circuit, start, at) and every other in found { other.wants(circuit, at) }
+      can_join(circuit, partial, at) and every other in found { other.wants(circuit, at) }
     }
 
     prove every at: Size {
-      if completes(circuit, history, start, at) { not gap.outlasts(circuit, [at]) }
+      if completes(circuit, history, partial, at) { not gap.outlasts(circuit, [at]) }
     } by {
-      needs_it(circuit, history, start, gap, at)
+      needs_it(circuit, history, partial, gap, at)
     }
 
     culprits = gap.lone_culprits(circuit, culprits)
@@ -186,37 +191,37 @@ fn lone_culprits(circuit: Circuit, history: History, start: [Size]) -> List<Size
   culprits
 }
 
-// Returns ways to add a fault to this start, given how many more the limit has room for. Each
-// longer explanation that has the start's faults has those of one of these.
-fn extensions(circuit: Circuit, history: History, start: [Size], room: Size) -> List<List<Size>> {
-  spec is_matched = is_possible(circuit, start)
+// Returns ways to add a fault to this partial combination, given how many more the limit has room
+// for. Each longer explanation that has the partial combination's faults has those of one of these.
+fn extensions(circuit: Circuit, history: History, partial: [Size], room: Size) -> List<List<Size>> {
+  spec is_matched = is_possible(circuit, partial)
   proved require history.is_checked(circuit)
   claim if is_matched {
     every longer in result {
-      is_possible(circuit, longer) and longer.size == start.size + 1
+      is_possible(circuit, longer) and longer.size == partial.size + 1
     }
   }
 
   claim every whole: List<Size> {
-    if is_matched and grows_from(circuit, history, start, whole) {
+    if is_matched and grows_from(circuit, history, partial, whole) {
       any longer in result { is_part_of(longer, whole) }
     }
   }
 
-  all = others(circuit, start)
+  all = others(circuit, partial)
   prove every whole: List<Size> {
-    if grows_from(circuit, history, start, whole) {
-      (any at in whole { all.has(at) }) and every at in whole { start.has(at) or all.has(at) }
+    if grows_from(circuit, history, partial, whole) {
+      (any at in whole { all.has(at) }) and every at in whole { partial.has(at) or all.has(at) }
     }
   } by {
-    has_one_more(start, whole)
+    has_one_more(partial, whole)
   }
 
   var fewest = copy all
-  for gap in find_gaps(circuit, history, start) {
+  for gap in find_gaps(circuit, history, partial) {
     invariant every at in fewest { all.has(at) }
     invariant every whole: List<Size> {
-      if grows_from(circuit, history, start, whole) {
+      if grows_from(circuit, history, partial, whole) {
         any at in whole { fewest.has(at) }
       }
     }
@@ -225,25 +230,25 @@ fn extensions(circuit: Circuit, history: History, start: [Size], room: Size) -> 
     if gap.culprits(circuit, all, fewest.size, room) is some(culprits) { fewest = culprits }
   }
 
-  fewest.map(at => with_fault(start, at))
+  fewest.map(at => with_fault(partial, at))
 }
 
 // Returns the faults that can be added to these.
-fn others(circuit: Circuit, start: [Size]) -> List<Size> {
-  claim every at: Size { result.has(at) == can_join(circuit, start, at) }
+fn others(circuit: Circuit, partial: [Size]) -> List<Size> {
+  claim every at: Size { result.has(at) == can_join(circuit, partial, at) }
 
   every_fault = List.filled_by(circuit.faults.size, at => Size(at))
   every_fault.filter(other => {
-    start.all(at => at != other and not circuit.faults[at].rules_out(circuit.faults[other]))
+    partial.all(at => at != other and not circuit.faults[at].rules_out(circuit.faults[other]))
   })
 }
 
-fn with_fault(start: [Size], fault: Size) -> List<Size> {
-  claim result.size == start.size + 1
-    and every at: Size { result.has(at) == (start.has(at) or at == fault) }
-  claim if is_rising(start) and not start.has(fault) { is_rising(result) }
+fn with_fault(partial: [Size], fault: Size) -> List<Size> {
+  claim result.size == partial.size + 1
+    and every at: Size { result.has(at) == (partial.has(at) or at == fault) }
+  claim if is_rising(partial) and not partial.has(fault) { is_rising(result) }
 
-  var longer = copy start
+  var longer = copy partial
   longer.push(fault)
   longer.sort()
   longer

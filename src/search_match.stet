@@ -2,7 +2,7 @@
 
 part of search
 
-pub spec fn do_clash(circuit: Circuit, a: Size, b: Size) -> Bool {
+pub spec fn are_stuck_both_ways(circuit: Circuit, a: Size, b: Size) -> Bool {
   circuit.faults.get(a) is some(open)
     and circuit.faults.get(b) is some(closed)
     and open.part == closed.part
@@ -12,91 +12,97 @@ pub spec fn do_clash(circuit: Circuit, a: Size, b: Size) -> Bool {
 
 pub spec fn is_possible(circuit: Circuit, whole: [Size]) -> Bool {
   is_rising(whole) and every a in whole {
-    a < circuit.faults.size and every b in whole { not do_clash(circuit, a, b) }
+    a < circuit.faults.size and every b in whole { not are_stuck_both_ways(circuit, a, b) }
   }
 }
 
-spec fn can_join(circuit: Circuit, start: [Size], fault: Size) -> Bool {
-  fault < circuit.faults.size and every at in start {
-    at != fault and not do_clash(circuit, at, fault) and not do_clash(circuit, fault, at)
+spec fn can_join(circuit: Circuit, partial: [Size], fault: Size) -> Bool {
+  fault < circuit.faults.size and every at in partial {
+    at != fault
+      and not are_stuck_both_ways(circuit, at, fault)
+      and not are_stuck_both_ways(circuit, fault, at)
   }
 }
 
-pub spec fn is_start(circuit: Circuit, history: History, whole: [Size]) -> Bool {
+pub spec fn fits_history(circuit: Circuit, history: History, whole: [Size]) -> Bool {
   is_possible(circuit, whole) and history.agrees(circuit, whole)
 }
 
 pub spec fn takes_at_least(circuit: Circuit, history: History, size: Int) -> Bool {
   every whole: List<Size> {
-    if is_start(circuit, history, whole) { whole.size >= size }
+    if fits_history(circuit, history, whole) { whole.size >= size }
   }
 }
 
-spec fn is_part_of(start: [Size], whole: [Size]) -> Bool {
-  every at in start { whole.has(at) }
+spec fn is_part_of(partial: [Size], whole: [Size]) -> Bool {
+  every at in partial { whole.has(at) }
 }
 
-spec fn grows_from(circuit: Circuit, history: History, start: [Size], whole: [Size]) -> Bool {
-  is_start(circuit, history, whole) and is_part_of(start, whole) and whole.size > start.size
+spec fn grows_from(circuit: Circuit, history: History, partial: [Size], whole: [Size]) -> Bool {
+  fits_history(circuit, history, whole) and is_part_of(partial, whole) and whole.size > partial.size
 }
 
-// Whether the starts have this size, and each explanation has the faults of one of them.
-spec fn lead_to_all(circuit: Circuit, history: History, starts: [List<Size>], size: Int) -> Bool {
-  (every start in starts { is_possible(circuit, start) and start.size == size })
+// Whether the partial combinations have this size, and each explanation has the faults of one of
+// them.
+spec fn lead_to_all(circuit: Circuit, history: History, partials: [List<Size>], size: Int) -> Bool {
+  (every partial in partials { is_possible(circuit, partial) and partial.size == size })
     and every whole: List<Size> {
-      if is_start(circuit, history, whole) {
-        any start in starts { is_part_of(start, whole) }
+      if fits_history(circuit, history, whole) {
+        any partial in partials { is_part_of(partial, whole) }
       }
     }
 }
 
-// Whether the start fits once this fault is added.
-spec fn completes(circuit: Circuit, history: History, start: [Size], fault: Size) -> Bool {
+// Whether the partial combination fits once this fault is added.
+spec fn completes(circuit: Circuit, history: History, partial: [Size], fault: Size) -> Bool {
   any whole: List<Size> {
     history.agrees(circuit, whole)
-      and is_part_of(start, whole)
-      and every at in whole { start.has(at) or at == fault }
+      and is_part_of(partial, whole)
+      and every at in whole { partial.has(at) or at == fault }
   }
 }
 
-spec fn one_more(start: [Size], whole: [Size]) -> Size {
-  whole.first_where(at => not start.has(at)) else 0
+spec fn one_more(partial: [Size], whole: [Size]) -> Size {
+  whole.first_where(at => not partial.has(at)) else 0
 }
 
-proof fn has_one_more(start: [Size], whole: [Size]) {
-  require is_rising(whole), whole.size > start.size
-  claim whole.has(one_more(start, whole)) and not start.has(one_more(start, whole))
+proof fn has_one_more(partial: [Size], whole: [Size]) {
+  require is_rising(whole), whole.size > partial.size
+  claim whole.has(one_more(partial, whole)) and not partial.has(one_more(partial, whole))
 
-  if is_part_of(whole, start) { pigeonhole(whole, at => at, start) }
+  if is_part_of(whole, partial) { pigeonhole(whole, at => at, partial) }
 }
 
-proof fn adds_just_one(start: [Size], whole: [Size]) {
-  require is_rising(start), is_rising(whole), is_part_of(start, whole), whole.size == start.size + 1
+proof fn adds_just_one(partial: [Size], whole: [Size]) {
+  require is_rising(partial),
+    is_rising(whole),
+    is_part_of(partial, whole),
+    whole.size == partial.size + 1
 
-  spec fault = one_more(start, whole)
+  spec fault = one_more(partial, whole)
   claim whole.has(fault)
-    and not start.has(fault)
-    and every at in whole { start.has(at) or at == fault }
+    and not partial.has(fault)
+    and every at in whole { partial.has(at) or at == fault }
 
-  has_one_more(start, whole)
-  pigeonhole(start + [fault], at => at, whole)
+  has_one_more(partial, whole)
+  pigeonhole(partial + [fault], at => at, whole)
 }
 
-// Adding its one other fault to a start gives the same list.
-proof fn is_one_longer(circuit: Circuit, start: [Size], whole: [Size], longer: [Size]) {
-  require is_possible(circuit, start), is_possible(circuit, whole), is_part_of(start, whole)
-  require whole.size == start.size + 1, is_rising(longer)
+// Adding its one other fault to a partial combination gives the same list.
+proof fn is_one_longer(circuit: Circuit, partial: [Size], whole: [Size], longer: [Size]) {
+  require is_possible(circuit, partial), is_possible(circuit, whole), is_part_of(partial, whole)
+  require whole.size == partial.size + 1, is_rising(longer)
   require every at: Size {
-    longer.has(at) == (start.has(at) or at == one_more(start, whole))
+    longer.has(at) == (partial.has(at) or at == one_more(partial, whole))
   }
 
   claim identical(longer, whole)
 
-  adds_just_one(start, whole)
+  adds_just_one(partial, whole)
   same_members_sorted(longer, whole, (a, b) => a < b)
 }
 
-proof fn needs_it(circuit: Circuit, history: History, start: [Size], gap: Gap, fault: Size) {
-  require gap.is_in(circuit, history, start), completes(circuit, history, start, fault)
+proof fn needs_it(circuit: Circuit, history: History, partial: [Size], gap: Gap, fault: Size) {
+  require gap.is_in(circuit, history, partial), completes(circuit, history, partial, fault)
   claim gap.wants(circuit, fault) and not gap.outlasts(circuit, [fault])
 }

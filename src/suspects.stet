@@ -14,8 +14,8 @@ import ./readings {
   Entry, Mistake, Offer, Reading, Test, is_rising, is_tidy, tidy_readings_agree_if_equal,
 }
 import ./search {
-  do_clash, each_once, is_possible, is_start, single_explanations, smallest_explanations,
-  takes_at_least,
+  are_stuck_both_ways, each_once, is_possible, fits_history, single_explanations,
+  smallest_explanations, takes_at_least,
 }
 import ./spec/advice { divides, is_best_advice, pairs_told_apart, tells_apart }
 import ./spec/combinations { have_same_faults, is_combination }
@@ -58,7 +58,7 @@ pub fn Suspects.new(circuit: Circuit, log: [Entry], limit: Size) -> Suspects fai
 pub fn Suspects.faults(self, circuit: Circuit) -> List<List<Fault>> {
   claim identical(result, named(circuit, @left))
 
-  @left.map(suspect => faults_of(circuit, suspect))
+  @left.map(suspect => look_up_faults(circuit, suspect))
 }
 
 // Returns the position of the offer that best divides them, if any does.
@@ -83,7 +83,7 @@ pub fn Suspects.choose(self, circuit: Circuit, offers: [Offer]) -> Size? fails M
   choose(circuit, offers, damages)
 }
 
-fn faults_of(circuit: Circuit, positions: [Size]) -> List<Fault> {
+fn look_up_faults(circuit: Circuit, positions: [Size]) -> List<Fault> {
   claim identical(result, circuit.faults_at(positions))
 
   positions.map(at => circuit.faults[at])

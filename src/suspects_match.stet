@@ -29,7 +29,7 @@ spec fn positions_of(circuit: Circuit, causes: [Fault]) -> [Size] {
 }
 
 spec fn is_found(circuit: Circuit, history: History, whole: [Size], limit: Int) -> Bool {
-  is_start(circuit, history, whole)
+  fits_history(circuit, history, whole)
     and if history.agrees(circuit, []) {
       whole.size == 1
     } else {
@@ -73,8 +73,8 @@ proof fn is_normal_if_nothing_fits(circuit: Circuit, history: History, log: [Ent
   prove identical(circuit.faults_at([]), [])
 }
 
-proof fn could_begin_with_a_start(circuit: Circuit, history: History, log: [Entry], whole: [Size]) {
-  require history.is_for(circuit, log), is_start(circuit, history, whole)
+proof fn could_begin_if_it_fits(circuit: Circuit, history: History, log: [Entry], whole: [Size]) {
+  require history.is_for(circuit, log), fits_history(circuit, history, whole)
 
   spec causes = circuit.faults_at(whole)
   claim could_begin_with(circuit.wiring, causes, log) and causes.size == whole.size
@@ -116,16 +116,11 @@ proof fn has_positions(circuit: Circuit, causes: [Fault]) {
   pigeonhole(whole, at => circuit.faults.get(at) else Fault { part: "", kind: :dead_load }, causes)
 }
 
-proof fn starts_at_its_positions(
-  circuit: Circuit,
-  history: History,
-  log: [Entry],
-  causes: [Fault],
-) {
+proof fn fits_by_its_positions(circuit: Circuit, history: History, log: [Entry], causes: [Fault]) {
   require history.is_for(circuit, log), could_begin_with(circuit.wiring, causes, log)
 
   spec whole = positions_of(circuit, causes)
-  claim is_start(circuit, history, whole) and whole.size <= causes.size
+  claim fits_history(circuit, history, whole) and whole.size <= causes.size
   claim have_same_faults(circuit.faults_at(whole), causes)
 
   has_positions(circuit, causes)
@@ -148,13 +143,13 @@ proof fn explains_if_found(
     and circuit.faults_at(whole).size == whole.size
 
   is_normal_if_nothing_fits(circuit, history, log)
-  could_begin_with_a_start(circuit, history, log, whole)
+  could_begin_if_it_fits(circuit, history, log, whole)
   prove every other: List<Fault> {
     if not history.agrees(circuit, []) and could_begin_with(circuit.wiring, other, log) {
       other.size >= whole.size
     }
   } by {
-    starts_at_its_positions(circuit, history, log, other)
+    fits_by_its_positions(circuit, history, log, other)
   }
 }
 
@@ -172,13 +167,13 @@ proof fn is_found_if_it_explains(
   claim have_same_faults(circuit.faults_at(whole), causes)
 
   is_normal_if_nothing_fits(circuit, history, log)
-  starts_at_its_positions(circuit, history, log, causes)
+  fits_by_its_positions(circuit, history, log, causes)
   prove every other: List<Size> {
-    if not history.agrees(circuit, []) and is_start(circuit, history, other) {
+    if not history.agrees(circuit, []) and fits_history(circuit, history, other) {
       other.size >= causes.size
     }
   } by {
-    could_begin_with_a_start(circuit, history, log, other)
+    could_begin_if_it_fits(circuit, history, log, other)
   }
 
   prove if causes.size > 0 { circuit.faults_at(whole).has(causes[0]) }

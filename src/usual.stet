@@ -4,7 +4,6 @@ import ./circuit { Circuit, Contact, Nets, Place, Point, ground }
 import ./faults { Fault }
 import ./readings { Offer, Test }
 import ./spec/meter { can_be_fooled, is_fooled }
-import ./spec/parts { faults_of, parts_of }
 
 // The work that each kind of test takes, in any one unit, such as seconds.
 pub data Efforts {
@@ -23,7 +22,7 @@ pub data Efforts {
 data MeterTests { points: List<Point>, pairs: List<(Point, Point)> }
 
 pub fn usual_tests(circuit: Circuit, efforts: Efforts) -> List<Offer> {
-  claim if is_compiled(circuit) {
+  claim if circuit.is_compiled() {
     every offer in result { not can_be_fooled(circuit.wiring, offer.test) }
   }
 
@@ -100,14 +99,14 @@ fn meter_pairs(circuit: Circuit, nets: Nets) -> List<(Point, Point)> {
 // whose test can't be fooled, it also parts the ends of some conductor between them, whose test
 // can't be fooled either.
 fn never_fooled(circuit: Circuit, take tests: MeterTests) -> MeterTests {
-  claim if is_compiled(circuit) {
+  claim if circuit.is_compiled() {
     result.are_those_of(circuit, old tests, test => not can_be_fooled(circuit.wiring, test))
   }
 
   drop_fooled(circuit, none, edit tests)
   spec candidates = tests
   for at, fault in circuit.faults {
-    invariant if is_compiled(circuit) {
+    invariant if circuit.is_compiled() {
       tests.are_those_of(circuit, candidates, test => {
         every earlier in circuit.faults[..at] { not is_fooled(circuit.wiring, earlier, test) }
       })
@@ -149,8 +148,4 @@ spec fn MeterTests.are_those_of(
         @pairs.has((p, q)) == (candidates.pairs.has((p, q)) and passes(:continuity(a, b)))
       }
     }
-}
-
-spec fn is_compiled(circuit: Circuit) -> Bool {
-  circuit.matches_wiring() and circuit.faults == faults_of(parts_of(circuit.wiring))
 }

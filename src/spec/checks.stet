@@ -72,7 +72,7 @@ pub spec fn are_placed(wiring: Wiring, switches: [Switch]) -> Bool {
   every at, switch in switches {
     is_on_a_line(wiring, wiring.grid.columns, switch.column_side)
       and is_on_a_line(wiring, wiring.grid.rows, switch.row_side)
-      and every i in 0..at { not do_clash(wiring, switches[i], switch) }
+      and every i in 0..at { not share_number_or_place(wiring, switches[i], switch) }
   }
 }
 
@@ -80,7 +80,7 @@ pub spec fn is_on_a_line(wiring: Wiring, lines: [Line], point: Text) -> Bool {
   any line in lines { is_wired(wiring, [], line.point, point) }
 }
 
-pub spec fn do_clash(wiring: Wiring, a: Switch, b: Switch) -> Bool {
+pub spec fn share_number_or_place(wiring: Wiring, a: Switch, b: Switch) -> Bool {
   a.number == b.number
     or (is_wired(wiring, [], a.column_side, b.column_side)
       and is_wired(wiring, [], a.row_side, b.row_side))
