@@ -4,6 +4,15 @@
 // faults that give fewer are no help, and if it's still out of reach with many faults that give
 // more, it's out of reach with any few of those. So one try can clear hundreds. The same goes for
 // an observation that needs fewer.
+//
+// - An obstacle is a clue that the faults so far don't fit. It's a position in its stage's clues.
+// - A gap is the obstacles of one stage that all need more paths, or all fewer. Added faults close
+//   it if the stage then fits.
+// - A fault is helpful if it gives what the gap needs.
+// - Helpful faults are cleared if an obstacle outlasts them, which means that it's still out of
+//   reach with all of them added at once.
+// - A culprit is a helpful fault that isn't cleared. It takes at least one to close the gap, so the
+//   search need only try adding those.
 
 part gaps_match
 
@@ -16,14 +25,14 @@ import ./proofs/more_paths { goes_further, goes_no_further, is_narrower }
 import ./readings { Reading }
 import ./spec/outcomes { is_outcome }
 
-// Some clues of one stage that a partial combination doesn't fit, which all need more paths, or all
-// fewer.
+// `partial` is the faults so far.
 pub type Gap { partial: [Size], stage: read Stage, needs: Paths, obstacles: List<Size> }
 
-// The obstacles are those of a gap's that are out of reach even with all of the cleared faults.
-// Once it has too many culprits to be of use, it stops trying, and counts the rest as culprits too.
+// Sorts a gap's helpful faults into those that are cleared and the culprits, a block at a time.
 type Sieve {
+  // Those that outlast the cleared faults.
   obstacles: List<Size>,
+  // With this many culprits it's of no use, so it stops trying, and counts the rest as culprits.
   too_many: Size,
   cleared: List<Size> = [],
   culprits: List<Size> = [],
