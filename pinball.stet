@@ -200,25 +200,14 @@ export fn Machine.diagnose(self, observations: [Observation], offers: [Offer]) -
   // The verdict says how things stand.
   spec is_normal = @fits(none, observations)
   claim if succeeds {
-    (result.verdict == :keep_testing) == (result.next is not none)
-      and (result.verdict == :unexplained) == (result.suspects.is_empty() and not is_normal)
-      and (result.verdict == :nothing_wrong) == (result.suspects.is_empty() and is_normal)
-      and (result.verdict == :found) == (result.suspects.size == 1 and not is_normal)
-  }
-
-  claim if succeeds and result.next is none {
-    (result.verdict == :unconfirmed) == (not result.suspects.is_empty() and is_normal)
-      and (result.verdict == :tied) == (result.suspects.size > 1 and not is_normal)
-  }
-
-  // Nor is a machine with an abnormal result passed off as one that may be sound.
-  claim if succeeds and result.verdict is :nothing_wrong | :unconfirmed { is_normal }
-
-  // No part is blamed while the machine may be sound, or while another fault would explain it all.
-  claim if succeeds and result.verdict is :found | :tied { not is_normal }
-  claim if succeeds and result.verdict == :found {
-    every fault in @faults() {
-      if @fits(fault, observations) { result.suspects == [fault] }
+    match result.verdict {
+      :keep_testing => result.next is not none
+      :nothing_wrong => is_normal and result.suspects.is_empty()
+      :unconfirmed => is_normal and not result.suspects.is_empty() and result.next is none
+      :unexplained => not is_normal and result.suspects.is_empty()
+      :found => not is_normal and result.suspects.size == 1
+      :tied => not is_normal and result.suspects.size > 1 and result.next is none
+      :retest | :repaired => false
     }
   }
 

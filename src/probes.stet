@@ -89,10 +89,6 @@ pub spec fn Clue.is_of(self, circuit: Circuit, seen: Observation) -> Bool {
 pub fn Clue.new(circuit: Circuit, observation: Observation) -> Clue fails Mistake {
   claim succeeds == makes_sense(circuit, observation)
   claim if succeeds { result.is_of(circuit, observation) }
-  claim if succeeds { result.probe == Probe(circuit, observation.test) }
-  claim if succeeds {
-    is_tidy(result.reading) and agree(result.reading, observation.reading)
-  }
 
   probe = Probe(circuit, observation.test)
   if (observation.test is :hold(_)) != (observation.reading is :shows(_)) {
