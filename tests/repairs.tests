@@ -3,9 +3,10 @@
 import /pinball { Machine }
 import /src/diagnosis { Progress }
 import /src/faults { Fault }
-import /src/readings { Entry, Offer, Reading, Test }
+import /src/readings { Entry, Offer, Test }
 import /src/wiring { Wiring }
 import ./bench { coils, fault, link, saw, separate_plugs, two_lamps }
+import ./logbook { follow, held, seen, works }
 import ./model
 import ./sample { sample, sample_efforts }
 
@@ -13,31 +14,16 @@ const feed = fault("feed", :broken_wire)
 const return_wire = fault("return", :broken_wire)
 const lamp_b = fault("lamp B", :dead_load)
 
-fn seen(test: Test, reading: Reading) -> Entry { :observed(saw(test, reading)) }
-
-fn works(load: Str, reading: Reading) -> Entry { seen(:energize(load), reading) }
-
-fn follow(wiring: Wiring, log: [Entry], limit: Int) -> Progress {
-  machine = Machine(wiring)
-  machine.follow(log, machine.usual_tests(sample_efforts), limit)
-}
-
 fn next_test(wiring: Wiring, result: Progress) -> Test? {
   Machine(wiring).usual_tests(sample_efforts)[try result.next].test
 }
 
 // A whole checkout of the sample, in which 32 and the sling coil don't work.
 fn checkout(always_shown: List<Int>) -> List<Entry> {
-  var log: List<Entry> = [seen(:hold([]), :shows(always_shown))]
-  for number in [11, 21, 31, 12, 22] {
-    log.push(seen(:hold([number]), :shows(always_shown + [number])))
-  }
+  var log: List<Entry> = [held([], always_shown)]
+  for number in [11, 21, 31, 12, 22] { log.push(held([number], always_shown + [number])) }
 
-  log + [
-    seen(:hold([32]), :shows(always_shown)),
-    works("sling coil", :no),
-    works("bumper coil", :yes),
-  ]
+  log + [held([32], always_shown), works("sling coil", :no), works("bumper coil", :yes)]
 }
 
 test "two separate faults take a limit of two" {
@@ -105,10 +91,7 @@ test "a repair can uncover a second fault" {
 }
 
 test "repairing a connector mends its pins, and swapped leads close the complaint" {
-  var log: List<Entry> = [
-    seen(:continuity("receiver 2", "J3-2 plug"), :no),
-    seen(:hold([11]), :shows([11])),
-  ]
+  var log: List<Entry> = [seen(:continuity("receiver 2", "J3-2 plug"), :no), held([11], [11])]
   found = follow(sample(), log, 3)
   expect found.verdict == :found and found.suspects == [[fault("J3-2", :bad_pin)]]
 
@@ -132,16 +115,16 @@ test "repairing its pins doesn't plug in a connector" {
 }
 
 test "a repair removes every fault of its part" {
-  log: List<Entry> = [seen(:hold([]), :shows([11])), seen(:diode(11), :no), :repaired("outhole")]
+  log: List<Entry> = [held([], [11]), seen(:diode(11), :no), :repaired("outhole")]
   result = follow(sample(), log, 2)
   expect result.fault_count == 2 and result.suspects == [[]] and result.verdict == :retest
 }
 
 test "only the same switches close a complaint about a hold, in whatever order" {
-  log: List<Entry> = [seen(:hold([12, 11, 21]), :shows([11, 12, 21, 22])), :repaired("outhole")]
-  same = seen(:hold([21, 12, 11, 12]), :shows([21, 11, 12]))
+  log: List<Entry> = [held([12, 11, 21], [11, 12, 21, 22]), :repaired("outhole")]
+  same = held([21, 12, 11, 12], [21, 11, 12])
   expect follow(sample(), log + [same], 1).open_complaints.is_empty()
-  expect follow(sample(), log + [seen(:hold([12, 11]), :shows([11, 12]))], 1).open_complaints == [0]
+  expect follow(sample(), log + [held([12, 11], [11, 12])], 1).open_complaints == [0]
 }
 
 test "while every result is normal, the suspects are single faults that weren't repaired" {
@@ -173,7 +156,7 @@ test "an unknown part, another limit and the single search's mistakes are refuse
 
   expect follow(two_lamps(), [works("lamp C", :no)], 3) fails :unknown_load("lamp C")
   expect follow(sample(), [works("sling coil", :shows([]))], 3) fails :wrong_kind_of_reading
-  expect follow(sample(), [seen(:hold([11]), :shows([99]))], 3) fails :unknown_switch(99)
+  expect follow(sample(), [held([11], [99])], 3) fails :unknown_switch(99)
   offer = Offer { test: :power_at("C hot"), effort: 1 }
   expect Machine(two_lamps()).follow([], [offer], 3) fails :unknown_point("C hot")
 }
