@@ -1,11 +1,11 @@
-// The usual tests, and whole searches that follow the library's advice.
+// Whole searches that follow the library's advice.
 
 import /pinball { Machine }
 import /src/diagnosis { Diagnosis }
 import /src/faults { Fault }
-import /src/readings { Observation, Offer, Test }
+import /src/readings { Observation }
 import /src/wiring { Wiring }
-import ./bench { coils, efforts, fault, saw, with_grid }
+import ./bench { efforts, fault, saw, with_grid }
 import ./model
 import ./random_machine { RandomMachine }
 import ./sample { sample_with_opto }
@@ -25,29 +25,6 @@ fn search(wiring: Wiring, cause: Fault?) -> Diagnosis {
   }
 
   result
-}
-
-test "the usual tests of two coils" {
-  expect Machine(coils()).usual_tests(efforts).map(offer => (offer.test, offer.effort)) == [
-    (:energize("sling"), 3),
-    (:energize("bumper"), 3),
-    (:power_at("fused"), 4),
-    (:power_at("sling lug"), 4),
-    (:power_at("bumper lug"), 4),
-    (:continuity("50V", "fused"), 5),
-    (:continuity("fused", "sling lug"), 5),
-    (:continuity("ground", "braid"), 5),
-  ]
-}
-
-test "a grid's usual tests include a rectangle for each diode, and each line from its start" {
-  offers = Machine(with_grid(2, 2)).usual_tests(efforts)
-  expect offers.has(Offer { test: :hold([]), effort: 1 })
-  expect offers.has(Offer { test: :hold([21]), effort: 1 })
-  expect offers.has(Offer { test: :hold([21, 22, 11]), effort: 2 })
-  expect offers.has(Offer { test: :diode(21), effort: 6 })
-  expect offers.any(offer => offer.test == :continuity("r22", "receiver 2"))
-  expect offers.any(offer => offer.test == :continuity("ground", "receiver 2"))
 }
 
 test "every fault in a grid is found, apart from pins that back each other up" {

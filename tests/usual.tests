@@ -1,12 +1,74 @@
-// Which tests are offered, on machines of any shape.
+// Which tests are usual, on a few known machines and then on machines of any shape.
 
 import /pinball { Machine }
 import /src/faults { Fault }
 import /src/readings { Offer, Reading, Test }
 import /src/wiring { Line, Wiring }
-import ./bench { efforts, fault, link, with_grid }
+import ./bench {
+  coils, efforts, fault, link, one_lamp, separate_plugs, shared_plug, two_lamps, with_grid,
+}
 import ./model { unfoolable, wired_to }
 import ./random_machine { RandomMachine }
+import ./sample { sample, sample_efforts }
+
+test "the usual tests of two coils" {
+  expect Machine(coils()).usual_tests(efforts).map(offer => (offer.test, offer.effort)) == [
+    (:energize("sling"), 3),
+    (:energize("bumper"), 3),
+    (:power_at("fused"), 4),
+    (:power_at("sling lug"), 4),
+    (:power_at("bumper lug"), 4),
+    (:continuity("50V", "fused"), 5),
+    (:continuity("fused", "sling lug"), 5),
+    (:continuity("ground", "braid"), 5),
+  ]
+}
+
+test "a grid's usual tests include a rectangle for each diode, and each line from its start" {
+  offers = Machine(with_grid(2, 2)).usual_tests(efforts)
+  expect offers.has(Offer { test: :hold([]), effort: 1 })
+  expect offers.has(Offer { test: :hold([21]), effort: 1 })
+  expect offers.has(Offer { test: :hold([21, 22, 11]), effort: 2 })
+  expect offers.has(Offer { test: :diode(21), effort: 6 })
+  expect offers.any(offer => offer.test == :continuity("r22", "receiver 2"))
+  expect offers.any(offer => offer.test == :continuity("ground", "receiver 2"))
+}
+
+test "the wires between two lamps have no usual test for continuity" {
+  expect Machine(two_lamps()).usual_tests(efforts).map(offer => (offer.test, offer.effort)) == [
+    (:energize("lamp A"), 3),
+    (:energize("lamp B"), 3),
+    (:power_at("A hot"), 4),
+    (:power_at("B hot"), 4),
+    (:continuity("6V", "A hot"), 5),
+  ]
+}
+
+test "the sample machine has no usual test between its coils' power lugs" {
+  offers = Machine(sample()).usual_tests(efforts)
+  between = Test.continuity("sling coil power lug", "bumper coil power lug")
+  expect offers.size == 57 and offers.all(offer => offer.test != between)
+}
+
+test "a point that reads live through two lamps has no usual test for power" {
+  expect Machine(shared_plug()).usual_tests(efforts).map(offer => (offer.test, offer.effort))
+    == [(:energize("lamp A"), 3), (:energize("lamp B"), 3), (:continuity("ground", "cold"), 5)]
+}
+
+test "the test for power is usual once the return has a connector of its own" {
+  tests = Machine(separate_plugs()).usual_tests(efforts).map(offer => offer.test)
+  expect tests.size == 4 and tests.has(:power_at("A hot"))
+}
+
+test "a fuse has no usual test for continuity once its supply's winding is described" {
+  var wiring = one_lamp()
+  expect Machine(wiring).usual_tests(sample_efforts).map(offer => offer.test)
+    == [:energize("lamp"), :power_at("socket"), :continuity("6V", "socket")]
+
+  wiring.loads.push(link("winding", "6V", "ground"))
+  expect Machine(wiring).usual_tests(sample_efforts).map(offer => offer.test)
+    == [:energize("lamp"), :energize("winding"), :power_at("socket")]
+}
 
 type Place = (Size?, Size?)
 

@@ -1,5 +1,5 @@
 import /pinball { Machine }
-import /src/wiring { Connector, Wiring, WiringProblem }
+import /src/wiring { Connector, Wiring }
 import ./bench { coils, fault, link, with_grid }
 import ./model
 import ./random_machine { RandomMachine }
@@ -73,8 +73,6 @@ test "a load with a misspelled end is refused" {
   wiring.loads.push(each(link("knocker", "bumper lgu", "braid"), link("knocker", "fused", "brad")))
   expect Machine(wiring) fails :unwired_load("knocker")
 }
-
-expect WiringProblem.short_circuit("ground", "50V").message() == "ground is wired straight to 50V"
 
 test "lines and switches have their faults" {
   faults = Machine(with_grid(1, 1)).faults()
