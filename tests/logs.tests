@@ -74,7 +74,7 @@ test "a log is followed as trying every combination says" (seed: u64) {
   }
 }
 
-test "with no repairs, it agrees with the search for a single fault" (seed: u64) {
+test "with no repairs, `follow` agrees with the search for a single fault" (seed: u64) {
   var made = RandomMachine(seed)
   machine = Machine(made.wiring)
   start = made.any_combination(made.below(3))

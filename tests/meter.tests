@@ -48,7 +48,7 @@ test "a meter that reads through loads answers every usual test rightly" (seed: 
   expect model.unfoolable(wiring, tests) == tests
 }
 
-test "so it does where one plug cuts many feeds and returns" (seed: u64) {
+test "no usual test fools a meter where one plug cuts many feeds and returns" (seed: u64) {
   wiring = RandomMachine.with_one_plug(seed).wiring
   tests = Machine(wiring).usual_tests(efforts).map(offer => offer.test)
   expect model.unfoolable(wiring, tests) == tests

@@ -46,7 +46,7 @@ test "a second supply feeds a point from the other side" {
   expect working_loads(Machine(wiring), fault("F1", :blown_fuse)) == ["sling", "bumper"]
 }
 
-test "unknown names are refused" {
+test "`predict` refuses an unknown load, point or fault" {
   machine = Machine(coils())
   expect machine.predict(none, :energize("F1")) fails :unknown_load("F1")
   asked = each(Test.power_at("x"), Test.continuity("x", "50V"), Test.continuity("50V", "x"))

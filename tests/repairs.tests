@@ -44,7 +44,7 @@ test "two separate faults take a limit of two" {
   expect result.open_complaints == [6, 7]
 }
 
-test "three take a limit of three" {
+test "three separate faults take a limit of three" {
   expect follow(sample(), checkout([11]), 2).verdict == :unexplained
 
   result = follow(sample(), checkout([11]), 3)

@@ -17,7 +17,7 @@ test "each fault does what following the current says" (seed: u64) {
   }
 }
 
-test "so it does for every set of switches in a small grid" {
+test "predictions follow the current for every set of held switches in a small grid" {
   wiring = with_grid(2, 3)
   machine = Machine(wiring)
   numbers = wiring.grid.switches.map(switch => switch.number)
@@ -33,7 +33,7 @@ test "so it does for every set of switches in a small grid" {
   }
 }
 
-test "and for every set that's closed at rest, in a smaller one" {
+test "predictions follow the current for every set that's closed at rest in a small grid" {
   (at_rest, holding) = (each(0..16), each(0..16))
   var wiring = with_grid(2, 2), held = List<Int>()
   for at, edit switch in wiring.grid.switches {
@@ -48,7 +48,9 @@ test "and for every set that's closed at rest, in a smaller one" {
   }
 }
 
-test "so does a fault of each kind, in grids of up to 12 by 12" (seed: u64) {
+test "predictions follow the current for a fault of each kind, in grids of up to 12 by 12" (
+  seed: u64,
+) {
   var made = RandomMachine(seed, most: 12)
   machine = Machine(made.wiring)
   held = made.any_hold()
@@ -66,7 +68,7 @@ test "so does a fault of each kind, in grids of up to 12 by 12" (seed: u64) {
 
 // Each switch is held in one of the two sets, with others in its column and its row. So every fault
 // of the grid has something to silence or a ghost to show.
-test "so does every fault in a full grid of 9 by 9" {
+test "predictions follow the current for every fault in a full grid of 9 by 9" {
   set_time_limit(120s)
   wiring = with_grid(9, 9)
   machine = Machine(wiring)
@@ -91,7 +93,7 @@ test "a fault's symptoms are the offers that it makes abnormal" {
   ]) fails :unknown_switch(9)
 }
 
-test "they're the offers that the model says it makes abnormal" (seed: u64) {
+test "a fault's symptoms are the offers that the model says it makes abnormal" (seed: u64) {
   var made = RandomMachine(seed), abnormal = List<Size>()
   cause = made.pick(model.faults(made.wiring))
   offers = List.filled_by(made.below(8), _ => Offer { test: made.any_test(), effort: 1 })

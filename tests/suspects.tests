@@ -38,7 +38,7 @@ test "two separate faults are blamed on no part" {
   expect result.verdict == :unexplained and result.suspects.is_empty()
 }
 
-test "a fault that comes and goes is blamed on no part" {
+test "observations that contradict each other are blamed on no part" {
   result = diagnose([saw(:hold([11]), :shows([])), saw(:hold([11]), :shows([11]))])
   expect result.verdict == :unexplained and result.suspects.is_empty()
 }

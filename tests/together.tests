@@ -51,7 +51,7 @@ test "a combination does what following the current says, in any order and with 
   }
 }
 
-test "so does every pair of faults in a small grid" {
+test "every pair of faults in a small grid does what following the current says" {
   wiring = with_grid(2, 2)
   machine = Machine(wiring)
   held = each(Test.hold([]), :hold([11]), :hold([12, 21]), :hold([11, 12, 21]))

@@ -11,7 +11,7 @@ import ./model { unfoolable, wired_to }
 import ./random_machine { RandomMachine }
 import ./sample { sample, sample_efforts }
 
-test "the usual tests of two coils" {
+test "two coils have usual tests for each coil, each live point and each safe stretch of wire" {
   expect Machine(coils()).usual_tests(efforts).map(offer => (offer.test, offer.effort)) == [
     (:energize("sling"), 3),
     (:energize("bumper"), 3),
@@ -127,7 +127,7 @@ test "a diode gets a ghost test if it can have one, whatever gaps a small grid h
   expect_ghost_tests(wiring)
 }
 
-test "so it does whichever switches are closed at rest" {
+test "a diode gets a ghost test whichever switches are closed at rest" {
   at_rest = each(0..64)
   var wiring = with_grid(3, 2)
   for at, edit switch in wiring.grid.switches {
@@ -137,7 +137,7 @@ test "so it does whichever switches are closed at rest" {
   expect_ghost_tests(wiring)
 }
 
-test "so it does in larger grids" (seed: u64) {
+test "a diode gets a ghost test if it can have one, in random grids of up to 6 by 6" (seed: u64) {
   expect_ghost_tests(RandomMachine(seed, most: 6).wiring)
 }
 

@@ -29,7 +29,7 @@ test "no fault of any part is missing or out of order" (seed: u64) {
   expect Machine(wiring).faults() == model.faults(wiring)
 }
 
-test "nor is one in a full grid" {
+test "no fault is missing or out of order in a full grid of 9 by 9" {
   expect Machine(with_grid(9, 9)).faults() == model.faults(with_grid(9, 9))
 }
 
