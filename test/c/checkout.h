@@ -28,7 +28,7 @@ static void check_out(const pinball_Machine *machine, const pinball_Wiring *wiri
   }
 }
 
-static void drop_log(Log log) {
+static inline void drop_log(Log log) {
   for (size_t i = 0; i < log.size; i++) {
     if (log.data[i].kind == pinball_Entry_observed) pinball_drop_Reading(&log.data[i].observed.reading);
   }

@@ -21,6 +21,17 @@ static pinball_Text name(const char *kind, int column, int row) {
     (list).data[(list).size++] = (__typeof__(*(list).data)){__VA_ARGS__}; \
   } while (0)
 
+#define SWAP(list, i, j) do { \
+    __typeof__(*(list).data) kept = (list).data[i]; \
+    (list).data[i] = (list).data[j]; \
+    (list).data[j] = kept; \
+  } while (0)
+
+#define SHUFFLE(list) for (size_t i = 1; i < (list).size; i++) { \
+    size_t j = (size_t)rand() % (i + 1); \
+    SWAP(list, i, j); \
+  }
+
 // The columns, the rows, the grid's power and the lamps each have connectors of their own.
 typedef enum { COLUMNS, ROWS, GRID_POWER, LAMPS, HARNESS_COUNT } Harness;
 
@@ -102,6 +113,13 @@ static inline pinball_Wiring describe_plain(int side) {
     PUSH(wiring.wires, name("feed", 1, i), name("hot", 1, i - 1), name("hot", 1, i));
     PUSH(wiring.loads, name("lamp", 1, i), name("hot", 1, i), wiring.ground);
   }
+  return wiring;
+}
+
+// Makes this many switches closed at rest, taking every fifth.
+static inline pinball_Wiring close_at_rest(pinball_Wiring wiring, size_t count) {
+  pinball_SwitchList switches = wiring.grid.switches;
+  for (size_t i = 0; i < count; i++) switches.data[i * 5 % switches.size].is_closed_at_rest = true;
   return wiring;
 }
 

@@ -1,6 +1,6 @@
 // Times `follow` with a limit of 3, after whole checkouts of an 8 by 8 machine with up to five
 // random faults. Its arguments are how many machines to try with each number of faults, and how many
-// of their switches are closed at rest.
+// of their switches are closed at rest. With --shared-return after those, the lamps share their return too.
 #include "checkout.h"
 
 enum { LIMIT = 3, MOST_FAULTS = 5, MOST_SECONDS = 5 };
@@ -73,12 +73,12 @@ static void time_machines(const pinball_Wiring *wiring, int rounds) {
 }
 
 int main(int argument_count, char **arguments) {
-  EXPECT(argument_count == 3);
-  pinball_Wiring wiring = describe_plain(8);
-  pinball_SwitchList switches = wiring.grid.switches;
+  bool has_shared_return = argument_count == 4 && strcmp(arguments[3], "--shared-return") == 0;
+  EXPECT(argument_count == 3 || has_shared_return);
   size_t closed = (size_t)atoi(arguments[2]);
-  for (size_t i = 0; i < closed; i++) switches.data[i * 5 % switches.size].is_closed_at_rest = true;
+  pinball_Wiring wiring = has_shared_return ? describe_long_string(8, false) : describe_plain(8);
+  wiring = close_at_rest(wiring, closed);
 
-  printf("With %zu switches closed at rest:\n", closed);
+  printf("With %zu switches closed at rest%s:\n", closed, has_shared_return ? ", and a shared return" : "");
   time_machines(&wiring, atoi(arguments[1]));
 }

@@ -28,12 +28,6 @@ static Outcome follow(const pinball_Wiring *wiring, pinball_Fault faults[static 
   return outcome;
 }
 
-#define SWAP(list, i, j) do { \
-    __typeof__(*(list).data) kept = (list).data[i]; \
-    (list).data[i] = (list).data[j]; \
-    (list).data[j] = kept; \
-  } while (0)
-
 static void test_either_fuse_first(int side, bool has_connectors, size_t suspect_count) {
   pinball_Wiring wiring = describe_long_string(side, has_connectors);
   pinball_Fault faults[LIMIT] = {
@@ -83,11 +77,6 @@ static pinball_Wiring any_machine(pinball_Fault faults[static LIMIT]) {
   }
   return wiring;
 }
-
-#define SHUFFLE(list) for (size_t i = 1; i < (list).size; i++) { \
-    size_t j = (size_t)rand() % (i + 1); \
-    SWAP(list, i, j); \
-  }
 
 // The checkout goes in the order of the switches and the loads, so the log is shuffled too.
 static void test_any_order(void) {
