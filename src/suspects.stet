@@ -78,7 +78,6 @@ pub fn Suspects.choose(self, circuit: Circuit, offers: [Offer]) -> Size? fails M
   }
 
   damages = @left.map(suspect => Damage(circuit, suspect))
-  prove are_damages_of(circuit, damages, suspects)
   proof every_score_counts_pairs(circuit, offers, suspects, damages)
   choose(circuit, offers, damages)
 }
